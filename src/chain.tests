@@ -1,0 +1,51 @@
+const deadline = Moment.epoch() + 24h
+
+fn jacket(price: Price) -> Product { Product { sku: "jacket", price } }
+
+// Buys a jacket at the first price, and swaps it for one at each of the others.
+fn swapped(prices: [Price]) -> Chain {
+  var chain = Chain(jacket(prices[0]))
+  for position, price in prices[1..] { chain.exchange(position, jacket(price), deadline) }
+  chain
+}
+
+fn Chain.ledger(self) -> Text {
+  @payments.map(payment => "{payment.kind.name} {payment.amount}").join(", ")
+}
+
+test "an even swap moves no money" {
+  var chain = swapped([100, 100, 100])
+  chain.receive(1)
+  chain.receive(0)
+  expect chain.ledger() == "purchase 100.00"
+}
+
+test "a dearer replacement costs the difference at once" {
+  expect swapped([100, 120.50]).ledger() == "purchase 100.00, extra_charge 20.50"
+}
+
+test "the original payment is carried past a cheaper replacement" {
+  expect swapped([100, 80, 110]).ledger() == "purchase 100.00, extra_charge 10.00"
+}
+
+test "a refund waits for the goods that it stands for" {
+  var chain = swapped([100, 30, 10])
+  expect chain.ledger() == "purchase 100.00"
+  chain.receive(0)
+  expect chain.ledger() == "purchase 100.00, refund 60.00"
+  chain.receive(1)
+  expect chain.ledger() == "purchase 100.00, refund 60.00, refund 30.00"
+}
+
+test "an item is exchanged once, and comes back once" {
+  var chain = swapped([100, 100])
+  expect chain.exchange(0, jacket(100), deadline) fails :not_kept
+  expect chain.receive(1) fails :not_awaited
+  chain.receive(0)
+  expect chain.receive(0) fails :not_awaited
+}
+
+test "a chain has up to 200 items" {
+  var chain = swapped(List.filled(200, Price(1)))
+  expect chain.exchange(199, jacket(1), deadline) fails :chain_too_long
+}
