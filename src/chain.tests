@@ -49,3 +49,23 @@ test "a chain has up to 200 items" {
   var chain = swapped(List.filled(200, Price(1)))
   expect chain.exchange(199, jacket(1), deadline) fails :chain_too_long
 }
+
+test "an overdue item is charged once, and its late arrival reverses that" {
+  var chain = swapped([100, 100])
+  chain.charge_if_overdue(0, deadline - 1ms)
+  expect chain.ledger() == "purchase 100.00"
+  chain.charge_if_overdue(0, deadline)
+  chain.charge_if_overdue(0, deadline + 1_000_000h)
+  expect chain.ledger() == "purchase 100.00, overdue_charge 100.00"
+  chain.receive(0)
+  chain.charge_if_overdue(0, deadline)
+  expect chain.ledger() == "purchase 100.00, overdue_charge 100.00, overdue_reversal 100.00"
+}
+
+test "charging for an item frees the refund that was waiting for it" {
+  var chain = swapped([100, 80])
+  chain.charge_if_overdue(0, deadline)
+  expect chain.ledger() == "purchase 100.00, overdue_charge 100.00, refund 20.00"
+  chain.receive(0)
+  expect paid_in(chain.payments) - refunded(chain.payments) == 80
+}
