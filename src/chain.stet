@@ -12,6 +12,7 @@ pub data Product is Row { sku: Sku, price: Price }
 
 pub type Status =
   | kept     // The customer has it, and isn't expected to send it back.
+  | awaited  // It should come back, but has no deadline, since nothing has been sent in its place.
   | owed     // Its replacement shipped early, so it has a deadline.
   | charged  // It missed that deadline, and the customer was charged its price.
   | returned
@@ -37,8 +38,20 @@ pub data Payment is Row { position: Size, kind: Kind, amount: Amount }
 
 pub type Refusal = not_kept | not_awaited | chain_too_long
 
-pub type Chain { pub readonly items: List<Item>, pub readonly payments: List<Payment> }
-  claim 1 <= @items.size <= max_items
+// What an early shipment depends on, besides its own chain.
+pub data Terms {
+  limit: Money,
+  unreturned_elsewhere: Money,  // In the customer's other chains.
+  due_at: Moment,               // The deadline for an item whose replacement ships now.
+}
+
+pub type Chain {
+  pub readonly items: List<Item>,  // The purchase, and then each replacement that has shipped.
+  pub readonly payments: List<Payment>,
+  // A replacement for the last item, which couldn't ship early.
+  pub readonly held: Product? = none,
+}
+  claim has_chain_shape(@items, @held)
   // Refunds never exceed what was paid in.
   claim net_paid(@payments) >= 0
   // The customer has paid for what they keep, and for no more than they have.
@@ -51,6 +64,8 @@ pub type Chain { pub readonly items: List<Item>, pub readonly payments: List<Pay
       payment.amount == @items[payment.position].product.price
     }
   }
+  // Only these two send anything on trust, and they keep to the limit.
+  claim every method except [exchange, release] { on_trust(@items) <= on_trust(old @items) }
   // A payment is final.
   claim every method {
     @payments.size >= (old @payments).size and @payments[..(old @payments).size] == old @payments
@@ -64,11 +79,32 @@ spec fn net_paid(payments: [Payment]) -> Money {
 }
 
 spec fn least_to_pay(items: [Item]) -> Money {
-  items.sum(item => if item.status is :kept | :charged { item.product.price } else { 0 })
+  items.sum(item => if item.status is :kept | :awaited | :charged { item.product.price } else { 0 })
 }
 
 spec fn most_to_pay(items: [Item]) -> Money {
   items.sum(item => if item.status is not :returned { item.product.price } else { 0 })
+}
+
+spec fn on_trust(items: [Item]) -> Money {
+  items.sum(item => if item.status is :kept | :awaited | :returned {
+    0
+  } else {
+    item.product.price
+  })
+}
+
+// Every item that has been replaced is either back or has a deadline.
+fn has_chain_shape(items: [Item], held: Product?) -> Bool {
+  last = items.last() else return false
+  items[..items.size - 1].all(item => {
+    item.status is :returned or (item.status is :owed | :charged and item.due_at is not none)
+  })
+    and if held is none {
+      last.status is :kept | :awaited | :returned and items.size <= max_items
+    } else {
+      last.status is :awaited and items.size < max_items
+    }
 }
 
 // An item is charged at most once, and that's reversed exactly when it has come back.
@@ -76,7 +112,7 @@ fn overdue_payments_fit(status: Status, position: Int, payments: [Payment]) -> B
   charges = payments.count(paid => paid.position == position and paid.kind is :overdue_charge)
   reversals = payments.count(paid => paid.position == position and paid.kind is :overdue_reversal)
   match status {
-    :kept | :owed => charges == 0 and reversals == 0
+    :kept | :awaited | :owed => charges == 0 and reversals == 0
     :charged => charges == 1 and reversals == 0
     :returned => charges <= 1 and reversals == charges
   }
@@ -116,26 +152,82 @@ pub fn Chain.new(product: Product) -> Chain {
   }
 }
 
-pub fn Chain.exchange(edit self, position: Size, replacement: Product, due_at: Moment) {
+// The value that counts toward the shop's limit.
+pub fn Chain.unreturned(self) -> Money {
+  claim result == on_trust(@items)
+
+  @items.sum(item => if item.status is :owed | :charged { item.product.price } else { 0 })
+}
+
+// The replacement ships at once if the limit allows, and is otherwise held.
+pub fn Chain.exchange(edit self, position: Size, replacement: Product, terms: Terms) {
   require position < @items.size
+  spec original = (old @items)[position]
+  spec with_original = on_trust(old @items) + original.product.price
+  claim fails == (original.status is not :kept or (old @items).size == max_items)
+  claim if fails { identical(self, old self) }
+  claim if succeeds {
+    if terms.unreturned_elsewhere + with_original <= terms.limit {
+      @items.size == position + 2 and @items[position + 1].product == replacement
+    } else {
+      @items.size == position + 1 and @held == replacement
+    }
+  }
+
+  claim if @items.size > (old @items).size or on_trust(@items) > on_trust(old @items) {
+    terms.unreturned_elsewhere + on_trust(@items) <= terms.limit
+  }
 
   if @items[position].status is not :kept { fail Refusal.not_kept }
   if @items.size == max_items { fail Refusal.chain_too_long }
-  @items[position].status = :owed
-  @items[position].due_at = due_at
-  @items.push(Item { product: replacement })
-  square_up(edit @payments, @items, position + 1)
+  @items[position].status = :awaited
+  @held = replacement
+  @release(terms)
 }
 
+// Ships the held replacement early, if there is one and the limit allows.
+pub fn Chain.release(edit self, terms: Terms) {
+  spec size = (old @items).size
+  spec with_original = on_trust(old @items) + (old @items)[size - 1].product.price
+  claim if old @held is some(waiting)
+      and terms.unreturned_elsewhere + with_original <= terms.limit {
+    @items.size == size + 1
+      and @items[size].product == waiting
+      and @held is none
+      and @items[size - 1].due_at == terms.due_at
+      and on_trust(@items) == with_original
+  } else {
+    identical(self, old self)
+  }
+
+  replacement = @held else return
+  last = @items.size - 1
+  if terms.unreturned_elsewhere + @unreturned() + @items[last].product.price > terms.limit {
+    return
+  }
+
+  @items[last].status = :owed
+  @items[last].due_at = terms.due_at
+  @items.push(Item { product: replacement })
+  @held = none
+  square_up(edit @payments, @items, last + 1)
+}
+
+// If a replacement was being held for this item, it ships whatever the limit, as it isn't early.
 pub fn Chain.receive(edit self, position: Size) {
   require position < @items.size
   claim fails == ((old @items)[position].status is :kept | :returned)
   claim if succeeds { @items[position].status is :returned }
+  claim every other, item in old @items { other == position or @items[other] == item }
 
   if @items[position].status is :kept | :returned { fail Refusal.not_awaited }
   if @items[position].status is :charged {
     amount = @items[position].product.price
     @payments.push(Payment { position, kind: :overdue_reversal, amount })
+  }
+
+  if @items[position].status is :awaited and @held.take() is some(replacement) {
+    @items.push(Item { product: replacement })
   }
 
   @items[position].status = :returned

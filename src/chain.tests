@@ -2,10 +2,14 @@ const deadline = Moment.epoch() + 24h
 
 fn jacket(price: Price) -> Product { Product { sku: "jacket", price } }
 
+fn terms(limit: Money = 1000, unreturned_elsewhere: Money = 0) -> Terms {
+  Terms { limit, unreturned_elsewhere, due_at: deadline }
+}
+
 // Buys a jacket at the first price, and swaps it for one at each of the others.
 fn swapped(prices: [Price]) -> Chain {
   var chain = Chain(jacket(prices[0]))
-  for position, price in prices[1..] { chain.exchange(position, jacket(price), deadline) }
+  for position, price in prices[1..] { chain.exchange(position, jacket(price), terms()) }
   chain
 }
 
@@ -39,7 +43,7 @@ test "a refund waits for the goods that it stands for" {
 
 test "an item is exchanged once, and comes back once" {
   var chain = swapped([100, 100])
-  expect chain.exchange(0, jacket(100), deadline) fails :not_kept
+  expect chain.exchange(0, jacket(100), terms()) fails :not_kept
   expect chain.receive(1) fails :not_awaited
   chain.receive(0)
   expect chain.receive(0) fails :not_awaited
@@ -47,7 +51,7 @@ test "an item is exchanged once, and comes back once" {
 
 test "a chain has up to 200 items" {
   var chain = swapped(List.filled(200, Price(1)))
-  expect chain.exchange(199, jacket(1), deadline) fails :chain_too_long
+  expect chain.exchange(199, jacket(1), terms()) fails :chain_too_long
 }
 
 test "an overdue item is charged once, and its late arrival reverses that" {
@@ -68,4 +72,23 @@ test "charging for an item frees the refund that was waiting for it" {
   expect chain.ledger() == "purchase 100.00, overdue_charge 100.00, refund 20.00"
   chain.receive(0)
   expect paid_in(chain.payments) - refunded(chain.payments) == 80
+}
+
+test "a replacement ships early up to the limit, and not a cent past it" {
+  var chain = swapped([100, 120])
+  chain.exchange(1, jacket(150), terms(limit: 250, unreturned_elsewhere: 30.01))
+  expect chain.held == jacket(150) and chain.unreturned() == 100
+  expect paid_in(chain.payments) == 120
+  chain.release(terms(limit: 250, unreturned_elsewhere: 30))
+  expect chain.held is none and chain.unreturned() == 220
+  expect paid_in(chain.payments) == 150
+}
+
+test "a held replacement ships when its original arrives, which has no deadline" {
+  var chain = Chain(jacket(100))
+  chain.exchange(0, jacket(80), terms(limit: 0))
+  chain.charge_if_overdue(0, deadline)
+  chain.receive(0)
+  expect chain.items.map(item => item.status) == [:returned, :kept]
+  expect chain.ledger() == "purchase 100.00, refund 20.00"
 }
