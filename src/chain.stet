@@ -36,7 +36,7 @@ pub Kind is Row
 // `position` is that of the item whose purchase, shipment, arrival or deadline led to the payment.
 pub data Payment is Row { position: Size, kind: Kind, amount: Amount }
 
-pub type Refusal = not_kept | not_awaited | chain_too_long
+pub type Refusal = not_kept | not_awaited | already_shipped | chain_too_long
 
 // What an early shipment depends on, besides its own chain.
 pub data Terms {
@@ -52,8 +52,8 @@ pub type Chain {
   pub readonly held: Product? = none,
 }
   claim has_chain_shape(@items, @held)
-  // Refunds never exceed what was paid in.
-  claim net_paid(@payments) >= 0
+  // At no point in the list have refunds exceeded what was paid in.
+  claim every count in 0..=@payments.size { net_paid(@payments[..count]) >= 0 }
   // The customer has paid for what they keep, and for no more than they have.
   claim least_to_pay(@items) <= net_paid(@payments) <= most_to_pay(@items)
   claim every payment in @payments { payment.position < @items.size }
@@ -211,6 +211,27 @@ pub fn Chain.release(edit self, terms: Terms) {
   @items.push(Item { product: replacement })
   @held = none
   square_up(edit @payments, @items, last + 1)
+}
+
+// A return for a refund, which is made when the item arrives.
+pub fn Chain.authorize_return(edit self, position: Size) {
+  require position < @items.size
+
+  if @items[position].status is not :kept { fail Refusal.not_kept }
+  @items[position].status = :awaited
+}
+
+// Calls off a return, or an exchange whose replacement is still held.
+pub fn Chain.cancel(edit self, position: Size) {
+  require position < @items.size
+
+  match @items[position].status {
+    :kept | :returned => fail Refusal.not_awaited
+    :owed | :charged => fail Refusal.already_shipped
+    :awaited => @items[position].status = :kept
+  }
+
+  @held = none
 }
 
 // If a replacement was being held for this item, it ships whatever the limit, as it isn't early.

@@ -92,3 +92,63 @@ test "a held replacement ships when its original arrives, which has no deadline"
   expect chain.items.map(item => item.status) == [:returned, :kept]
   expect chain.ledger() == "purchase 100.00, refund 20.00"
 }
+
+test "returning the last item refunds everything, but only as the goods come back" {
+  var chain = swapped([100, 120])
+  chain.authorize_return(1)
+  chain.receive(1)
+  expect refunded(chain.payments) == 20
+  chain.receive(0)
+  expect refunded(chain.payments) == 120 and paid_in(chain.payments) == 120
+}
+
+test "an exchange can be canceled until its replacement ships" {
+  var chain = swapped([100, 100])
+  chain.exchange(1, jacket(150), terms(limit: 100))
+  chain.cancel(1)
+  expect chain == swapped([100, 100])
+  expect chain.cancel(0) fails :already_shipped
+  expect chain.cancel(1) fails :not_awaited
+}
+
+type Few = Int where 0 <= it <= 4
+
+type Step =
+  | exchange(price: Few, limit: Few)
+  | release
+  | give_back
+  | cancel
+  | receive(Few)
+  | expire(Few)
+
+fn Chain.attempt(edit self, step: Step) {
+  last = @items.size - 1
+  {
+    match step {
+      :exchange(price, limit) =>
+        @exchange(last, jacket(Money.units(price)), terms(Money.units(limit * 3)))
+      :release => @release(terms())
+      :give_back => @authorize_return(last)
+      :cancel => @cancel(last)
+      :receive(position) => @receive(position % @items.size)
+      :expire(position) => @charge_if_overdue(position % @items.size, deadline)
+    }
+  } catch Refusal(_) {}
+}
+
+test "whoever sends everything back in the end has paid just for what they keep" (
+  first: Few,
+  steps: List<Step>,
+) {
+  var chain = Chain(jacket(Money.units(first)))
+  for step in steps { chain.attempt(step) }
+  size = chain.items.size
+  for position in 0..size {
+    chain.receive(position) catch :not_awaited {}
+  }
+
+  last = chain.items[chain.items.size - 1]
+  kept: Money = if last.status is :kept { last.product.price } else { 0 }
+  expect paid_in(chain.payments) - refunded(chain.payments) == kept
+  expect chain.unreturned() == 0 and chain.held is none
+}
