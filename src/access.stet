@@ -1,12 +1,16 @@
 // Who is calling, and the tables that statements may reach. Every caller works for the shop and may
 // read all of its exchanges. Their role decides what they may change.
 
+import error
 import json { Json }
 import keys
 import sql { Row }
 import server/auth
-import server/http { Staff }
+import server/http { SignedIn, Staff }
+import server/owned
+import server/row_ids
 import server/tables
+import server/verbs { NoDatabase }
 
 // ## Callers
 
@@ -36,7 +40,24 @@ pub fn sign_in(request: http.SignInRequest, admin_token: keys.Key) -> auth.SignI
   })
 }
 
+pub check Agent { pub id: Int }
+
+pub Agent is verbs.Caller<Text> {
+  checks = ["agent"]
+  fn admit(take by: SignedIn<Text>, _given: (), edit _tx: NoDatabase) -> Agent {
+    Agent { id: account_with_role(by, :agent) }
+  }
+}
+
+fn account_with_role(caller: SignedIn<Text>, role: Role) -> Int {
+  if caller.role != Int(role) and caller.role != Int(Role.admin) { fail error.forbidden() }
+  caller.id.to_int() else panic("sign_in returns an account's id")
+}
+
 // ## Tables
+
+// Reads a list's `after` and `limit` from the query string.
+pub type Paging = owned.Wanted<100>
 
 pub type Accounts {}
 
@@ -55,3 +76,28 @@ Policies is tables.Shared { name = "policy" }
 pub fn policy() -> sql.Rows<Policies> { Policies.rows().read_only() }
 
 pub fn policy_for_staff(_: Staff<Text>) -> sql.Writable<Policies, sql.Everyone> { Policies.rows() }
+
+pub type Chains {}
+Chains is tables.Shared { name = "chain" }
+
+pub Chains is row_ids.Table {
+  Key = Int
+  fn column() -> row_ids.Column { Chains.whole().ids_in("id") }
+}
+
+pub fn chains() -> sql.Writable<Chains, sql.Everyone> { Chains.rows() }
+
+pub type Items {}
+Items is tables.Shared { name = "item" }
+
+pub Items is row_ids.Table {
+  Key = Int
+  fn column() -> row_ids.Column { Items.whole().ids_in("id") }
+}
+
+pub fn items() -> sql.Writable<Items, sql.Everyone> { Items.rows() }
+
+pub type Payments {}
+Payments is tables.Shared { name = "payment" }
+
+pub fn payments() -> sql.Writable<Payments, sql.Everyone> { Payments.rows() }

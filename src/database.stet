@@ -1,5 +1,6 @@
 // The tables, and the rules that the database itself enforces.
 import server/db
+import server/db_rules
 import server/idempotency_sql
 import server/jobs_sql
 
@@ -33,6 +34,50 @@ pub Migrations is db.Schema {
           unreturned_limit numeric(12, 2) not null check (unreturned_limit >= 0),
           return_days bigint not null check (return_days > 0));
         insert into policy values (1, 500, 30)
+        """,
+    ),
+    db.step(
+      "create_chain",
+      """
+        create table chain (
+          id bigserial primary key,
+          customer text not null,
+          order_line text not null unique,
+          payment_reference text not null,
+          unique (customer, id));
+        create table item (
+          id bigserial primary key,
+          chain_id bigint not null,
+          customer text not null,
+          position bigint not null,
+          sku text not null,
+          price numeric(12, 2) not null check (price >= 0),
+          slip text not null unique,
+          status text not null,
+          due_at timestamptz,
+          unique (chain_id, position),
+          foreign key (customer, chain_id) references chain (customer, id));
+        create table payment (
+          id bigserial primary key,
+          chain_id bigint not null references chain,
+          position bigint not null,
+          kind text not null,
+          amount numeric(12, 2) not null check (amount >= 0),
+          decided_at timestamptz not null default now(),
+          foreign key (chain_id, position) references item (chain_id, position));
+        create index payment_by_chain on payment (chain_id, id);
+        create unique index overdue_once on payment (chain_id, position, kind)
+          where kind in ('overdue_charge', 'overdue_reversal')
+        """,
+    ),
+    db_rules.always(
+      "refunds_within_payments",
+      "chain",
+      """
+        0 <= (
+          select coalesce(sum(
+            case when kind in ('refund', 'overdue_reversal') then -amount else amount end), 0)
+          from payment where chain_id = chain.id)
         """,
     ),
   ]

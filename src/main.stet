@@ -11,11 +11,13 @@ import server/http
 import ./access { Role }
 import ./accounts
 import ./database
+import ./purchases
 import ./policy
 
 fn add_routes(edit router: http.Router<Text>) {
   accounts.add_routes(edit router)
   policy.add_routes(edit router)
+  purchases.add_routes(edit router)
   router.health("/healthz", () => true)
 }
 

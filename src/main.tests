@@ -2,7 +2,7 @@
 import server/db { Schema }
 import server/scenarios { anonymous }
 import server/test_db
-import ./shop { admin, fake_keys, hire, set_policy }
+import ./shop { admin, buy, fake_keys, hire, ledger, purchase, set_policy, statuses }
 
 with scenarios
 with Keys, KeyChecks = fake_keys()
@@ -27,5 +27,30 @@ test "an admin sets the policy" {
     expect set_policy(250, days: 14).status() == 200
     expect set_policy(-1).status() == 400 and set_policy(250, days: 0).status() == 400
     expect admin().get("/policy").body == `{"unreturned_limit":250.00,"return_days":14}`
+  })
+}
+
+// ## Purchases
+
+test "a purchase begins a chain" {
+  with_server(() => {
+    jacket = buy("ann", "jacket-m", 100)
+    _ = buy("bo", "hat", 20)
+    expect statuses(jacket) == "jacket-m kept" and ledger(jacket) == "purchase 100.00"
+    expect admin().get("/customers/ann/chains").int_at("items.size") == 1
+    expect admin().get("/chains/99").status() == 404
+  })
+}
+
+test "a purchase is refused if it's malformed or already recorded" {
+  with_server(() => {
+    (agent, body) = (hire("agent"), purchase("ann", "hat", 20))
+    for price in ["-1", "0.001", "10000000.01"] {
+      expect agent.post("/purchases", body.replace(`:20`, ":{price}")).status() == 400
+    }
+
+    expect agent.post("/purchases", purchase("ann ", "hat", 20)).status() == 400
+    expect agent.post("/purchases", body).status() == 201
+    expect agent.post("/purchases", body).text_at("code") == "already_recorded"
   })
 }

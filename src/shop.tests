@@ -1,6 +1,7 @@
 // Helpers for scenes, which run the real server beside an empty database on a simulated clock.
 import json
 import keys { FakeKeys }
+import uuid
 import server/scenarios { Reply, TestClient, as_user }
 
 const admin_token: Str = "the admin's token for tests"
@@ -25,4 +26,53 @@ pub fn hire(role: Str) -> TestClient {
 pub fn set_policy(limit: Int, days: Int = 30) -> Reply {
   admin()
     .put("/policy", json.object().put("unreturned_limit", limit).put("return_days", days).finish())
+}
+
+pub fn unique_text() -> Text { "{uuid.v4(Random.bytes(16))}" }
+
+pub fn purchase(customer: Str, sku: Str, price: Int) -> Text {
+  json.object()
+    .put("customer", customer)
+    .put("order_line", unique_text())
+    .put("payment_reference", "card of {customer}")
+    .put("sku", sku)
+    .put("price", price)
+    .finish()
+}
+
+// An item that a customer has been sent.
+pub data Sent { id: Int, chain_id: Int, sku: Text, slip: Text }
+
+pub fn last_item(reply: Reply) -> Sent {
+  path = "items.{reply.int_at("items.size") - 1}"
+  Sent {
+    id: reply.int_at("{path}.id"),
+    chain_id: reply.int_at("id"),
+    sku: reply.text_at("{path}.sku"),
+    slip: reply.text_at("{path}.slip"),
+  }
+}
+
+pub fn buy(customer: Str, sku: Str, price: Int) -> Sent {
+  last_item(admin().post("/purchases", purchase(customer, sku, price)))
+}
+
+// Shows two fields of each entry of a list, as in "purchase 100.00, refund 20.00".
+pub fn columns(reply: Reply, list: Str, first: Str, second: Str) -> Text {
+  List
+    .filled_by(reply.int_at("{list}.size"), i => {
+      "{reply.json_at("{list}.{i}.{first}")} {reply.json_at("{list}.{i}.{second}")}".replace(
+        `"`,
+        "",
+      )
+    })
+    .join(", ")
+}
+
+pub fn ledger(item: Sent) -> Text {
+  columns(admin().get("/chains/{item.chain_id}"), "payments", "kind", "amount")
+}
+
+pub fn statuses(item: Sent) -> Text {
+  columns(admin().get("/chains/{item.chain_id}"), "items", "sku", "status")
 }
