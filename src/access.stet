@@ -101,3 +101,8 @@ pub type Payments {}
 Payments is tables.Shared { name = "payment" }
 
 pub fn payments() -> sql.Writable<Payments, sql.Everyone> { Payments.rows() }
+
+pub type HeldExchanges {}
+HeldExchanges is tables.Shared { name = "held_exchange" }
+
+pub fn held_exchanges() -> sql.Writable<HeldExchanges, sql.Everyone> { HeldExchanges.rows() }

@@ -56,14 +56,8 @@ pub type Chain {
   claim every count in 0..=@payments.size { net_paid(@payments[..count]) >= 0 }
   // The customer has paid for what they keep, and for no more than they have.
   claim least_to_pay(@items) <= net_paid(@payments) <= most_to_pay(@items)
-  claim every payment in @payments { payment.position < @items.size }
   claim every position, item in @items { overdue_payments_fit(item.status, position, @payments) }
-  // A reversal gives back exactly what was charged, which is the item's price.
-  claim every payment in @payments {
-    if payment.kind is :overdue_charge | :overdue_reversal {
-      payment.amount == @items[payment.position].product.price
-    }
-  }
+  claim every payment in @payments { fits_its_item(payment, @items) }
   // Only these two send anything on trust, and they keep to the limit.
   claim every method except [exchange, release] { on_trust(@items) <= on_trust(old @items) }
   // A payment is final.
@@ -118,6 +112,12 @@ fn overdue_payments_fit(status: Status, position: Int, payments: [Payment]) -> B
   }
 }
 
+// A reversal gives back exactly what was charged, which is the item's price.
+fn fits_its_item(payment: Payment, items: [Item]) -> Bool {
+  item = items.get(payment.position) else return false
+  payment.kind is not :overdue_charge | :overdue_reversal or payment.amount == item.product.price
+}
+
 pub fn paid_in(payments: [Payment]) -> Money {
   payments.sum(payment => if payment.kind.is_refund { 0 } else { payment.amount })
 }
@@ -130,6 +130,22 @@ fn balance_of(payments: [Payment]) -> Money {
   claim result == net_paid(payments)
 
   paid_in(payments) - refunded(payments)
+}
+
+fn was_never_overdrawn(payments: [Payment]) -> Bool {
+  claim result == every count in 0..=payments.size { net_paid(payments[..count]) >= 0 }
+
+  var balance: Money = 0
+  for at, payment in payments {
+    invariant balance == net_paid(payments[..at])
+    invariant every count in 0..=at { net_paid(payments[..count]) >= 0 }
+
+    if payment.kind.is_refund { balance -= payment.amount } else { balance += payment.amount }
+    prove balance == net_paid(payments[..at + 1])
+    if balance < 0 { return false }
+  }
+
+  true
 }
 
 // What the customer has, apart from the goods that the shop is trusting them to send back.
@@ -150,6 +166,21 @@ pub fn Chain.new(product: Product) -> Chain {
     items: [Item { product }],
     payments: [Payment { position: 0, kind: :purchase, amount: product.price }],
   }
+}
+
+// Rebuilds a stored chain. This panics if its rows break a rule, as after an edit by hand.
+pub fn Chain.restore(
+  take items: List<Item>,
+  take payments: List<Payment>,
+  take held: Product?,
+) -> Chain {
+  require has_chain_shape(items, held)
+  require was_never_overdrawn(payments)
+  require value_to_pay(items) <= balance_of(payments) <= value_in_hand(items)
+  require every position, item in items { overdue_payments_fit(item.status, position, payments) }
+  require every payment in payments { fits_its_item(payment, items) }
+
+  Chain { items, payments, held }
 }
 
 // The value that counts toward the shop's limit.

@@ -80,5 +80,21 @@ pub Migrations is db.Schema {
           from payment where chain_id = chain.id)
         """,
     ),
+    db.step(
+      "create_held_exchange",
+      """
+        create table held_exchange (
+          id bigserial primary key,
+          chain_id bigint not null unique,
+          customer text not null,
+          sku text not null,
+          price numeric(12, 2) not null check (price >= 0),
+          foreign key (customer, chain_id) references chain (customer, id));
+        create index held_by_customer on held_exchange (customer, id);
+        alter table item add authorized_by bigint references account;
+        create index open_by_customer on item (customer, id)
+          where status in ('awaited', 'owed', 'charged')
+        """,
+    ),
   ]
 }

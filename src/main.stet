@@ -11,6 +11,7 @@ import server/http
 import ./access { Role }
 import ./accounts
 import ./database
+import ./exchanges
 import ./purchases
 import ./policy
 
@@ -18,6 +19,7 @@ fn add_routes(edit router: http.Router<Text>) {
   accounts.add_routes(edit router)
   policy.add_routes(edit router)
   purchases.add_routes(edit router)
+  exchanges.add_routes(edit router)
   router.health("/healthz", () => true)
 }
 

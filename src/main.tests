@@ -1,8 +1,11 @@
 // These tests call the real server over HTTP.
+import tasks
 import server/db { Schema }
 import server/scenarios { anonymous }
 import server/test_db
-import ./shop { admin, buy, fake_keys, hire, ledger, purchase, set_policy, statuses }
+import ./shop {
+  admin, buy, exchange, fake_keys, hire, ledger, purchase, set_policy, statuses, swap_early,
+}
 
 with scenarios
 with Keys, KeyChecks = fake_keys()
@@ -52,5 +55,53 @@ test "a purchase is refused if it's malformed or already recorded" {
     expect agent.post("/purchases", purchase("ann ", "hat", 20)).status() == 400
     expect agent.post("/purchases", body).status() == 201
     expect agent.post("/purchases", body).text_at("code") == "already_recorded"
+  })
+}
+
+// ## Exchanges
+
+test "an exchange of an exchange ships before anything is back" {
+  with_server(() => {
+    medium = buy("ann", "jacket-m", 100)
+    _ = swap_early(swap_early(medium, "jacket-l", 100), "jacket-l-red", 120)
+    expect statuses(medium) == "jacket-m owed, jacket-l owed, jacket-l-red kept"
+    expect ledger(medium) == "purchase 100.00, extra_charge 20.00"
+    expect exchange(medium, "hat", 5).text_at("code") == "not_kept"
+    expect admin().post("/items/{medium.id}/cancel", "").text_at("code") == "already_shipped"
+  })
+}
+
+test "an exchange with no price is even, and records its agent and its deadline" {
+  with_server(() => {
+    hat = buy("ann", "hat", 20)
+    _ = set_policy(500, days: 14)
+    reply = hire("agent").post("/items/{hat.id}/exchange", `{"sku":"cap"}`)
+    expect reply.json_at("items.1.price") == "20.00" and reply.int_at("items.0.authorized_by") == 2
+    expect reply.text_at("items.0.due_at").starts_with("2027-03-15T09:00")
+  })
+}
+
+test "the limit covers all of a customer's chains, and nobody else's" {
+  with_server(() => {
+    _ = swap_early(buy("ann", "coat", 300), "coat-l", 300)
+    _ = swap_early(buy("bo", "coat", 300), "coat-l", 300)
+    boots = buy("ann", "boots", 201)
+    expect exchange(boots, "boots-l", 250).text_at("held.sku") == "boots-l"
+    expect statuses(boots) == "boots awaited" and ledger(boots) == "purchase 201.00"
+    _ = swap_early(buy("ann", "bag", 200), "bag-l", 200)
+
+    expect not admin().post("/items/{boots.id}/cancel", "").contains("boots-l")
+    expect admin().post("/items/{boots.id}/return", "").text_at("items.0.status") == "awaited"
+  })
+}
+
+test "agents who act at once can't pass the limit, or replace an item twice" {
+  with_server(() => {
+    coats = List.filled_by(4, _ => buy("ann", "coat", 200))
+    answers = tasks.map_index(8, i => exchange(coats[i % 4], "coat-l", 200).status())
+    expect answers.count(status => status == 200) == 4
+      and answers.count(status => status == 409) == 4
+    expect coats.count(coat => statuses(coat) == "coat owed, coat-l kept") == 2
+    expect coats.count(coat => statuses(coat) == "coat awaited") == 2
   })
 }

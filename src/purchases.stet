@@ -54,10 +54,14 @@ pub data ChainView is Json {
   order_line: Text,
   payment_reference: Text,
   items: List<ItemView>,
+  held: Product?,
   payments: List<Payment>,
   paid_in: Money,
   refunded: Money,
 }
+
+// A held replacement is part of its chain, and has no id of its own.
+pub ChainView is row_ids.Searchable { skip held }
 
 pub data ItemView is Json, Row {
   id: Id<Items>,
@@ -69,6 +73,7 @@ pub data ItemView is Json, Row {
   slip: Text,
   status: Status,
   due_at: Moment?,
+  authorized_by: Int?,
 }
 
 pub fn view(edit tx: Tx, id: Int) -> ChainView {
@@ -82,6 +87,7 @@ pub fn view(edit tx: Tx, id: Int) -> ChainView {
     items: tx.all<ItemView>(
       "select * from {access.items()} where chain_id = {id} order by position"
     ),
+    held: store.held_in(edit tx, id),
     paid_in: chain.paid_in(payments),
     refunded: chain.refunded(payments),
     payments,

@@ -57,6 +57,18 @@ pub fn buy(customer: Str, sku: Str, price: Int) -> Sent {
   last_item(admin().post("/purchases", purchase(customer, sku, price)))
 }
 
+pub fn exchange(item: Sent, sku: Str, price: Int) -> Reply {
+  admin()
+    .post("/items/{item.id}/exchange", json.object().put("sku", sku).put("price", price).finish())
+}
+
+// An exchange that has to ship early. Returns the replacement.
+pub fn swap_early(item: Sent, sku: Str, price: Int) -> Sent {
+  replacement = last_item(exchange(item, sku, price))
+  expect replacement.id != item.id
+  replacement
+}
+
 // Shows two fields of each entry of a list, as in "purchase 100.00, refund 20.00".
 pub fn columns(reply: Reply, list: Str, first: Str, second: Str) -> Text {
   List

@@ -3,8 +3,11 @@ import codec
 import error
 import sql { Row }
 import server/db { Tx }
+import server/row
 import ./access
-import ./chain { Chain, Item, Payment, Product }
+import ./chain { Chain, Item, Payment, Product, Refusal, Terms }
+import ./money { Money, Price }
+import ./policy
 
 // The shop's own id for a customer. It appears in paths.
 pub type CustomerId = Text where is_customer_id(it), "must be 1 to 100 letters, digits, - or _"
@@ -19,6 +22,29 @@ fn is_customer_id(text: Str) -> Bool {
 pub data Sale { customer: CustomerId, order_line: Reference, payment_reference: Reference }
 
 pub data ChainKey is Row { chain_id: Int, customer: Text }
+pub data StoredItem is Row { id: Int, key: ChainKey, position: Size, price: Price }
+
+pub fn find_item(edit tx: Tx, id: Int) -> StoredItem {
+  error.found(tx.find<StoredItem>(access.items(), id))
+}
+
+// Transactions are serializable, so two exchanges for one customer can't both use the same room.
+pub fn terms_for(edit tx: Tx, key: ChainKey) -> Terms {
+  current = policy.current(edit tx)
+  unreturned_elsewhere = row.required(tx.one<Money>("""
+    select coalesce(sum(price), 0) from {unreturned(key.customer)} where chain_id <> {key.chain_id}
+    """))
+  Terms {
+    limit: current.unreturned_limit,
+    unreturned_elsewhere,
+    due_at: Clock.now() + 24h * current.return_days,
+  }
+}
+
+// The items that count toward a customer's limit.
+pub fn unreturned(customer: Str) -> sql.Rows<access.Items> {
+  access.items().where("customer = {customer} and status in ('owed', 'charged')").read_only()
+}
 
 // Returns the new chain's id.
 pub fn add_chain(edit tx: Tx, sale: Sale, product: Product) -> Int {
@@ -33,6 +59,50 @@ pub fn add_chain(edit tx: Tx, sale: Sale, product: Product) -> Int {
   add_item(edit tx, key, 0, new.items[0])
   add_payments(edit tx, key, new.payments)
   key.chain_id
+}
+
+// Loads a chain, lets `change` edit it, and saves the difference. A refusal becomes a 409.
+pub fn update(edit tx: Tx, key: ChainKey, change: fn(edit Chain) fails Refusal) {
+  before = load(edit tx, key.chain_id)
+  var after = copy before
+  change(edit after) catch refusal { fail conflict(refusal) }
+
+  for position, changed in after.items {
+    if position >= before.items.size {
+      add_item(edit tx, key, position, changed)
+    } else if changed != before.items[position] {
+      tx.must_change("""
+        update {access.items()} set status = {changed.status}, due_at = {changed.due_at}
+        where chain_id = {key.chain_id} and position = {position}
+        """)
+    }
+  }
+
+  add_payments(edit tx, key, after.payments[before.payments.size..])
+  if after.held != before.held { save_held(edit tx, key, after.held) }
+}
+
+fn conflict(refusal: Refusal) -> error.Error {
+  error.conflict(
+    match refusal {
+      :not_kept => "That item is already being exchanged or returned."
+      :not_awaited => "The shop isn't waiting for that item."
+      :already_shipped => "Its replacement has already shipped."
+      :chain_too_long => "That purchase has been exchanged too many times."
+    },
+    code: "{refusal}",
+  )
+}
+
+fn load(edit tx: Tx, chain_id: Int) -> Chain {
+  items =
+    tx.all<Item>("select * from {access.items()} where chain_id = {chain_id} order by position")
+  payments = payments_of(edit tx, chain_id)
+  Chain.restore(items, payments, held_in(edit tx, chain_id))
+}
+
+pub fn held_in(edit tx: Tx, chain_id: Int) -> Product? {
+  tx.one<Product>("select * from {access.held_exchanges()} where chain_id = {chain_id}")
 }
 
 pub fn payments_of(edit tx: Tx, chain_id: Int) -> List<Payment> {
@@ -56,4 +126,13 @@ fn add_payments(edit tx: Tx, key: ChainKey, payments: [Payment]) {
       values ({key.chain_id}, {payment.position}, {payment.kind}, {payment.amount})
       """)
   }
+}
+
+fn save_held(edit tx: Tx, key: ChainKey, held: Product?) {
+  tx.execute("delete from {access.held_exchanges()} where chain_id = {key.chain_id}")
+  product = held else return
+  tx.execute("""
+    insert into {access.held_exchanges()} (chain_id, customer, sku, price)
+    values ({key.chain_id}, {key.customer}, {product.sku}, {product.price})
+    """)
 }
