@@ -49,6 +49,15 @@ pub Agent is verbs.Caller<Text> {
   }
 }
 
+pub check Warehouse { pub id: Int }
+
+pub Warehouse is verbs.Caller<Text> {
+  checks = ["warehouse"]
+  fn admit(take by: SignedIn<Text>, _given: (), edit _tx: NoDatabase) -> Warehouse {
+    Warehouse { id: account_with_role(by, :warehouse) }
+  }
+}
+
 fn account_with_role(caller: SignedIn<Text>, role: Role) -> Int {
   if caller.role != Int(role) and caller.role != Int(Role.admin) { fail error.forbidden() }
   caller.id.to_int() else panic("sign_in returns an account's id")

@@ -96,5 +96,12 @@ pub Migrations is db.Schema {
           where status in ('awaited', 'owed', 'charged')
         """,
     ),
+    db.step(
+      "add_dispatch",
+      """
+        alter table item add is_dispatched boolean not null default true;
+        create index to_dispatch on item (id) where not is_dispatched
+        """,
+    ),
   ]
 }

@@ -11,6 +11,7 @@ import server/http
 import ./access { Role }
 import ./accounts
 import ./database
+import ./shipments
 import ./exchanges
 import ./purchases
 import ./policy
@@ -20,6 +21,7 @@ fn add_routes(edit router: http.Router<Text>) {
   policy.add_routes(edit router)
   purchases.add_routes(edit router)
   exchanges.add_routes(edit router)
+  shipments.add_routes(edit router)
   router.health("/healthz", () => true)
 }
 

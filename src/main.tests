@@ -4,7 +4,8 @@ import server/db { Schema }
 import server/scenarios { anonymous }
 import server/test_db
 import ./shop {
-  admin, buy, exchange, fake_keys, hire, ledger, purchase, set_policy, statuses, swap_early,
+  admin, buy, columns, last_item, exchange, fake_keys, hire, ledger, purchase, set_policy, statuses,
+  swap_early,
 }
 
 with scenarios
@@ -103,5 +104,19 @@ test "agents who act at once can't pass the limit, or replace an item twice" {
       and answers.count(status => status == 409) == 4
     expect coats.count(coat => statuses(coat) == "coat owed, coat-l kept") == 2
     expect coats.count(coat => statuses(coat) == "coat awaited") == 2
+  })
+}
+
+test "the warehouse dispatches a replacement once, and only then can it be exchanged" {
+  with_server(() => {
+    packer = hire("warehouse")
+    large = last_item(exchange(buy("ann", "coat", 300), "coat-l", 300))
+    _ = exchange(buy("ann", "boots", 300), "boots-l", 300)
+    expect columns(packer.get("/shipments"), "items", "customer", "sku") == "ann coat-l"
+    expect exchange(large, "coat-xl", 300).text_at("code") == "not_dispatched"
+    expect packer.post("/items/{large.id}/dispatch", "").status() == 204
+    expect packer.post("/items/{large.id}/dispatch", "").text_at("code") == "already_dispatched"
+    expect packer.get("/shipments").int_at("items.size") == 0
+    expect exchange(large, "coat-xl", 300).status() == 200
   })
 }

@@ -71,6 +71,7 @@ pub data ItemView is Json, Row {
   sku: Text,
   price: Money,
   slip: Text,
+  is_dispatched: Bool,
   status: Status,
   due_at: Moment?,
   authorized_by: Int?,

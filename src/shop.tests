@@ -62,10 +62,11 @@ pub fn exchange(item: Sent, sku: Str, price: Int) -> Reply {
     .post("/items/{item.id}/exchange", json.object().put("sku", sku).put("price", price).finish())
 }
 
-// An exchange that has to ship early. Returns the replacement.
+// An exchange that has to ship early. Returns the replacement, once it has been dispatched.
 pub fn swap_early(item: Sent, sku: Str, price: Int) -> Sent {
   replacement = last_item(exchange(item, sku, price))
   expect replacement.id != item.id
+  expect admin().post("/items/{replacement.id}/dispatch", "").status() == 204
   replacement
 }
 

@@ -22,7 +22,14 @@ fn is_customer_id(text: Str) -> Bool {
 pub data Sale { customer: CustomerId, order_line: Reference, payment_reference: Reference }
 
 pub data ChainKey is Row { chain_id: Int, customer: Text }
-pub data StoredItem is Row { id: Int, key: ChainKey, position: Size, price: Price }
+
+pub data StoredItem is Row {
+  id: Int,
+  key: ChainKey,
+  position: Size,
+  price: Price,
+  is_dispatched: Bool,
+}
 
 pub fn find_item(edit tx: Tx, id: Int) -> StoredItem {
   error.found(tx.find<StoredItem>(access.items(), id))
@@ -111,11 +118,13 @@ pub fn payments_of(edit tx: Tx, chain_id: Int) -> List<Payment> {
 
 // A slip is random, so that a mistyped one matches nothing, and not another customer's item.
 fn add_item(edit tx: Tx, key: ChainKey, position: Int, item: Item) {
+  is_purchase = position == 0
   slip = codec.hex(Random.bytes(8)).upper_ascii()
   tx.execute("""
-    insert into {access.items()} (chain_id, customer, position, sku, price, status, due_at, slip)
+    insert into {access.items()}
+      (chain_id, customer, position, sku, price, status, due_at, slip, is_dispatched)
     values ({key.chain_id}, {key.customer}, {position}, {item.product.sku}, {item.product.price},
-      {item.status}, {item.due_at}, {slip})
+      {item.status}, {item.due_at}, {slip}, {is_purchase})
     """)
 }
 
