@@ -103,5 +103,12 @@ pub Migrations is db.Schema {
         create index to_dispatch on item (id) where not is_dispatched
         """,
     ),
+    db.step(
+      "index_open_items",
+      """
+        create index open_by_sku on item (sku, customer, id)
+          where status in ('awaited', 'owed', 'charged')
+        """,
+    ),
   ]
 }

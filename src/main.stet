@@ -11,6 +11,7 @@ import server/http
 import ./access { Role }
 import ./accounts
 import ./database
+import ./owed
 import ./shipments
 import ./exchanges
 import ./purchases
@@ -22,6 +23,7 @@ fn add_routes(edit router: http.Router<Text>) {
   purchases.add_routes(edit router)
   exchanges.add_routes(edit router)
   shipments.add_routes(edit router)
+  owed.add_routes(edit router)
   router.health("/healthz", () => true)
 }
 

@@ -120,3 +120,22 @@ test "the warehouse dispatches a replacement once, and only then can it be excha
     expect exchange(large, "coat-xl", 300).status() == 200
   })
 }
+
+// ## What's owed
+
+test "each customer's list has what they still have to send back" {
+  with_server(() => {
+    _ = swap_early(swap_early(buy("ann", "jacket-m", 100), "jacket-l", 110), "jacket-l-red", 120)
+    _ = admin().post("/items/{buy("ann", "hat", 20).id}/return", "")
+    _ = swap_early(buy("bo", "hat", 20), "cap", 20)
+
+    whole = admin().get("/customers/ann/owed")
+    expect columns(whole, "items", "sku", "status") == "jacket-m owed, jacket-l owed, hat awaited"
+    first = admin().get("/customers/ann/owed?limit=1")
+    expect first.json_at("unreturned") == "210.00" and first.int_at("items.size") == 1
+    expect admin().get("/customers/ann/owed?after={first.text_at("next")}").int_at("items.size")
+      == 2
+    expect columns(admin().get("/owed?sku=hat"), "items", "customer", "sku") == "ann hat, bo hat"
+    expect admin().get("/customers/nobody/owed").status() == 404
+  })
+}
