@@ -1,0 +1,57 @@
+// Decides which obligation an arrival settles. Slips are often wrong, so the goods have to fit, and
+// the slip only says whose they are and helps to choose among items of the same kind.
+import sql { Row }
+import ./chain { Status }
+import ./money { Price }
+
+pub data Candidate is Row {
+  id: Int,
+  customer: Text,
+  sku: Text,
+  price: Price,
+  status: Status,
+  due_at: Moment?,
+}
+
+// `slip_item` is the id of the item whose slip came with the goods.
+pub data Clues { customer: Text, sku: Text, slip_item: Int? }
+
+spec fn could_be(item: Candidate, clues: Clues) -> Bool {
+  item.customer == clues.customer and item.sku == clues.sku and item.status is not :kept | :returned
+}
+
+pub fn choose(candidates: [Candidate], clues: Clues) -> Candidate? {
+  claim (result is not none) == candidates.any(item => could_be(item, clues))
+  claim if result is some(chosen) { candidates.has(chosen) and could_be(chosen, clues) }
+
+  fitting = candidates.filter(item => item.fits(clues))
+  named = fitting.first_where(item => clues.slip_item == item.id) else return most_urgent(fitting)
+
+  // Nobody should be charged for one item because they sent it back under its twin's slip.
+  most_urgent(fitting.filter(item => item.is_earlier_twin_of(named))) else named
+}
+
+fn Candidate.fits(self, clues: Clues) -> Bool {
+  @customer == clues.customer and @sku == clues.sku and @status is :awaited | :owed | :charged
+}
+
+fn Candidate.is_earlier_twin_of(self, other: Candidate) -> Bool {
+  @status is :owed
+    and other.status is :owed
+    and @price == other.price
+    and @due_at is some(mine)
+    and other.due_at is some(theirs)
+    and mine < theirs
+}
+
+fn most_urgent(items: [Candidate]) -> Candidate? {
+  // Only awaited items lack a deadline, so those tie on it and go by age.
+  items.min_by(item => (rank(item.status), item.due_at else Moment.epoch(), item.id))
+}
+
+// Preventing a charge comes before reversing one.
+table rank(status: Status) -> Int {
+  :owed                          => 0
+  :charged                       => 1
+  :awaited or :kept or :returned => 2
+}

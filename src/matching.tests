@@ -1,0 +1,34 @@
+fn hat(id: Int, status: Status, due_day: Int = 0, price: Price = 20) -> Candidate {
+  due_at = if status is :awaited | :kept { none } else { some(Moment.epoch() + 24h * due_day) }
+  Candidate { id, customer: "ann", sku: "hat", price, status, due_at }
+}
+
+fn choice(candidates: [Candidate], slip_item: Int?) -> Int? {
+  choose(candidates, Clues { customer: "ann", sku: "hat", slip_item })?.id
+}
+
+test "the goods count for more than the slip" {
+  coat = Candidate { ..hat(1, :owed), sku: "coat" }
+  expect choice([coat, hat(2, :owed)], 1) == 2
+  expect choice([coat], 1) is none and choice([], 1) is none
+}
+
+test "only the customer's own open items are matched" {
+  expect choice([Candidate { ..hat(1, :owed), customer: "bo" }], 1) is none
+  expect choice([hat(1, :returned), hat(2, :kept)], 1) is none
+}
+
+test "with no help from the slip, the most urgent item is chosen" {
+  expect choice([hat(1, :awaited), hat(2, :charged), hat(3, :owed, 9), hat(4, :owed, 8)], none) == 4
+  expect choice([hat(1, :awaited), hat(2, :charged)], 7) == 2
+  expect choice([hat(2, :owed), hat(1, :owed)], none) == 1
+}
+
+test "a slip that fits is believed, unless an identical item is due sooner" {
+  expect choice([hat(1, :owed, 5), hat(2, :charged)], 2) == 2
+  expect choice([hat(1, :owed, 5), hat(2, :awaited)], 2) == 2
+  expect choice([hat(1, :charged), hat(2, :owed, 5)], 2) == 2
+  expect choice([hat(1, :owed, 5), hat(2, :owed, 5)], 2) == 2
+  expect choice([hat(1, :owed, 4, price: 10), hat(2, :owed, 5)], 2) == 2
+  expect choice([hat(1, :owed, 4), hat(2, :owed, 5)], 2) == 1
+}
