@@ -115,3 +115,13 @@ pub type HeldExchanges {}
 HeldExchanges is tables.Shared { name = "held_exchange" }
 
 pub fn held_exchanges() -> sql.Writable<HeldExchanges, sql.Everyone> { HeldExchanges.rows() }
+
+pub type Arrivals {}
+Arrivals is tables.Shared { name = "arrival" }
+
+pub Arrivals is row_ids.Table {
+  Key = Int
+  fn column() -> row_ids.Column { Arrivals.whole().ids_in("id") }
+}
+
+pub fn arrivals() -> sql.Writable<Arrivals, sql.Everyone> { Arrivals.rows() }

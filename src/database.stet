@@ -110,5 +110,21 @@ pub Migrations is db.Schema {
           where status in ('awaited', 'owed', 'charged')
         """,
     ),
+    db.step(
+      "create_arrival",
+      """
+        create table arrival (
+          id bigserial primary key,
+          sku text not null,
+          slip text,
+          sender text,
+          recorded_by bigint not null references account,
+          recorded_at timestamptz not null default now(),
+          status text not null,
+          item_id bigint unique references item,
+          check ((status = 'matched') = (item_id is not null)));
+        create index arrival_by_status on arrival (status, id)
+        """,
+    ),
   ]
 }

@@ -11,6 +11,7 @@ import server/http
 import ./access { Role }
 import ./accounts
 import ./database
+import ./arrivals
 import ./owed
 import ./shipments
 import ./exchanges
@@ -24,6 +25,7 @@ fn add_routes(edit router: http.Router<Text>) {
   exchanges.add_routes(edit router)
   shipments.add_routes(edit router)
   owed.add_routes(edit router)
+  arrivals.add_routes(edit router)
   router.health("/healthz", () => true)
 }
 

@@ -4,8 +4,8 @@ import server/db { Schema }
 import server/scenarios { anonymous }
 import server/test_db
 import ./shop {
-  admin, buy, columns, last_item, exchange, fake_keys, hire, ledger, purchase, set_policy, statuses,
-  swap_early,
+  admin, arrive, send_back, buy, columns, last_item, exchange, fake_keys, hire, ledger, purchase,
+  set_policy, statuses, swap_early,
 }
 
 with scenarios
@@ -137,5 +137,55 @@ test "each customer's list has what they still have to send back" {
       == 2
     expect columns(admin().get("/owed?sku=hat"), "items", "customer", "sku") == "ann hat, bo hat"
     expect admin().get("/customers/nobody/owed").status() == 404
+  })
+}
+
+// ## Arrivals
+
+test "two jackets come back under each other's slips" {
+  with_server(() => {
+    medium = buy("ann", "jacket-m", 100)
+    large = swap_early(medium, "jacket-l", 100)
+    _ = swap_early(large, "jacket-l-red", 70)
+    expect arrive("jacket-l", medium.slip).int_at("item_id") == large.id
+    expect statuses(medium) == "jacket-m owed, jacket-l returned, jacket-l-red kept"
+    expect ledger(medium) == "purchase 100.00"
+    expect arrive("jacket-m", " {large.slip.lower_ascii()}").int_at("item_id") == medium.id
+    expect ledger(medium) == "purchase 100.00, refund 30.00"
+  })
+}
+
+test "the sender counts for more than the slip, and without either nothing is guessed" {
+  with_server(() => {
+    (anns, bos) = (buy("ann", "hat", 20), buy("bo", "hat", 20))
+    for hat in [anns, bos] { _ = swap_early(hat, "cap", 20) }
+    expect arrive("hat", none).text_at("status") == "unmatched"
+    expect arrive("hat", "smudged").text_at("status") == "unmatched"
+    expect arrive("brick", anns.slip).text_at("status") == "unmatched"
+    expect arrive("hat", anns.slip, sender: "bo").int_at("item_id") == bos.id
+    expect arrive("hat", anns.slip, sender: "bo").text_at("status") == "unmatched"
+    expect arrive("hat", none, sender: "ann").int_at("item_id") == anns.id
+    expect admin().get("/arrivals?status=unmatched").int_at("items.size") == 4
+  })
+}
+
+test "an item that's scanned several times at once is refunded once" {
+  with_server(() => {
+    hat = buy("ann", "hat", 20)
+    _ = admin().post("/items/{hat.id}/return", "")
+    outcomes = tasks.map_index(3, _ => arrive("hat", hat.slip).text_at("status"))
+    expect outcomes.sorted() == ["matched", "unmatched", "unmatched"]
+    expect ledger(hat) == "purchase 20.00, refund 20.00"
+  })
+}
+
+test "a scan that's retried after a lost reply doesn't settle a second item" {
+  with_server(() => {
+    hat = buy("ann", "hat", 20)
+    _ = swap_early(swap_early(hat, "hat", 20), "hat", 20)
+    expect admin().post("/arrivals", `{"sku":"hat","sender":"ann"}`).status() == 400
+    _ = simulate(only: [:lost_reply], () => arrive("hat", hat.slip, key: "scan"))
+    expect arrive("hat", hat.slip, key: "scan").int_at("item_id") == hat.id
+    expect statuses(hat) == "hat returned, hat owed, hat kept"
   })
 }

@@ -1,5 +1,5 @@
 // Helpers for scenes, which run the real server beside an empty database on a simulated clock.
-import json
+import json { Json }
 import keys { FakeKeys }
 import uuid
 import server/scenarios { Reply, TestClient, as_user }
@@ -68,6 +68,17 @@ pub fn swap_early(item: Sent, sku: Str, price: Int) -> Sent {
   expect replacement.id != item.id
   expect admin().post("/items/{replacement.id}/dispatch", "").status() == 204
   replacement
+}
+
+data Scan is Json { sku: Text, slip: Text?, sender: Text? }
+
+pub fn arrive(sku: Str, slip: Str?, sender: Str? = none, key: Str? = none) -> Reply {
+  clerk = admin().with_header("idempotency-key", key else unique_text())
+  clerk.post("/arrivals", json.encode(Scan { sku, slip, sender }))
+}
+
+pub fn send_back(item: Sent) {
+  expect arrive(item.sku, item.slip).int_at("item_id") == item.id
 }
 
 // Shows two fields of each entry of a list, as in "purchase 100.00, refund 20.00".
