@@ -1,4 +1,6 @@
 // The warehouse records each item that turns up, and it's matched to an obligation if one fits.
+// Agents work through the rest.
+import error
 import json { Json }
 import sql { Row }
 import server/db { Page, Tx }
@@ -6,7 +8,7 @@ import server/http { Created, SignedIn }
 import server/row
 import server/row_ids { Id }
 import server/verbs { Verbs }
-import ./access { Arrivals, Paging, Warehouse }
+import ./access { Agent, Arrivals, Paging, Warehouse }
 import ./chain { Sku }
 import ./matching { Candidate, Clues }
 import ./owed
@@ -16,9 +18,11 @@ pub fn add_routes(edit router: http.Router<Text>) {
   // Only its key tells a retry from a second, identical item.
   router.change("POST /arrivals", record, key: :required)
   router.read("GET /arrivals", list)
+  router.change("POST /arrivals/:id/match", match_by_hand)
+  router.change("POST /arrivals/:id/dismiss", dismiss)
 }
 
-type Outcome = matched | unmatched
+type Outcome = matched | unmatched | dismissed
 Outcome is Json
 Outcome is Row
 
@@ -34,6 +38,7 @@ data Arrival is Json, Row {
   recorded_at: Moment,
   status: Outcome,
   item_id: Int?,
+  resolved_by: Int?,
 }
 
 fn record(clerk: Warehouse, edit tx: Tx, scan: Scan) -> Created<Arrival> {
@@ -62,6 +67,34 @@ fn item_with_slip(edit tx: Tx, typed: Str) -> Candidate? {
 fn receive(edit tx: Tx, item_id: Int) {
   item = store.find_item(edit tx, item_id)
   store.update(edit tx, item.key, (edit chain) => chain.receive(item.position))
+}
+
+data Match is Json { item_id: Int }
+
+// The SKUs may differ, since the goods may have been mislabeled or misread.
+fn match_by_hand(agent: Agent, edit tx: Tx, id: Int, chosen: Match) -> Arrival {
+  arrival = find_unmatched(edit tx, id)
+  receive(edit tx, chosen.item_id)
+  matched = Arrival { ..arrival, status: :matched, item_id: chosen.item_id, resolved_by: agent.id }
+  tx.save(access.arrivals(), arrival, matched)
+  matched
+}
+
+fn dismiss(agent: Agent, edit tx: Tx, id: Int) -> Arrival {
+  arrival = find_unmatched(edit tx, id)
+  dismissed = Arrival { ..arrival, status: :dismissed, resolved_by: agent.id }
+  tx.save(access.arrivals(), arrival, dismissed)
+  dismissed
+}
+
+// One that was dismissed counts, since its owner may yet turn up.
+fn find_unmatched(edit tx: Tx, id: Int) -> Arrival {
+  arrival = error.found(tx.find<Arrival>(access.arrivals(), id))
+  if arrival.status is :matched {
+    fail error.conflict("That arrival has already been matched.", code: "already_matched")
+  }
+
+  arrival
 }
 
 data Filter is http.Query { status: Outcome? }

@@ -126,5 +126,6 @@ pub Migrations is db.Schema {
         create index arrival_by_status on arrival (status, id)
         """,
     ),
+    db.step("add_resolver", "alter table arrival add resolved_by bigint references account"),
   ]
 }

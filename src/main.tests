@@ -4,8 +4,8 @@ import server/db { Schema }
 import server/scenarios { anonymous }
 import server/test_db
 import ./shop {
-  admin, arrive, send_back, buy, columns, last_item, exchange, fake_keys, hire, ledger, purchase,
-  set_policy, statuses, swap_early,
+  admin, arrive, match_by_hand, send_back, buy, columns, last_item, exchange, fake_keys, hire,
+  ledger, purchase, set_policy, statuses, swap_early,
 }
 
 with scenarios
@@ -187,5 +187,29 @@ test "a scan that's retried after a lost reply doesn't settle a second item" {
     _ = simulate(only: [:lost_reply], () => arrive("hat", hat.slip, key: "scan"))
     expect arrive("hat", hat.slip, key: "scan").int_at("item_id") == hat.id
     expect statuses(hat) == "hat returned, hat owed, hat kept"
+  })
+}
+
+test "an agent dismisses an unmatched arrival, or matches it to an item that's expected" {
+  with_server(() => {
+    (hat, id) = (buy("ann", "hat", 20), arrive("unlabeled", none).int_at("id"))
+    expect match_by_hand(id, hat).text_at("code") == "not_awaited"
+    expect admin().post("/arrivals/{id}/dismiss", "").text_at("status") == "dismissed"
+    expect admin().get("/arrivals?status=unmatched").int_at("items.size") == 0
+
+    _ = admin().post("/items/{hat.id}/return", "")
+    expect match_by_hand(id, hat).int_at("item_id") == hat.id
+    expect ledger(hat) == "purchase 20.00, refund 20.00"
+    expect admin().post("/arrivals/{id}/dismiss", "").text_at("code") == "already_matched"
+  })
+}
+
+test "two agents can't use one arrival for two items" {
+  with_server(() => {
+    hats = [buy("ann", "hat", 20), buy("bo", "hat", 20)]
+    for hat in hats { _ = swap_early(hat, "cap", 20) }
+    id = arrive("hat", none).int_at("id")
+    expect tasks.map_index(2, i => match_by_hand(id, hats[i]).status()).sorted() == [200, 409]
+    expect admin().get("/owed").int_at("items.size") == 1
   })
 }

@@ -81,6 +81,10 @@ pub fn send_back(item: Sent) {
   expect arrive(item.sku, item.slip).int_at("item_id") == item.id
 }
 
+pub fn match_by_hand(arrival_id: Int, item: Sent) -> Reply {
+  admin().post("/arrivals/{arrival_id}/match", json.object().put("item_id", item.id).finish())
+}
+
 // Shows two fields of each entry of a list, as in "purchase 100.00, refund 20.00".
 pub fn columns(reply: Reply, list: Str, first: Str, second: Str) -> Text {
   List
