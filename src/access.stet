@@ -7,6 +7,7 @@ import keys
 import sql { Row }
 import server/auth
 import server/http { SignedIn, Staff }
+import server/jobs_sql
 import server/owned
 import server/row_ids
 import server/tables
@@ -105,6 +106,10 @@ pub Items is row_ids.Table {
 }
 
 pub fn items() -> sql.Writable<Items, sql.Everyone> { Items.rows() }
+
+pub fn deadlines() -> jobs_sql.Times<Items, tables.Nobody> {
+  jobs_sql.times(Items.whole(), "charge_at", key: "id")
+}
 
 pub type Payments {}
 Payments is tables.Shared { name = "payment" }

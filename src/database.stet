@@ -127,5 +127,13 @@ pub Migrations is db.Schema {
         """,
     ),
     db.step("add_resolver", "alter table arrival add resolved_by bigint references account"),
+    db.step(
+      "add_charge_time",
+      """
+        alter table item add charge_at timestamptz
+          generated always as (case when status = 'owed' then due_at end) stored;
+        create index to_charge on item (charge_at, id) where charge_at is not null
+        """,
+    ),
   ]
 }

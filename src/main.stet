@@ -12,6 +12,7 @@ import ./access { Role }
 import ./accounts
 import ./database
 import ./arrivals
+import ./overdue
 import ./owed
 import ./shipments
 import ./exchanges
@@ -26,6 +27,7 @@ fn add_routes(edit router: http.Router<Text>) {
   shipments.add_routes(edit router)
   owed.add_routes(edit router)
   arrivals.add_routes(edit router)
+  router.background(overdue.run)
   router.health("/healthz", () => true)
 }
 

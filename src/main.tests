@@ -1,11 +1,11 @@
 // These tests call the real server over HTTP.
 import tasks
 import server/db { Schema }
-import server/scenarios { anonymous }
+import server/scenarios { anonymous, becomes_true, day, kill, start, wait }
 import server/test_db
 import ./shop {
-  admin, arrive, match_by_hand, send_back, buy, columns, last_item, exchange, fake_keys, hire,
-  ledger, purchase, set_policy, statuses, swap_early,
+  admin, arrive, let_pass, match_by_hand, send_back, buy, columns, last_item, exchange, fake_keys,
+  hire, ledger, purchase, set_policy, statuses, swap_early,
 }
 
 with scenarios
@@ -211,5 +211,49 @@ test "two agents can't use one arrival for two items" {
     id = arrive("hat", none).int_at("id")
     expect tasks.map_index(2, i => match_by_hand(id, hats[i]).status()).sorted() == [200, 409]
     expect admin().get("/owed").int_at("items.size") == 1
+  })
+}
+
+// ## Overdue items
+
+test "an item is charged once at its deadline, and its late arrival reverses that" {
+  with_server(() => {
+    (coat, hat) = (buy("ann", "coat", 400), buy("ann", "hat", 20))
+    _ = (swap_early(coat, "coat-l", 400), swap_early(hat, "cap", 20))
+    send_back(hat)
+    _ = set_policy(500, days: 1)  // This doesn't move a deadline that's already set.
+    let_pass(day * 30 - 1m)
+    expect ledger(coat) == "purchase 400.00"
+    wait(1m)
+    expect ledger(coat) == "purchase 400.00, overdue_charge 400.00"
+
+    let_pass(day * 3650)
+    expect columns(admin().get("/customers/ann/owed"), "items", "sku", "status") == "coat charged"
+    expect exchange(buy("ann", "bag", 101), "bag-l", 101).text_at("held.sku") == "bag-l"
+    send_back(coat)
+    expect ledger(coat) == "purchase 400.00, overdue_charge 400.00, overdue_reversal 400.00"
+    expect ledger(hat) == "purchase 20.00"
+  })
+}
+
+test "whatever fails at the deadline, only the missing item is paid for, and only once" {
+  set_time_limit(5m)
+  with_server(() => {
+    (coat, hat) = (buy("ann", "coat", 400), buy("ann", "hat", 20))
+    _ = (swap_early(coat, "coat-l", 400), swap_early(hat, "cap", 20))
+    let_pass(day * 30 - 6s)
+    simulate(() => {
+      wait(1s)
+      _ = arrive("hat", hat.slip, key: "scan")
+      wait(1s)
+    })
+
+    expect arrive("hat", hat.slip, key: "scan").int_at("item_id") == hat.id
+    expect becomes_true(5m, () => statuses(coat) == "coat charged, coat-l kept")
+    expect ledger(coat) == "purchase 400.00, overdue_charge 400.00"
+
+    // The scan races the job, so the hat is either never charged, or charged and reversed.
+    expect ledger(hat).trim_suffix(", overdue_charge 20.00, overdue_reversal 20.00")
+      == "purchase 20.00"
   })
 }

@@ -2,7 +2,7 @@
 import json { Json }
 import keys { FakeKeys }
 import uuid
-import server/scenarios { Reply, TestClient, as_user }
+import server/scenarios { Reply, TestClient, as_user, kill, start, wait }
 
 const admin_token: Str = "the admin's token for tests"
 
@@ -83,6 +83,14 @@ pub fn send_back(item: Sent) {
 
 pub fn match_by_hand(arrival_id: Int, item: Sent) -> Reply {
   admin().post("/arrivals/{arrival_id}/match", json.object().put("item_id", item.id).finish())
+}
+
+// Time passes quickest while the server is off. Its jobs then get five seconds to catch up.
+pub fn let_pass(time: Duration) {
+  kill()
+  wait(time)
+  start([])
+  wait(5s)
 }
 
 // Shows two fields of each entry of a list, as in "purchase 100.00, refund 20.00".
