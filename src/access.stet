@@ -121,6 +121,10 @@ HeldExchanges is tables.Shared { name = "held_exchange" }
 
 pub fn held_exchanges() -> sql.Writable<HeldExchanges, sql.Everyone> { HeldExchanges.rows() }
 
+pub fn rechecks() -> jobs_sql.Times<HeldExchanges, tables.Nobody> {
+  jobs_sql.times(HeldExchanges.whole(), "recheck_at", key: "id")
+}
+
 pub type Arrivals {}
 Arrivals is tables.Shared { name = "arrival" }
 

@@ -10,6 +10,7 @@ import server/row_ids { Id }
 import server/verbs { Verbs }
 import ./access { Agent, Arrivals, Paging, Warehouse }
 import ./chain { Sku }
+import ./held
 import ./matching { Candidate, Clues }
 import ./owed
 import ./store { CustomerId, Reference }
@@ -67,6 +68,7 @@ fn item_with_slip(edit tx: Tx, typed: Str) -> Candidate? {
 fn receive(edit tx: Tx, item_id: Int) {
   item = store.find_item(edit tx, item_id)
   store.update(edit tx, item.key, (edit chain) => chain.receive(item.position))
+  held.release_for(edit tx, item.key.customer)
 }
 
 data Match is Json { item_id: Int }

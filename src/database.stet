@@ -135,5 +135,12 @@ pub Migrations is db.Schema {
         create index to_charge on item (charge_at, id) where charge_at is not null
         """,
     ),
+    db.step(
+      "add_recheck_time",
+      """
+        alter table held_exchange add recheck_at timestamptz;
+        create index to_recheck on held_exchange (recheck_at, id) where recheck_at is not null
+        """,
+    ),
   ]
 }

@@ -12,6 +12,7 @@ import ./access { Role }
 import ./accounts
 import ./database
 import ./arrivals
+import ./held
 import ./overdue
 import ./owed
 import ./shipments
@@ -28,6 +29,7 @@ fn add_routes(edit router: http.Router<Text>) {
   owed.add_routes(edit router)
   arrivals.add_routes(edit router)
   router.background(overdue.run)
+  router.background(held.run_rechecks)
   router.health("/healthz", () => true)
 }
 

@@ -257,3 +257,34 @@ test "whatever fails at the deadline, only the missing item is paid for, and onl
       == "purchase 20.00"
   })
 }
+
+// ## Held replacements
+
+test "an arrival makes room for held replacements, oldest first" {
+  with_server(() => {
+    _ = swap_early(buy("ann", "bag", 200), "new", 200)
+    coat = buy("ann", "coat", 300)
+    _ = swap_early(coat, "new", 300)
+    items = [301, 200, 200, 100].map(price => buy("ann", "old", price))
+    for i in [0, 2, 1, 3] { _ = exchange(items[i], "new", 250) }
+    send_back(coat)
+    expect items.map(item => statuses(item))
+      == ["old awaited", "old awaited", "old owed, new kept", "old owed, new kept"]
+    expect ledger(items[2]) == "purchase 200.00, extra_charge 50.00"
+
+    send_back(items[0])
+    expect statuses(items[0]) == "old returned, new kept"
+    expect admin().get("/customers/ann/owed").json_at("unreturned") == "500.00"
+  })
+}
+
+test "a higher limit ships what now fits" {
+  with_server(() => {
+    coats = ["ann", "ann", "bo"].map(customer => buy(customer, "old", 600))
+    for coat in coats { _ = exchange(coat, "new", 600) }
+    _ = set_policy(1000)
+    wait(5s)
+    expect coats.map(coat => statuses(coat))
+      == ["old owed, new kept", "old awaited", "old owed, new kept"]
+  })
+}

@@ -4,7 +4,6 @@ import json { Json }
 import sql
 import server/db { Page, Tx }
 import server/http { SignedIn }
-import server/row
 import server/verbs { Verbs }
 import ./access { Items, Paging }
 import ./money { Money }
@@ -35,9 +34,8 @@ fn owed_by_customer(_: SignedIn<Text>, edit tx: Tx, customer: Str, paging: Pagin
   )
 
   page = tx.page<ItemView>(open_items().where("customer = {customer}"), "id", paging.page())
-  unreturned = tx.one<Money>("select coalesce(sum(price), 0) from {store.unreturned(customer)}")
   Statement {
-    unreturned: row.required(unreturned),
+    unreturned: store.unreturned_value(edit tx, customer),
     unreturned_limit: policy.current(edit tx).unreturned_limit,
     items: page.items,
     next: page.next,

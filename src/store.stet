@@ -48,8 +48,12 @@ pub fn terms_for(edit tx: Tx, key: ChainKey) -> Terms {
   }
 }
 
+pub fn unreturned_value(edit tx: Tx, customer: Str) -> Money {
+  row.required(tx.one<Money>("select coalesce(sum(price), 0) from {unreturned(customer)}"))
+}
+
 // The items that count toward a customer's limit.
-pub fn unreturned(customer: Str) -> sql.Rows<access.Items> {
+fn unreturned(customer: Str) -> sql.Rows<access.Items> {
   access.items().where("customer = {customer} and status in ('owed', 'charged')").read_only()
 }
 
