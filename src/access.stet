@@ -59,6 +59,15 @@ pub Warehouse is verbs.Caller<Text> {
   }
 }
 
+pub check Billing { pub id: Int }
+
+pub Billing is verbs.Caller<Text> {
+  checks = ["billing"]
+  fn admit(take by: SignedIn<Text>, _given: (), edit _tx: NoDatabase) -> Billing {
+    Billing { id: account_with_role(by, :billing) }
+  }
+}
+
 fn account_with_role(caller: SignedIn<Text>, role: Role) -> Int {
   if caller.role != Int(role) and caller.role != Int(Role.admin) { fail error.forbidden() }
   caller.id.to_int() else panic("sign_in returns an account's id")

@@ -142,5 +142,13 @@ pub Migrations is db.Schema {
         create index to_recheck on held_exchange (recheck_at, id) where recheck_at is not null
         """,
     ),
+    db.step(
+      "add_settlement",
+      """
+        alter table payment add is_settled boolean not null default false;
+        update payment set is_settled = true where kind = 'purchase' or amount = 0;
+        create index to_settle on payment (id) where not is_settled
+        """,
+    ),
   ]
 }

@@ -11,6 +11,7 @@ import server/http
 import ./access { Role }
 import ./accounts
 import ./database
+import ./billing
 import ./arrivals
 import ./held
 import ./overdue
@@ -28,6 +29,7 @@ fn add_routes(edit router: http.Router<Text>) {
   shipments.add_routes(edit router)
   owed.add_routes(edit router)
   arrivals.add_routes(edit router)
+  billing.add_routes(edit router)
   router.background(overdue.run)
   router.background(held.run_rechecks)
   router.health("/healthz", () => true)

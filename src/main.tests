@@ -288,3 +288,31 @@ test "a higher limit ships what now fits" {
       == ["old owed, new kept", "old awaited", "old owed, new kept"]
   })
 }
+
+// ## Billing
+
+test "a refund isn't offered to billing until the charge before it has been collected" {
+  with_server(() => {
+    (cashier, gift) = (hire("billing"), buy("ann", "gift", 0))
+    coat = swap_early(gift, "coat", 400)
+    _ = admin().post("/items/{coat.id}/return", "")
+    send_back(coat)
+    let_pass(day * 31)
+
+    due = cashier.get("/payments/due")
+    expect columns(due, "items", "kind", "amount") == "extra_charge 400.00"
+    expect due.text_at("items.0.payment_reference") == "card of ann"
+    charge = due.int_at("items.0.id")
+    expect cashier.post("/payments/{charge + 1}/settle", "").text_at("code") == "out_of_order"
+    for _ in 0..2 {
+      expect cashier.post("/payments/{charge}/settle", "").status() == 204
+    }
+
+    expect columns(cashier.get("/payments/due"), "items", "kind", "amount") == "refund 400.00"
+    expect cashier.post("/payments/{charge + 1}/settle", "").status() == 204
+
+    // The overdue gift costs nothing, so there's nothing to collect.
+    expect statuses(gift) == "gift charged, coat returned"
+    expect cashier.get("/payments/due").int_at("items.size") == 0
+  })
+}

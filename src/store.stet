@@ -134,9 +134,11 @@ fn add_item(edit tx: Tx, key: ChainKey, position: Int, item: Item) {
 
 fn add_payments(edit tx: Tx, key: ChainKey, payments: [Payment]) {
   for payment in payments {
+    // A purchase was paid for at the checkout.
+    is_settled = payment.kind is :purchase or payment.amount == 0
     tx.execute("""
-      insert into {access.payments()} (chain_id, position, kind, amount)
-      values ({key.chain_id}, {payment.position}, {payment.kind}, {payment.amount})
+      insert into {access.payments()} (chain_id, position, kind, amount, is_settled)
+      values ({key.chain_id}, {payment.position}, {payment.kind}, {payment.amount}, {is_settled})
       """)
   }
 }

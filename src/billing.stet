@@ -1,0 +1,54 @@
+// Hands the charges and refunds that have been decided to the shop's billing system.
+import error
+import json { Json }
+import sql { Row }
+import server/db { Page, Tx }
+import server/http { SignedIn }
+import server/verbs { Verbs }
+import ./access { Billing, Paging, Payments }
+import ./chain { Kind }
+import ./money { Money }
+
+pub fn add_routes(edit router: http.Router<Text>) {
+  router.read("GET /payments/due", list)
+  router.change("POST /payments/:id/settle", settle)
+}
+
+// Each chain's oldest unsettled payment. A refund may depend on any charge before it, so it isn't
+// offered until those have really been collected.
+fn due() -> sql.Rows<Payments> {
+  access.payments().read_only().where("""
+    not is_settled and not exists (
+      select 1 from {access.payments()} earlier
+      where earlier.chain_id = payment.chain_id and earlier.id < payment.id and not earlier.is_settled)
+    """)
+}
+
+data Instruction is Json, Row {
+  id: Int,
+  chain_id: Int,
+  customer: Text,
+  payment_reference: Text,
+  kind: Kind,
+  amount: Money,
+  decided_at: Moment,
+}
+
+fn list(_: SignedIn<Text>, paging: Paging) -> Page<Instruction> {
+  rows: sql.Rows<Instruction> = """
+    select payment.*, chain.customer, chain.payment_reference
+    from {due()} join {access.chains()} on chain.id = payment.chain_id
+    """
+  db.page<Instruction>(rows, "id", paging.page())
+}
+
+fn settle(_: Billing, edit tx: Tx, id: Int) {
+  is_settled =
+    error.found(tx.one<Bool>("select is_settled from {access.payments()} where id = {id}"))
+  if is_settled { return }
+  if tx.one<Int>("select id from {due()} where id = {id}") is none {
+    fail error.conflict("An earlier payment in its chain isn't settled yet.", code: "out_of_order")
+  }
+
+  tx.must_change("update {access.payments()} set is_settled = true where id = {id}")
+}
