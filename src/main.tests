@@ -1,6 +1,8 @@
 // These tests call the real server over HTTP.
 import tasks
-import server/db { Schema }
+import server/access_test { Customer }
+import server/db { Db, Schema }
+import server/request_search
 import server/scenarios { anonymous, becomes_true, day, kill, start, wait }
 import server/test_db
 import ./shop {
@@ -314,5 +316,84 @@ test "a refund isn't offered to billing until the charge before it has been coll
     // The overdue gift costs nothing, so there's nothing to collect.
     expect statuses(gift) == "gift charged, coat returned"
     expect cashier.get("/payments/due").int_at("items.size") == 0
+  })
+}
+
+// ## Every route
+
+const writes: List<(Text, Text, Text)> = [
+  ("admin", "POST", "/accounts"),
+  ("admin", "POST", "/accounts/99/token"),
+  ("admin", "PUT", "/policy"),
+  ("agent", "POST", "/purchases"),
+  ("agent", "POST", "/items/99/exchange"),
+  ("agent", "POST", "/items/99/return"),
+  ("agent", "POST", "/items/99/cancel"),
+  ("agent", "POST", "/arrivals/99/match"),
+  ("agent", "POST", "/arrivals/99/dismiss"),
+  ("warehouse", "POST", "/arrivals"),
+  ("warehouse", "POST", "/items/99/dispatch"),
+  ("billing", "POST", "/payments/99/settle"),
+]
+
+test "each write is for its own role, and for admins" {
+  with_server(() => {
+    for role in Role.all {
+      client = hire(role.name).with_header("idempotency-key", "key")
+      for (allowed, method, path) in writes {
+        reply = if method == "PUT" { client.put(path, `{}`) } else { client.post(path, `{}`) }
+        expect (reply.status() != 403) == (role.name == allowed or role is :admin)
+      }
+    }
+  })
+}
+
+// Passes through every route and status, so that the searches below have examples to start from.
+fn set_up_shop(name: Str) -> Customer {
+  _ = set_policy(500)  // The search may have lowered the limit since the last customer was set up.
+  (coat, hat) = (buy(name, "coat", 400), buy(name, "hat", 20))
+  _ = exchange(swap_early(coat, "coat-l", 450), "coat-xl", 300)
+  _ = admin().post("/items/{hat.id}/return", "")
+  _ = admin().post("/items/{hat.id}/cancel", "")
+  _ = exchange(hat, "cap", 10)
+  _ = match_by_hand(arrive("unlabeled", none).int_at("id"), hat)
+  _ = arrive("brick", coat.slip, sender: name)
+  _ = admin().post("/payments/{admin().get("/payments/due").int_at("items.0.id")}/settle", "")
+  for list in ["owed", "chains"] { _ = admin().get("/customers/{name}/{list}") }
+  cashier = hire("billing")
+  Customer {
+    people: [admin(), cashier],
+    refused: [(cashier, "POST PUT PATCH DELETE /* except /payments/*")],
+  }
+}
+
+test "no route lets a stranger in, or lets billing change anything but payments" {
+  set_time_limit(5m)
+  access_test.run(with_server, set_up_shop, [:shared("/*")])
+}
+
+test "no sequence of requests panics or breaks a rule" (seed: request_search.Seed) {
+  set_time_limit(5m)
+  request_search.run(with_server, seed, set_up_shop)
+}
+
+// ## The database's own rules
+
+fn force_payment(chain_id: Int, kind: Str, amount: Int) {
+  with db.Pool = db.new_pool(), Db = test_db.of_scene() {
+    db.transaction(tx => tx.execute("""
+      insert into {access.payments()} (chain_id, position, kind, amount)
+      values ({chain_id}, 0, {kind}, {amount})
+      """))
+  }
+}
+
+test "the database refuses an excess refund or a second overdue charge" {
+  with_server(() => {
+    id = buy("ann", "hat", 20).chain_id
+    expect force_payment(id, "refund", 21) fails _
+    force_payment(id, "refund", 20)
+    force_payment(id, "overdue_charge", 20)
+    expect force_payment(id, "overdue_charge", 20) fails _
   })
 }
