@@ -130,8 +130,13 @@ HeldExchanges is tables.Shared { name = "held_exchange" }
 
 pub fn held_exchanges() -> sql.Writable<HeldExchanges, sql.Everyone> { HeldExchanges.rows() }
 
-pub fn rechecks() -> jobs_sql.Times<HeldExchanges, tables.Nobody> {
-  jobs_sql.times(HeldExchanges.whole(), "recheck_at", key: "id")
+pub type Rechecks {}
+Rechecks is tables.Shared { name = "recheck" }
+
+pub fn rechecks() -> sql.Writable<Rechecks, sql.Everyone> { Rechecks.rows() }
+
+pub fn recheck_times() -> jobs_sql.Times<Rechecks, tables.Nobody> {
+  jobs_sql.times(Rechecks.whole(), "due_at", key: "customer")
 }
 
 pub type Arrivals {}

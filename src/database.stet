@@ -136,10 +136,10 @@ pub Migrations is db.Schema {
         """,
     ),
     db.step(
-      "add_recheck_time",
+      "create_recheck",
       """
-        alter table held_exchange add recheck_at timestamptz;
-        create index to_recheck on held_exchange (recheck_at, id) where recheck_at is not null
+        create table recheck (customer text primary key, due_at timestamptz not null default now());
+        create index to_recheck on recheck (due_at, customer)
         """,
     ),
     db.step(

@@ -6,6 +6,7 @@ import server/http { SignedIn, Staff }
 import server/row
 import server/verbs { Verbs }
 import ./access
+import ./held
 import ./money { Money }
 
 pub fn add_routes(edit router: http.Router<Text>) {
@@ -25,10 +26,7 @@ pub fn current(edit tx: Tx) -> Policy {
 fn show(_: SignedIn<Text>, edit tx: Tx) -> Policy { current(edit tx) }
 
 fn set(admin: Staff<Text>, edit tx: Tx, new: Policy) -> Policy {
-  if new.unreturned_limit > current(edit tx).unreturned_limit {
-    tx.execute("update {access.held_exchanges()} set recheck_at = now() where recheck_at is null")
-  }
-
+  if new.unreturned_limit > current(edit tx).unreturned_limit { held.recheck_everyone(edit tx) }
   tx.must_change("""
     update {access.policy_for_staff(admin)}
     set unreturned_limit = {new.unreturned_limit}, return_days = {new.return_days} where id = 1

@@ -1,0 +1,140 @@
+#!/usr/bin/env python3
+"""Runs two copies of the built server on one database, with racing staff and the longest chain."""
+import json
+import os
+import subprocess
+import time
+import urllib.error
+import urllib.request
+import uuid
+from concurrent.futures import ThreadPoolExecutor
+from decimal import Decimal
+from pathlib import Path
+
+LOG = Path("servers.log")
+TOKEN = uuid.uuid4().hex
+PORTS = [int(os.environ["PORT"]), int(os.environ["PORT"]) + 1]
+OPENER = urllib.request.build_opener(urllib.request.ProxyHandler({}))
+
+
+def call(method, path, body=None, server=0):
+    """Returns the reply's JSON, and raises unless its status is 2xx."""
+    request = urllib.request.Request(
+        f"http://127.0.0.1:{PORTS[server % 2]}{path}",
+        method=method,
+        data=None if body is None else json.dumps(body).encode(),
+        headers={
+            "authorization": f"Bearer {TOKEN}",
+            "content-type": "application/json",
+            "idempotency-key": uuid.uuid4().hex,
+        },
+    )
+    with OPENER.open(request, timeout=60) as reply:
+        return json.loads(reply.read() or "null", parse_float=Decimal)
+
+
+def wait_until(condition):
+    for _ in range(600):
+        if condition():
+            return
+        time.sleep(0.1)
+    raise TimeoutError
+
+
+def is_up(server):
+    try:
+        return call("GET", "/policy", server=server)
+    except urllib.error.URLError:
+        return False
+
+
+def at_once(action, count):
+    with ThreadPoolExecutor(8) as pool:
+        return list(pool.map(action, range(count)))
+
+
+def set_limit(limit):
+    call("PUT", "/policy", {"unreturned_limit": limit, "return_days": 30})
+
+
+def buy(customer, sku, price):
+    sale = {"customer": customer, "order_line": uuid.uuid4().hex, "payment_reference": "card"}
+    return call("POST", "/purchases", {**sale, "sku": sku, "price": price})["items"][0]
+
+
+def exchange(item, sku, price, server=0):
+    return call("POST", f"/items/{item['id']}/exchange", {"sku": sku, "price": price}, server)
+
+
+def arrive(sku, slip, server=0):
+    assert call("POST", "/arrivals", {"sku": sku, "slip": slip}, server)["status"] == "matched"
+
+
+def unreturned(customer):
+    return call("GET", f"/customers/{customer}/owed")["unreturned"]
+
+
+def net_paid(item):
+    chain = call("GET", f"/chains/{item['chain_id']}")
+    return chain["paid_in"] - chain["refunded"]
+
+
+def racing_staff():
+    set_limit(500)
+    coats = [buy("ann", "coat", 100) for _ in range(24)]
+    chains = at_once(lambda i: exchange(coats[i], "cape", 70, server=i), len(coats))
+    assert sum("held" not in chain for chain in chains) == 5
+    assert unreturned("ann") == 500
+
+    # They all come back at once, under the same slip.
+    at_once(lambda i: arrive("coat", coats[0]["slip"], server=i), len(coats))
+    assert unreturned("ann") == 0
+    assert all(net_paid(coat) == 70 for coat in coats)
+    assert len(call("GET", "/shipments")["items"]) == len(coats)
+
+
+def longest_chain():
+    set_limit(1_000_000_000)
+    items = [buy("bo", "first", 10_000_000)]
+    for number in range(199):
+        items.append(exchange(items[-1], f"{number:0100}", 4_000_000 - number)["items"][-1])
+        call("POST", f"/items/{items[-1]['id']}/dispatch")
+    call("POST", f"/items/{items[-1]['id']}/return")
+    for item in items:
+        arrive(item["sku"], items[0]["slip"])
+    assert net_paid(items[0]) == 0 and unreturned("bo") == 0
+
+
+def many_held_exchanges():
+    set_limit(1000)
+    sofa = buy("cy", "sofa", 1000)
+    exchange(sofa, "couch", 1000)
+    for _ in range(400):
+        assert "held" in exchange(buy("cy", "sock", 5), "glove", 5)
+    arrive("sofa", sofa["slip"])
+    wait_until(lambda: unreturned("cy") == 1000)
+    set_limit(2000)
+    wait_until(lambda: unreturned("cy") == 2000)
+
+
+def main():
+    with LOG.open("a") as log:
+        settings = [{**os.environ, "ADMIN_TOKEN": TOKEN, "PORT": str(port)} for port in PORTS]
+        servers = [subprocess.Popen([os.environ["PROGRAM"]], env=env, stderr=log) for env in settings]
+        try:
+            wait_until(lambda: is_up(0) and is_up(1))
+            racing_staff()
+            longest_chain()
+            many_held_exchanges()
+            assert "deadlock" not in LOG.read_text()
+        except Exception:
+            print(LOG.read_text()[-4000:])
+            raise
+        finally:
+            for server in servers:
+                server.terminate()
+                server.wait()
+
+
+if __name__ == "__main__":
+    main()
