@@ -60,10 +60,24 @@ pub type Chain {
   claim every payment in @payments { fits_its_item(payment, @items) }
   // Only these two send anything on trust, and they keep to the limit.
   claim every method except [exchange, release] { on_trust(@items) <= on_trust(old @items) }
+  // Nothing but a missed deadline gets an item charged.
+  claim every method except [charge_if_overdue] {
+    every position, item in @items {
+      if item.status is :charged { (old @items).get(position) == item }
+    }
+  }
+  // An item keeps its price, and its deadline once it has one. One that's back stays back.
+  claim every method {
+    every position, was in old @items {
+      @items.get(position) is some(item) and carries_on(was, item)
+    }
+  }
   // A payment is final.
   claim every method {
     @payments.size >= (old @payments).size and @payments[..(old @payments).size] == old @payments
   }
+
+// ## The terms that the rules use
 
 spec fn net_paid(payments: [Payment]) -> Money {
   payments.sum(payment => match payment.kind {
@@ -86,6 +100,12 @@ spec fn on_trust(items: [Item]) -> Money {
   } else {
     item.product.price
   })
+}
+
+spec fn carries_on(was: Item, item: Item) -> Bool {
+  item.product == was.product
+    and (was.status is :kept | :awaited or item.due_at == was.due_at)
+    and (was.status is not :returned or item.status is :returned)
 }
 
 // Every item that has been replaced is either back or has a deadline.
@@ -117,6 +137,8 @@ fn fits_its_item(payment: Payment, items: [Item]) -> Bool {
   item = items.get(payment.position) else return false
   payment.kind is not :overdue_charge | :overdue_reversal or payment.amount == item.product.price
 }
+
+// ## Totals
 
 pub fn paid_in(payments: [Payment]) -> Money {
   payments.sum(payment => if payment.kind.is_refund { 0 } else { payment.amount })
@@ -160,6 +182,8 @@ fn value_in_hand(items: [Item]) -> Money {
 
   items.sum(item => if item.status is :returned { 0 } else { item.product.price })
 }
+
+// ## Decisions
 
 pub fn Chain.new(product: Product) -> Chain {
   Chain {
