@@ -16,3 +16,39 @@
 4. No replacement ships early if that would put the customer's unreturned goods over the shop's limit.
 5. One arrival settles at most one item, and no item is settled twice.
 6. Only support agents authorize exchanges, and only warehouse staff record arrivals. An admin may do both.
+
+## Other rules
+**Money**
+- There's one currency, with two decimal places. An exchange with no price is an even swap.
+- When a replacement ships, the customer is charged whatever the chain's payments don't already cover.
+- A refund is kept back for as long as it covers goods that are still owed in that chain.
+- An overdue item is charged at its full price, which may free a refund that was waiting for it.
+- An item that arrives after its deadline, but before it has been charged, isn't charged.
+- There's no time limit on reversing an overdue charge.
+- Billing is never asked to settle a purchase, or a payment of 0.00.
+
+**Shipping**
+- An item's deadline runs from when its replacement is cleared to ship. A new policy doesn't move it.
+- Reaching the limit exactly is allowed. Lowering it recalls nothing that has been cleared to ship.
+- An item whose replacement is held, or that's being returned for a refund, has no deadline and doesn't
+  count toward the limit. It's listed with what the customer owes.
+- A held replacement ships when its original arrives, or when another arrival or a higher limit makes
+  room. Among those held, the oldest that fits goes first.
+- A replacement can't be exchanged or returned until it has been dispatched.
+
+**Matching**
+- An arrival belongs to its sender if the warehouse names one, and otherwise to its slip's customer.
+  It's matched only to an open item of theirs with the same SKU.
+- The slip's own item is chosen if it fits, unless it's `owed` and so is another of the same price
+  that's due sooner. Failing that, `owed` items come first, then `charged`, then `awaited`, each by
+  deadline and then by age.
+- A slip's case and surrounding spaces are ignored. SKUs and customers' ids have to match exactly.
+- An unmatched arrival stops no deadline, and isn't tried again. An agent may match it to any open
+  item, of any SKU, even after it has been dismissed. A match can't be undone.
+
+**Sizes**
+- An order line is recorded once, so each unit of a larger quantity needs its own `order_line`.
+- A chain has up to 200 items. A price is up to 10,000,000, the limit up to 1,000,000,000, and the time
+  to return an item 1 to 3,650 days.
+- A customer's id is up to 100 ASCII letters, digits, `-` or `_`. A SKU is up to 100 bytes, and an order
+  line, a payment reference or a scanned slip up to 200.

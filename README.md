@@ -1,3 +1,84 @@
 # Exchanges sent in advance
 
 An HTTP service on Postgres for a retailer that ships replacements before the originals come back.
+A *chain* is one purchased item, its replacements and their payments. The service matches what
+arrives at the warehouse to what's owed, decides on charges and refunds, and lists what each customer
+still owes. It moves no money and no parcels itself: billing and the warehouse each work from a list.
+
+## Running it
+
+    stet build
+    export ADMIN_TOKEN=$(openssl rand -hex 16)
+    kit/bin/with-database tmp/main &
+
+That serves http://127.0.0.1:8080 on a development database, and needs Postgres 14 or later to be
+installed. For a database of your own, set `DATABASE_URL`. Several copies can share one. `HOST` and
+`PORT` say where to listen, and `HOSTS` lists the names that the server answers to.
+
+Once it's ready, Ann swaps a jacket twice, and the first comes back with no slip:
+
+    api() { curl -s -w '\n' "127.0.0.1:8080$@" -H "Authorization: Bearer $ADMIN_TOKEN"; }
+    api /purchases --json '{"customer":"ann","order_line":"1001/1","payment_reference":"pay_7","sku":"jacket-m","price":100}'
+    api /items/1/exchange --json '{"sku":"jacket-l"}'
+    api /items/2/dispatch -X POST
+    api /items/2/exchange --json '{"sku":"jacket-l-red","price":120}'
+    api /arrivals --json '{"sku":"jacket-m","sender":"ann"}' -H 'Idempotency-Key: scan-1'
+    api /customers/ann/owed    # jacket-l, worth 100.00
+    api /payments/due          # an extra charge of 20.00
+
+## Routes
+
+Every account may read. An admin may also do what any other role does. `?` marks an optional field.
+
+| Route | Role | What it does |
+|-|-|-|
+| `POST /accounts` `{name, role}` | admin | Adds an `agent`, `warehouse`, `billing` or `admin` account |
+| `POST /accounts/:id/token` | admin | Issues its bearer token, and ends the last one |
+| `GET /policy` | | Shows the terms, which start at 500.00 and 30 days |
+| `PUT /policy` `{unreturned_limit, return_days}` | admin | Changes them |
+| `POST /purchases` `{customer, order_line, payment_reference, sku, price}` | agent | Begins a chain, for one unit |
+| `POST /items/:id/exchange` `{sku, price?}` | agent | Ships a replacement early, or shows it as `held` |
+| `POST /items/:id/return` | agent | Expects the item back for a refund |
+| `POST /items/:id/cancel` | agent | Calls off a return or a held exchange |
+| `GET /chains/:id` | | Shows a chain's items, their return slips and its payments |
+| `GET /customers/:customer/chains` | | Lists a customer's chains |
+| `GET /customers/:customer/owed` | | Lists what they owe, with the total that counts toward the limit |
+| `GET /owed?sku=` | | Lists what everyone owes, by customer |
+| `GET /shipments` | | Lists the replacements to send |
+| `POST /items/:id/dispatch` | warehouse | Takes one off that list |
+| `POST /arrivals` `{sku, slip?, sender?}` | warehouse | Records one item that turned up, and tries to match it |
+| `GET /arrivals?status=` | | Lists arrivals: `matched`, `unmatched` or `dismissed` |
+| `POST /arrivals/:id/match` `{item_id}` | agent | Matches one by hand |
+| `POST /arrivals/:id/dismiss` | agent | Sets one aside |
+| `GET /payments/due` | | Lists the next payment to carry out in each chain |
+| `POST /payments/:id/settle` | billing | Records that it was carried out |
+| `GET /healthz` | | Says whether the server is ready, and needs no token |
+
+An item is `kept`, `awaited` (expected back, with nothing sent in its place), `owed` (its replacement
+shipped early), `charged` (overdue) or `returned`. A `purchase`, `extra_charge` or `overdue_charge` is
+paid by the customer, and a `refund` or `overdue_reversal` is paid to them. Billing should give its
+payment provider a payment's `id` as an idempotency key.
+
+Lists take `limit`, and `after` with the last page's `next`. A write that's repeated within a day
+under the same `Idempotency-Key` header isn't done again, apart from issuing a token, and
+`POST /arrivals` requires one. A refusal is a 409 with a `code`. [NOTES.md](NOTES.md) has the finer rules.
+
+## What's proved, and what isn't
+
+Proved of the decisions in src/chain.stet and src/matching.stet:
+- At no point do a chain's refunds exceed its purchase and charges, and no payment is ever altered.
+- A customer has been charged for all that they keep, and on balance never for more than they have.
+- An item is charged as overdue at most once, for its price, and not before its deadline. That amount
+  is reversed exactly when the item comes back.
+- An exchange ships early exactly when that keeps the customer within the limit, and so does a held
+  one when it's tried again. Adding up their other chains is SQL, and is only tested.
+- An item comes back at most once. Automatic matching picks an open item of the right customer and
+  SKU, and always picks one if it's given one. Which of several it picks is only tested.
+
+Checked at run time: each chain is checked against those rules about its payments when it's loaded
+for a change. Postgres also refuses excess refunds, a second overdue charge or reversal, and a second
+arrival for one item.
+
+Only tested: loading and saving, finding an arrival's customer and candidates, using an arrival only
+once, the jobs that find overdue items and held exchanges, the lists, the order of billing, roles,
+and what happens in races, retries and crashes. test/two_servers.py races two real servers.
