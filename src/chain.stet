@@ -303,10 +303,13 @@ pub fn Chain.receive(edit self, position: Size) {
   }
 
   if @items[position].status is :awaited and @held.take() is some(replacement) {
+    // No payment names the new item's position yet.
+    prove overdue_payments_fit(:kept, @items.size, @payments)
     @items.push(Item { product: replacement })
   }
 
   @items[position].status = :returned
+  prove every at, item in @items { overdue_payments_fit(item.status, at, @payments) }
   square_up(edit @payments, @items, position)
 }
 
@@ -338,6 +341,10 @@ fn Item.is_overdue(self, now: Moment) -> Bool {
 // with the shop for as long as it covers goods that are still owed.
 fn square_up(edit payments: List<Payment>, items: [Item], position: Size) {
   claim 0 <= least_to_pay(items) <= net_paid(payments) <= most_to_pay(items)
+  claim every at, item in items {
+    overdue_payments_fit(item.status, at, payments)
+      == overdue_payments_fit(item.status, at, old payments)
+  }
 
   balance = balance_of(payments)
   shortfall = value_to_pay(items) - balance
