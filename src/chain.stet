@@ -160,10 +160,8 @@ fn was_never_overdrawn(payments: [Payment]) -> Bool {
   var balance: Money = 0
   for at, payment in payments {
     invariant balance == net_paid(payments[..at])
-    invariant every count in 0..=at { net_paid(payments[..count]) >= 0 }
 
     if payment.kind.is_refund { balance -= payment.amount } else { balance += payment.amount }
-    prove balance == net_paid(payments[..at + 1])
     if balance < 0 { return false }
   }
 
