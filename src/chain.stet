@@ -108,6 +108,25 @@ spec fn carries_on(was: Item, item: Item) -> Bool {
     and (was.status is not :returned or item.status is :returned)
 }
 
+spec fn only_status_changes(before: [Item], after: [Item], position: Int, status: Status) -> Bool {
+  after.size == before.size and every at, was in before {
+    after[at] == if at == position { Item { ..was, status } } else { was }
+  }
+}
+
+// The last item is now owed by `due_at`, and the replacement follows it.
+spec fn ships_early(before: [Item], after: [Item], replacement: Product, due_at: Moment) -> Bool {
+  after.size == before.size + 1
+    and is_new(after[before.size], replacement)
+    and every at, was in before {
+      after[at] == if at == before.size - 1 { Item { ..was, status: :owed, due_at } } else { was }
+    }
+}
+
+spec fn is_new(item: Item, product: Product) -> Bool {
+  item.product == product and item.status is :kept and item.due_at is none
+}
+
 // Every item that has been replaced is either back or has a deadline.
 fn has_chain_shape(items: [Item], held: Product?) -> Bool {
   last = items.last() else return false
@@ -184,6 +203,9 @@ fn value_in_hand(items: [Item]) -> Money {
 // ## Decisions
 
 pub fn Chain.new(product: Product) -> Chain {
+  claim result.items == [Item { product, status: :kept, due_at: none }] and result.held is none
+  claim result.payments == [Payment { position: 0, kind: :purchase, amount: product.price }]
+
   Chain {
     items: [Item { product }],
     payments: [Payment { position: 0, kind: :purchase, amount: product.price }],
@@ -201,6 +223,7 @@ pub fn Chain.restore(
   require value_to_pay(items) <= balance_of(payments) <= value_in_hand(items)
   require every position, item in items { overdue_payments_fit(item.status, position, payments) }
   require every payment in payments { fits_its_item(payment, items) }
+  claim result.items == items and result.payments == payments and result.held == held
 
   Chain { items, payments, held }
 }
@@ -218,12 +241,13 @@ pub fn Chain.exchange(edit self, position: Size, replacement: Product, terms: Te
   spec original = (old @items)[position]
   spec with_original = on_trust(old @items) + original.product.price
   claim fails == (original.status is not :kept or (old @items).size == max_items)
-  claim if fails { identical(self, old self) }
+  claim if original.status is not :kept { fails :not_kept }
+  claim if fails { identical(self, old self) } else { position == (old @items).size - 1 }
   claim if succeeds {
     if terms.unreturned_elsewhere + with_original <= terms.limit {
-      @items.size == position + 2 and @items[position + 1].product == replacement
+      ships_early(old @items, @items, replacement, terms.due_at) and @held is none
     } else {
-      @items.size == position + 1 and @held == replacement
+      only_status_changes(old @items, @items, position, :awaited) and @held == replacement
     }
   }
 
@@ -244,10 +268,8 @@ pub fn Chain.release(edit self, terms: Terms) {
   spec with_original = on_trust(old @items) + (old @items)[size - 1].product.price
   claim if old @held is some(waiting)
       and terms.unreturned_elsewhere + with_original <= terms.limit {
-    @items.size == size + 1
-      and @items[size].product == waiting
+    ships_early(old @items, @items, waiting, terms.due_at)
       and @held is none
-      and @items[size - 1].due_at == terms.due_at
       and on_trust(@items) == with_original
   } else {
     identical(self, old self)
@@ -269,6 +291,13 @@ pub fn Chain.release(edit self, terms: Terms) {
 // A return for a refund, which is made when the item arrives.
 pub fn Chain.authorize_return(edit self, position: Size) {
   require position < @items.size
+  claim if (old @items)[position].status is :kept {
+    succeeds and only_status_changes(old @items, @items, position, :awaited)
+  } else {
+    fails :not_kept and @items == old @items
+  }
+
+  claim @payments == old @payments and @held == old @held
 
   if @items[position].status is not :kept { fail Refusal.not_kept }
   @items[position].status = :awaited
@@ -277,6 +306,13 @@ pub fn Chain.authorize_return(edit self, position: Size) {
 // Calls off a return, or an exchange whose replacement is still held.
 pub fn Chain.cancel(edit self, position: Size) {
   require position < @items.size
+  claim match (old @items)[position].status {
+    :awaited => succeeds and only_status_changes(old @items, @items, position, :kept)
+    :owed | :charged => fails :already_shipped
+    :kept | :returned => fails :not_awaited
+  }
+
+  claim if fails { identical(self, old self) } else { @held is none and @payments == old @payments }
 
   match @items[position].status {
     :kept | :returned => fail Refusal.not_awaited
@@ -291,8 +327,13 @@ pub fn Chain.cancel(edit self, position: Size) {
 pub fn Chain.receive(edit self, position: Size) {
   require position < @items.size
   claim fails == ((old @items)[position].status is :kept | :returned)
-  claim if succeeds { @items[position].status is :returned }
+  claim if fails { identical(self, old self) } else { @items[position].status is :returned }
   claim every other, item in old @items { other == position or @items[other] == item }
+  claim if position == (old @items).size - 1 and old @held is some(waiting) {
+    @items.size == position + 2 and is_new(@items[position + 1], waiting) and @held is none
+  } else {
+    @items.size == (old @items).size and @held == old @held
+  }
 
   if @items[position].status is :kept | :returned { fail Refusal.not_awaited }
   if @items[position].status is :charged {
@@ -315,7 +356,7 @@ pub fn Chain.charge_if_overdue(edit self, position: Size, now: Moment) {
   require position < @items.size
   spec before = (old @items)[position]
   claim if before.status is :owed and before.due_at is some(due_at) and due_at <= now {
-    @items[position].status is :charged
+    only_status_changes(old @items, @items, position, :charged) and @held == old @held
   } else {
     identical(self, old self)
   }
