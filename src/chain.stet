@@ -76,6 +76,17 @@ pub type Chain {
   claim every method {
     @payments.size >= (old @payments).size and @payments[..(old @payments).size] == old @payments
   }
+  // No money moves without a cause. With the bounds above, that leaves one choice of payments.
+  claim every method {
+    every at in (old @payments).size..@payments.size {
+      is_called_for(at, @payments, old @items, @items)
+    }
+  }
+  // Overdue goods aside, the customer is never asked to put in more than their newest item costs.
+  claim every method {
+    outlay(@items, @payments)
+      <= max(outlay(old @items, old @payments), @items[@items.size - 1].product.price)
+  }
 
 // ## The terms that the rules use
 
@@ -100,6 +111,30 @@ spec fn on_trust(items: [Item]) -> Money {
   } else {
     item.product.price
   })
+}
+
+// What the customer is out of pocket, apart from the charges that a late arrival would reverse.
+spec fn outlay(items: [Item], payments: [Payment]) -> Money {
+  net_paid(payments)
+    - items.sum(item => if item.status is :charged { item.product.price } else { 0 })
+}
+
+// Whether a change of the items from `before` to `after` calls for the new payment at `at`.
+spec fn is_called_for(at: Int, payments: [Payment], before: [Item], after: [Item]) -> Bool {
+  payment = payments.get(at) else return false
+  was = before.get(payment.position)?.status
+  now = after.get(payment.position)?.status
+  squares_up = at == payments.size - 1 and payment.amount > 0 and was != now
+  match payment.kind {
+    :purchase => false
+    :overdue_charge => was == :owed and now == :charged
+    :overdue_reversal => was == :charged and now == :returned
+    // Only when a replacement ships, and only for what the chain's payments don't already cover.
+    :extra_charge =>
+      squares_up and after.size > before.size and net_paid(payments) == least_to_pay(after)
+    // Whatever covers goods that are still owed is kept back.
+    :refund => squares_up and net_paid(payments) == most_to_pay(after)
+  }
 }
 
 spec fn carries_on(was: Item, item: Item) -> Bool {
@@ -349,7 +384,15 @@ pub fn Chain.receive(edit self, position: Size) {
 
   @items[position].status = :returned
   prove every at, item in @items { overdue_payments_fit(item.status, at, @payments) }
+  prove outlay(@items, @payments) == outlay(old @items, old @payments)
+  prove if @items.size == (old @items).size { least_to_pay(@items) <= net_paid(@payments) }
   square_up(edit @payments, @items, position)
+  prove every at in (old @payments).size..@payments.size {
+    is_called_for(at, @payments, old @items, @items)
+  }
+
+  prove outlay(@items, @payments)
+    <= max(outlay(old @items, old @payments), @items[@items.size - 1].product.price)
 }
 
 pub fn Chain.charge_if_overdue(edit self, position: Size, now: Moment) {
