@@ -20,9 +20,33 @@ spec fn could_be(item: Candidate, clues: Clues) -> Bool {
   item.customer == clues.customer and item.sku == clues.sku and item.status is not :kept | :returned
 }
 
+spec fn is_due_sooner(item: Candidate, other: Candidate) -> Bool {
+  item.due_at is some(mine) and other.due_at is some(theirs) and mine < theirs
+}
+
+spec fn stands_in_for(item: Candidate, named: Candidate) -> Bool {
+  (item.status, named.status) is (:owed, :owed)
+    and item.price == named.price
+    and is_due_sooner(item, named)
+}
+
+spec fn goes_before(item: Candidate, other: Candidate) -> Bool {
+  if item.status != other.status { return item.status is :owed or other.status is :awaited }
+  is_due_sooner(item, other) or (item.due_at == other.due_at and item.id < other.id)
+}
+
 pub fn choose(candidates: [Candidate], clues: Clues) -> Candidate? {
   claim (result is not none) == candidates.any(item => could_be(item, clues))
   claim if result is some(chosen) { candidates.has(chosen) and could_be(chosen, clues) }
+  spec possible = candidates.filter(item => could_be(item, clues))
+  claim if result is some(chosen) {
+    if possible.first_where(item => clues.slip_item == item.id) is some(on_slip) {
+      (chosen == on_slip or stands_in_for(chosen, on_slip))
+        and not possible.any(item => stands_in_for(item, on_slip) and goes_before(item, chosen))
+    } else {
+      not possible.any(item => goes_before(item, chosen))
+    }
+  }
 
   fitting = candidates.filter(item => item.fits(clues))
   named = fitting.first_where(item => clues.slip_item == item.id) else return most_urgent(fitting)
