@@ -5,6 +5,7 @@ import server/db { Db, Schema }
 import server/request_search
 import server/scenarios { anonymous, becomes_true, day, kill, start, wait }
 import server/test_db
+import ./drawn_run
 import ./shop {
   admin, arrive, let_pass, match_by_hand, send_back, buy, columns, last_item, exchange, fake_keys,
   hire, ledger, purchase, set_policy, statuses, swap_early,
@@ -375,6 +376,22 @@ test "no route lets a stranger in, or lets billing change anything but payments"
 test "no sequence of requests panics or breaks a rule" (seed: request_search.Seed) {
   set_time_limit(5m)
   request_search.run(with_server, seed, set_up_shop)
+}
+
+// ## Against a plain model
+
+test "a long run of requests leaves what a plain model does" (seed: u64) {
+  set_time_limit(5m)
+  with_server(() => _ = drawn_run.compare_with_model(seed, steps: 120))
+}
+
+// This one is longer, and also checks that the drawing reaches every kind of outcome.
+test "a run of 500 requests leaves what a plain model does" {
+  set_time_limit(5m)
+  with_server(() => {
+    reached = drawn_run.compare_with_model(1, steps: 500)
+    for outcome in drawn_run.every_outcome { expect reached.has(outcome) }
+  })
 }
 
 // ## The database's own rules

@@ -1,0 +1,227 @@
+// Sends a long run of drawn requests to the server, and takes each step in the plain model too.
+import json { Json }
+import random { Rng }
+import server/scenarios { Reply, day, wait }
+import ./model { Chain, Goods, Item, Place, Shop }
+import ./money { Money }
+import ./shop { admin, arrive, buy, let_pass, set_policy }
+
+// With so few values, items are often alike, and totals often land on the limit or a cent from it.
+const customers: List<Text> = ["ann", "bo"]
+const skus: List<Text> = ["hat", "coat"]
+const prices: List<Money> = [0, 50, 100, 100, 100, 100.01, 200]
+const limits: List<Int> = [0, 200, 300, 500]
+
+table Step      | weight: F64 {
+  purchase      | 2.0
+  exchange      | 10.0
+  give_back     | 2.0
+  cancel        | 2.0
+  dispatch      | 10.0
+  scan          | 4.0
+  match_by_hand | 2.0
+  change_policy | 2.0
+  days_pass     | 2.0
+  audit         | 2.0
+}
+
+data Arrival is Json { id: Int, item_id: Int? }
+
+type Run {
+  rng: Rng,
+  model: Shop = Shop {},
+  arrivals: List<Arrival> = [],
+  outcomes: Set<Text> = Set(),
+}
+
+pub const every_outcome: List<Text> = [
+  "exchange ok",
+  "exchange not_kept",
+  "exchange not_dispatched",
+  "held",
+  "return ok",
+  "return not_kept",
+  "cancel ok",
+  "cancel not_awaited",
+  "cancel already_shipped",
+  "dispatch ok",
+  "dispatch already_dispatched",
+  "own slip",
+  "wrong slip",
+  "unmatched",
+  "match ok",
+  "match not_awaited",
+  "match already_matched",
+  "extra_charge",
+  "refund",
+  "overdue_charge",
+  "overdue_reversal",
+]
+
+// Returns the kinds of outcome that came up.
+pub fn compare_with_model(seed: u64, steps: Int) -> Set<Text> {
+  var run = Run { rng: random.new(seed) }
+  for _ in 0..4 { run.take_step(:purchase) }
+  run.take_step(:change_policy)
+  for _ in 0..steps {
+    run.take_step(
+      Step.all[run.rng.weighted(Step.all.map(step => step.weight)) else panic("no steps")]
+    )
+  }
+
+  run.take_step(:audit)
+  run.outcomes
+}
+
+// ## Drawing
+
+fn Run.one_of<T: Copy>(edit self, choices: [T]) -> T { choices[@rng.below(choices.size)] }
+
+fn Run.some_goods(edit self) -> Goods { Goods { sku: @one_of(skus), price: @one_of(prices) } }
+
+// Most requests name an item that suits them, so that the run gets somewhere.
+fn Run.some_place(edit self, suits: fn(Item) -> Bool) -> Place {
+  suitable = @model.places(suits)
+  @one_of(
+    if suitable.is_empty() or @rng.chance(0.25) { @model.places(_ => true) } else { suitable }
+  )
+}
+
+// ## Steps
+
+fn Run.take_step(edit self, step: Step) {
+  before = copy @model.chains
+  match step {
+    :purchase => {
+      (customer, sku, price) = (@one_of(customers), @one_of(skus), @one_of([50, 100, 100, 200]))
+      @model.buy(buy(customer, sku, price).chain_id, customer, Goods { sku, price: Money(price) })
+    }
+    :exchange => {
+      place = @some_place(item => item.status is :kept and item.is_dispatched)
+      goods = @some_goods()
+      @post(place, "exchange", json.encode(goods), @model.ask_back(place, goods))
+    }
+    :give_back => {
+      place = @some_place(item => item.status is :kept and item.is_dispatched)
+      @post(place, "return", "", @model.ask_back(place, none))
+    }
+    :cancel => {
+      place = @some_place(item => item.is_open())
+      @post(place, "cancel", "", @model.cancel(place))
+    }
+    :dispatch => {
+      place = @some_place(item => not item.is_dispatched)
+      @post(place, "dispatch", "", @model.dispatch(place))
+    }
+    :scan => @scan()
+    :match_by_hand => @match_by_hand()
+    :change_policy => {
+      (limit, days) = (@one_of(limits), @rng.between(1, 4))
+      expect set_policy(limit, days).status() == 200
+      wait(2s)  // A job ships what now fits.
+      @model.limit = Money(limit)
+      @model.return_days = days
+    }
+    :days_pass => {
+      let_pass(day * @rng.between(1, 2))
+      @charge_overdue()
+    }
+    :audit => @audit()
+  }
+
+  @model.ship_what_fits()
+
+  // Reading every chain is slow, so a change to one that should be left alone waits for an audit.
+  for index in 0..@model.chains.size {
+    if before.get(index) != @model.chains[index] { @compare_chain(index) }
+  }
+}
+
+fn Run.post(edit self, place: Place, action: Str, body: Str, expected: Str) {
+  @expect_outcome(action, admin().post("/items/{@model.item(place).id}/{action}", body), expected)
+}
+
+fn Run.expect_outcome(edit self, action: Str, reply: Reply, expected: Str) {
+  expect if expected == "ok" {
+    reply.status() is 200 | 204
+  } else {
+    reply.status() == 409 and reply.text_at("code") == expected
+  }
+
+  @outcomes.add("{action} {expected}")
+}
+
+// A parcel has its own slip, anyone else's or none, and its sender may be known, unknown or wrong.
+fn Run.scan(edit self) {
+  sent = @some_place(item => item.is_open())
+  other = @some_place(item => item.is_open())
+  slip = @one_of([some(sent), some(other), some(other), none])
+  sender = if @rng.chance(0.3) { some(@one_of(customers)) } else { none }
+  sku = @model.item(sent).sku
+  matched = @model.find_match(sku, slip, sender)
+  arrival = read_as<Arrival>(arrive(sku, slip.map(place => @model.item(place).slip), sender))
+  expect arrival.item_id == matched.map(place => @model.item(place).id)
+  if matched is some(place) { expect @model.receive(place) == "ok" }
+  @arrivals.push(arrival)
+  @outcomes.add(
+    if matched is none { "unmatched" } else if matched == slip { "own slip" } else { "wrong slip" }
+  )
+}
+
+fn Run.match_by_hand(edit self) {
+  if @arrivals.is_empty() { return }
+  any_arrival = @rng.below(@arrivals.size)
+  unmatched = @arrivals.find_where(arrival => arrival.item_id is none) else any_arrival
+  (index, place) =
+    (@one_of([unmatched, unmatched, any_arrival]), @some_place(item => item.is_open()))
+  (arrival, item_id) = (@arrivals[index], @model.item(place).id)
+  expected = if arrival.item_id is none { @model.receive(place) } else { "already_matched" }
+  body = json.object().put("item_id", item_id).finish()
+  @expect_outcome("match", admin().post("/arrivals/{arrival.id}/match", body), expected)
+  if expected == "ok" { @arrivals[index].item_id = item_id }
+}
+
+// The job may charge a chain's overdue items in any order, so the model follows the server's.
+fn Run.charge_overdue(edit self) {
+  for edit chain in @model.chains {
+    for payment in saved(chain).payments[chain.payments.size..] {
+      if payment.kind is not :overdue_charge { continue }
+      expect chain.items[payment.position].is_overdue()
+      chain.charge(payment.position)
+    }
+  }
+
+  expect @model.places(item => item.is_overdue()).is_empty()
+}
+
+// ## Comparing
+
+fn read_as<T: Json + Owned>(reply: Reply) -> T { json.decode<T>(reply.body) }
+
+fn saved(chain: Chain) -> Chain { read_as<Chain>(admin().get("/chains/{chain.id}")) }
+
+fn Run.compare_chain(edit self, index: Int) {
+  edit chain = @model.chains[index]
+  actual = saved(chain)
+  expect actual.items.size == chain.items.size
+  for position, item in actual.items {
+    if chain.items[position].id != 0 { continue }
+    chain.items[position].id = item.id
+    chain.items[position].slip = item.slip
+
+    // The server read the clock a moment before the model did. From here on they have to agree.
+    if position > 0 and chain.items[position - 1].due_at is some(ours) {
+      theirs = actual.items[position - 1].due_at
+      expect theirs is some(due_at) and ours - 3s <= due_at <= ours
+      chain.items[position - 1].due_at = theirs
+    }
+  }
+
+  expect actual == chain
+  for payment in chain.payments { @outcomes.add(payment.kind.name) }
+  if chain.held is not none { @outcomes.add("held") }
+}
+
+fn Run.audit(edit self) {
+  for index in 0..@model.chains.size { @compare_chain(index) }
+}
