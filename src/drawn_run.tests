@@ -2,7 +2,7 @@
 import json { Json }
 import random { Rng }
 import server/scenarios { Reply, day, wait }
-import ./model { Chain, Goods, Item, Place, Shop }
+import ./model { Chain, Goods, Instruction, Item, Place, Shop }
 import ./money { Money }
 import ./shop { admin, arrive, buy, let_pass, set_policy }
 
@@ -22,6 +22,7 @@ table Step      | weight: F64 {
   match_by_hand | 2.0
   change_policy | 2.0
   days_pass     | 2.0
+  settle        | 2.0
   audit         | 2.0
 }
 
@@ -56,6 +57,7 @@ pub const every_outcome: List<Text> = [
   "refund",
   "overdue_charge",
   "overdue_reversal",
+  "settle ok",
 ]
 
 // Returns the kinds of outcome that came up.
@@ -126,6 +128,7 @@ fn Run.take_step(edit self, step: Step) {
       let_pass(day * @rng.between(1, 2))
       @charge_overdue()
     }
+    :settle => @settle()
     :audit => @audit()
   }
 
@@ -194,9 +197,30 @@ fn Run.charge_overdue(edit self) {
   expect @model.places(item => item.is_overdue()).is_empty()
 }
 
+data Due is Json { id: Int, chain_id: Int }
+
+fn Run.settle(edit self) {
+  due = @rng.choice(list_at<Due>("/payments/due")) else return
+  @expect_outcome("settle", admin().post("/payments/{due.id}/settle", ""), "ok")
+  @model.settled.increment(due.chain_id)
+}
+
 // ## Comparing
 
 fn read_as<T: Json + Owned>(reply: Reply) -> T { json.decode<T>(reply.body) }
+
+data Page<T> { items: List<T>, next: Text? }
+Page<T: Json> is Json
+
+// The pages are small, so that most lists have several.
+fn list_at<T: Json + Owned>(path: Str) -> List<T> {
+  var all = List<T>(), after = ""
+  loop {
+    page = read_as<Page<T>>(admin().get("{path}?limit=8&after={after}"))
+    all.append(take page.items)
+    after = page.next else return all
+  }
+}
 
 fn saved(chain: Chain) -> Chain { read_as<Chain>(admin().get("/chains/{chain.id}")) }
 
@@ -224,4 +248,26 @@ fn Run.compare_chain(edit self, index: Int) {
 
 fn Run.audit(edit self) {
   for index in 0..@model.chains.size { @compare_chain(index) }
+  expect list_at<Item>("/shipments") == @items_where((_, item) => not item.is_dispatched)
+  expect list_at<Arrival>("/arrivals") == @arrivals
+  expect list_at<Instruction>("/payments/due").sorted_by(due => due.chain_id)
+    == @model.payments_due()
+
+  var owed_by_anyone = List<Item>()
+  for customer in customers {
+    if not @model.chains.any(chain => chain.customer == customer) { continue }
+    path = "/customers/{customer}/owed"
+    owed = @items_where((chain, item) => chain.customer == customer and item.is_open())
+    expect list_at<Item>(path) == owed
+    expect admin().get(path).json_at("unreturned") == "{@model.unreturned(customer)}"
+    owed_by_anyone += owed
+  }
+
+  expect list_at<Item>("/owed") == owed_by_anyone
+}
+
+fn Run.items_where(self, is_wanted: fn(Chain, Item) -> Bool) -> List<Item> {
+  @model.chains
+    .flat_map(chain => chain.items.filter(item => is_wanted(chain, item)))
+    .sorted_by(item => item.id)
 }

@@ -70,7 +70,8 @@ pub data Shop {
   limit: Money = 500,
   return_days: Int = 30,
   chains: List<Chain> = [],
-  queue: List<Int> = [],  // The chains that have a held replacement, oldest first.
+  queue: List<Int> = [],           // The chains that have a held replacement, oldest first.
+  settled: Map<Int, Int> = Map(),  // How many payments billing has carried out, by chain's id.
 }
 
 pub fn Shop.item(self, place: Place) -> Item { @chains[place.chain].items[place.position] }
@@ -88,6 +89,22 @@ pub fn Shop.places(self, is_wanted: fn(Item) -> Bool) -> List<Place> {
 
 pub fn Shop.unreturned(self, customer: Str) -> Money {
   @chains.filter(chain => chain.customer == customer).sum(chain => chain.value([:owed, :charged]))
+}
+
+pub data Instruction is Json { chain_id: Int, customer: Text, kind: Kind, amount: Money }
+
+// What billing should be asked to do next in each chain.
+pub fn Shop.payments_due(self) -> List<Instruction> {
+  @chains.filter_map(chain => {
+    billable = chain.payments.filter(paid => paid.kind is not :purchase and paid.amount != 0)
+    next = try billable.get(@settled.get(chain.id) else 0)
+    Instruction {
+      chain_id: chain.id,
+      customer: chain.customer,
+      kind: next.kind,
+      amount: next.amount,
+    }
+  })
 }
 
 pub fn Shop.buy(edit self, id: Int, customer: Str, goods: Goods) {
