@@ -150,5 +150,40 @@ pub Migrations is db.Schema {
         create index to_settle on payment (id) where not is_settled
         """,
     ),
+    // Only a shipment is checked, since lowering the limit recalls nothing. It relies on writers
+    // being serializable. As one of db_rules, it would have all customers take turns to commit.
+    db.step(
+      "early_within_limit",
+      """
+        create function early_within_limit() returns trigger language plpgsql as $$
+        begin
+          if (select unreturned_limit from policy where id = 1) < (
+            select sum(price) from item where customer = new.customer and status in ('owed', 'charged'))
+          then
+            raise sqlstate 'LIMIT' using message = 'an early shipment is over the limit';
+          end if;
+          return null;
+        end $$;
+        create trigger early_within_limit after update on item
+          for each row when (new.status = 'owed' and old.status <> 'owed')
+          execute function early_within_limit()
+        """,
+    ),
+    // These two leave an item no other way to count toward the limit.
+    db_rules.on_insert("item_starts_kept", "item", "new.status = 'kept' and new.due_at is null"),
+    db_rules.on_update(
+      "item_moves_forward",
+      "item",
+      """
+        (new.chain_id, new.position, new.sku, new.price) = (old.chain_id, old.position, old.sku, old.price)
+          and case old.status
+            when 'kept' then new.status in ('kept', 'awaited', 'owed')
+            when 'awaited' then new.status in ('kept', 'awaited', 'owed', 'returned')
+            when 'owed' then new.status in ('owed', 'charged', 'returned')
+            when 'charged' then new.status in ('charged', 'returned')
+            when 'returned' then new.status = 'returned'
+          end
+        """,
+    ),
   ]
 }

@@ -1,4 +1,6 @@
 // These tests call the real server over HTTP.
+import error
+import sql
 import tasks
 import server/access_test { Customer }
 import server/db { Db, Schema }
@@ -7,8 +9,8 @@ import server/scenarios { anonymous, becomes_true, day, kill, start, wait }
 import server/test_db
 import ./drawn_run
 import ./shop {
-  admin, arrive, let_pass, match_by_hand, send_back, buy, columns, last_item, exchange, fake_keys,
-  hire, ledger, purchase, set_policy, statuses, swap_early,
+  Sent, admin, arrive, let_pass, match_by_hand, send_back, buy, columns, last_item, exchange,
+  fake_keys, hire, ledger, purchase, set_policy, statuses, swap_early,
 }
 
 with scenarios
@@ -396,13 +398,28 @@ test "a run of 500 requests leaves what a plain model does" {
 
 // ## The database's own rules
 
-fn force_payment(chain_id: Int, kind: Str, amount: Int) {
+// Commits a statement that no route should send.
+fn force(statement: sql.Statement) {
   with db.Pool = db.new_pool(), Db = test_db.of_scene() {
-    db.transaction(tx => tx.execute("""
-      insert into {access.payments()} (chain_id, position, kind, amount)
-      values ({chain_id}, 0, {kind}, {amount})
-      """))
+    db.transaction(tx => tx.execute(statement))
   }
+}
+
+fn force_payment(chain_id: Int, kind: Str, amount: Int) {
+  force("""
+    insert into {access.payments()} (chain_id, position, kind, amount)
+    values ({chain_id}, 0, {kind}, {amount})
+    """)
+}
+
+fn force_item(item: Sent, changes: sql.Assign<access.Items, sql.Everyone>) {
+  force("update {access.items()} set {changes} where id = {item.id}")
+}
+
+// Whether the rule with this name is what stops a write.
+fn breaks(rule: Str, write: fn() fails error.Error) -> Bool {
+  write() catch e { return "{e}".contains(rule) }
+  false
 }
 
 test "the database refuses an excess refund or a second overdue charge" {
@@ -412,5 +429,40 @@ test "the database refuses an excess refund or a second overdue charge" {
     force_payment(id, "refund", 20)
     force_payment(id, "overdue_charge", 20)
     expect force_payment(id, "overdue_charge", 20) fails _
+  })
+}
+
+const ship_early: Sql = "status = 'owed', due_at = now() + interval '1 year'"
+
+test "the database refuses an early shipment that takes a customer's chains past the limit" {
+  with_server(() => {
+    _ = set_policy(500, days: 1)
+    _ = swap_early(buy("ann", "coat", 300), "new", 300)
+    let_pass(day)  // The coat still counts once it has been charged.
+    bag = buy("ann", "bag", 100)
+    _ = swap_early(bag, "new", 100)
+    boots = buy("ann", "boots", 101)
+    expect force_item(boots, "{ship_early}") fails error.Error { status: 500, .. }
+    force_item(buy("bo", "boots", 500), "{ship_early}")
+    force_item(buy("ann", "hat", 100), "{ship_early}")
+
+    // Whoever is over a lower limit can still be charged.
+    _ = set_policy(0)
+    let_pass(day)
+    expect statuses(bag) == "bag charged, new kept"
+  })
+}
+
+test "the database lets no item slip past the limit, change its price or go back a step" {
+  with_server(() => {
+    (coat, hat) = (buy("ann", "coat", 300), buy("ann", "hat", 20))
+    _ = swap_early(coat, "new", 300)
+    expect breaks("item_moves_forward", () => force_item(hat, "status = 'charged', due_at = now()"))
+    expect breaks("item_moves_forward", () => force_item(coat, "price = 1"))
+    expect breaks("item_moves_forward", () => force_item(coat, "status = 'awaited'"))
+    expect breaks("item_starts_kept", () => force("""
+      insert into {access.items()} (chain_id, customer, position, sku, price, slip, status)
+      values ({hat.chain_id}, 'ann', 1, 'sofa', 900, 'A', 'owed')
+      """))
   })
 }
