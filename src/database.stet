@@ -185,5 +185,29 @@ pub Migrations is db.Schema {
           end
         """,
     ),
+    // An arrival's item_id is unique, so this means exactly one.
+    db_rules.always(
+      "returned_when_matched",
+      "item",
+      "(status = 'returned') = exists (select 1 from arrival where item_id = item.id)",
+    ),
+    db_rules.on_update(
+      "deadline_is_kept",
+      "item",
+      """
+        (old.due_at is null or new.due_at = old.due_at)
+          and (new.status <> 'charged' or old.status = 'charged' or new.due_at <= now())
+        """,
+    ),
+    db_rules.on_update(
+      "payment_is_final",
+      "payment",
+      """
+        (new.id, new.chain_id, new.position, new.kind, new.amount)
+            = (old.id, old.chain_id, old.position, old.kind, old.amount)
+          and (new.is_settled or not old.is_settled)
+        """,
+    ),
+    db_rules.on_delete("payment_stays", "payment", "false"),
   ]
 }

@@ -466,3 +466,44 @@ test "the database lets no item slip past the limit, change its price or go back
       """))
   })
 }
+
+fn force_arrival(arrival_id: Int, item_id: Int?) {
+  status = if item_id is none { "unmatched" } else { "matched" }
+  force(
+    "update {access.arrivals()} set status = {status}, item_id = {item_id} where id = {arrival_id}"
+  )
+}
+
+test "the database has an item returned exactly when one arrival is matched to it" {
+  with_server(() => {
+    (coat, hat) = (buy("ann", "coat", 300), buy("ann", "hat", 20))
+    _ = (swap_early(coat, "new", 300), swap_early(hat, "new", 20))
+    (matched, stray) = (arrive("hat", hat.slip).int_at("id"), arrive("brick", none).int_at("id"))
+    expect breaks("returned_when_matched", () => force_item(coat, "status = 'returned'"))
+    expect breaks("returned_when_matched", () => force_arrival(stray, coat.id))
+    expect breaks("returned_when_matched", () => force_arrival(matched, none))
+    expect force_arrival(stray, hat.id) fails error.Error { status: 409, .. }
+    expect breaks("item_moves_forward", () => force_item(hat, "status = 'owed'"))
+  })
+}
+
+test "the database refuses to move a deadline, or to charge an item before it" {
+  with_server(() => {
+    coat = buy("ann", "coat", 300)
+    _ = swap_early(coat, "new", 300)
+    let_pass(day * 30 - 1m)
+    expect breaks("deadline_is_kept", () => force_item(coat, "status = 'charged'"))
+    expect breaks("deadline_is_kept", () => force_item(coat, "due_at = now()"))
+    expect breaks("deadline_is_kept", () => force_item(coat, "due_at = null"))
+  })
+}
+
+test "the database refuses to alter or remove a payment, or to have it carried out again" {
+  with_server(() => {
+    _ = buy("ann", "hat", 20)
+    rows = access.payments().where("id = 1")
+    expect breaks("payment_is_final", () => force("update {rows} set amount = 30"))
+    expect breaks("payment_is_final", () => force("update {rows} set is_settled = false"))
+    expect breaks("payment_stays", () => force("delete from {rows}"))
+  })
+}
