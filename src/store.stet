@@ -77,15 +77,53 @@ pub fn update(edit tx: Tx, key: ChainKey, change: fn(edit Chain) fails Refusal) 
   before = load(edit tx, key.chain_id)
   var after = copy before
   change(edit after) catch refusal { fail conflict(refusal) }
+  save(edit tx, key, before, after)
+}
+
+// What `save` can record. It never removes a row, or rewrites a product or a payment.
+spec fn only_grows(before: Chain, after: Chain) -> Bool {
+  after.items.size >= before.items.size
+    and (every position, was in before.items { after.items[position].product == was.product })
+    and after.payments.starts_with(before.payments)
+}
+
+fn save(edit tx: Tx, key: ChainKey, before: Chain, after: Chain) {
+  proved require only_grows(before, after)
+
+  // Every difference is written.
+  claim if succeeds {
+    every position, item in after.items {
+      if position >= before.items.size {
+        add_item(_, key, position, item) returned _
+      } else if item != before.items[position] {
+        save_status(_, key, position, item) returned _
+      }
+    }
+  }
+
+  claim if succeeds {
+    add_payments(_, key, after.payments[before.payments.size..]) returned _
+  }
+
+  claim if succeeds and after.held != before.held { save_held(_, key, after.held) returned _ }
+
+  // Nothing else is.
+  claim before add_item(_, to, at, item) {
+    to == key and at >= before.items.size and after.items.get(at) == item
+  }
+
+  claim before save_status(_, to, at, item) { to == key and after.items.get(at) == item }
+  claim before add_payments(_, to, new) {
+    to == key and new == after.payments[before.payments.size..] and add_payments never called
+  }
+
+  claim before save_held(_, to, held) { to == key and held == after.held }
 
   for position, changed in after.items {
     if position >= before.items.size {
       add_item(edit tx, key, position, changed)
     } else if changed != before.items[position] {
-      tx.must_change("""
-        update {access.items()} set status = {changed.status}, due_at = {changed.due_at}
-        where chain_id = {key.chain_id} and position = {position}
-        """)
+      save_status(edit tx, key, position, changed)
     }
   }
 
@@ -129,6 +167,13 @@ fn add_item(edit tx: Tx, key: ChainKey, position: Int, item: Item) {
       (chain_id, customer, position, sku, price, status, due_at, slip, is_dispatched)
     values ({key.chain_id}, {key.customer}, {position}, {item.product.sku}, {item.product.price},
       {item.status}, {item.due_at}, {slip}, {is_purchase})
+    """)
+}
+
+fn save_status(edit tx: Tx, key: ChainKey, position: Int, item: Item) {
+  tx.must_change("""
+    update {access.items()} set status = {item.status}, due_at = {item.due_at}
+    where chain_id = {key.chain_id} and position = {position}
     """)
 }
 
