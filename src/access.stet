@@ -46,6 +46,8 @@ pub check Agent { pub id: Int }
 pub Agent is verbs.Caller<Text> {
   checks = ["agent"]
   fn admit(take by: SignedIn<Text>, _given: (), edit _tx: NoDatabase) -> Agent {
+    claim succeeds == ((old by).role == Int(Role.agent) or (old by).role == Int(Role.admin))
+
     Agent { id: account_with_role(by, :agent) }
   }
 }
@@ -55,6 +57,8 @@ pub check Warehouse { pub id: Int }
 pub Warehouse is verbs.Caller<Text> {
   checks = ["warehouse"]
   fn admit(take by: SignedIn<Text>, _given: (), edit _tx: NoDatabase) -> Warehouse {
+    claim succeeds == ((old by).role == Int(Role.warehouse) or (old by).role == Int(Role.admin))
+
     Warehouse { id: account_with_role(by, :warehouse) }
   }
 }
@@ -64,6 +68,8 @@ pub check Billing { pub id: Int }
 pub Billing is verbs.Caller<Text> {
   checks = ["billing"]
   fn admit(take by: SignedIn<Text>, _given: (), edit _tx: NoDatabase) -> Billing {
+    claim succeeds == ((old by).role == Int(Role.billing) or (old by).role == Int(Role.admin))
+
     Billing { id: account_with_role(by, :billing) }
   }
 }

@@ -10,6 +10,7 @@ import server/db { Db, Tx }
 import server/http
 import ./access { Role }
 import ./accounts
+import ./chain
 import ./database
 import ./billing
 import ./arrivals
@@ -20,6 +21,15 @@ import ./shipments
 import ./exchanges
 import ./purchases
 import ./policy
+
+// No route or job makes an exchange or a return without `authorize`, which takes an Agent.
+claim before chain.Chain.exchange(_, position, _, _) inside db.change {
+  last exchanges.authorize returned item and item.position == position
+}
+
+claim before chain.Chain.authorize_return(_, position) inside db.change {
+  last exchanges.authorize returned item and item.position == position
+}
 
 fn add_routes(edit router: http.Router<Text>) {
   accounts.add_routes(edit router)
