@@ -1,5 +1,5 @@
 #!/usr/bin/env python3
-"""Runs two copies of the built server on one database, with racing staff and the longest chain."""
+"""Runs two copies of the built server on one database, with races and the longest chain."""
 import json
 import os
 import subprocess
@@ -8,8 +8,10 @@ import urllib.error
 import urllib.request
 import uuid
 from concurrent.futures import ThreadPoolExecutor
+from contextlib import contextmanager
 from decimal import Decimal
 from pathlib import Path
+from subprocess import PIPE
 
 LOG = Path("servers.log")
 TOKEN = uuid.uuid4().hex
@@ -93,6 +95,90 @@ def racing_staff():
     assert len(call("GET", "/shipments")["items"]) == len(coats)
 
 
+def psql(*options):
+    return ["psql", "-XAtq", "-v", "ON_ERROR_STOP=1", *options, os.environ["DATABASE_URL"]]
+
+
+def query(statement):
+    return subprocess.check_output(psql("-c", statement), text=True).strip()
+
+
+def fall_overdue(customer):
+    """Swaps all that the customer has bought for something cheaper, with a deadline of now.
+
+    The shortest deadline that a policy can set is a day, and a deadline can't be moved. So this
+    writes the rows that an exchange would have, with the database's rules in force.
+    """
+    query(f"""
+        update item set status = 'owed', due_at = now() where customer = '{customer}';
+        insert into item (chain_id, customer, position, sku, price, status, slip)
+        select chain_id, customer, 1, 'cheaper', 70, 'kept', slip || '-1'
+        from item where customer = '{customer}'
+    """)
+
+
+def ledger(item):
+    payments = call("GET", f"/chains/{item['chain_id']}")["payments"]
+    return [(payment["kind"], payment["amount"]) for payment in payments]
+
+
+def count_owed(customer):
+    condition = f"customer = '{customer}' and status = 'owed'"
+    return int(query(f"select count(*) from item where {condition}"))
+
+
+# What an item that cost 100 can come to after `fall_overdue`.
+NEVER_CHARGED = [("purchase", 100), ("refund", 30)]
+CHARGED = [("purchase", 100), ("overdue_charge", 100), ("refund", 30)]
+REVERSED = [*CHARGED, ("overdue_reversal", 100)]
+
+
+def racing_charges():
+    """Both servers' jobs find the same overdue items, while half of them turn up."""
+    set_limit(1_000_000)
+    coats = [buy("di", f"coat-{number}", 100) for number in range(200)]
+    missing, late = coats[::2], coats[1::2]
+    fall_overdue("di")
+    wait_until(lambda: ledger(coats[0]) == CHARGED)
+    at_once(lambda i: arrive(late[-1 - i]["sku"], late[-1 - i]["slip"], server=i), len(late))
+    wait_until(lambda: count_owed("di") == 0)
+    assert all(ledger(coat) == CHARGED for coat in missing)
+    assert all(ledger(coat) in (NEVER_CHARGED, REVERSED) for coat in late)
+    assert unreturned("di") == 100 * len(missing)
+
+
+@contextmanager
+def payments_locked():
+    """Stops every transaction at the point where it adds a payment, until the block ends."""
+    with subprocess.Popen(psql(), stdin=PIPE, stdout=PIPE, text=True) as session:
+        session.stdin.write("begin; lock table payment in share mode; select 'locked';\n")
+        session.stdin.flush()
+        assert session.stdout.readline() == "locked\n"
+        yield
+
+
+def count_blocked():
+    return int(query("""
+        select count(*) from pg_stat_activity
+        where datname = current_database() and wait_event_type = 'Lock'
+    """))
+
+
+def arrival_during_a_charge(server):
+    """The arrival reads the item as owed, when a charge for it is all but committed."""
+    customer = f"ed-{server}"
+    coat = buy(customer, "coat", 100)
+    with ThreadPoolExecutor(1) as pool:
+        with payments_locked():
+            fall_overdue(customer)
+            wait_until(lambda: count_blocked() >= 1)
+            before = count_blocked()
+            arrival = pool.submit(arrive, "coat", coat["slip"], server)
+            wait_until(lambda: count_blocked() > before)
+        arrival.result()
+    assert ledger(coat) == REVERSED and unreturned(customer) == 0
+
+
 def longest_chain():
     set_limit(1_000_000_000)
     items = [buy("bo", "first", 10_000_000)]
@@ -124,6 +210,9 @@ def main():
         try:
             wait_until(lambda: is_up(0) and is_up(1))
             racing_staff()
+            racing_charges()
+            arrival_during_a_charge(server=0)
+            arrival_during_a_charge(server=1)
             longest_chain()
             many_held_exchanges()
             assert "deadlock" not in LOG.read_text()
