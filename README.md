@@ -65,20 +65,47 @@ under the same `Idempotency-Key` header isn't done again, apart from issuing a t
 
 ## What's proved, and what isn't
 
-Proved of the decisions in src/chain.stet and src/matching.stet:
+**Proved of one chain's decisions,** in src/chain.stet:
 - At no point do a chain's refunds exceed its purchase and charges, and no payment is ever altered.
 - A customer has been charged for all that they keep, and on balance never for more than they have.
+- An extra charge is made only when a replacement ships, for just what earlier payments don't cover. A
+  refund gives back only what exceeds the goods that the customer has, including those still owed.
+- Overdue charges aside, no change raises what a customer has put in above their newest item's price.
 - An item is charged as overdue at most once, for its price, and not before its deadline. That amount
-  is reversed exactly when the item comes back.
+  is reversed exactly when the item comes back. An item comes back at most once.
 - An exchange ships early exactly when that keeps the customer within the limit, and so does a held
-  one when it's tried again. Adding up their other chains is SQL, and is only tested.
-- An item comes back at most once. Automatic matching picks an open item of the right customer and
-  SKU, and always picks one if it's given one. Which of several it picks is only tested.
+  one when it's tried again. The original then gets the deadline that was given, which never moves.
+- A held replacement ships when its original arrives, whatever the limit.
+- Only a kept item can be exchanged or returned, and only an awaited one can be canceled, which drops
+  its held replacement. Authorizing a return or canceling moves no money, and a refusal changes nothing.
 
-Checked at run time: each chain is checked against those rules about its payments when it's loaded
-for a change. Postgres also refuses excess refunds, a second overdue charge or reversal, and a second
-arrival for one item.
+These proofs stop at what a decision is handed: the chain as it was loaded, the time, the limit, the
+deadline and the sum of the customer's other chains. Reading those is only tested.
 
-Only tested: loading and saving, finding an arrival's customer and candidates, using an arrival only
-once, the jobs that find overdue items and held exchanges, the lists, the order of billing, roles,
-and what happens in races, retries and crashes. test/two_servers.py races two real servers.
+**Proved of the code around them:**
+- Matching picks an open item of the right customer and SKU whenever it's given one, in the order
+  that NOTES.md sets out. Finding an arrival's customer and candidates is only tested.
+- `store.update` hands each change in a chain to the function that writes that kind of row, and no
+  caller makes a change that it can't save. The SQL in those four functions is only tested.
+- A route for agents, the warehouse or billing admits that role and admins, and nobody else. Every
+  exchange and return is made for an agent or an admin. Finding a token's role, and which role each
+  other route asks for, are only tested.
+
+**Checked at run time, and not proved.** Whichever route or job sends it, Postgres refuses a write that:
+- ships early and leaves the customer's saved chains, taken together, over the limit. For writes that
+  overlap, this relies on their being serializable, as all of the server's are
+- leaves an item `returned` without exactly one arrival matched to it, or matches one to any other item
+- charges an item before its deadline, moves a deadline, alters an item's SKU or price, or takes an
+  `owed`, `charged` or `returned` item back a step
+- refunds more than a chain's payments, or charges or reverses one item twice
+- alters or removes a payment, or makes a settled one unsettled
+
+A chain's shape, its balance and its overdue payments are also checked whenever it's loaded for a change.
+
+**Only tested,** besides what's named above: the jobs that find overdue items and held exchanges, the
+order in which held ones ship, dispatch, the lists, the order of billing, and what happens in races,
+retries and crashes.
+- src/drawn_run.tests sends runs of 120 and 500 drawn requests, one at a time, with restarts, missed
+  deadlines and changes of policy. Every saved chain and work list has to equal a plain model's.
+- test/two_servers.py, which needs `psql`, races two real servers for a customer's limit, for overdue
+  items, and between a charge and its arrival.
