@@ -241,6 +241,21 @@ test "an item is charged once at its deadline, and its late arrival reverses tha
   })
 }
 
+test "the time to return an item doesn't run while its replacement is still in the warehouse" {
+  with_server(() => {
+    medium = buy("ann", "jacket-m", 100)
+    large = last_item(exchange(medium, "jacket-l", 100))
+    let_pass(day * 45)
+    expect ledger(medium) == "purchase 100.00"
+
+    expect admin().post("/items/{large.id}/dispatch", "").status() == 204
+    let_pass(day * 30 - 1m)
+    expect ledger(medium) == "purchase 100.00"
+    wait(1m)
+    expect ledger(medium) == "purchase 100.00, overdue_charge 100.00"
+  })
+}
+
 test "whatever fails at the deadline, only the missing item is paid for, and only once" {
   set_time_limit(5m)
   with_server(() => {
