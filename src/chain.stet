@@ -20,7 +20,12 @@ pub type Status =
 pub Status is Json
 pub Status is Row
 
-pub data Item is Row { product: Product, status: Status = :kept, due_at: Moment? = none }
+pub data Item is Row {
+  product: Product,
+  is_dispatched: Bool = false,  // Until it is, a replacement has only been cleared to ship.
+  status: Status = :kept,
+  due_at: Moment? = none,
+}
 
 pub table Kind     | is_refund: Bool {
   purchase         | false
@@ -36,7 +41,13 @@ pub Kind is Row
 // `position` is that of the item whose purchase, shipment, arrival or deadline led to the payment.
 pub data Payment is Row { position: Size, kind: Kind, amount: Amount }
 
-pub type Refusal = not_kept | not_awaited | already_shipped | chain_too_long
+pub type Refusal =
+  | not_kept
+  | not_awaited
+  | not_dispatched
+  | already_dispatched
+  | already_shipped
+  | chain_too_long
 
 // What an early shipment depends on, besides its own chain.
 pub data Terms {
@@ -52,6 +63,8 @@ pub type Chain {
   pub readonly held: Product? = none,
 }
   claim has_chain_shape(@items, @held)
+  // Nobody is asked to send back what they were never sent.
+  claim every item in @items { item.is_dispatched or item.status is :kept }
   // At no point in the list have refunds exceeded what was paid in.
   claim every count in 0..=@payments.size { net_paid(@payments[..count]) >= 0 }
   // The customer has paid for what they keep, and for no more than they have.
@@ -139,6 +152,7 @@ spec fn is_called_for(at: Int, payments: [Payment], before: [Item], after: [Item
 
 spec fn carries_on(was: Item, item: Item) -> Bool {
   item.product == was.product
+    and (item.is_dispatched or not was.is_dispatched)
     and (was.status is :kept | :awaited or item.due_at == was.due_at)
     and (was.status is not :returned or item.status is :returned)
 }
@@ -159,7 +173,10 @@ spec fn ships_early(before: [Item], after: [Item], replacement: Product, due_at:
 }
 
 spec fn is_new(item: Item, product: Product) -> Bool {
-  item.product == product and item.status is :kept and item.due_at is none
+  item.product == product
+    and not item.is_dispatched
+    and item.status is :kept
+    and item.due_at is none
 }
 
 // Every item that has been replaced is either back or has a deadline.
@@ -238,11 +255,12 @@ fn value_in_hand(items: [Item]) -> Money {
 // ## Decisions
 
 pub fn Chain.new(product: Product) -> Chain {
-  claim result.items == [Item { product, status: :kept, due_at: none }] and result.held is none
+  claim result.items == [Item { product, is_dispatched: true, status: :kept, due_at: none }]
+  claim result.held is none
   claim result.payments == [Payment { position: 0, kind: :purchase, amount: product.price }]
 
   Chain {
-    items: [Item { product }],
+    items: [Item { product, is_dispatched: true }],
     payments: [Payment { position: 0, kind: :purchase, amount: product.price }],
   }
 }
@@ -254,6 +272,7 @@ pub fn Chain.restore(
   take held: Product?,
 ) -> Chain {
   require has_chain_shape(items, held)
+  require every item in items { item.is_dispatched or item.status is :kept }
   require was_never_overdrawn(payments)
   require value_to_pay(items) <= balance_of(payments) <= value_in_hand(items)
   require every position, item in items { overdue_payments_fit(item.status, position, payments) }
@@ -275,7 +294,10 @@ pub fn Chain.exchange(edit self, position: Size, replacement: Product, terms: Te
   require position < @items.size
   spec original = (old @items)[position]
   spec with_original = on_trust(old @items) + original.product.price
-  claim fails == (original.status is not :kept or (old @items).size == max_items)
+  claim fails
+    == (original.status is not :kept
+      or not original.is_dispatched
+      or (old @items).size == max_items)
   claim if original.status is not :kept { fails :not_kept }
   claim if fails { identical(self, old self) } else { position == (old @items).size - 1 }
   claim if succeeds {
@@ -291,6 +313,7 @@ pub fn Chain.exchange(edit self, position: Size, replacement: Product, terms: Te
   }
 
   if @items[position].status is not :kept { fail Refusal.not_kept }
+  if not @items[position].is_dispatched { fail Refusal.not_dispatched }
   if @items.size == max_items { fail Refusal.chain_too_long }
   @items[position].status = :awaited
   @held = replacement
@@ -323,18 +346,35 @@ pub fn Chain.release(edit self, terms: Terms) {
   square_up(edit @payments, @items, last + 1)
 }
 
+// A second call is refused, so that two packers don't both send the item.
+pub fn Chain.dispatch(edit self, position: Size) {
+  require position < @items.size
+  claim fails == (old @items)[position].is_dispatched
+  claim @items.size == (old @items).size and every at, was in old @items {
+    @items[at] == if at == position { Item { ..was, is_dispatched: true } } else { was }
+  }
+
+  claim @payments == old @payments and @held == old @held
+
+  if @items[position].is_dispatched { fail Refusal.already_dispatched }
+  @items[position].is_dispatched = true
+}
+
 // A return for a refund, which is made when the item arrives.
 pub fn Chain.authorize_return(edit self, position: Size) {
   require position < @items.size
-  claim if (old @items)[position].status is :kept {
-    succeeds and only_status_changes(old @items, @items, position, :awaited)
-  } else {
+  claim if (old @items)[position].status is not :kept {
     fails :not_kept and @items == old @items
+  } else if not (old @items)[position].is_dispatched {
+    fails :not_dispatched and @items == old @items
+  } else {
+    succeeds and only_status_changes(old @items, @items, position, :awaited)
   }
 
   claim @payments == old @payments and @held == old @held
 
   if @items[position].status is not :kept { fail Refusal.not_kept }
+  if not @items[position].is_dispatched { fail Refusal.not_dispatched }
   @items[position].status = :awaited
 }
 

@@ -9,7 +9,11 @@ fn terms(limit: Money = 1000, unreturned_elsewhere: Money = 0) -> Terms {
 // Buys a jacket at the first price, and swaps it for one at each of the others.
 fn swapped(prices: [Price]) -> Chain {
   var chain = Chain(jacket(prices[0]))
-  for position, price in prices[1..] { chain.exchange(position, jacket(price), terms()) }
+  for position, price in prices[1..] {
+    chain.exchange(position, jacket(price), terms())
+    chain.dispatch(position + 1)
+  }
+
   chain
 }
 
@@ -47,6 +51,16 @@ test "an item is exchanged once, and comes back once" {
   expect chain.receive(1) fails :not_awaited
   chain.receive(0)
   expect chain.receive(0) fails :not_awaited
+}
+
+test "a replacement is dispatched once, and can't be asked back until then" {
+  var chain = Chain(jacket(100))
+  chain.exchange(0, jacket(100), terms())
+  expect chain.exchange(1, jacket(100), terms()) fails :not_dispatched
+  expect chain.authorize_return(1) fails :not_dispatched
+  chain.dispatch(1)
+  expect chain.dispatch(1) fails :already_dispatched
+  chain.authorize_return(1)
 }
 
 test "a chain has up to 200 items" {
@@ -116,6 +130,7 @@ type Few = Int where 0 <= it <= 4
 type Step =
   | exchange(price: Few, limit: Few)
   | release
+  | dispatch
   | give_back
   | cancel
   | receive(Few)
@@ -123,11 +138,15 @@ type Step =
 
 fn Chain.attempt(edit self, step: Step) {
   last = @items.size - 1
+
+  // Otherwise most of these would be refused, and the chains would stay short.
+  if step is :exchange(_, _) | :give_back and not @items[last].is_dispatched { @dispatch(last) }
   {
     match step {
       :exchange(price, limit) =>
         @exchange(last, jacket(Money.units(price)), terms(Money.units(limit * 3)))
       :release => @release(terms())
+      :dispatch => @dispatch(last)
       :give_back => @authorize_return(last)
       :cancel => @cancel(last)
       :receive(position) => @receive(position % @items.size)

@@ -1,5 +1,4 @@
 // Agents authorize exchanges and returns, and call them off.
-import error
 import json { Json }
 import server/db { Tx }
 import server/http
@@ -43,12 +42,6 @@ fn cancel(_: Agent, edit tx: Tx, id: Int) -> ChainView {
 // Records who asked for the item back. If its chain then refuses, this is rolled back too.
 fn authorize(edit tx: Tx, agent: Agent, id: Int) -> StoredItem {
   item = store.find_item(edit tx, id)
-
-  // Otherwise the customer could be charged for not returning something that they were never sent.
-  if not item.is_dispatched {
-    fail error.conflict("That item hasn't left the warehouse yet.", code: "not_dispatched")
-  }
-
   tx.must_change("update {access.items()} set authorized_by = {agent.id} where id = {id}")
   item
 }

@@ -23,13 +23,7 @@ pub data Sale { customer: CustomerId, order_line: Reference, payment_reference: 
 
 pub data ChainKey is Row { chain_id: Int, customer: Text }
 
-pub data StoredItem is Row {
-  id: Int,
-  key: ChainKey,
-  position: Size,
-  price: Price,
-  is_dispatched: Bool,
-}
+pub data StoredItem is Row { id: Int, key: ChainKey, position: Size, price: Price }
 
 pub fn find_item(edit tx: Tx, id: Int) -> StoredItem {
   error.found(tx.find<StoredItem>(access.items(), id))
@@ -136,6 +130,8 @@ fn conflict(refusal: Refusal) -> error.Error {
     match refusal {
       :not_kept => "That item is already being exchanged or returned."
       :not_awaited => "The shop isn't waiting for that item."
+      :not_dispatched => "That item hasn't left the warehouse yet."
+      :already_dispatched => "That item has already been dispatched."
       :already_shipped => "Its replacement has already shipped."
       :chain_too_long => "That purchase has been exchanged too many times."
     },
@@ -160,19 +156,19 @@ pub fn payments_of(edit tx: Tx, chain_id: Int) -> List<Payment> {
 
 // A slip is random, so that a mistyped one matches nothing, and not another customer's item.
 fn add_item(edit tx: Tx, key: ChainKey, position: Int, item: Item) {
-  is_purchase = position == 0
   slip = codec.hex(Random.bytes(8)).upper_ascii()
   tx.execute("""
     insert into {access.items()}
       (chain_id, customer, position, sku, price, status, due_at, slip, is_dispatched)
     values ({key.chain_id}, {key.customer}, {position}, {item.product.sku}, {item.product.price},
-      {item.status}, {item.due_at}, {slip}, {is_purchase})
+      {item.status}, {item.due_at}, {slip}, {item.is_dispatched})
     """)
 }
 
 fn save_status(edit tx: Tx, key: ChainKey, position: Int, item: Item) {
   tx.must_change("""
-    update {access.items()} set status = {item.status}, due_at = {item.due_at}
+    update {access.items()}
+    set is_dispatched = {item.is_dispatched}, status = {item.status}, due_at = {item.due_at}
     where chain_id = {key.chain_id} and position = {position}
     """)
 }
