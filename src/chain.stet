@@ -79,6 +79,18 @@ pub type Chain {
       if item.status is :charged { (old @items).get(position) == item }
     }
   }
+  // Nobody is charged for not returning an item when they've been sent nothing in its place.
+  claim every method {
+    every payment in @payments[(old @payments).size..] {
+      if payment.kind is :overdue_charge { was_replaced(@items, payment.position) }
+    }
+  }
+  // Nor does any of their time to return it run out before then.
+  claim every method {
+    every position, was in old @items {
+      if @items.get(position)?.due_at != was.due_at { was_replaced(@items, position) }
+    }
+  }
   // An item keeps its price, and its deadline once it has one. One that's back stays back.
   claim every method {
     every position, was in old @items {
@@ -148,6 +160,10 @@ spec fn is_called_for(at: Int, payments: [Payment], before: [Item], after: [Item
     // Whatever covers goods that are still owed is kept back.
     :refund => squares_up and net_paid(payments) == most_to_pay(after)
   }
+}
+
+spec fn was_replaced(items: [Item], position: Int) -> Bool {
+  items.get(position + 1) is some(replacement) and replacement.is_dispatched
 }
 
 spec fn carries_on(was: Item, item: Item) -> Bool {
