@@ -12,7 +12,8 @@
 ## What must always hold
 1. A customer is never refunded more along a chain than they paid into it.
 2. A customer has paid for all that they keep, and never for more than the goods that they have.
-3. An overdue item is charged once, and never before it's due. Its late arrival reverses that charge.
+3. An overdue item is charged once, and never before it's due or before its replacement has been
+   dispatched. Its late arrival reverses that charge.
 4. No replacement ships early if that would put the customer's unreturned goods over the shop's limit.
 5. One arrival settles at most one item, and no item is settled twice.
 6. Only support agents authorize exchanges, and only warehouse staff record arrivals. An admin may do both.
@@ -28,7 +29,8 @@
 - Billing is never asked to settle a purchase, or a payment of 0.00.
 
 **Shipping**
-- An item's deadline runs from when its replacement is cleared to ship. A new policy doesn't move it.
+- An item counts toward the limit from when its replacement is cleared to ship. Its deadline runs from
+  when that's dispatched, under the policy at that time, and a new policy doesn't move it.
 - Reaching the limit exactly is allowed. Lowering it recalls nothing that has been cleared to ship.
 - An item whose replacement is held, or that's being returned for a refund, has no deadline and doesn't
   count toward the limit. It's listed with what the customer owes.
@@ -41,7 +43,7 @@
   It's matched only to an open item of theirs with the same SKU.
 - The slip's own item is chosen if it fits, unless it's `owed` and so is another of the same price
   that's due sooner. Failing that, `owed` items come first, then `charged`, then `awaited`, each by
-  deadline and then by age.
+  deadline and then by age. An item with no deadline yet counts as due last.
 - A slip's case and surrounding spaces are ignored. SKUs and customers' ids have to match exactly.
 - An unmatched arrival stops no deadline, and isn't tried again. An agent may match it to any open
   item, of any SKU, even after it has been dismissed. A match can't be undone.

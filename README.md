@@ -13,7 +13,8 @@ still owes. It moves no money and no parcels itself: billing and the warehouse e
 
 That serves http://127.0.0.1:8080 on a development database, and needs Postgres 14 or later to be
 installed. For a database of your own, set `DATABASE_URL`. Several copies can share one. `HOST` and
-`PORT` say where to listen, and `HOSTS` lists the names that the server answers to.
+`PORT` say where to listen, and `HOSTS` lists the names that the server answers to. To upgrade, stop
+the older copies first.
 
 Once it's ready, Ann swaps a jacket twice, and the first comes back with no slip:
 
@@ -45,7 +46,7 @@ Every account may read. An admin may also do what any other role does. `?` marks
 | `GET /customers/:customer/owed` | | Lists what they owe, with the total that counts toward the limit |
 | `GET /owed?sku=` | | Lists what everyone owes, by customer |
 | `GET /shipments` | | Lists the replacements to send |
-| `POST /items/:id/dispatch` | warehouse | Takes one off that list |
+| `POST /items/:id/dispatch` | warehouse | Takes one off that list, and starts its original's deadline |
 | `POST /arrivals` `{sku, slip?, sender?}` | warehouse | Records one item that turned up, and tries to match it |
 | `GET /arrivals?status=` | | Lists arrivals: `matched`, `unmatched` or `dismissed` |
 | `POST /arrivals/:id/match` `{item_id}` | agent | Matches one by hand |
@@ -74,10 +75,13 @@ under the same `Idempotency-Key` header isn't done again, apart from issuing a t
 - An item is charged as overdue at most once, for its price, and not before its deadline. That amount
   is reversed exactly when the item comes back. An item comes back at most once.
 - An exchange ships early exactly when that keeps the customer within the limit, and so does a held
-  one when it's tried again. The original then gets the deadline that was given, which never moves.
+  one when it's tried again.
+- A replacement is dispatched once. Only then does its original get a deadline, which never moves, so
+  nobody is charged as overdue while their replacement is still in the warehouse.
 - A held replacement ships when its original arrives, whatever the limit.
-- Only a kept item can be exchanged or returned, and only an awaited one can be canceled, which drops
-  its held replacement. Authorizing a return or canceling moves no money, and a refusal changes nothing.
+- Only a kept item that has left the warehouse can be exchanged or returned, and only an awaited one
+  can be canceled, which drops its held replacement. Authorizing a return or canceling moves no money,
+  and a refusal changes nothing.
 
 These proofs stop at what a decision is handed: the chain as it was loaded, the time, the limit, the
 deadline and the sum of the customer's other chains. Reading those is only tested.
@@ -97,13 +101,14 @@ deadline and the sum of the customer's other chains. Reading those is only teste
 - leaves an item `returned` without exactly one arrival matched to it, or matches one to any other item
 - charges an item before its deadline, moves a deadline, alters an item's SKU or price, or takes an
   `owed`, `charged` or `returned` item back a step
+- gives an owed item a deadline before its replacement is dispatched, or leaves it without one after
 - refunds more than a chain's payments, or charges or reverses one item twice
 - alters or removes a payment, or makes a settled one unsettled
 
-A chain's shape, its balance and its overdue payments are also checked whenever it's loaded for a change.
+A chain's shape, deadlines, balance and overdue payments are also checked whenever it's loaded for a change.
 
 **Only tested,** besides what's named above: the jobs that find overdue items and held exchanges, the
-order in which held ones ship, dispatch, the lists, the order of billing, and what happens in races,
+order in which held ones ship, the lists, the order of billing, and what happens in races,
 retries and crashes.
 - src/drawn_run.tests sends runs of 120 and 500 drawn requests, one at a time, with restarts, missed
   deadlines and changes of policy. Every saved chain and work list has to equal a plain model's.

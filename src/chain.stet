@@ -13,7 +13,7 @@ pub data Product is Row { sku: Sku, price: Price }
 pub type Status =
   | kept     // The customer has it, and isn't expected to send it back.
   | awaited  // It should come back, but has no deadline, since nothing has been sent in its place.
-  | owed     // Its replacement shipped early, so it has a deadline.
+  | owed     // Its replacement was cleared to ship early. It has a deadline once that's dispatched.
   | charged  // It missed that deadline, and the customer was charged its price.
   | returned
 
@@ -53,7 +53,6 @@ pub type Refusal =
 pub data Terms {
   limit: Money,
   unreturned_elsewhere: Money,  // In the customer's other chains.
-  due_at: Moment,               // The deadline for an item whose replacement ships now.
 }
 
 pub type Chain {
@@ -65,6 +64,7 @@ pub type Chain {
   claim has_chain_shape(@items, @held)
   // Nobody is asked to send back what they were never sent.
   claim every item in @items { item.is_dispatched or item.status is :kept }
+  claim every position, item in @items { deadline_fits(item, @items.get(position + 1)) }
   // At no point in the list have refunds exceeded what was paid in.
   claim every count in 0..=@payments.size { net_paid(@payments[..count]) >= 0 }
   // The customer has paid for what they keep, and for no more than they have.
@@ -169,7 +169,7 @@ spec fn was_replaced(items: [Item], position: Int) -> Bool {
 spec fn carries_on(was: Item, item: Item) -> Bool {
   item.product == was.product
     and (item.is_dispatched or not was.is_dispatched)
-    and (was.status is :kept | :awaited or item.due_at == was.due_at)
+    and (was.due_at is none or item.due_at == was.due_at)
     and (was.status is not :returned or item.status is :returned)
 }
 
@@ -179,12 +179,12 @@ spec fn only_status_changes(before: [Item], after: [Item], position: Int, status
   }
 }
 
-// The last item is now owed by `due_at`, and the replacement follows it.
-spec fn ships_early(before: [Item], after: [Item], replacement: Product, due_at: Moment) -> Bool {
+// The last item is now owed, and the replacement follows it.
+spec fn ships_early(before: [Item], after: [Item], replacement: Product) -> Bool {
   after.size == before.size + 1
     and is_new(after[before.size], replacement)
     and every at, was in before {
-      after[at] == if at == before.size - 1 { Item { ..was, status: :owed, due_at } } else { was }
+      after[at] == if at == before.size - 1 { Item { ..was, status: :owed } } else { was }
     }
 }
 
@@ -195,17 +195,25 @@ spec fn is_new(item: Item, product: Product) -> Bool {
     and item.due_at is none
 }
 
-// Every item that has been replaced is either back or has a deadline.
+// Every item that has been replaced is either back or still has to come back.
 fn has_chain_shape(items: [Item], held: Product?) -> Bool {
   last = items.last() else return false
-  items[..items.size - 1].all(item => {
-    item.status is :returned or (item.status is :owed | :charged and item.due_at is not none)
-  })
+  items[..items.size - 1].all(item => item.status is :owed | :charged | :returned)
     and if held is none {
       last.status is :kept | :awaited | :returned and items.size <= max_items
     } else {
       last.status is :awaited and items.size < max_items
     }
+}
+
+// The time to return an item runs from when its replacement is dispatched.
+fn deadline_fits(item: Item, replacement: Item?) -> Bool {
+  match item.status {
+    :kept | :awaited => item.due_at is none
+    :owed => replacement is some(next) and next.is_dispatched == (item.due_at is not none)
+    :charged => item.due_at is not none
+    :returned => true
+  }
 }
 
 // An item is charged at most once, and that's reversed exactly when it has come back.
@@ -289,6 +297,7 @@ pub fn Chain.restore(
 ) -> Chain {
   require has_chain_shape(items, held)
   require every item in items { item.is_dispatched or item.status is :kept }
+  require every position, item in items { deadline_fits(item, items.get(position + 1)) }
   require was_never_overdrawn(payments)
   require value_to_pay(items) <= balance_of(payments) <= value_in_hand(items)
   require every position, item in items { overdue_payments_fit(item.status, position, payments) }
@@ -318,7 +327,7 @@ pub fn Chain.exchange(edit self, position: Size, replacement: Product, terms: Te
   claim if fails { identical(self, old self) } else { position == (old @items).size - 1 }
   claim if succeeds {
     if terms.unreturned_elsewhere + with_original <= terms.limit {
-      ships_early(old @items, @items, replacement, terms.due_at) and @held is none
+      ships_early(old @items, @items, replacement) and @held is none
     } else {
       only_status_changes(old @items, @items, position, :awaited) and @held == replacement
     }
@@ -342,9 +351,7 @@ pub fn Chain.release(edit self, terms: Terms) {
   spec with_original = on_trust(old @items) + (old @items)[size - 1].product.price
   claim if old @held is some(waiting)
       and terms.unreturned_elsewhere + with_original <= terms.limit {
-    ships_early(old @items, @items, waiting, terms.due_at)
-      and @held is none
-      and on_trust(@items) == with_original
+    ships_early(old @items, @items, waiting) and @held is none and on_trust(@items) == with_original
   } else {
     identical(self, old self)
   }
@@ -356,24 +363,32 @@ pub fn Chain.release(edit self, terms: Terms) {
   }
 
   @items[last].status = :owed
-  @items[last].due_at = terms.due_at
   @items.push(Item { product: replacement })
   @held = none
   square_up(edit @payments, @items, last + 1)
 }
 
-// A second call is refused, so that two packers don't both send the item.
-pub fn Chain.dispatch(edit self, position: Size) {
+// If the item's original is still owed, it's now due back by `due_at`. A second call is refused, so
+// that two packers don't both send the item.
+pub fn Chain.dispatch(edit self, position: Size, due_at: Moment) {
   require position < @items.size
   claim fails == (old @items)[position].is_dispatched
   claim @items.size == (old @items).size and every at, was in old @items {
-    @items[at] == if at == position { Item { ..was, is_dispatched: true } } else { was }
+    @items[at]
+      == if at == position {
+        Item { ..was, is_dispatched: true }
+      } else if succeeds and at == position - 1 and was.status is :owed {
+        Item { ..was, due_at }
+      } else {
+        was
+      }
   }
 
   claim @payments == old @payments and @held == old @held
 
   if @items[position].is_dispatched { fail Refusal.already_dispatched }
   @items[position].is_dispatched = true
+  if position > 0 and @items[position - 1].status is :owed { @items[position - 1].due_at = due_at }
 }
 
 // A return for a refund, which is made when the item arrives.

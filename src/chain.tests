@@ -3,7 +3,7 @@ const deadline = Moment.epoch() + 24h
 fn jacket(price: Price) -> Product { Product { sku: "jacket", price } }
 
 fn terms(limit: Money = 1000, unreturned_elsewhere: Money = 0) -> Terms {
-  Terms { limit, unreturned_elsewhere, due_at: deadline }
+  Terms { limit, unreturned_elsewhere }
 }
 
 // Buys a jacket at the first price, and swaps it for one at each of the others.
@@ -11,7 +11,7 @@ fn swapped(prices: [Price]) -> Chain {
   var chain = Chain(jacket(prices[0]))
   for position, price in prices[1..] {
     chain.exchange(position, jacket(price), terms())
-    chain.dispatch(position + 1)
+    chain.dispatch(position + 1, deadline)
   }
 
   chain
@@ -58,8 +58,8 @@ test "a replacement is dispatched once, and can't be asked back until then" {
   chain.exchange(0, jacket(100), terms())
   expect chain.exchange(1, jacket(100), terms()) fails :not_dispatched
   expect chain.authorize_return(1) fails :not_dispatched
-  chain.dispatch(1)
-  expect chain.dispatch(1) fails :already_dispatched
+  chain.dispatch(1, deadline)
+  expect chain.dispatch(1, deadline) fails :already_dispatched
   chain.authorize_return(1)
 }
 
@@ -78,6 +78,14 @@ test "an overdue item is charged once, and its late arrival reverses that" {
   chain.receive(0)
   chain.charge_if_overdue(0, deadline)
   expect chain.ledger() == "purchase 100.00, overdue_charge 100.00, overdue_reversal 100.00"
+}
+
+test "an item that's back before its replacement leaves never gets a deadline" {
+  var chain = Chain(jacket(100))
+  chain.exchange(0, jacket(100), terms())
+  chain.receive(0)
+  chain.dispatch(1, deadline)
+  expect chain.items[0].due_at is none
 }
 
 test "charging for an item frees the refund that was waiting for it" {
@@ -140,13 +148,16 @@ fn Chain.attempt(edit self, step: Step) {
   last = @items.size - 1
 
   // Otherwise most of these would be refused, and the chains would stay short.
-  if step is :exchange(_, _) | :give_back and not @items[last].is_dispatched { @dispatch(last) }
+  if step is :exchange(_, _) | :give_back and not @items[last].is_dispatched {
+    @dispatch(last, deadline)
+  }
+
   {
     match step {
       :exchange(price, limit) =>
         @exchange(last, jacket(Money.units(price)), terms(Money.units(limit * 3)))
       :release => @release(terms())
-      :dispatch => @dispatch(last)
+      :dispatch => @dispatch(last, deadline)
       :give_back => @authorize_return(last)
       :cancel => @cancel(last)
       :receive(position) => @receive(position % @items.size)

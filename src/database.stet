@@ -209,5 +209,36 @@ pub Migrations is db.Schema {
         """,
     ),
     db_rules.on_delete("payment_stays", "payment", "false"),
+    // Earlier builds set a deadline when a replacement was cleared, and can't load an owed item
+    // that has none. This also refuses such writes from one that's still serving.
+    db_rules.on_update(
+      "deadline_from_dispatch",
+      "item",
+      """
+        not exists (
+          select 1 from item original join item replacement
+            on replacement.chain_id = original.chain_id and replacement.position = original.position + 1
+          where original.chain_id = new.chain_id and original.position in (new.position - 1, new.position)
+            and original.status = 'owed' and replacement.is_dispatched = (original.due_at is null))
+        """,
+    ).block_rollback(),
+    // The deadlines that they set too soon are cleared, which takes lifting a rule for one step.
+    db_rules.drop("deadline_is_kept"),
+    db.step(
+      "clear_early_deadlines",
+      """
+        update item set due_at = null from item replacement
+        where replacement.chain_id = item.chain_id and replacement.position = item.position + 1
+          and item.status = 'owed' and not replacement.is_dispatched
+        """,
+    ),
+    db_rules.on_update(
+      "deadline_is_final",
+      "item",
+      """
+        (old.due_at is null or new.due_at = old.due_at)
+          and (new.status <> 'charged' or old.status = 'charged' or new.due_at <= now())
+        """,
+    ),
   ]
 }

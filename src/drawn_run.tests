@@ -111,10 +111,7 @@ fn Run.take_step(edit self, step: Step) {
       place = @some_place(item => item.is_open())
       @post(place, "cancel", "", @model.cancel(place))
     }
-    :dispatch => {
-      place = @some_place(item => not item.is_dispatched)
-      @post(place, "dispatch", "", @model.dispatch(place))
-    }
+    :dispatch => @dispatch()
     :scan => @scan()
     :match_by_hand => @match_by_hand()
     :change_policy => {
@@ -152,6 +149,20 @@ fn Run.expect_outcome(edit self, action: Str, reply: Reply, expected: Str) {
   }
 
   @outcomes.add("{action} {expected}")
+}
+
+fn Run.dispatch(edit self) {
+  place = @some_place(item => not item.is_dispatched)
+  expected = @model.dispatch(place)
+  @post(place, "dispatch", "", expected)
+  if expected != "ok" { return }
+
+  // The server read the clock a moment after the model did. From here on they have to agree.
+  edit chain = @model.chains[place.chain]
+  ours = chain.items[place.position - 1].due_at else return
+  theirs = saved(chain).items[place.position - 1].due_at
+  expect theirs is some(due_at) and ours <= due_at <= ours + 3s
+  chain.items[place.position - 1].due_at = theirs
 }
 
 // A parcel has its own slip, anyone else's or none, and its sender may be known, unknown or wrong.
@@ -232,13 +243,6 @@ fn Run.compare_chain(edit self, index: Int) {
     if chain.items[position].id != 0 { continue }
     chain.items[position].id = item.id
     chain.items[position].slip = item.slip
-
-    // The server read the clock a moment before the model did. From here on they have to agree.
-    if position > 0 and chain.items[position - 1].due_at is some(ours) {
-      theirs = actual.items[position - 1].due_at
-      expect theirs is some(due_at) and ours - 3s <= due_at <= ours
-      chain.items[position - 1].due_at = theirs
-    }
   }
 
   expect actual == chain

@@ -77,13 +77,15 @@ test "an exchange of an exchange ships before anything is back" {
   })
 }
 
-test "an exchange with no price is even, and records its agent and its deadline" {
+test "an exchange with no price is even, and records its agent and then its deadline" {
   with_server(() => {
     hat = buy("ann", "hat", 20)
     _ = set_policy(500, days: 14)
     reply = hire("agent").post("/items/{hat.id}/exchange", `{"sku":"cap"}`)
     expect reply.json_at("items.1.price") == "20.00" and reply.int_at("items.0.authorized_by") == 2
-    expect reply.text_at("items.0.due_at").starts_with("2027-03-15T09:00")
+    expect not reply.contains("due_at")
+    _ = admin().post("/items/{last_item(reply).id}/dispatch", "")
+    expect admin().get("/owed").text_at("items.0.due_at").starts_with("2027-03-15T09:00")
   })
 }
 
@@ -253,6 +255,21 @@ test "the time to return an item doesn't run while its replacement is still in t
     expect ledger(medium) == "purchase 100.00"
     wait(1m)
     expect ledger(medium) == "purchase 100.00, overdue_charge 100.00"
+  })
+}
+
+test "an original that arrives as its replacement is dispatched is never charged" {
+  with_server(() => {
+    coats = List.filled_by(4, i => buy("ann", "coat-{i}", 100))
+    capes = coats.map(coat => last_item(exchange(coat, "cape", 70)))
+    _ = tasks.map_index(8, i => if i % 2 == 0 {
+      send_back(coats[i / 2])
+    } else {
+      expect admin().post("/items/{capes[i / 2].id}/dispatch", "").status() == 204
+    })
+
+    let_pass(day * 31)
+    expect coats.all(coat => ledger(coat) == "purchase 100.00, refund 30.00")
   })
 }
 
@@ -507,9 +524,20 @@ test "the database refuses to move a deadline, or to charge an item before it" {
     coat = buy("ann", "coat", 300)
     _ = swap_early(coat, "new", 300)
     let_pass(day * 30 - 1m)
-    expect breaks("deadline_is_kept", () => force_item(coat, "status = 'charged'"))
-    expect breaks("deadline_is_kept", () => force_item(coat, "due_at = now()"))
-    expect breaks("deadline_is_kept", () => force_item(coat, "due_at = null"))
+    expect breaks("deadline_is_final", () => force_item(coat, "status = 'charged'"))
+    expect breaks("deadline_is_final", () => force_item(coat, "due_at = now()"))
+    expect breaks("deadline_from_dispatch", () => force_item(coat, "due_at = null"))
+    wait(1m)
+    expect breaks("deadline_is_final", () => force_item(coat, "due_at = null"))
+  })
+}
+
+test "the database has an owed item's deadline set exactly when its replacement is dispatched" {
+  with_server(() => {
+    coat = buy("ann", "coat", 300)
+    cleared = last_item(exchange(coat, "new", 300))
+    expect breaks("deadline_from_dispatch", () => force_item(coat, "due_at = now()"))
+    expect breaks("deadline_from_dispatch", () => force_item(cleared, "is_dispatched = true"))
   })
 }
 
@@ -520,5 +548,40 @@ test "the database refuses to alter or remove a payment, or to have it carried o
     expect breaks("payment_is_final", () => force("update {rows} set amount = 30"))
     expect breaks("payment_is_final", () => force("update {rows} set is_settled = false"))
     expect breaks("payment_stays", () => force("delete from {rows}"))
+  })
+}
+
+// ## Upgrades
+
+// Starts the server on rows that were saved when `payment_stays` was the last migration.
+fn with_upgrade(inserts: [Sql], scene: fn()) {
+  test_db.run(main, database.Migrations.steps[..22], inserts: inserts, scene)
+}
+
+// The replacements in chains 1 and 3 are still in the warehouse, and chain 3 was charged anyway.
+const early_deadlines: Sql = """
+  insert into chain select id, 'ann', id, 'card' from generate_series(1, 3) id;
+  insert into item (id, chain_id, customer, position, sku, price, slip, status, is_dispatched)
+  select id * 10 + position, id, 'ann', position, 'coat', 100, id * 10 + position, 'kept',
+    position = 0 or id = 2
+  from chain, generate_series(0, 1) position;
+  update item set status = 'owed', due_at = now() + interval '1 day' where id in (10, 20);
+  update item set status = 'owed', due_at = now() where id = 30;
+  update item set status = 'charged' where id = 30;
+  insert into payment (chain_id, position, kind, amount)
+  select id, 0, 'purchase', 100 from chain;
+  insert into payment (chain_id, position, kind, amount) values (3, 0, 'overdue_charge', 100)
+  """
+
+test "an upgrade clears only the deadlines that began too soon, and every chain still loads" {
+  with_upgrade([early_deadlines], () => {
+    let_pass(day * 2)
+    expect columns(admin().get("/owed"), "items", "id", "status")
+      == "10 owed, 20 charged, 30 charged"
+    for id in [11, 31] {
+      expect admin().post("/items/{id}/dispatch", "").status() == 204
+    }
+
+    expect admin().get("/owed").text_at("items.0.due_at").starts_with("2027-04-02")
   })
 }

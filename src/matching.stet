@@ -21,7 +21,11 @@ spec fn could_be(item: Candidate, clues: Clues) -> Bool {
 }
 
 spec fn is_due_sooner(item: Candidate, other: Candidate) -> Bool {
-  item.due_at is some(mine) and other.due_at is some(theirs) and mine < theirs
+  match (item.due_at, other.due_at) {
+    (some(mine), some(theirs)) => mine < theirs
+    (some(_), none) => true
+    (none, _) => false
+  }
 }
 
 spec fn stands_in_for(item: Candidate, named: Candidate) -> Bool {
@@ -64,13 +68,14 @@ fn Candidate.is_earlier_twin_of(self, other: Candidate) -> Bool {
     and other.status is :owed
     and @price == other.price
     and @due_at is some(mine)
-    and other.due_at is some(theirs)
-    and mine < theirs
+    and not (other.due_at is some(theirs) and theirs <= mine)
 }
 
 fn most_urgent(items: [Candidate]) -> Candidate? {
-  // Only awaited items lack a deadline, so those tie on it and go by age.
-  items.min_by(item => (rank(item.status), item.due_at else Moment.epoch(), item.id))
+  // Items with no deadline yet come after the others of their rank, and go by age.
+  items.min_by(item => {
+    (rank(item.status), item.due_at is none, item.due_at else Moment.epoch(), item.id)
+  })
 }
 
 // Preventing a charge comes before reversing one.

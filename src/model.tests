@@ -4,6 +4,8 @@ import json { Json }
 import ./chain { Kind, Status }
 import ./money { Money }
 
+const far_future = Moment.epoch() + 24h * 365 * 1000
+
 pub data Goods is Json { sku: Text, price: Money }
 
 pub data Item is Json {
@@ -125,7 +127,6 @@ pub fn Shop.ship_what_fits(edit self) {
       @queue.retain(waiting => waiting != index)
       edit chain = @chains[index]
       chain.items[last].status = :owed
-      chain.items[last].due_at = Clock.now() + 24h * @return_days
       chain.ship_held(last + 1)
     }
   }
@@ -155,7 +156,10 @@ pub fn Shop.cancel(edit self, place: Place) -> Text {
 
 pub fn Shop.dispatch(edit self, place: Place) -> Text {
   if @item(place).is_dispatched { return "already_dispatched" }
-  @chains[place.chain].items[place.position].is_dispatched = true
+  edit items = @chains[place.chain].items
+  items[place.position].is_dispatched = true
+  edit original = items[place.position - 1]
+  if original.status is :owed { original.due_at = Clock.now() + 24h * @return_days }
   "ok"
 }
 
@@ -178,7 +182,7 @@ pub fn Shop.find_match(self, sku: Str, slip: Place?, sender: Str?) -> Place? {
   for status in [Status.owed, :charged, :awaited] {
     fitting += @places(item => item.status == status and item.sku == sku)
       .filter(place => @chains[place.chain].customer == customer)
-      .sorted_by(place => (@item(place).due_at else Moment.epoch(), @item(place).id))
+      .sorted_by(place => (@item(place).due_at else far_future, @item(place).id))
   }
 
   named = fitting.first_where(place => slip == place) else return fitting.first()

@@ -3,6 +3,7 @@ import server/db { Page, Tx }
 import server/http { SignedIn }
 import server/verbs { Verbs }
 import ./access { Paging, Warehouse }
+import ./policy
 import ./purchases { ItemView }
 import ./store
 
@@ -17,5 +18,6 @@ fn list(_: SignedIn<Text>, paging: Paging) -> Page<ItemView> {
 
 fn dispatch(_: Warehouse, edit tx: Tx, id: Int) {
   item = store.find_item(edit tx, id)
-  store.update(edit tx, item.key, (edit chain) => chain.dispatch(item.position))
+  due_at = Clock.now() + 24h * policy.current(edit tx).return_days
+  store.update(edit tx, item.key, (edit chain) => chain.dispatch(item.position, due_at))
 }

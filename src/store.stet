@@ -31,15 +31,11 @@ pub fn find_item(edit tx: Tx, id: Int) -> StoredItem {
 
 // Transactions are serializable, so two exchanges for one customer can't both use the same room.
 pub fn terms_for(edit tx: Tx, key: ChainKey) -> Terms {
-  current = policy.current(edit tx)
+  limit = policy.current(edit tx).unreturned_limit
   unreturned_elsewhere = row.required(tx.one<Money>("""
     select coalesce(sum(price), 0) from {unreturned(key.customer)} where chain_id <> {key.chain_id}
     """))
-  Terms {
-    limit: current.unreturned_limit,
-    unreturned_elsewhere,
-    due_at: Clock.now() + 24h * current.return_days,
-  }
+  Terms { limit, unreturned_elsewhere }
 }
 
 pub fn unreturned_value(edit tx: Tx, customer: Str) -> Money {
