@@ -30,6 +30,13 @@ test "only an admin hands out tokens, and a new token ends the last one" {
   })
 }
 
+test "the first admin isn't told that their token was replaced while it still works" {
+  with_server(() => {
+    was_replaced = admin().post("/accounts/1/token", "").status() == 201
+    expect admin().get("/policy").status() == if was_replaced { 401 } else { 200 }
+  })
+}
+
 test "an admin sets the policy" {
   with_server(() => {
     expect admin().get("/policy").body == `{"unreturned_limit":500.00,"return_days":30}`
