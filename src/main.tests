@@ -5,12 +5,12 @@ import tasks
 import server/access_test { Customer }
 import server/db { Db, Schema }
 import server/request_search
-import server/scenarios { anonymous, becomes_true, day, kill, start, wait }
+import server/scenarios { TestClient, anonymous, becomes_true, day, kill, start, wait }
 import server/test_db
 import ./drawn_run
 import ./shop {
   Sent, admin, arrive, let_pass, match_by_hand, send_back, buy, columns, last_item, exchange,
-  fake_keys, hire, ledger, purchase, set_policy, statuses, swap_early,
+  fake_keys, hire, ledger, purchase, set_policy, statuses, swap_early, with_token,
 }
 
 with scenarios
@@ -34,6 +34,28 @@ test "the first admin isn't told that their token was replaced while it still wo
   with_server(() => {
     was_replaced = admin().post("/accounts/1/token", "").status() == 201
     expect admin().get("/policy").status() == if was_replaced { 401 } else { 200 }
+  })
+}
+
+type AccountIndex = Int where 0 <= it <= 4
+
+test "each account has one token that works, whichever are replaced" (replaced: [AccountIndex; 6]) {
+  with_server(() => {
+    // These are accounts 1 to 5. The sixth does the replacing, so that its own token stays.
+    var current = [admin()] + Role.all.map(role => hire(role.name)), ended = List<TestClient>()
+    manager = hire("admin")
+    for index in replaced {
+      reply = manager.post("/accounts/{index + 1}/token", "")
+      if reply.status() != 201 {
+        expect index == 0 and reply.status() == 409
+        continue
+      }
+
+      ended.push(replace(edit current[index], with_token("new", reply.text_at("token"))))
+    }
+
+    for client in current { expect client.get("/policy").status() == 200 }
+    for client in ended { expect client.get("/policy").status() == 401 }
   })
 }
 
