@@ -34,7 +34,7 @@ Every account may read. An admin may also do what any other role does. `?` marks
 | Route | Role | What it does |
 |-|-|-|
 | `POST /accounts` `{name, role}` | admin | Adds an `agent`, `warehouse`, `billing` or `admin` account |
-| `POST /accounts/:id/token` | admin | Issues its bearer token, and ends the last one |
+| `POST /accounts/:id/token` | admin | Issues its bearer token, and ends the last one. Refused for account 1, whose token is `ADMIN_TOKEN` |
 | `GET /policy` | | Shows the terms, which start at 500.00 and 30 days |
 | `PUT /policy` `{unreturned_limit, return_days}` | admin | Changes them |
 | `POST /purchases` `{customer, order_line, payment_reference, sku, price}` | agent | Begins a chain, for one unit |

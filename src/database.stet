@@ -240,5 +240,13 @@ pub Migrations is db.Schema {
           and (new.status <> 'charged' or old.status = 'charged' or new.due_at <= now())
         """,
     ),
+    // A stored token would go on working after ADMIN_TOKEN had been changed.
+    db.step(
+      "admin_has_no_stored_token",
+      """
+        update account set token_hash = null where id = 1;
+        alter table account add constraint admin_has_no_stored_token check (id <> 1 or token_hash is null)
+        """,
+    ),
   ]
 }

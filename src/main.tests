@@ -32,8 +32,8 @@ test "only an admin hands out tokens, and a new token ends the last one" {
 
 test "the first admin isn't told that their token was replaced while it still works" {
   with_server(() => {
-    was_replaced = admin().post("/accounts/1/token", "").status() == 201
-    expect admin().get("/policy").status() == if was_replaced { 401 } else { 200 }
+    expect admin().post("/accounts/1/token", "").text_at("code") == "token_is_a_setting"
+    expect admin().get("/policy").status() == 200
   })
 }
 
@@ -612,5 +612,15 @@ test "an upgrade clears only the deadlines that began too soon, and every chain 
     }
 
     expect admin().get("/owed").text_at("items.0.due_at").starts_with("2027-04-02")
+  })
+}
+
+test "an upgrade ends a token that was stored for the first admin, and nobody else's" {
+  tokens: Sql = """
+    insert into account (name, role) values ('al', 'admin');
+    update account set token_hash = sha256(name::bytea)
+    """
+  with_upgrade([tokens], () => {
+    expect test_db.rows("select name from account where token_hash is not null") == [["al"]]
   })
 }
