@@ -53,7 +53,7 @@ Every account may read. An admin may also do what any other role does. `?` marks
 | `POST /arrivals/:id/dismiss` | agent | Sets one aside |
 | `GET /payments/due` | | Lists the next payment to carry out in each chain |
 | `POST /payments/:id/settle` | billing | Records that it was carried out |
-| `GET /healthz` | | Says whether the server is ready, and needs no token |
+| `GET /healthz` | | Says whether the server is up, without asking the database. It needs no token |
 
 An item is `kept`, `awaited` (expected back, with nothing sent in its place), `owed` (its replacement
 shipped early), `charged` (overdue) or `returned`. A `purchase`, `extra_charge` or `overdue_charge` is
@@ -68,7 +68,8 @@ under the same `Idempotency-Key` header isn't done again, apart from issuing a t
 
 **Proved of one chain's decisions,** in src/chain.stet:
 - At no point do a chain's refunds exceed its purchase and charges, and no payment is ever altered.
-- A customer has been charged for all that they keep, and on balance never for more than they have.
+- A customer has been charged for all that they keep, and on balance never for more than they have
+  or have coming from the warehouse.
 - An extra charge is made only when a replacement ships, for just what earlier payments don't cover. A
   refund gives back only what exceeds the goods that the customer has, including those still owed.
 - Overdue charges aside, no change raises what a customer has put in above their newest item's price.
@@ -83,14 +84,18 @@ under the same `Idempotency-Key` header isn't done again, apart from issuing a t
   can be canceled, which drops its held replacement. Authorizing a return or canceling moves no money,
   and a refusal changes nothing.
 
+Here a replacement *ships* when it's cleared for the warehouse to send, and a payment counts from when
+it's decided. That billing collects a charge before it's offered a later refund is only tested.
+
 These proofs stop at what a decision is handed: the chain as it was loaded, the time, the limit, the
 deadline and the sum of the customer's other chains. Reading those is only tested.
 
 **Proved of the code around them:**
 - Matching picks an open item of the right customer and SKU whenever it's given one, in the order
   that NOTES.md sets out. Finding an arrival's customer and candidates is only tested.
-- `store.update` hands each change in a chain to the function that writes that kind of row, and no
-  caller makes a change that it can't save. The SQL in those four functions is only tested.
+- `store.save` hands each difference between two chains to the function that writes that kind of row,
+  and no caller makes a change that it can't save. That `store.update` gives it the right two chains,
+  and the SQL in those four functions, are only tested.
 - A route for agents, the warehouse or billing admits that role and admins, and nobody else. Every
   exchange and return is made for an agent or an admin. Finding a token's role, and which role each
   other route asks for, are only tested.
@@ -99,13 +104,14 @@ deadline and the sum of the customer's other chains. Reading those is only teste
 - ships early and leaves the customer's saved chains, taken together, over the limit. For writes that
   overlap, this relies on their being serializable, as all of the server's are
 - leaves an item `returned` without exactly one arrival matched to it, or matches one to any other item
-- charges an item before its deadline, moves a deadline, alters an item's SKU or price, or takes an
-  `owed`, `charged` or `returned` item back a step
+- marks an item `charged` before its deadline, moves a deadline, alters an item's SKU or price, or
+  takes an `owed`, `charged` or `returned` item back a step
 - gives an owed item a deadline before its replacement is dispatched, or leaves it without one after
 - refunds more than a chain's payments, or charges or reverses one item twice
 - alters or removes a payment, or makes a settled one unsettled
 
-A chain's shape, deadlines, balance and overdue payments are also checked whenever it's loaded for a change.
+Postgres doesn't tie an overdue payment to its item's status. That's checked whenever a chain is loaded
+for a change, along with its shape, deadlines and balance.
 
 **Only tested,** besides what's named above: the jobs that find overdue items and held exchanges, the
 order in which held ones ship, the lists, the order of billing, and what happens in races,
