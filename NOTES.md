@@ -6,12 +6,29 @@
 - **Is the limit a value or a number of items?** Here it's a value, the same for every customer, and
   it applies to a first exchange too.
 - **What if a charge is declined?** The service decides on payments, and billing carries them out. A
-  chain's later payments wait behind one that isn't settled, but its replacements still ship.
+  chain's later payments wait behind one that isn't settled. So if an overdue charge is declined and
+  the item then arrives, billing is still told to collect it, and a refund behind it waits for good.
+  Billing could be given a way to say so, and the charge dropped along with its reversal.
+- **Should a replacement wait for its extra charge?** Here it doesn't. A 1.00 sock can be swapped for a
+  5,000.00 television that ships unpaid, and only the sock counts toward the limit.
+- **What if the warehouse can't send a replacement?** Once it's cleared, the exchange can't be canceled.
+  The original never falls due, but any extra charge stands, and a customer who sends the original back
+  gets neither goods nor their money. Canceling could be allowed until dispatch.
+- **Should a lower limit stop replacements that are cleared but not dispatched?** Here they still go.
+- **Should an unmatched arrival hold off a charge?** Here a customer is charged for an item that's in
+  the warehouse, until an agent matches it. That happens if it came before its exchange was authorized,
+  or if its sender or SKU was mistyped, even with the right slip.
+- **How far is a slip believed when a customer has two of one SKU open?** Here, one that's sent under
+  the slip of an `awaited` or `charged` twin settles the twin, and is itself charged when it falls due.
+  One parcel that's scanned twice under different keys settles both, and that can't be undone.
+- **Should admins be able to list and close accounts?** Here access is only ended by replacing a token,
+  and no route shows which accounts there are.
 - **What about damaged goods?** The spec doesn't speak of them, so a matched arrival gets full credit.
 
 ## What must always hold
 1. A customer is never refunded more along a chain than they paid into it.
-2. A customer has paid for all that they keep, and never for more than the goods that they have.
+2. A customer has paid for all that they keep, and never for more than the goods that they have or
+   have coming from the warehouse.
 3. An overdue item is charged once, and never before it's due or before its replacement has been
    dispatched. Its late arrival reverses that charge.
 4. No replacement ships early if that would put the customer's unreturned goods over the shop's limit.
