@@ -1,10 +1,6 @@
 # Notes
 
 ## Open questions
-- **Does an item still count toward the limit once it has been charged as overdue?** Here it does,
-  since it's still unreturned. So a customer who keeps and pays for one has less room for good.
-- **Is the limit a value or a number of items?** Here it's a value, the same for every customer, and
-  it applies to a first exchange too.
 - **What if a charge is declined?** The service decides on payments, and billing carries them out. A
   chain's later payments wait behind one that isn't settled. So if an overdue charge is declined and
   the item then arrives, billing is still told to collect it, and a refund behind it waits for good.
@@ -14,16 +10,9 @@
 - **What if the warehouse can't send a replacement?** Once it's cleared, the exchange can't be canceled.
   The original never falls due, but any extra charge stands, and a customer who sends the original back
   gets neither goods nor their money. Canceling could be allowed until dispatch.
-- **Should a lower limit stop replacements that are cleared but not dispatched?** Here they still go.
 - **Should an unmatched arrival hold off a charge?** Here a customer is charged for an item that's in
   the warehouse, until an agent matches it. That happens if it came before its exchange was authorized,
   or if its sender or SKU was mistyped, even with the right slip.
-- **How far is a slip believed when a customer has two of one SKU open?** Here, one that's sent under
-  the slip of an `awaited` or `charged` twin settles the twin, and is itself charged when it falls due.
-  One parcel that's scanned twice under different keys settles both, and that can't be undone.
-- **Should admins be able to list and close accounts?** Here access is only ended by replacing a token,
-  and no route shows which accounts there are.
-- **What about damaged goods?** The spec doesn't speak of them, so a matched arrival gets full credit.
 
 ## What must always hold
 1. A customer is never refunded more along a chain than they paid into it.
@@ -43,11 +32,14 @@
 - An overdue item is charged at its full price, which may free a refund that was waiting for it.
 - An item that arrives after its deadline, but before it has been charged, isn't charged.
 - There's no time limit on reversing an overdue charge.
+- A matched arrival gets full credit, even if it's damaged.
 - Billing is never asked to settle a purchase, or a payment of 0.00.
 
 **Shipping**
 - An item counts toward the limit from when its replacement is cleared to ship. Its deadline runs from
   when that's dispatched, under the policy at that time, and a new policy doesn't move it.
+- The limit is a value, and not a number of items. It's the same for every customer, and applies to a
+  first exchange too. A charged item counts toward it until it comes back.
 - Reaching the limit exactly is allowed. Lowering it recalls nothing that has been cleared to ship.
 - An item whose replacement is held, or that's being returned for a refund, has no deadline and doesn't
   count toward the limit. It's listed with what the customer owes.
@@ -61,9 +53,14 @@
 - The slip's own item is chosen if it fits, unless it's `owed` and so is another of the same price
   that's due sooner. Failing that, `owed` items come first, then `charged`, then `awaited`, each by
   deadline and then by age. An item with no deadline yet counts as due last.
+- So with two of one SKU open, one that's sent under the slip of an `awaited` or `charged` twin settles
+  the twin, and one parcel that's scanned twice under different keys settles both.
 - A slip's case and surrounding spaces are ignored. SKUs and customers' ids have to match exactly.
 - An unmatched arrival stops no deadline, and isn't tried again. An agent may match it to any open
   item, of any SKU, even after it has been dismissed. A match can't be undone.
+
+**Accounts**
+- Accounts can't be listed or closed. Access is ended by replacing a token.
 
 **Sizes**
 - An order line is recorded once, so each unit of a larger quantity needs its own `order_line`.
