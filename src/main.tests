@@ -10,7 +10,8 @@ import server/test_db
 import ./drawn_run
 import ./shop {
   Sent, admin, arrive, let_pass, match_by_hand, send_back, buy, columns, last_item, exchange,
-  fake_keys, hire, ledger, purchase, set_policy, statuses, swap_early, with_token,
+  fake_keys, hire, ledger, purchase, set_policy, statuses, swap_early, with_token, totals, offered,
+  first_due, settle, drop,
 }
 
 with scenarios
@@ -380,6 +381,62 @@ test "a refund isn't offered to billing until the charge before it has been coll
     // The overdue gift costs nothing, so there's nothing to collect.
     expect statuses(gift) == "gift charged, coat returned"
     expect cashier.get("/payments/due").int_at("items.size") == 0
+  })
+}
+
+// Leaves Ann with an overdue charge of 100.00 that's unsettled, and a refund of 60.00 behind it.
+fn overdue_jacket() -> Sent {
+  jacket = buy("ann", "jacket", 100)
+  _ = swap_early(jacket, "vest", 40)
+  let_pass(day * 30)
+  expect ledger(jacket) == "purchase 100.00, overdue_charge 100.00, refund 60.00"
+  jacket
+}
+
+test "billing drops a declined charge once the item is back, which frees the refund behind it" {
+  with_server(() => {
+    (cashier, jacket) = (hire("billing"), overdue_jacket())
+    charge = first_due()
+    expect drop(charge).status() == 409 and drop(charge).text_at("code") == "not_droppable"
+    expect columns(cashier.get("/payments/due"), "items", "kind", "is_reversed")
+      == "overdue_charge false"
+
+    send_back(jacket)
+    (refund, reversal) = (charge + 1, charge + 2)
+    expect ledger(jacket).ends_with("refund 60.00, overdue_reversal 100.00")
+    expect columns(cashier.get("/payments/due"), "items", "kind", "is_reversed")
+      == "overdue_charge true"
+    expect hire("agent").post("/payments/{charge}/drop", "").status() == 403
+    for _ in 0..2 {
+      for other in [charge - 1, refund, reversal] {
+        expect drop(other).text_at("code") == "not_droppable"
+      }
+
+      expect cashier.post("/payments/{charge}/drop", "").status() == 204
+    }
+
+    expect offered() == "refund 60.00"
+    expect settle(refund).status() == 204 and offered() == ""
+    expect totals(jacket) == "100.00 in, 60.00 out"
+    expect columns(cashier.get("/chains/{jacket.chain_id}"), "payments", "kind", "is_dropped")
+      == "purchase false, overdue_charge true, refund false, overdue_reversal true"
+    for id in [charge, reversal] { expect settle(id).text_at("code") == "dropped" }
+    expect drop(99).status() == 404
+  })
+}
+
+test "billing may settle a reversed charge instead, and then can't drop it" {
+  with_server(() => {
+    jacket = overdue_jacket()
+    charge = first_due()
+    send_back(jacket)
+    expect settle(charge).status() == 204
+    expect drop(charge).status() == 409 and drop(charge).text_at("code") == "not_droppable"
+    for next in ["refund 60.00", "overdue_reversal 100.00"] {
+      expect offered() == next and settle(first_due()).status() == 204
+    }
+
+    expect offered() == "" and totals(jacket) == "200.00 in, 160.00 out"
   })
 }
 

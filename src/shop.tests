@@ -112,3 +112,19 @@ pub fn ledger(item: Sent) -> Text {
 pub fn statuses(item: Sent) -> Text {
   columns(admin().get("/chains/{item.chain_id}"), "items", "sku", "status")
 }
+
+pub fn totals(item: Sent) -> Text {
+  chain = admin().get("/chains/{item.chain_id}")
+  "{chain.json_at("paid_in")} in, {chain.json_at("refunded")} out"
+}
+
+pub fn offered() -> Text {
+  columns(admin().get("/payments/due"), "items", "kind", "amount")
+}
+
+// The id of the first payment on billing's list.
+pub fn first_due() -> Int { admin().get("/payments/due").int_at("items.0.id") }
+
+pub fn settle(payment_id: Int) -> Reply { admin().post("/payments/{payment_id}/settle", "") }
+
+pub fn drop(payment_id: Int) -> Reply { admin().post("/payments/{payment_id}/drop", "") }
