@@ -1,5 +1,4 @@
 // Hands the charges and refunds that have been decided to the shop's billing system.
-import error
 import json { Json }
 import sql { Row }
 import server/db { Page, Tx }
@@ -8,6 +7,7 @@ import server/verbs { Verbs }
 import ./access { Billing, Paging, Payments }
 import ./chain { Kind }
 import ./money { Money }
+import ./store
 
 pub fn add_routes(edit router: http.Router<Text>) {
   router.read("GET /payments/due", list)
@@ -43,12 +43,6 @@ fn list(_: SignedIn<Text>, paging: Paging) -> Page<Instruction> {
 }
 
 fn settle(_: Billing, edit tx: Tx, id: Int) {
-  is_settled =
-    error.found(tx.one<Bool>("select is_settled from {access.payments()} where id = {id}"))
-  if is_settled { return }
-  if tx.one<Int>("select id from {due()} where id = {id}") is none {
-    fail error.conflict("An earlier payment in its chain isn't settled yet.", code: "out_of_order")
-  }
-
-  tx.must_change("update {access.payments()} set is_settled = true where id = {id}")
+  payment = store.find_payment(edit tx, id)
+  store.update(edit tx, payment.key, (edit chain) => chain.settle(payment.at))
 }

@@ -39,7 +39,14 @@ pub Kind is Json
 pub Kind is Row
 
 // `position` is that of the item whose purchase, shipment, arrival or deadline led to the payment.
-pub data Payment is Row { position: Size, kind: Kind, amount: Amount }
+pub data Payment is Row {
+  position: Size,
+  kind: Kind,
+  amount: Amount,
+  is_settled: Bool = false,  // Billing has carried it out, or there was nothing to carry out.
+}
+
+pub Payment is Json { skip is_settled }
 
 pub type Refusal =
   | not_kept
@@ -48,6 +55,7 @@ pub type Refusal =
   | already_dispatched
   | already_shipped
   | chain_too_long
+  | out_of_order
 
 // What an early shipment depends on, besides its own chain.
 pub data Terms {
@@ -67,6 +75,9 @@ pub type Chain {
   claim every position, item in @items { deadline_fits(item, @items.get(position + 1)) }
   // At no point in the list have refunds exceeded what was paid in.
   claim every count in 0..=@payments.size { net_paid(@payments[..count]) >= 0 }
+  // Nor have they if we count only what billing has really carried out.
+  claim net_settled(@payments) >= 0
+  claim is_settled_in_order(@payments)
   // The customer has paid for what they keep, and for no more than they have.
   claim least_to_pay(@items) <= net_paid(@payments) <= most_to_pay(@items)
   claim every position, item in @items { overdue_payments_fit(item.status, position, @payments) }
@@ -97,8 +108,8 @@ pub type Chain {
       @items.get(position) is some(item) and carries_on(was, item)
     }
   }
-  // A payment is final.
-  claim every method {
+  // A payment is final, apart from what billing records of it.
+  claim every method except [settle] {
     @payments.size >= (old @payments).size and @payments[..(old @payments).size] == old @payments
   }
   // No money moves without a cause. With the bounds above, that leaves one choice of payments.
@@ -119,6 +130,17 @@ spec fn net_paid(payments: [Payment]) -> Money {
   payments.sum(payment => match payment.kind {
     :purchase | :extra_charge | :overdue_charge => Money(payment.amount)
     :refund | :overdue_reversal => -payment.amount
+  })
+}
+
+spec fn net_settled(payments: [Payment]) -> Money {
+  payments.sum(payment => if not payment.is_settled {
+    0
+  } else {
+    match payment.kind {
+      :purchase | :extra_charge | :overdue_charge => Money(payment.amount)
+      :refund | :overdue_reversal => -payment.amount
+    }
   })
 }
 
@@ -149,6 +171,7 @@ spec fn is_called_for(at: Int, payments: [Payment], before: [Item], after: [Item
   payment = payments.get(at) else return false
   was = before.get(payment.position)?.status
   now = after.get(payment.position)?.status
+  if payment.is_settled != (payment.amount == 0) { return false }
   squares_up = at == payments.size - 1 and payment.amount > 0 and was != now
   match payment.kind {
     :purchase => false
@@ -233,6 +256,14 @@ fn fits_its_item(payment: Payment, items: [Item]) -> Bool {
   payment.kind is not :overdue_charge | :overdue_reversal or payment.amount == item.product.price
 }
 
+// A refund may depend on any charge before it, so no money moves ahead of a pending payment.
+fn is_settled_in_order(payments: [Payment]) -> Bool {
+  next = payments.find_where(payment => payment.is_pending()) else return true
+  payments[next..].all(payment => not payment.is_settled or payment.amount == 0)
+}
+
+fn Payment.is_pending(self) -> Bool { not @is_settled }
+
 // ## Totals
 
 pub fn paid_in(payments: [Payment]) -> Money {
@@ -247,6 +278,18 @@ fn balance_of(payments: [Payment]) -> Money {
   claim result == net_paid(payments)
 
   paid_in(payments) - refunded(payments)
+}
+
+fn settled_balance_of(payments: [Payment]) -> Money {
+  claim result == net_settled(payments)
+
+  payments.sum(payment => if not payment.is_settled {
+    0
+  } else if payment.kind.is_refund {
+    -payment.amount
+  } else {
+    Money(payment.amount)
+  })
 }
 
 fn was_never_overdrawn(payments: [Payment]) -> Bool {
@@ -281,11 +324,13 @@ fn value_in_hand(items: [Item]) -> Money {
 pub fn Chain.new(product: Product) -> Chain {
   claim result.items == [Item { product, is_dispatched: true, status: :kept, due_at: none }]
   claim result.held is none
-  claim result.payments == [Payment { position: 0, kind: :purchase, amount: product.price }]
+  claim result.payments
+    == [Payment { position: 0, kind: :purchase, amount: product.price, is_settled: true }]
 
   Chain {
     items: [Item { product, is_dispatched: true }],
-    payments: [Payment { position: 0, kind: :purchase, amount: product.price }],
+    // A purchase was paid for at the checkout.
+    payments: [Payment { position: 0, kind: :purchase, amount: product.price, is_settled: true }],
   }
 }
 
@@ -299,6 +344,7 @@ pub fn Chain.restore(
   require every item in items { item.is_dispatched or item.status is :kept }
   require every position, item in items { deadline_fits(item, items.get(position + 1)) }
   require was_never_overdrawn(payments)
+  require settled_balance_of(payments) >= 0 and is_settled_in_order(payments)
   require value_to_pay(items) <= balance_of(payments) <= value_in_hand(items)
   require every position, item in items { overdue_payments_fit(item.status, position, payments) }
   require every payment in payments { fits_its_item(payment, items) }
@@ -444,7 +490,7 @@ pub fn Chain.receive(edit self, position: Size) {
   if @items[position].status is :kept | :returned { fail Refusal.not_awaited }
   if @items[position].status is :charged {
     amount = @items[position].product.price
-    @payments.push(Payment { position, kind: :overdue_reversal, amount })
+    @payments.push(Payment { position, kind: :overdue_reversal, amount, is_settled: amount == 0 })
   }
 
   if @items[position].status is :awaited and @held.take() is some(replacement) {
@@ -477,17 +523,31 @@ pub fn Chain.charge_if_overdue(edit self, position: Size, now: Moment) {
 
   if not @items[position].is_overdue(now) { return }
   @items[position].status = :charged
-  @payments.push(Payment {
-    position,
-    kind: :overdue_charge,
-    amount: @items[position].product.price,
-  })
-
+  amount = @items[position].product.price
+  @payments.push(Payment { position, kind: :overdue_charge, amount, is_settled: amount == 0 })
   square_up(edit @payments, @items, position)
 }
 
 fn Item.is_overdue(self, now: Moment) -> Bool {
   @status is :owed and @due_at is some(due_at) and now >= due_at
+}
+
+// Records that billing has carried out the payment at `at`. A repeat changes nothing.
+pub fn Chain.settle(edit self, at: Size) {
+  require at < @payments.size
+  claim fails
+    == ((old @payments)[at].is_pending()
+      and (old @payments)[..at].any(earlier => earlier.is_pending()))
+  claim @payments.size == (old @payments).size and every other, was in old @payments {
+    @payments[other]
+      == if succeeds and other == at { Payment { ..was, is_settled: true } } else { was }
+  }
+
+  claim @items == old @items and @held == old @held
+
+  if @payments[at].is_settled { return }
+  if @payments[..at].any(earlier => earlier.is_pending()) { fail Refusal.out_of_order }
+  @payments[at].is_settled = true
 }
 
 // Moves as little money as it can. What was paid is carried along the chain, and any surplus stays

@@ -133,6 +133,14 @@ test "an exchange can be canceled until its replacement ships" {
   expect chain.cancel(1) fails :not_awaited
 }
 
+test "payments are settled in the order that they were decided" {
+  var chain = swapped([100, 80])
+  chain.charge_if_overdue(0, deadline)
+  expect chain.settle(2) fails :out_of_order
+  for at in [1, 1, 2] { chain.settle(at) }
+  expect chain.payments.all(payment => payment.is_settled)
+}
+
 type Few = Int where 0 <= it <= 4
 
 type Step =
@@ -143,6 +151,7 @@ type Step =
   | cancel
   | receive(Few)
   | expire(Few)
+  | settle
 
 fn Chain.attempt(edit self, step: Step) {
   last = @items.size - 1
@@ -162,6 +171,7 @@ fn Chain.attempt(edit self, step: Step) {
       :cancel => @cancel(last)
       :receive(position) => @receive(position % @items.size)
       :expire(position) => @charge_if_overdue(position % @items.size, deadline)
+      :settle => @settle(@payments.find_where(payment => payment.is_pending()) else 0)
     }
   } catch Refusal(_) {}
 }

@@ -29,6 +29,19 @@ pub fn find_item(edit tx: Tx, id: Int) -> StoredItem {
   error.found(tx.find<StoredItem>(access.items(), id))
 }
 
+// `at` is its index among its chain's payments.
+pub data StoredPayment is Row { key: ChainKey, at: Size }
+
+pub fn find_payment(edit tx: Tx, id: Int) -> StoredPayment {
+  error.found(tx.one<StoredPayment>("""
+    select payment.chain_id, chain.customer, (
+      select count(*) from {access.payments()} earlier
+      where earlier.chain_id = payment.chain_id and earlier.id < payment.id) as at
+    from {access.payments()} join {access.chains()} on chain.id = payment.chain_id
+    where payment.id = {id}
+    """))
+}
+
 // Transactions are serializable, so two exchanges for one customer can't both use the same room.
 pub fn terms_for(edit tx: Tx, key: ChainKey) -> Terms {
   limit = policy.current(edit tx).unreturned_limit
@@ -70,11 +83,14 @@ pub fn update(edit tx: Tx, key: ChainKey, change: fn(edit Chain) fails Refusal) 
   save(edit tx, key, before, after)
 }
 
-// What `save` can record. It never removes a row, or rewrites a product or a payment.
+// What `save` can record. It never removes a row, or rewrites a product or a payment's terms.
 spec fn only_grows(before: Chain, after: Chain) -> Bool {
   after.items.size >= before.items.size
     and (every position, was in before.items { after.items[position].product == was.product })
-    and after.payments.starts_with(before.payments)
+    and after.payments.size >= before.payments.size
+    and every at, was in before.payments {
+      after.payments[at] == Payment { ..was, is_settled: after.payments[at].is_settled }
+    }
 }
 
 fn save(edit tx: Tx, key: ChainKey, before: Chain, after: Chain) {
@@ -92,6 +108,12 @@ fn save(edit tx: Tx, key: ChainKey, before: Chain, after: Chain) {
   }
 
   claim if succeeds {
+    every at, was in before.payments {
+      if after.payments[at] != was { save_billing(_, key, at, after.payments[at]) returned _ }
+    }
+  }
+
+  claim if succeeds {
     add_payments(_, key, after.payments[before.payments.size..]) returned _
   }
 
@@ -103,6 +125,7 @@ fn save(edit tx: Tx, key: ChainKey, before: Chain, after: Chain) {
   }
 
   claim before save_status(_, to, at, item) { to == key and after.items.get(at) == item }
+  claim before save_billing(_, to, at, payment) { to == key and after.payments.get(at) == payment }
   claim before add_payments(_, to, new) {
     to == key and new == after.payments[before.payments.size..] and add_payments never called
   }
@@ -115,6 +138,10 @@ fn save(edit tx: Tx, key: ChainKey, before: Chain, after: Chain) {
     } else if changed != before.items[position] {
       save_status(edit tx, key, position, changed)
     }
+  }
+
+  for at, was in before.payments {
+    if after.payments[at] != was { save_billing(edit tx, key, at, after.payments[at]) }
   }
 
   add_payments(edit tx, key, after.payments[before.payments.size..])
@@ -130,6 +157,7 @@ fn conflict(refusal: Refusal) -> error.Error {
       :already_dispatched => "That item has already been dispatched."
       :already_shipped => "Its replacement has already shipped."
       :chain_too_long => "That purchase has been exchanged too many times."
+      :out_of_order => "An earlier payment in its chain isn't settled yet."
     },
     code: "{refusal}",
   )
@@ -171,13 +199,21 @@ fn save_status(edit tx: Tx, key: ChainKey, position: Int, item: Item) {
 
 fn add_payments(edit tx: Tx, key: ChainKey, payments: [Payment]) {
   for payment in payments {
-    // A purchase was paid for at the checkout.
-    is_settled = payment.kind is :purchase or payment.amount == 0
     tx.execute("""
       insert into {access.payments()} (chain_id, position, kind, amount, is_settled)
-      values ({key.chain_id}, {payment.position}, {payment.kind}, {payment.amount}, {is_settled})
+      values ({key.chain_id}, {payment.position}, {payment.kind}, {payment.amount},
+        {payment.is_settled})
       """)
   }
+}
+
+fn save_billing(edit tx: Tx, key: ChainKey, at: Int, payment: Payment) {
+  tx.must_change("""
+    update {access.payments()} set is_settled = {payment.is_settled}
+    where id = (
+      select nth.id from {access.payments()} nth
+      where nth.chain_id = {key.chain_id} order by nth.id offset {at} limit 1)
+    """)
 }
 
 fn save_held(edit tx: Tx, key: ChainKey, held: Product?) {
