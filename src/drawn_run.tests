@@ -2,7 +2,9 @@
 import json { Json }
 import random { Rng }
 import server/scenarios { Reply, day, wait }
-import ./model { Chain, Goods, Instruction, Item, Place, Shop }
+import server/test_db
+import ./chain { Kind }
+import ./model { Books, Chain, Goods, Instruction, Item, Place, Shop }
 import ./money { Money }
 import ./shop { admin, arrive, buy, let_pass, set_policy }
 
@@ -22,7 +24,8 @@ table Step      | weight: F64 {
   match_by_hand | 2.0
   change_policy | 2.0
   days_pass     | 2.0
-  settle        | 2.0
+  settle        | 6.0
+  drop          | 3.0
   audit         | 2.0
 }
 
@@ -58,6 +61,10 @@ pub const every_outcome: List<Text> = [
   "overdue_charge",
   "overdue_reversal",
   "settle ok",
+  "settle out_of_order",
+  "settle dropped",
+  "drop ok",
+  "drop not_droppable",
 ]
 
 // Returns the kinds of outcome that came up.
@@ -72,6 +79,7 @@ pub fn compare_with_model(seed: u64, steps: Int) -> Set<Text> {
   }
 
   run.take_step(:audit)
+  run.wind_down()
   run.outcomes
 }
 
@@ -126,6 +134,7 @@ fn Run.take_step(edit self, step: Step) {
       @charge_overdue()
     }
     :settle => @settle()
+    :drop => @drop()
     :audit => @audit()
   }
 
@@ -208,12 +217,81 @@ fn Run.charge_overdue(edit self) {
   expect @model.places(item => item.is_overdue()).is_empty()
 }
 
-data Due is Json { id: Int, chain_id: Int }
+// ## Billing
+
+// Returns a chain's index and a payment's. As with items, most are ones that suit the request.
+fn Run.some_payment(edit self, suits: fn(Chain, Int) -> Bool) -> (Int, Int) {
+  var all = List<(Int, Int)>()
+  for index, chain in @model.chains {
+    for at in 0..chain.payments.size { all.push((index, at)) }
+  }
+
+  suitable = all.filter(((index, at)) => suits(@model.chains[index], at))
+  @one_of(if suitable.is_empty() or @rng.chance(0.25) { all } else { suitable })
+}
+
+// The API only shows a payment's id while it's due.
+fn payment_id(chain: Chain, at: Int) -> Text {
+  test_db.rows("select id from payment where chain_id = {chain.id} order by id")[at][0]
+    else panic("an id is never null")
+}
 
 fn Run.settle(edit self) {
-  due = @rng.choice(list_at<Due>("/payments/due")) else return
-  @expect_outcome("settle", admin().post("/payments/{due.id}/settle", ""), "ok")
-  @model.settled.increment(due.chain_id)
+  is_wrong = @rng.chance(0.2)
+  (index, at) = @some_payment((chain, at) => {
+    if is_wrong { not chain.books.settled.has(at) } else { chain.next_due() == at }
+  })
+
+  @bill("settle", index, at, @model.chains[index].settle(at))
+}
+
+fn Run.drop(edit self) {
+  (index, at) = @some_payment((chain, at) => chain.books.reversal_of.has(at))
+  @bill("drop", index, at, @model.chains[index].drop(at))
+}
+
+fn Run.bill(edit self, action: Str, index: Int, at: Int, expected: Str) {
+  id = payment_id(@model.chains[index], at)
+  @expect_outcome(action, admin().post("/payments/{id}/{action}", ""), expected)
+  expect collected(@model.chains[index]) >= 0
+}
+
+// What the customer is out of pocket, counting only what billing has carried out.
+fn collected(chain: Chain) -> Money {
+  chain.books.settled.keys()
+    .map(at => chain.payments[at])
+    .sum(paid => if paid.is_to_customer() { -paid.amount } else { paid.amount })
+}
+
+data Due is Json { id: Int, chain_id: Int, kind: Kind, amount: Money, is_reversed: Bool = false }
+
+// Everything comes back, and billing works through its list, dropping whatever it may. Whatever
+// went before, it never has to collect for an item that's back, and no refund is left waiting.
+fn Run.wind_down(edit self) {
+  var paid = Map.of(@model.chains, chain => (chain.id, collected(chain)))
+  for item in list_at<Item>("/owed") {
+    arrival = arrive("unlabeled", none).int_at("id")
+    expect admin()
+        .post("/arrivals/{arrival}/match", json.object().put("item_id", item.id).finish())
+        .status()
+      == 200
+  }
+
+  loop {
+    round = list_at<Due>("/payments/due")
+    if round.is_empty() { break }
+    for due in round {
+      expect due.is_reversed or due.kind is not :overdue_charge
+      action = if due.is_reversed { "drop" } else { "settle" }
+      expect admin().post("/payments/{due.id}/{action}", "").status() == 204
+      if due.is_reversed { continue }
+      edit balance = paid.get_or_insert(due.chain_id, 0)
+      balance += if due.kind is :extra_charge { due.amount } else { -due.amount }
+      expect balance >= 0
+    }
+  }
+
+  for chain in @model.chains { expect paid.get(chain.id) == saved(chain).value([:kept]) }
 }
 
 // ## Comparing
@@ -245,7 +323,7 @@ fn Run.compare_chain(edit self, index: Int) {
     chain.items[position].slip = item.slip
   }
 
-  expect actual == chain
+  expect actual == Chain { ..chain, books: Books {} }
   for payment in chain.payments { @outcomes.add(payment.kind.name) }
   if chain.held is not none { @outcomes.add("held") }
 }

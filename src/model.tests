@@ -25,9 +25,14 @@ pub fn Item.is_overdue(self) -> Bool {
   @status is :owed and @due_at is some(due_at) and due_at <= Clock.now()
 }
 
-pub data Payment is Json { position: Int, kind: Kind, amount: Money }
+pub data Payment is Json { position: Int, kind: Kind, amount: Money, is_dropped: Bool = false }
 
-pub data Chain is Json {
+pub fn Payment.is_to_customer(self) -> Bool { @kind is :refund | :overdue_reversal }
+
+// What the server's chain doesn't show. A payment goes by its index.
+pub data Books { settled: Set<Int> = Set(), reversal_of: Map<Int, Int> = Map() }
+
+pub data Chain {
   id: Int,
   customer: Text,
   items: List<Item>,
@@ -35,15 +40,37 @@ pub data Chain is Json {
   held: Goods? = none,
   paid_in: Money,
   refunded: Money = 0,
+  books: Books = Books {},
 }
+
+pub Chain is Json { skip books }
 
 pub fn Chain.value(self, statuses: [Status]) -> Money {
   @items.filter(item => statuses.has(item.status)).sum(item => item.price)
 }
 
 fn Chain.pay(edit self, position: Int, kind: Kind, amount: Money) {
-  @payments.push(Payment { position, kind, amount })
-  if kind is :refund | :overdue_reversal { @refunded += amount } else { @paid_in += amount }
+  payment = Payment { position, kind, amount }
+  if amount == 0 { @books.settled.add(@payments.size) }
+  if payment.is_to_customer() { @refunded += amount } else { @paid_in += amount }
+  @payments.push(payment)
+}
+
+fn Chain.reverse(edit self, charge: Int, position: Int, kind: Kind) {
+  @books.reversal_of[charge] = @payments.size
+  @pay(position, kind, @payments[charge].amount)
+}
+
+pub fn Chain.is_pending(self, at: Int) -> Bool {
+  not @books.settled.has(at) and not @payments[at].is_dropped
+}
+
+pub fn Chain.next_due(self) -> Int? {
+  for at in 0..@payments.size {
+    if @is_pending(at) { return at }
+  }
+
+  none
 }
 
 fn Chain.refund_surplus(edit self, position: Int) {
@@ -72,8 +99,7 @@ pub data Shop {
   limit: Money = 500,
   return_days: Int = 30,
   chains: List<Chain> = [],
-  queue: List<Int> = [],           // The chains that have a held replacement, oldest first.
-  settled: Map<Int, Int> = Map(),  // How many payments billing has carried out, by chain's id.
+  queue: List<Int> = [],  // The chains that have a held replacement, oldest first.
 }
 
 pub fn Shop.item(self, place: Place) -> Item { @chains[place.chain].items[place.position] }
@@ -93,18 +119,24 @@ pub fn Shop.unreturned(self, customer: Str) -> Money {
   @chains.filter(chain => chain.customer == customer).sum(chain => chain.value([:owed, :charged]))
 }
 
-pub data Instruction is Json { chain_id: Int, customer: Text, kind: Kind, amount: Money }
+pub data Instruction is Json {
+  chain_id: Int,
+  customer: Text,
+  kind: Kind,
+  amount: Money,
+  is_reversed: Bool = false,
+}
 
 // What billing should be asked to do next in each chain.
 pub fn Shop.payments_due(self) -> List<Instruction> {
   @chains.filter_map(chain => {
-    billable = chain.payments.filter(paid => paid.kind is not :purchase and paid.amount != 0)
-    next = try billable.get(@settled.get(chain.id) else 0)
+    next = try chain.next_due()
     Instruction {
       chain_id: chain.id,
       customer: chain.customer,
-      kind: next.kind,
-      amount: next.amount,
+      kind: chain.payments[next].kind,
+      amount: chain.payments[next].amount,
+      is_reversed: chain.books.reversal_of.has(next),
     }
   })
 }
@@ -116,6 +148,7 @@ pub fn Shop.buy(edit self, id: Int, customer: Str, goods: Goods) {
     items: [Item { sku: goods.sku, price: goods.price, is_dispatched: true }],
     payments: [Payment { position: 0, kind: :purchase, amount: goods.price }],
     paid_in: goods.price,
+    books: Books { settled: Set.of([0]) },
   })
 }
 
@@ -169,9 +202,32 @@ pub fn Shop.receive(edit self, place: Place) -> Text {
   if item.status is :awaited { @queue.retain(waiting => waiting != place.chain) }
   edit chain = @chains[place.chain]
   chain.items[place.position].status = :returned
-  if item.status is :charged { chain.pay(place.position, :overdue_reversal, item.price) }
+  if chain.payments.find_where(
+    paid => paid.kind is :overdue_charge and paid.position == place.position
+  ) is some(charge) {
+    chain.reverse(charge, place.position, :overdue_reversal)
+  }
+
   if item.status is :awaited and chain.held is not none { chain.ship_held(place.position) }
   chain.refund_surplus(place.position)
+  "ok"
+}
+
+pub fn Chain.settle(edit self, at: Int) -> Text {
+  if @payments[at].is_dropped { return "dropped" }
+  if @is_pending(at) and @next_due() != at { return "out_of_order" }
+  @books.settled.add(at)
+  "ok"
+}
+
+pub fn Chain.drop(edit self, at: Int) -> Text {
+  reversal = @books.reversal_of.get(at) else return "not_droppable"
+  if @books.settled.has(at) { return "not_droppable" }
+  if @payments[at].is_dropped { return "ok" }
+  @payments[at].is_dropped = true
+  @payments[reversal].is_dropped = true
+  @paid_in -= @payments[at].amount
+  @refunded -= @payments[reversal].amount
   "ok"
 }
 
