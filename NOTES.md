@@ -1,10 +1,6 @@
 # Notes
 
 ## Open questions
-- **What if a charge is declined?** The service decides on payments, and billing carries them out. A
-  chain's later payments wait behind one that isn't settled. So if an overdue charge is declined and
-  the item then arrives, billing is still told to collect it, and a refund behind it waits for good.
-  Billing could be given a way to say so, and the charge dropped along with its reversal.
 - **Should a replacement wait for its extra charge?** Here it doesn't. A 1.00 sock can be swapped for a
   5,000.00 television that ships unpaid, and only the sock counts toward the limit.
 - **What if the warehouse can't send a replacement?** Once it's cleared, the exchange can't be canceled.
@@ -15,7 +11,8 @@
   or if its sender or SKU was mistyped, even with the right slip.
 
 ## What must always hold
-1. A customer is never refunded more along a chain than they paid into it.
+1. A customer is never refunded more along a chain than they paid into it. That also holds counting
+   only what billing has really carried out.
 2. A customer has paid for all that they keep, and never for more than the goods that they have or
    have coming from the warehouse.
 3. An overdue item is charged once, and never before it's due or before its replacement has been
@@ -23,6 +20,7 @@
 4. No replacement ships early if that would put the customer's unreturned goods over the shop's limit.
 5. One arrival settles at most one item, and no item is settled twice.
 6. Only support agents authorize exchanges, and only warehouse staff record arrivals. An admin may do both.
+7. A charge is dropped only together with its reversal, and never once it's settled.
 
 ## Other rules
 **Money**
@@ -33,7 +31,11 @@
 - An item that arrives after its deadline, but before it has been charged, isn't charged.
 - There's no time limit on reversing an overdue charge.
 - A matched arrival gets full credit, even if it's damaged.
-- Billing is never asked to settle a purchase, or a payment of 0.00.
+- Billing is never asked to settle a purchase, or a payment of 0.00. Those count as settled.
+- A chain's payments are settled in order, so later ones wait behind a charge that's declined. Once that
+  has been reversed, billing may either settle it or drop it, and may drop it out of turn.
+- A dropped charge and its reversal aren't offered again, hold up nothing, and count in neither `paid_in`
+  nor `refunded`. A drop names the charge, and never the reversal. Repeating it changes nothing.
 
 **Shipping**
 - An item counts toward the limit from when its replacement is cleared to ship. Its deadline runs from

@@ -51,8 +51,9 @@ Every account may read. An admin may also do what any other role does. `?` marks
 | `GET /arrivals?status=` | | Lists arrivals: `matched`, `unmatched` or `dismissed` |
 | `POST /arrivals/:id/match` `{item_id}` | agent | Matches one by hand |
 | `POST /arrivals/:id/dismiss` | agent | Sets one aside |
-| `GET /payments/due` | | Lists the next payment to carry out in each chain |
+| `GET /payments/due` | | Lists the next payment to carry out in each chain. `is_reversed` marks a charge that may be dropped |
 | `POST /payments/:id/settle` | billing | Records that it was carried out |
+| `POST /payments/:id/drop` | billing | Calls off an unsettled charge along with its reversal. The chain shows both as `is_dropped` |
 | `GET /healthz` | | Says whether the server is up, without asking the database. It needs no token |
 
 An item is `kept`, `awaited` (expected back, with nothing sent in its place), `owed` (its replacement

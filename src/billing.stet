@@ -12,15 +12,17 @@ import ./store
 pub fn add_routes(edit router: http.Router<Text>) {
   router.read("GET /payments/due", list)
   router.change("POST /payments/:id/settle", settle)
+  router.change("POST /payments/:id/drop", drop)
 }
 
-// Each chain's oldest unsettled payment. A refund may depend on any charge before it, so it isn't
-// offered until those have really been collected.
+// Each chain's oldest pending payment. A refund may depend on any charge before it, so it isn't
+// offered until those have really been collected, or dropped.
 fn due() -> sql.Rows<Payments> {
   access.payments().read_only().where("""
-    not is_settled and not exists (
+    not is_settled and not is_dropped and not exists (
       select 1 from {access.payments()} earlier
-      where earlier.chain_id = payment.chain_id and earlier.id < payment.id and not earlier.is_settled)
+      where earlier.chain_id = payment.chain_id and earlier.id < payment.id
+        and not earlier.is_settled and not earlier.is_dropped)
     """)
 }
 
@@ -32,11 +34,15 @@ data Instruction is Json, Row {
   kind: Kind,
   amount: Money,
   decided_at: Moment,
+  is_reversed: Bool,
 }
 
 fn list(_: SignedIn<Text>, paging: Paging) -> Page<Instruction> {
   rows: sql.Rows<Instruction> = """
-    select payment.*, chain.customer, chain.payment_reference
+    select payment.*, chain.customer, chain.payment_reference, exists (
+      select 1 from {access.payments()} reversal
+      where reversal.chain_id = payment.chain_id and reversal.position = payment.position
+        and (payment.kind, reversal.kind) = ('overdue_charge', 'overdue_reversal')) as is_reversed
     from {due()} join {access.chains()} on chain.id = payment.chain_id
     """
   db.page<Instruction>(rows, "id", paging.page())
@@ -45,4 +51,9 @@ fn list(_: SignedIn<Text>, paging: Paging) -> Page<Instruction> {
 fn settle(_: Billing, edit tx: Tx, id: Int) {
   payment = store.find_payment(edit tx, id)
   store.update(edit tx, payment.key, (edit chain) => chain.settle(payment.at))
+}
+
+fn drop(_: Billing, edit tx: Tx, id: Int) {
+  payment = store.find_payment(edit tx, id)
+  store.update(edit tx, payment.key, (edit chain) => chain.drop(payment.at))
 }

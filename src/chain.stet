@@ -44,6 +44,7 @@ pub data Payment is Row {
   kind: Kind,
   amount: Amount,
   is_settled: Bool = false,  // Billing has carried it out, or there was nothing to carry out.
+  is_dropped: Bool = false,  // A charge and its reversal, neither of which will be carried out.
 }
 
 pub Payment is Json { skip is_settled }
@@ -56,6 +57,8 @@ pub type Refusal =
   | already_shipped
   | chain_too_long
   | out_of_order
+  | not_droppable
+  | dropped
 
 // What an early shipment depends on, besides its own chain.
 pub data Terms {
@@ -78,6 +81,7 @@ pub type Chain {
   // Nor have they if we count only what billing has really carried out.
   claim net_settled(@payments) >= 0
   claim is_settled_in_order(@payments)
+  claim every payment in @payments { not (payment.is_settled and payment.is_dropped) }
   // The customer has paid for what they keep, and for no more than they have.
   claim least_to_pay(@items) <= net_paid(@payments) <= most_to_pay(@items)
   claim every position, item in @items { overdue_payments_fit(item.status, position, @payments) }
@@ -109,7 +113,7 @@ pub type Chain {
     }
   }
   // A payment is final, apart from what billing records of it.
-  claim every method except [settle] {
+  claim every method except [settle, drop] {
     @payments.size >= (old @payments).size and @payments[..(old @payments).size] == old @payments
   }
   // No money moves without a cause. With the bounds above, that leaves one choice of payments.
@@ -127,21 +131,18 @@ pub type Chain {
 // ## The terms that the rules use
 
 spec fn net_paid(payments: [Payment]) -> Money {
-  payments.sum(payment => match payment.kind {
-    :purchase | :extra_charge | :overdue_charge => Money(payment.amount)
-    :refund | :overdue_reversal => -payment.amount
-  })
+  payments.sum(payment => if payment.is_dropped { 0 } else { signed_amount(payment) })
 }
 
 spec fn net_settled(payments: [Payment]) -> Money {
-  payments.sum(payment => if not payment.is_settled {
-    0
-  } else {
-    match payment.kind {
-      :purchase | :extra_charge | :overdue_charge => Money(payment.amount)
-      :refund | :overdue_reversal => -payment.amount
-    }
-  })
+  payments.sum(payment => if payment.is_settled { signed_amount(payment) } else { 0 })
+}
+
+spec fn signed_amount(payment: Payment) -> Money {
+  match payment.kind {
+    :purchase | :extra_charge | :overdue_charge => Money(payment.amount)
+    :refund | :overdue_reversal => -payment.amount
+  }
 }
 
 spec fn least_to_pay(items: [Item]) -> Money {
@@ -171,7 +172,7 @@ spec fn is_called_for(at: Int, payments: [Payment], before: [Item], after: [Item
   payment = payments.get(at) else return false
   was = before.get(payment.position)?.status
   now = after.get(payment.position)?.status
-  if payment.is_settled != (payment.amount == 0) { return false }
+  if payment.is_dropped or payment.is_settled != (payment.amount == 0) { return false }
   squares_up = at == payments.size - 1 and payment.amount > 0 and was != now
   match payment.kind {
     :purchase => false
@@ -262,16 +263,30 @@ fn is_settled_in_order(payments: [Payment]) -> Bool {
   payments[next..].all(payment => not payment.is_settled or payment.amount == 0)
 }
 
-fn Payment.is_pending(self) -> Bool { not @is_settled }
+fn Payment.is_pending(self) -> Bool { not @is_settled and not @is_dropped }
+
+fn Payment.reverses(self, charge: Payment) -> Bool {
+  (charge.kind, @kind) is (:overdue_charge, :overdue_reversal)
+    and @position == charge.position
+    and @amount == charge.amount
+}
 
 // ## Totals
 
 pub fn paid_in(payments: [Payment]) -> Money {
-  payments.sum(payment => if payment.kind.is_refund { 0 } else { payment.amount })
+  payments.sum(payment => if payment.kind.is_refund or payment.is_dropped {
+    0
+  } else {
+    payment.amount
+  })
 }
 
 pub fn refunded(payments: [Payment]) -> Money {
-  payments.sum(payment => if payment.kind.is_refund { payment.amount } else { 0 })
+  payments.sum(payment => if payment.kind.is_refund and not payment.is_dropped {
+    payment.amount
+  } else {
+    0
+  })
 }
 
 fn balance_of(payments: [Payment]) -> Money {
@@ -299,6 +314,7 @@ fn was_never_overdrawn(payments: [Payment]) -> Bool {
   for at, payment in payments {
     invariant balance == net_paid(payments[..at])
 
+    if payment.is_dropped { continue }
     if payment.kind.is_refund { balance -= payment.amount } else { balance += payment.amount }
     if balance < 0 { return false }
   }
@@ -345,6 +361,7 @@ pub fn Chain.restore(
   require every position, item in items { deadline_fits(item, items.get(position + 1)) }
   require was_never_overdrawn(payments)
   require settled_balance_of(payments) >= 0 and is_settled_in_order(payments)
+  require every payment in payments { not (payment.is_settled and payment.is_dropped) }
   require value_to_pay(items) <= balance_of(payments) <= value_in_hand(items)
   require every position, item in items { overdue_payments_fit(item.status, position, payments) }
   require every payment in payments { fits_its_item(payment, items) }
@@ -535,9 +552,14 @@ fn Item.is_overdue(self, now: Moment) -> Bool {
 // Records that billing has carried out the payment at `at`. A repeat changes nothing.
 pub fn Chain.settle(edit self, at: Size) {
   require at < @payments.size
-  claim fails
-    == ((old @payments)[at].is_pending()
-      and (old @payments)[..at].any(earlier => earlier.is_pending()))
+  claim if (old @payments)[at].is_dropped {
+    fails :dropped
+  } else {
+    fails
+      == ((old @payments)[at].is_pending()
+        and (old @payments)[..at].any(earlier => earlier.is_pending()))
+  }
+
   claim @payments.size == (old @payments).size and every other, was in old @payments {
     @payments[other]
       == if succeeds and other == at { Payment { ..was, is_settled: true } } else { was }
@@ -545,9 +567,41 @@ pub fn Chain.settle(edit self, at: Size) {
 
   claim @items == old @items and @held == old @held
 
+  if @payments[at].is_dropped { fail Refusal.dropped }
   if @payments[at].is_settled { return }
   if @payments[..at].any(earlier => earlier.is_pending()) { fail Refusal.out_of_order }
   @payments[at].is_settled = true
+}
+
+// Calls off the charge at `at` and its reversal, if billing has carried out neither. A repeat
+// changes nothing.
+pub fn Chain.drop(edit self, at: Size) {
+  require at < @payments.size
+  spec before = old @payments
+  claim if before[at].is_pending()
+      and before.find_where(payment => payment.is_pending() and payment.reverses(before[at]))
+        is some(reversal) {
+    succeeds and @payments.size == before.size and every other, was in before {
+      @payments[other]
+        == if other == at or other == reversal { Payment { ..was, is_dropped: true } } else { was }
+    }
+  } else {
+    @payments == before and succeeds == (before[at].is_dropped and not before[at].kind.is_refund)
+  }
+
+  claim @items == old @items and @held == old @held
+
+  charge = @payments[at]
+  if charge.is_dropped and not charge.kind.is_refund { return }
+  if not charge.is_pending() { fail Refusal.not_droppable }
+  partner = @payments.find_where(payment => payment.is_pending() and payment.reverses(charge))
+    else fail Refusal.not_droppable
+
+  @payments[at].is_dropped = true
+  @payments[partner].is_dropped = true
+  if not was_never_overdrawn(@payments) {
+    panic("no refund relies on a charge that's then reversed")
+  }
 }
 
 // Moves as little money as it can. What was paid is carried along the chain, and any surplus stays

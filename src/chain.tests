@@ -141,6 +141,16 @@ test "payments are settled in the order that they were decided" {
   expect chain.payments.all(payment => payment.is_settled)
 }
 
+test "a reversed charge is dropped with its own reversal, even out of turn" {
+  var chain = swapped([100, 100, 10])
+  for position in [0, 1] { chain.charge_if_overdue(position, deadline) }
+  chain.receive(1)
+  expect chain.drop(1) fails :not_droppable
+  chain.drop(2)
+  expect chain.payments.map(payment => payment.is_dropped) == [false, false, true, false, true]
+  expect chain.settle(3) fails :out_of_order
+}
+
 type Few = Int where 0 <= it <= 4
 
 type Step =
@@ -152,6 +162,7 @@ type Step =
   | receive(Few)
   | expire(Few)
   | settle
+  | drop(Few)
 
 fn Chain.attempt(edit self, step: Step) {
   last = @items.size - 1
@@ -172,6 +183,7 @@ fn Chain.attempt(edit self, step: Step) {
       :receive(position) => @receive(position % @items.size)
       :expire(position) => @charge_if_overdue(position % @items.size, deadline)
       :settle => @settle(@payments.find_where(payment => payment.is_pending()) else 0)
+      :drop(back) => @drop(max(@payments.size - 2 - back, 0))
     }
   } catch Refusal(_) {}
 }

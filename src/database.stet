@@ -248,5 +248,36 @@ pub Migrations is db.Schema {
         alter table account add constraint admin_has_no_stored_token check (id <> 1 or token_hash is null)
         """,
     ),
+    // Earlier builds would go on offering a dropped payment to billing.
+    db.step(
+      "add_dropping",
+      """
+        alter table payment add is_dropped boolean not null default false,
+          add constraint settled_or_dropped check (not (is_settled and is_dropped));
+        drop index to_settle;
+        create index to_settle on payment (id) where not is_settled and not is_dropped
+        """,
+    ).block_rollback(),
+    db_rules.on_update(
+      "dropped_in_pairs",
+      "payment",
+      """
+        new.is_dropped = old.is_dropped or new.is_dropped and exists (
+          select 1 from payment partner
+          where partner.chain_id = new.chain_id and partner.position = new.position
+            and partner.is_dropped and partner.amount = new.amount
+            and array[partner.kind, new.kind] @> array['overdue_charge', 'overdue_reversal'])
+        """,
+    ),
+    db_rules.always(
+      "settled_refunds_are_covered",
+      "chain",
+      """
+        0 <= (
+          select coalesce(sum(
+            case when kind in ('purchase', 'extra_charge', 'overdue_charge') then amount else -amount end), 0)
+          from payment where chain_id = chain.id and is_settled)
+        """,
+    ),
   ]
 }

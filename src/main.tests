@@ -440,6 +440,25 @@ test "billing may settle a reversed charge instead, and then can't drop it" {
   })
 }
 
+test "a charge that's settled and dropped at once is one or the other" {
+  with_server(() => {
+    coats = List.filled_by(4, i => buy("ann", "coat-{i}", 100))
+    for coat in coats { _ = swap_early(coat, "cape", 100) }
+    let_pass(day * 30)
+    for coat in coats { send_back(coat) }
+    due = admin().get("/payments/due")
+    answers = tasks.map_index(8, i => {
+      charge = due.int_at("items.{i / 2}.id")
+      (if i % 4 is 0 | 3 { settle(charge) } else { drop(charge) }).status()
+    })
+
+    for pair in answers.chunks(2) { expect pair.sorted() == [204, 409] }
+    dropped = [1, 2, 5, 6].count(i => answers[i] == 204)
+    expect coats.count(coat => totals(coat) == "100.00 in, 0.00 out") == dropped
+    expect coats.count(coat => totals(coat) == "200.00 in, 100.00 out") == 4 - dropped
+  })
+}
+
 // ## Every route
 
 const writes: List<(Text, Text, Text)> = [
@@ -455,6 +474,7 @@ const writes: List<(Text, Text, Text)> = [
   ("warehouse", "POST", "/arrivals"),
   ("warehouse", "POST", "/items/99/dispatch"),
   ("billing", "POST", "/payments/99/settle"),
+  ("billing", "POST", "/payments/99/drop"),
 ]
 
 test "each write is for its own role, and for admins" {
@@ -634,6 +654,39 @@ test "the database refuses to alter or remove a payment, or to have it carried o
     expect breaks("payment_is_final", () => force("update {rows} set amount = 30"))
     expect breaks("payment_is_final", () => force("update {rows} set is_settled = false"))
     expect breaks("payment_stays", () => force("delete from {rows}"))
+  })
+}
+
+fn force_payments(ids: [Int], changes: sql.Assign<access.Payments, sql.Everyone>) {
+  force("update {access.payments()} set {changes} where id = any({ids})")
+}
+
+test "the database drops a charge only with its reversal, for good, and never once it's settled" {
+  with_server(() => {
+    send_back(overdue_jacket())
+    (charge, refund, reversal) = (2, 3, 4)
+    for id in [charge, refund, reversal] {
+      expect breaks("dropped_in_pairs", () => force_payments([id], "is_dropped = true"))
+    }
+
+    expect breaks("dropped_in_pairs", () => force_payments([charge, refund], "is_dropped = true"))
+    force_payments([charge, reversal], "is_dropped = true")
+    expect breaks(
+      "dropped_in_pairs",
+      () => force_payments([charge, reversal], "is_dropped = false"),
+    )
+    expect force_payments([charge], "is_settled = true") fails error.Error {
+      cause: :constraint("settled_or_dropped"),
+      ..,
+    }
+  })
+}
+
+test "the database refuses to have more paid out than has been collected" {
+  with_server(() => {
+    send_back(overdue_jacket())
+    expect breaks("settled_refunds_are_covered", () => force_payments([3, 4], "is_settled = true"))
+    force_payments([2, 3, 4], "is_settled = true")
   })
 }
 

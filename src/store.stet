@@ -89,7 +89,11 @@ spec fn only_grows(before: Chain, after: Chain) -> Bool {
     and (every position, was in before.items { after.items[position].product == was.product })
     and after.payments.size >= before.payments.size
     and every at, was in before.payments {
-      after.payments[at] == Payment { ..was, is_settled: after.payments[at].is_settled }
+      after.payments[at] == Payment {
+        ..was,
+        is_settled: after.payments[at].is_settled,
+        is_dropped: after.payments[at].is_dropped,
+      }
     }
 }
 
@@ -158,6 +162,8 @@ fn conflict(refusal: Refusal) -> error.Error {
       :already_shipped => "Its replacement has already shipped."
       :chain_too_long => "That purchase has been exchanged too many times."
       :out_of_order => "An earlier payment in its chain isn't settled yet."
+      :not_droppable => "Only an unsettled charge that has been reversed can be dropped."
+      :dropped => "That payment has been dropped."
     },
     code: "{refusal}",
   )
@@ -209,7 +215,8 @@ fn add_payments(edit tx: Tx, key: ChainKey, payments: [Payment]) {
 
 fn save_billing(edit tx: Tx, key: ChainKey, at: Int, payment: Payment) {
   tx.must_change("""
-    update {access.payments()} set is_settled = {payment.is_settled}
+    update {access.payments()}
+    set is_settled = {payment.is_settled}, is_dropped = {payment.is_dropped}
     where id = (
       select nth.id from {access.payments()} nth
       where nth.chain_id = {key.chain_id} order by nth.id offset {at} limit 1)
