@@ -11,7 +11,7 @@ import ./drawn_run
 import ./shop {
   Sent, admin, arrive, let_pass, match_by_hand, send_back, buy, columns, last_item, exchange,
   fake_keys, hire, ledger, purchase, set_policy, statuses, swap_early, with_token, totals, offered,
-  first_due, settle, drop,
+  first_due, settle, drop, dispatch, to_ship, unreturned,
 }
 
 with scenarios
@@ -155,6 +155,31 @@ test "the warehouse dispatches a replacement once, and only then can it be excha
     expect packer.post("/items/{large.id}/dispatch", "").text_at("code") == "already_dispatched"
     expect packer.get("/shipments").int_at("items.size") == 0
     expect exchange(large, "coat-xl", 300).status() == 200
+  })
+}
+
+test "a replacement stays in the warehouse until its extra charge is settled" {
+  with_server(() => {
+    sock = buy("bo", "sock", 1)
+    television = last_item(exchange(sock, "television", 5000))
+    expect unreturned("bo") == "1.00" and to_ship() == ""
+    expect dispatch(television).text_at("code") == "unpaid"
+    expect offered() == "extra_charge 4999.00" and settle(first_due()).status() == 204
+    expect to_ship() == "bo television" and not admin().get("/owed").contains("due_at")
+    expect dispatch(television).status() == 204 and admin().get("/owed").contains("due_at")
+    expect admin().post("/items/{sock.id}/cancel", "").text_at("code") == "already_shipped"
+  })
+}
+
+test "so does one that was held until its original came back" {
+  with_server(() => {
+    sofa = buy("bo", "sofa", 600)
+    expect exchange(sofa, "bed", 700).text_at("held.sku") == "bed"
+    send_back(sofa)
+    bed = last_item(admin().get("/chains/{sofa.chain_id}"))
+    expect to_ship() == "" and dispatch(bed).text_at("code") == "unpaid"
+    expect offered() == "extra_charge 100.00" and settle(first_due()).status() == 204
+    expect to_ship() == "bo bed" and dispatch(bed).status() == 204
   })
 }
 

@@ -62,6 +62,16 @@ pub fn exchange(item: Sent, sku: Str, price: Int) -> Reply {
     .post("/items/{item.id}/exchange", json.object().put("sku", sku).put("price", price).finish())
 }
 
+pub fn dispatch(item: Sent) -> Reply { admin().post("/items/{item.id}/dispatch", "") }
+
+pub fn to_ship() -> Text {
+  columns(admin().get("/shipments"), "items", "customer", "sku")
+}
+
+pub fn unreturned(customer: Str) -> Text {
+  admin().get("/customers/{customer}/owed").json_at("unreturned")
+}
+
 // An exchange that has to ship early. Returns the replacement, once it has been dispatched.
 pub fn swap_early(item: Sent, sku: Str, price: Int) -> Sent {
   replacement = last_item(exchange(item, sku, price))
