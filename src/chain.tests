@@ -169,7 +169,7 @@ fn Chain.attempt(edit self, step: Step) {
 
   // Otherwise most of these would be refused, and the chains would stay short.
   if step is :exchange(_, _) | :give_back and not @items[last].is_dispatched {
-    @dispatch(last, deadline)
+    @dispatch(last, deadline) catch Refusal(_) {}
   }
 
   {
@@ -203,4 +203,20 @@ test "whoever sends everything back in the end has paid just for what they keep"
   kept: Money = if last.status is :kept { last.product.price } else { 0 }
   expect paid_in(chain.payments) - refunded(chain.payments) == kept
   expect chain.unreturned() == 0 and chain.held is none
+}
+
+test "nothing leaves the warehouse until billing has collected its price" (
+  first: Few,
+  steps: List<Step>,
+) {
+  var chain = Chain(jacket(Money.units(first)))
+  for step in steps {
+    before = copy chain
+    chain.attempt(step)
+    for position, was in before.items {
+      if chain.items[position].is_dispatched == was.is_dispatched { continue }
+      settled = chain.payments.filter(payment => payment.is_settled)
+      expect paid_in(settled) - refunded(settled) >= was.product.price
+    }
+  }
 }

@@ -50,6 +50,7 @@ pub const every_outcome: List<Text> = [
   "cancel already_shipped",
   "dispatch ok",
   "dispatch already_dispatched",
+  "dispatch unpaid",
   "own slip",
   "wrong slip",
   "unmatched",
@@ -330,7 +331,9 @@ fn Run.compare_chain(edit self, index: Int) {
 
 fn Run.audit(edit self) {
   for index in 0..@model.chains.size { @compare_chain(index) }
-  expect list_at<Item>("/shipments") == @items_where((_, item) => not item.is_dispatched)
+  expect list_at<Item>("/shipments") == @items_where(
+    (chain, position, item) => not item.is_dispatched and not chain.is_unpaid(position)
+  )
   expect list_at<Arrival>("/arrivals") == @arrivals
   expect list_at<Instruction>("/payments/due").sorted_by(due => due.chain_id)
     == @model.payments_due()
@@ -339,7 +342,7 @@ fn Run.audit(edit self) {
   for customer in customers {
     if not @model.chains.any(chain => chain.customer == customer) { continue }
     path = "/customers/{customer}/owed"
-    owed = @items_where((chain, item) => chain.customer == customer and item.is_open())
+    owed = @items_where((chain, _, item) => chain.customer == customer and item.is_open())
     expect list_at<Item>(path) == owed
     expect admin().get(path).json_at("unreturned") == "{@model.unreturned(customer)}"
     owed_by_anyone += owed
@@ -348,8 +351,10 @@ fn Run.audit(edit self) {
   expect list_at<Item>("/owed") == owed_by_anyone
 }
 
-fn Run.items_where(self, is_wanted: fn(Chain, Item) -> Bool) -> List<Item> {
-  @model.chains
-    .flat_map(chain => chain.items.filter(item => is_wanted(chain, item)))
+fn Run.items_where(self, is_wanted: fn(Chain, Int, Item) -> Bool) -> List<Item> {
+  @model
+    .places(_ => true)
+    .filter(place => is_wanted(@model.chains[place.chain], place.position, @model.item(place)))
+    .map(place => @model.item(place))
     .sorted_by(item => item.id)
 }

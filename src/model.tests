@@ -30,7 +30,11 @@ pub data Payment is Json { position: Int, kind: Kind, amount: Money, is_dropped:
 pub fn Payment.is_to_customer(self) -> Bool { @kind is :refund | :overdue_reversal }
 
 // What the server's chain doesn't show. A payment goes by its index.
-pub data Books { settled: Set<Int> = Set(), reversal_of: Map<Int, Int> = Map() }
+pub data Books {
+  settled: Set<Int> = Set(),
+  reversal_of: Map<Int, Int> = Map(),
+  extra_charge_for: Map<Int, Int> = Map(),  // By the replacement's position.
+}
 
 pub data Chain {
   id: Int,
@@ -83,7 +87,13 @@ fn Chain.ship_held(edit self, cause: Int) {
   goods = @held.take() else panic("only a held replacement ships")
   @items.push(Item { sku: goods.sku, price: goods.price })
   uncovered = @value([:kept, :charged]) - (@paid_in - @refunded)
-  if uncovered > 0 { @pay(cause, :extra_charge, uncovered) }
+  if uncovered <= 0 { return }
+  @books.extra_charge_for[@items.size - 1] = @payments.size
+  @pay(cause, :extra_charge, uncovered)
+}
+
+pub fn Chain.is_unpaid(self, position: Int) -> Bool {
+  @books.extra_charge_for.get(position) is some(charge) and not @books.settled.has(charge)
 }
 
 pub fn Chain.charge(edit self, position: Int) {
@@ -189,6 +199,7 @@ pub fn Shop.cancel(edit self, place: Place) -> Text {
 
 pub fn Shop.dispatch(edit self, place: Place) -> Text {
   if @item(place).is_dispatched { return "already_dispatched" }
+  if @chains[place.chain].is_unpaid(place.position) { return "unpaid" }
   edit items = @chains[place.chain].items
   items[place.position].is_dispatched = true
   edit original = items[place.position - 1]
