@@ -1,8 +1,6 @@
 # Notes
 
 ## Open questions
-- **Should a replacement wait for its extra charge?** Here it doesn't. A 1.00 sock can be swapped for a
-  5,000.00 television that ships unpaid, and only the sock counts toward the limit.
 - **What if the warehouse can't send a replacement?** Once it's cleared, the exchange can't be canceled.
   The original never falls due, but any extra charge stands, and a customer who sends the original back
   gets neither goods nor their money. Canceling could be allowed until dispatch.
@@ -21,6 +19,7 @@
 5. One arrival settles at most one item, and no item is settled twice.
 6. Only support agents authorize exchanges, and only warehouse staff record arrivals. An admin may do both.
 7. A charge is dropped only together with its reversal, and never once it's settled.
+8. No replacement is dispatched with its extra charge uncollected, even when requests race.
 
 ## Other rules
 **Money**
@@ -47,6 +46,8 @@
   count toward the limit. It's listed with what the customer owes.
 - A held replacement ships when its original arrives, or when another arrival or a higher limit makes
   room. Among those held, the oldest that fits goes first.
+- A replacement with an extra charge isn't on the warehouse's list until that charge is settled, and
+  dispatching it is refused as `unpaid`. Its original counts toward the limit meanwhile.
 - A replacement can't be exchanged or returned until it has been dispatched.
 
 **Matching**

@@ -45,7 +45,7 @@ Every account may read. An admin may also do what any other role does. `?` marks
 | `GET /customers/:customer/chains` | | Lists a customer's chains |
 | `GET /customers/:customer/owed` | | Lists what they owe, with the total that counts toward the limit |
 | `GET /owed?sku=` | | Lists what everyone owes, by customer |
-| `GET /shipments` | | Lists the replacements to send |
+| `GET /shipments` | | Lists the replacements to send, each once any extra charge for it is settled |
 | `POST /items/:id/dispatch` | warehouse | Takes one off that list, and starts its original's deadline |
 | `POST /arrivals` `{sku, slip?, sender?}` | warehouse | Records one item that turned up, and tries to match it |
 | `GET /arrivals?status=` | | Lists arrivals: `matched`, `unmatched` or `dismissed` |

@@ -43,17 +43,22 @@ pub data Payment is Row {
   position: Size,
   kind: Kind,
   amount: Amount,
-  is_settled: Bool = false,  // Billing has carried it out, or there was nothing to carry out.
-  is_dropped: Bool = false,  // A charge and its reversal, neither of which will be carried out.
+  replacement: Size? = none,  // The position of the item that an extra charge is for.
+  is_settled: Bool = false,   // Billing has carried it out, or there was nothing to carry out.
+  is_dropped: Bool = false,   // A charge and its reversal, neither of which will be carried out.
 }
 
-pub Payment is Json { skip is_settled }
+pub Payment is Json {
+  skip is_settled
+  skip replacement
+}
 
 pub type Refusal =
   | not_kept
   | not_awaited
   | not_dispatched
   | already_dispatched
+  | unpaid
   | already_shipped
   | chain_too_long
   | out_of_order
@@ -104,6 +109,16 @@ pub type Chain {
   claim every method {
     every position, was in old @items {
       if @items.get(position)?.due_at != was.due_at { was_replaced(@items, position) }
+    }
+  }
+  // Nothing is dispatched with its extra charge uncollected.
+  claim every method {
+    every payment in @payments {
+      if payment.kind is :extra_charge
+          and payment.replacement is some(position)
+          and not payment.is_settled {
+        @items[position].is_dispatched == ((old @items).get(position)?.is_dispatched else false)
+      }
     }
   }
   // An item keeps its price, and its deadline once it has one. One that's back stays back.
@@ -179,8 +194,10 @@ spec fn is_called_for(at: Int, payments: [Payment], before: [Item], after: [Item
     :overdue_charge => was == :owed and now == :charged
     :overdue_reversal => was == :charged and now == :returned
     // Only when a replacement ships, and only for what the chain's payments don't already cover.
-    :extra_charge =>
-      squares_up and after.size > before.size and net_paid(payments) == least_to_pay(after)
+    :extra_charge => squares_up
+      and after.size > before.size
+      and payment.replacement == before.size
+      and net_paid(payments) == least_to_pay(after)
     // Whatever covers goods that are still owed is kept back.
     :refund => squares_up and net_paid(payments) == most_to_pay(after)
   }
@@ -254,7 +271,12 @@ fn overdue_payments_fit(status: Status, position: Int, payments: [Payment]) -> B
 // A reversal gives back exactly what was charged, which is the item's price.
 fn fits_its_item(payment: Payment, items: [Item]) -> Bool {
   item = items.get(payment.position) else return false
-  payment.kind is not :overdue_charge | :overdue_reversal or payment.amount == item.product.price
+  match payment.kind {
+    :purchase | :refund => payment.replacement is none
+    :overdue_charge | :overdue_reversal =>
+      payment.replacement is none and payment.amount == item.product.price
+    :extra_charge => payment.replacement is some(position) and position < items.size
+  }
 }
 
 // A refund may depend on any charge before it, so no money moves ahead of a pending payment.
@@ -435,10 +457,19 @@ pub fn Chain.release(edit self, terms: Terms) {
 // that two packers don't both send the item.
 pub fn Chain.dispatch(edit self, position: Size, due_at: Moment) {
   require position < @items.size
-  claim fails == (old @items)[position].is_dispatched
+  claim if (old @items)[position].is_dispatched {
+    fails :already_dispatched
+  } else {
+    fails == @payments.any(
+      payment => payment.kind is :extra_charge
+        and payment.replacement == position
+        and not payment.is_settled
+    )
+  }
+
   claim @items.size == (old @items).size and every at, was in old @items {
     @items[at]
-      == if at == position {
+      == if succeeds and at == position {
         Item { ..was, is_dispatched: true }
       } else if succeeds and at == position - 1 and was.status is :owed {
         Item { ..was, due_at }
@@ -450,6 +481,10 @@ pub fn Chain.dispatch(edit self, position: Size, due_at: Moment) {
   claim @payments == old @payments and @held == old @held
 
   if @items[position].is_dispatched { fail Refusal.already_dispatched }
+  if @payments.any(payment => payment.replacement == position and not payment.is_settled) {
+    fail Refusal.unpaid
+  }
+
   @items[position].is_dispatched = true
   if position > 0 and @items[position - 1].status is :owed { @items[position - 1].due_at = due_at }
 }
@@ -617,7 +652,12 @@ fn square_up(edit payments: List<Payment>, items: [Item], position: Size) {
   shortfall = value_to_pay(items) - balance
   surplus = balance - value_in_hand(items)
   if shortfall > 0 {
-    payments.push(Payment { position, kind: :extra_charge, amount: shortfall })
+    payments.push(Payment {
+      position,
+      kind: :extra_charge,
+      amount: shortfall,
+      replacement: items.size - 1,
+    })
   } else if surplus > 0 {
     payments.push(Payment { position, kind: :refund, amount: surplus })
   }

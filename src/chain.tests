@@ -11,10 +11,15 @@ fn swapped(prices: [Price]) -> Chain {
   var chain = Chain(jacket(prices[0]))
   for position, price in prices[1..] {
     chain.exchange(position, jacket(price), terms())
+    chain.settle_all()
     chain.dispatch(position + 1, deadline)
   }
 
   chain
+}
+
+fn Chain.settle_all(edit self) {
+  while @payments.find_where(payment => payment.is_pending()) is some(at) { @settle(at) }
 }
 
 fn Chain.ledger(self) -> Text {
@@ -61,6 +66,19 @@ test "a replacement is dispatched once, and can't be asked back until then" {
   chain.dispatch(1, deadline)
   expect chain.dispatch(1, deadline) fails :already_dispatched
   chain.authorize_return(1)
+}
+
+test "an even swap doesn't wait for an overdue charge, but an extra charge waits behind one" {
+  var chain = swapped([100, 100])
+  chain.charge_if_overdue(0, deadline)
+  chain.exchange(1, jacket(100), terms())
+  chain.dispatch(2, deadline)
+  chain.exchange(2, jacket(100.01), terms())
+  expect chain.settle(2) fails :out_of_order
+  chain.settle(1)
+  expect chain.dispatch(3, deadline) fails :unpaid
+  chain.settle(2)
+  chain.dispatch(3, deadline)
 }
 
 test "a chain has up to 200 items" {
@@ -169,7 +187,10 @@ fn Chain.attempt(edit self, step: Step) {
 
   // Otherwise most of these would be refused, and the chains would stay short.
   if step is :exchange(_, _) | :give_back and not @items[last].is_dispatched {
-    @dispatch(last, deadline) catch Refusal(_) {}
+    @dispatch(last, deadline) catch :unpaid {
+      @settle_all()
+      @dispatch(last, deadline)
+    }
   }
 
   {

@@ -279,5 +279,43 @@ pub Migrations is db.Schema {
           from payment where chain_id = chain.id and is_settled)
         """,
     ),
+    // An extra charge has its replacement's position, or its original's if that arrived while the
+    // replacement was held. Either way it brought what the customer had put in, overdue charges
+    // aside, up to the replacement's price. In the second case that's more than the original's.
+    db.step(
+      "add_paid_replacement",
+      """
+        alter table payment add replacement bigint;
+        update payment set replacement = payment.position + (item.price < (
+          select sum(case when so_far.kind = 'refund' then -so_far.amount else so_far.amount end)
+          from payment so_far
+          where so_far.chain_id = payment.chain_id and so_far.id <= payment.id
+            and so_far.kind in ('purchase', 'extra_charge', 'refund')))::int
+        from item
+        where payment.kind = 'extra_charge'
+          and item.chain_id = payment.chain_id and item.position = payment.position
+        """,
+    ),
+    db.step(
+      "extra_has_replacement",
+      """
+        alter table payment add foreign key (chain_id, replacement) references item (chain_id, position),
+          add constraint extra_has_replacement check ((kind = 'extra_charge') = (replacement is not null));
+        create unique index extra_once on payment (chain_id, replacement, kind) where replacement is not null
+        """,
+    ),
+    db_rules.on_update(
+      "paid_replacement_is_final",
+      "payment",
+      "new.replacement is not distinct from old.replacement",
+    ),
+    db_rules.on_update(
+      "paid_before_dispatch",
+      "item",
+      """
+        old.is_dispatched or not new.is_dispatched or not exists (
+          select 1 from payment where chain_id = new.chain_id and replacement = new.position and not is_settled)
+        """,
+    ),
   ]
 }

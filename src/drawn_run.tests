@@ -238,16 +238,22 @@ fn payment_id(chain: Chain, at: Int) -> Text {
 }
 
 fn Run.settle(edit self) {
-  is_wrong = @rng.chance(0.2)
-  (index, at) = @some_payment((chain, at) => {
-    if is_wrong { not chain.books.settled.has(at) } else { chain.next_due() == at }
+  wanted = @rng.below(5)
+  (index, at) = @some_payment((chain, at) => match wanted {
+    0 => chain.is_pending(at)
+    1 => chain.payments[at].is_dropped
+    2 => chain.next_due() == at
+    // Most overdue charges are declined, which leaves some to drop.
+    else => chain.next_due() == at and chain.payments[at].kind is not :overdue_charge
   })
 
   @bill("settle", index, at, @model.chains[index].settle(at))
 }
 
 fn Run.drop(edit self) {
-  (index, at) = @some_payment((chain, at) => chain.books.reversal_of.has(at))
+  (index, at) = @some_payment(
+    (chain, at) => chain.books.reversal_of.has(at) and not chain.books.settled.has(at)
+  )
   @bill("drop", index, at, @model.chains[index].drop(at))
 }
 

@@ -383,12 +383,21 @@ test "a higher limit ships what now fits" {
 
 // ## Billing
 
+// Ann swapped a gift for a coat, which an earlier build dispatched with its extra charge unsettled.
+const sent_unpaid: Sql = """
+  insert into chain values (1, 'ann', 'line', 'card of ann');
+  insert into item (id, chain_id, customer, position, sku, price, slip, status)
+  values (10, 1, 'ann', 0, 'gift', 0, 10, 'kept'), (11, 1, 'ann', 1, 'coat', 400, 11, 'kept');
+  update item set status = 'owed', due_at = now() + interval '30 days' where id = 10;
+  insert into payment (chain_id, position, kind, amount, is_settled)
+  values (1, 0, 'purchase', 0, true), (1, 1, 'extra_charge', 400, false)
+  """
+
 test "a refund isn't offered to billing until the charge before it has been collected" {
-  with_server(() => {
-    (cashier, gift) = (hire("billing"), buy("ann", "gift", 0))
-    coat = swap_early(gift, "coat", 400)
-    _ = admin().post("/items/{coat.id}/return", "")
-    send_back(coat)
+  with_upgrade([sent_unpaid], () => {
+    cashier = hire("billing")
+    _ = admin().post("/items/11/return", "")
+    expect arrive("coat", "11").int_at("item_id") == 11
     let_pass(day * 31)
 
     due = cashier.get("/payments/due")
@@ -404,7 +413,8 @@ test "a refund isn't offered to billing until the charge before it has been coll
     expect cashier.post("/payments/{charge + 1}/settle", "").status() == 204
 
     // The overdue gift costs nothing, so there's nothing to collect.
-    expect statuses(gift) == "gift charged, coat returned"
+    expect columns(cashier.get("/chains/1"), "items", "sku", "status")
+      == "gift charged, coat returned"
     expect cashier.get("/payments/due").int_at("items.size") == 0
   })
 }
@@ -707,6 +717,18 @@ test "the database drops a charge only with its reversal, for good, and never on
   })
 }
 
+test "the database refuses to dispatch a replacement with its extra charge uncollected" {
+  with_server(() => {
+    sock = buy("bo", "sock", 1)
+    television = last_item(exchange(sock, "television", 5000))
+    send_back(sock)
+    expect breaks("paid_before_dispatch", () => force_item(television, "is_dispatched = true"))
+    expect breaks("paid_replacement_is_final", () => force_payments([2], "replacement = 0"))
+    force_payments([2], "is_settled = true")
+    force_item(television, "is_dispatched = true")
+  })
+}
+
 test "the database refuses to have more paid out than has been collected" {
   with_server(() => {
     send_back(overdue_jacket())
@@ -747,6 +769,35 @@ test "an upgrade clears only the deadlines that began too soon, and every chain 
     }
 
     expect admin().get("/owed").text_at("items.0.due_at").starts_with("2027-04-02")
+  })
+}
+
+// In each chain a 100.00 item came back, and so did the next, and the third is in the warehouse.
+// Every extra charge is at position 1. Only in chains 1 and 2 is the unsettled one for that third.
+const extra_charges: Sql = """
+  insert into chain select id, 'ann', id, 'card' from generate_series(1, 3) id;
+  insert into item (id, chain_id, customer, position, sku, price, slip, status, is_dispatched)
+  select id * 10 + position, id, 'ann', position, 'coat', price, id * 10 + position, 'kept', position < 2
+  from (values (1, array[100, 150, 200]), (2, array[100, 40, 90]), (3, array[100, 150, 150])) given (id, prices),
+    generate_series(0, 2) position, lateral (select prices[position + 1] as price) priced;
+  update item set status = 'awaited' where position < 2;
+  with back as (update item set status = 'returned' where position < 2 returning id, sku)
+  insert into arrival (sku, recorded_by, status, item_id) select sku, 1, 'matched', id from back;
+  insert into payment (chain_id, position, kind, amount, is_settled) values
+    (1, 0, 'purchase', 100, true), (1, 1, 'extra_charge', 50, true), (1, 1, 'extra_charge', 50, false),
+    (2, 0, 'purchase', 100, true), (2, 0, 'refund', 60, true), (2, 1, 'extra_charge', 50, false),
+    (3, 0, 'purchase', 100, true), (3, 1, 'extra_charge', 50, false)
+  """
+
+test "an upgrade finds which replacement each extra charge was for" {
+  with_upgrade([extra_charges], () => {
+    expect columns(admin().get("/shipments"), "items", "chain_id", "id") == "3 32"
+    expect admin().post("/items/32/dispatch", "").status() == 204
+    for id in [12, 22] {
+      expect admin().post("/items/{id}/dispatch", "").text_at("code") == "unpaid"
+      expect settle(first_due()).status() == 204
+      expect admin().post("/items/{id}/dispatch", "").status() == 204
+    }
   })
 }
 

@@ -1,4 +1,4 @@
-// The replacements that have been cleared to ship, and that the warehouse has yet to dispatch.
+// The replacements that are cleared to ship and paid for, which the warehouse has yet to dispatch.
 import server/db { Page, Tx }
 import server/http { SignedIn }
 import server/verbs { Verbs }
@@ -13,7 +13,12 @@ pub fn add_routes(edit router: http.Router<Text>) {
 }
 
 fn list(_: SignedIn<Text>, paging: Paging) -> Page<ItemView> {
-  db.page<ItemView>(access.items().where("not is_dispatched"), "id", paging.page())
+  ready = access.items().where("""
+    not is_dispatched and not exists (
+      select 1 from {access.payments()} charge
+      where charge.chain_id = item.chain_id and charge.replacement = item.position and not charge.is_settled)
+    """)
+  db.page<ItemView>(ready, "id", paging.page())
 }
 
 fn dispatch(_: Warehouse, edit tx: Tx, id: Int) {

@@ -72,11 +72,23 @@ pub fn unreturned(customer: Str) -> Text {
   admin().get("/customers/{customer}/owed").json_at("unreturned")
 }
 
-// An exchange that has to ship early. Returns the replacement, once it has been dispatched.
+fn settle_extra_charge(chain_id: Int) {
+  due = admin().get("/payments/due")
+  for i in 0..due.int_at("items.size") {
+    if due.int_at("items.{i}.chain_id") == chain_id
+        and due.text_at("items.{i}.kind") == "extra_charge" {
+      expect settle(due.int_at("items.{i}.id")).status() == 204
+    }
+  }
+}
+
+// An exchange that has to ship early. Returns the replacement, once any extra charge has
+// been settled and it has been dispatched.
 pub fn swap_early(item: Sent, sku: Str, price: Int) -> Sent {
   replacement = last_item(exchange(item, sku, price))
   expect replacement.id != item.id
-  expect admin().post("/items/{replacement.id}/dispatch", "").status() == 204
+  settle_extra_charge(item.chain_id)
+  expect dispatch(replacement).status() == 204
   replacement
 }
 

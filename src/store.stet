@@ -159,6 +159,7 @@ fn conflict(refusal: Refusal) -> error.Error {
       :not_awaited => "The shop isn't waiting for that item."
       :not_dispatched => "That item hasn't left the warehouse yet."
       :already_dispatched => "That item has already been dispatched."
+      :unpaid => "Its extra charge hasn't been collected yet."
       :already_shipped => "Its replacement has already shipped."
       :chain_too_long => "That purchase has been exchanged too many times."
       :out_of_order => "An earlier payment in its chain isn't settled yet."
@@ -206,9 +207,9 @@ fn save_status(edit tx: Tx, key: ChainKey, position: Int, item: Item) {
 fn add_payments(edit tx: Tx, key: ChainKey, payments: [Payment]) {
   for payment in payments {
     tx.execute("""
-      insert into {access.payments()} (chain_id, position, kind, amount, is_settled)
+      insert into {access.payments()} (chain_id, position, kind, amount, replacement, is_settled)
       values ({key.chain_id}, {payment.position}, {payment.kind}, {payment.amount},
-        {payment.is_settled})
+        {payment.replacement}, {payment.is_settled})
       """)
   }
 }
