@@ -64,6 +64,8 @@ pub fn exchange(item: Sent, sku: Str, price: Int) -> Reply {
 
 pub fn dispatch(item: Sent) -> Reply { admin().post("/items/{item.id}/dispatch", "") }
 
+pub fn cancel(item: Sent) -> Reply { admin().post("/items/{item.id}/cancel", "") }
+
 pub fn to_ship() -> Text {
   columns(admin().get("/shipments"), "items", "customer", "sku")
 }
