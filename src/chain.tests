@@ -241,3 +241,25 @@ test "nothing leaves the warehouse until billing has collected its price" (
     }
   }
 }
+
+test "if stock runs out at any point, the customer pays just for what they were sent and keep" (
+  first: Few,
+  steps: List<Step>,
+) {
+  var chain = Chain(jacket(Money.units(first)))
+  for step in steps { chain.attempt(step) }
+  chain.cancel(chain.last_sent()) catch Refusal(_) {}
+  size = chain.items.size
+  for position in 0..size {
+    chain.receive(position) catch :not_awaited {}
+  }
+
+  chain.settle_all()
+  kept = chain.items.filter(item => item.is_dispatched and item.status is :kept)
+  expect paid_in(chain.payments) - refunded(chain.payments)
+    == kept.sum(item => Money(item.product.price))
+}
+
+fn Chain.last_sent(self) -> Size {
+  @items.find_last_where(item => item.is_dispatched) else panic("the purchase was sent")
+}
