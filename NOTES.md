@@ -1,9 +1,8 @@
 # Notes
 
 ## Open questions
-- **What if the warehouse can't send a replacement?** Once it's cleared, the exchange can't be canceled.
-  The original never falls due, but any extra charge stands, and a customer who sends the original back
-  gets neither goods nor their money. Canceling could be allowed until dispatch.
+- **Should canceled replacements count toward a chain's 200 items?** Here they do, since that quota
+  bounds what each change loads. So an item in a full chain can be returned afresh, but not exchanged.
 - **Should an unmatched arrival hold off a charge?** Here a customer is charged for an item that's in
   the warehouse, until an agent matches it. That happens if it came before its exchange was authorized,
   or if its sender or SKU was mistyped, even with the right slip.
@@ -19,7 +18,8 @@
 5. One arrival settles at most one item, and no item is settled twice.
 6. Only support agents authorize exchanges, and only warehouse staff record arrivals. An admin may do both.
 7. A charge is dropped only together with its reversal, and never once it's settled.
-8. No replacement is dispatched with its extra charge uncollected, even when requests race.
+8. No replacement is dispatched with its extra charge uncollected or its exchange canceled, even when
+   requests race.
 
 ## Other rules
 **Money**
@@ -44,11 +44,19 @@
 - Reaching the limit exactly is allowed. Lowering it recalls nothing that has been cleared to ship.
 - An item whose replacement is held, or that's being returned for a refund, has no deadline and doesn't
   count toward the limit. It's listed with what the customer owes.
-- A held replacement ships when its original arrives, or when another arrival or a higher limit makes
-  room. Among those held, the oldest that fits goes first.
+- A held replacement ships when its original arrives, or when another arrival, a cancel or a higher
+  limit makes room. Among those held, the oldest that fits goes first.
 - A replacement with an extra charge isn't on the warehouse's list until that charge is settled, and
   dispatching it is refused as `unpaid`. Its original counts toward the limit meanwhile.
 - A replacement can't be exchanged or returned until it has been dispatched.
+
+**Canceling**
+- An exchange can be canceled until its replacement is dispatched, unless its original is `charged`.
+- A replacement that had been cleared stays in its chain as `canceled`. It's on no work list, and can
+  never be dispatched, exchanged, returned or matched to an arrival.
+- Any extra charge for it is given back whole by an `extra_reversal`, and after that comes any refund.
+- An `owed` original is `kept` again, which is the only way that an owed item goes back a step. A
+  `returned` one stays so, as if it had been sent back for a refund.
 
 **Matching**
 - An arrival belongs to its sender if the warehouse names one, and otherwise to its slip's customer.

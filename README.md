@@ -40,7 +40,7 @@ Every account may read. An admin may also do what any other role does. `?` marks
 | `POST /purchases` `{customer, order_line, payment_reference, sku, price}` | agent | Begins a chain, for one unit |
 | `POST /items/:id/exchange` `{sku, price?}` | agent | Ships a replacement early, or shows it as `held` |
 | `POST /items/:id/return` | agent | Expects the item back for a refund |
-| `POST /items/:id/cancel` | agent | Calls off a return or a held exchange |
+| `POST /items/:id/cancel` | agent | Calls off a return, or an exchange whose replacement hasn't been dispatched |
 | `GET /chains/:id` | | Shows a chain's items, their return slips and its payments |
 | `GET /customers/:customer/chains` | | Lists a customer's chains |
 | `GET /customers/:customer/owed` | | Lists what they owe, with the total that counts toward the limit |
@@ -57,9 +57,10 @@ Every account may read. An admin may also do what any other role does. `?` marks
 | `GET /healthz` | | Says whether the server is up, without asking the database. It needs no token |
 
 An item is `kept`, `awaited` (expected back, with nothing sent in its place), `owed` (its replacement
-shipped early), `charged` (overdue) or `returned`. A `purchase`, `extra_charge` or `overdue_charge` is
-paid by the customer, and a `refund` or `overdue_reversal` is paid to them. Billing should give its
-payment provider a payment's `id` as an idempotency key.
+shipped early), `charged` (overdue), `returned` or `canceled` (a replacement that was called off).
+A `purchase`, `extra_charge` or `overdue_charge` is paid by the customer, and a `refund`,
+`extra_reversal` or `overdue_reversal` is paid to them. Billing should give its payment provider a
+payment's `id` as an idempotency key.
 
 Lists take `limit`, and `after` with the last page's `next`. A write that's repeated within a day
 under the same `Idempotency-Key` header isn't done again, apart from issuing a token, and

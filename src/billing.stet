@@ -41,8 +41,11 @@ fn list(_: SignedIn<Text>, paging: Paging) -> Page<Instruction> {
   rows: sql.Rows<Instruction> = """
     select payment.*, chain.customer, chain.payment_reference, exists (
       select 1 from {access.payments()} reversal
-      where reversal.chain_id = payment.chain_id and reversal.position = payment.position
-        and (payment.kind, reversal.kind) = ('overdue_charge', 'overdue_reversal')) as is_reversed
+      where reversal.chain_id = payment.chain_id and (
+        (payment.kind, reversal.kind) = ('overdue_charge', 'overdue_reversal')
+          and reversal.position = payment.position
+        or (payment.kind, reversal.kind) = ('extra_charge', 'extra_reversal')
+          and reversal.replacement = payment.replacement)) as is_reversed
     from {due()} join {access.chains()} on chain.id = payment.chain_id
     """
   db.page<Instruction>(rows, "id", paging.page())

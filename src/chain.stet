@@ -16,6 +16,7 @@ pub type Status =
   | owed     // Its replacement was cleared to ship early. It has a deadline once that's dispatched.
   | charged  // It missed that deadline, and the customer was charged its price.
   | returned
+  | canceled  // A replacement whose exchange was called off before it was dispatched.
 
 pub Status is Json
 pub Status is Row
@@ -30,6 +31,7 @@ pub data Item is Row {
 pub table Kind     | is_refund: Bool {
   purchase         | false
   extra_charge     | false
+  extra_reversal   | true
   refund           | true
   overdue_charge   | false
   overdue_reversal | true
@@ -38,12 +40,13 @@ pub table Kind     | is_refund: Bool {
 pub Kind is Json
 pub Kind is Row
 
-// `position` is that of the item whose purchase, shipment, arrival or deadline led to the payment.
+// `position` is that of the item whose purchase, shipment, arrival, deadline or cancellation led to
+// the payment.
 pub data Payment is Row {
   position: Size,
   kind: Kind,
   amount: Amount,
-  replacement: Size? = none,  // The position of the item that an extra charge is for.
+  replacement: Size? = none,  // The position of the item that an extra charge or reversal is for.
   is_settled: Bool = false,   // Billing has carried it out, or there was nothing to carry out.
   is_dropped: Bool = false,   // A charge and its reversal, neither of which will be carried out.
 }
@@ -59,6 +62,7 @@ pub type Refusal =
   | not_dispatched
   | already_dispatched
   | unpaid
+  | canceled
   | already_shipped
   | chain_too_long
   | out_of_order
@@ -78,9 +82,8 @@ pub type Chain {
   pub readonly held: Product? = none,
 }
   claim has_chain_shape(@items, @held)
-  // Nobody is asked to send back what they were never sent.
-  claim every item in @items { item.is_dispatched or item.status is :kept }
-  claim every position, item in @items { deadline_fits(item, @items.get(position + 1)) }
+  claim every item in @items { dispatch_fits(item) }
+  claim every position, item in @items { deadline_fits(item, @items[position + 1..]) }
   // At no point in the list have refunds exceeded what was paid in.
   claim every count in 0..=@payments.size { net_paid(@payments[..count]) >= 0 }
   // Nor have they if we count only what billing has really carried out.
@@ -91,6 +94,13 @@ pub type Chain {
   claim least_to_pay(@items) <= net_paid(@payments) <= most_to_pay(@items)
   claim every position, item in @items { overdue_payments_fit(item.status, position, @payments) }
   claim every payment in @payments { fits_its_item(payment, @items) }
+  claim every position, item in @items { extra_fits(item, net_extra(position, @payments)) }
+  // If an exchange is called off, they've still paid for what they keep without its extra charge.
+  claim every position, item in @items {
+    if item.is_in_warehouse() {
+      least_once_canceled(@items) <= net_paid(@payments) - net_extra(position, @payments)
+    }
+  }
   // Only these two send anything on trust, and they keep to the limit.
   claim every method except [exchange, release] { on_trust(@items) <= on_trust(old @items) }
   // Nothing but a missed deadline gets an item charged.
@@ -121,7 +131,18 @@ pub type Chain {
       }
     }
   }
-  // An item keeps its price, and its deadline once it has one. One that's back stays back.
+  // Only canceling takes an owed item back a step, or stops a replacement from being sent.
+  claim every method except [cancel] {
+    every position, item in @items {
+      if (old @items).get(position)?.status == :owed {
+        item.status is :owed | :charged | :returned
+      } else if item.status is :canceled {
+        (old @items).get(position) == item
+      }
+    }
+  }
+  // An item keeps its price, and its deadline once it has one. One that's back or canceled stays
+  // so.
   claim every method {
     every position, was in old @items {
       @items.get(position) is some(item) and carries_on(was, item)
@@ -156,20 +177,34 @@ spec fn net_settled(payments: [Payment]) -> Money {
 spec fn signed_amount(payment: Payment) -> Money {
   match payment.kind {
     :purchase | :extra_charge | :overdue_charge => Money(payment.amount)
-    :refund | :overdue_reversal => -payment.amount
+    :refund | :overdue_reversal | :extra_reversal => -payment.amount
   }
+}
+
+// What has been charged extra for the item at `position`, and not given back.
+spec fn net_extra(position: Int, payments: [Payment]) -> Money {
+  payments.sum(payment => if payment.replacement == position { signed_amount(payment) } else { 0 })
 }
 
 spec fn least_to_pay(items: [Item]) -> Money {
   items.sum(item => if item.status is :kept | :awaited | :charged { item.product.price } else { 0 })
 }
 
+// An owed item has no deadline just while its replacement is in the warehouse.
+spec fn least_once_canceled(items: [Item]) -> Money {
+  items.sum(item => match item.status {
+    :kept | :awaited | :charged => if item.is_dispatched { item.product.price } else { 0 }
+    :owed => if item.due_at is none { item.product.price } else { 0 }
+    :returned | :canceled => 0
+  })
+}
+
 spec fn most_to_pay(items: [Item]) -> Money {
-  items.sum(item => if item.status is not :returned { item.product.price } else { 0 })
+  items.sum(item => if item.status is not :returned | :canceled { item.product.price } else { 0 })
 }
 
 spec fn on_trust(items: [Item]) -> Money {
-  items.sum(item => if item.status is :kept | :awaited | :returned {
+  items.sum(item => if item.status is :kept | :awaited | :returned | :canceled {
     0
   } else {
     item.product.price
@@ -193,6 +228,10 @@ spec fn is_called_for(at: Int, payments: [Payment], before: [Item], after: [Item
     :purchase => false
     :overdue_charge => was == :owed and now == :charged
     :overdue_reversal => was == :charged and now == :returned
+    :extra_reversal => was == :kept
+      and now == :canceled
+      and payment.replacement == payment.position
+      and payment.amount > 0
     // Only when a replacement ships, and only for what the chain's payments don't already cover.
     :extra_charge => squares_up
       and after.size > before.size
@@ -204,14 +243,14 @@ spec fn is_called_for(at: Int, payments: [Payment], before: [Item], after: [Item
 }
 
 spec fn was_replaced(items: [Item], position: Int) -> Bool {
-  items.get(position + 1) is some(replacement) and replacement.is_dispatched
+  any later, item in items { later > position and item.is_dispatched }
 }
 
 spec fn carries_on(was: Item, item: Item) -> Bool {
   item.product == was.product
     and (item.is_dispatched or not was.is_dispatched)
     and (was.due_at is none or item.due_at == was.due_at)
-    and (was.status is not :returned or item.status is :returned)
+    and (was.status is not :returned | :canceled or item.status == was.status)
 }
 
 spec fn only_status_changes(before: [Item], after: [Item], position: Int, status: Status) -> Bool {
@@ -220,13 +259,25 @@ spec fn only_status_changes(before: [Item], after: [Item], position: Int, status
   }
 }
 
-// The last item is now owed, and the replacement follows it.
-spec fn ships_early(before: [Item], after: [Item], replacement: Product) -> Bool {
+// The item at `position` is now owed, and its replacement is last.
+spec fn ships_early(before: [Item], after: [Item], position: Int, replacement: Product) -> Bool {
   after.size == before.size + 1
     and is_new(after[before.size], replacement)
     and every at, was in before {
-      after[at] == if at == before.size - 1 { Item { ..was, status: :owed } } else { was }
+      after[at] == if at == position { Item { ..was, status: :owed } } else { was }
     }
+}
+
+// The item at `position` now has this status, and its replacement is canceled.
+spec fn calls_off(before: [Item], after: [Item], position: Int, status: Status) -> Bool {
+  after.size == before.size and every at, was in before {
+    after[at]
+      == if at < position {
+        was
+      } else {
+        Item { ..was, status: if at == position { status } else { :canceled } }
+      }
+  }
 }
 
 spec fn is_new(item: Item, product: Product) -> Bool {
@@ -236,25 +287,40 @@ spec fn is_new(item: Item, product: Product) -> Bool {
     and item.due_at is none
 }
 
+// The position of the last item that hasn't been canceled.
+fn newest(items: [Item]) -> Size? { items.find_last_where(item => item.status is not :canceled) }
+
+fn Item.is_in_warehouse(self) -> Bool { @status is :kept and not @is_dispatched }
+
 // Every item that has been replaced is either back or still has to come back.
 fn has_chain_shape(items: [Item], held: Product?) -> Bool {
-  last = items.last() else return false
-  items[..items.size - 1].all(item => item.status is :owed | :charged | :returned)
+  last = newest(items) else return false
+  items[..last].all(item => item.status is not :kept | :awaited)
     and if held is none {
-      last.status is :kept | :awaited | :returned and items.size <= max_items
+      items[last].status is :kept | :awaited | :returned and items.size <= max_items
     } else {
-      last.status is :awaited and items.size < max_items
+      items[last].status is :awaited and items.size < max_items
     }
 }
 
+// Nobody is asked to send back what they were never sent, or is sent what was canceled.
+fn dispatch_fits(item: Item) -> Bool {
+  item.status is :kept or item.is_dispatched == (item.status is not :canceled)
+}
+
 // The time to return an item runs from when its replacement is dispatched.
-fn deadline_fits(item: Item, replacement: Item?) -> Bool {
+fn deadline_fits(item: Item, later: [Item]) -> Bool {
   match item.status {
-    :kept | :awaited => item.due_at is none
-    :owed => replacement is some(next) and next.is_dispatched == (item.due_at is not none)
+    :kept | :awaited | :canceled => item.due_at is none
+    :owed => later.any(next => next.is_dispatched) == (item.due_at is not none)
     :charged => item.due_at is not none
     :returned => true
   }
+}
+
+// A canceled replacement's extra charge has been given back whole.
+fn extra_fits(item: Item, extra: Money) -> Bool {
+  if item.status is :canceled { extra == 0 } else { 0 <= extra <= item.product.price }
 }
 
 // An item is charged at most once, and that's reversed exactly when it has come back.
@@ -262,7 +328,7 @@ fn overdue_payments_fit(status: Status, position: Int, payments: [Payment]) -> B
   charges = payments.count(paid => paid.position == position and paid.kind is :overdue_charge)
   reversals = payments.count(paid => paid.position == position and paid.kind is :overdue_reversal)
   match status {
-    :kept | :awaited | :owed => charges == 0 and reversals == 0
+    :kept | :awaited | :owed | :canceled => charges == 0 and reversals == 0
     :charged => charges == 1 and reversals == 0
     :returned => charges <= 1 and reversals == charges
   }
@@ -275,7 +341,8 @@ fn fits_its_item(payment: Payment, items: [Item]) -> Bool {
     :purchase | :refund => payment.replacement is none
     :overdue_charge | :overdue_reversal =>
       payment.replacement is none and payment.amount == item.product.price
-    :extra_charge => payment.replacement is some(position) and position < items.size
+    :extra_charge | :extra_reversal =>
+      payment.replacement is some(position) and position < items.size
   }
 }
 
@@ -288,9 +355,11 @@ fn is_settled_in_order(payments: [Payment]) -> Bool {
 fn Payment.is_pending(self) -> Bool { not @is_settled and not @is_dropped }
 
 fn Payment.reverses(self, charge: Payment) -> Bool {
-  (charge.kind, @kind) is (:overdue_charge, :overdue_reversal)
-    and @position == charge.position
-    and @amount == charge.amount
+  @amount == charge.amount and match (charge.kind, @kind) {
+    (:overdue_charge, :overdue_reversal) => @position == charge.position
+    (:extra_charge, :extra_reversal) => @replacement == charge.replacement
+    else => false
+  }
 }
 
 // ## Totals
@@ -320,13 +389,17 @@ fn balance_of(payments: [Payment]) -> Money {
 fn settled_balance_of(payments: [Payment]) -> Money {
   claim result == net_settled(payments)
 
-  payments.sum(payment => if not payment.is_settled {
-    0
-  } else if payment.kind.is_refund {
-    -payment.amount
-  } else {
-    Money(payment.amount)
-  })
+  payments.sum(payment => if payment.is_settled { payment.to_shop() } else { 0 })
+}
+
+fn extra_paid_for(position: Int, payments: [Payment]) -> Money {
+  claim result == net_extra(position, payments)
+
+  payments.sum(payment => if payment.replacement == position { payment.to_shop() } else { 0 })
+}
+
+fn Payment.to_shop(self) -> Money {
+  if @kind.is_refund { -@amount } else { @amount }
 }
 
 fn was_never_overdrawn(payments: [Payment]) -> Bool {
@@ -348,13 +421,29 @@ fn was_never_overdrawn(payments: [Payment]) -> Bool {
 fn value_to_pay(items: [Item]) -> Money {
   claim result == least_to_pay(items)
 
-  items.sum(item => if item.status is :owed | :returned { 0 } else { item.product.price })
+  items.sum(item => if item.status is :owed | :returned | :canceled {
+    0
+  } else {
+    item.product.price
+  })
+}
+
+fn value_once_canceled(items: [Item]) -> Money {
+  claim result == least_once_canceled(items)
+
+  items
+    .filter(item => item.is_dispatched and item.status is not :returned | :canceled)
+    .sum(item => if item.status is :owed and item.due_at is not none {
+      0
+    } else {
+      item.product.price
+    })
 }
 
 fn value_in_hand(items: [Item]) -> Money {
   claim result == most_to_pay(items)
 
-  items.sum(item => if item.status is :returned { 0 } else { item.product.price })
+  items.sum(item => if item.status is :returned | :canceled { 0 } else { item.product.price })
 }
 
 // ## Decisions
@@ -379,14 +468,21 @@ pub fn Chain.restore(
   take held: Product?,
 ) -> Chain {
   require has_chain_shape(items, held)
-  require every item in items { item.is_dispatched or item.status is :kept }
-  require every position, item in items { deadline_fits(item, items.get(position + 1)) }
+  require every item in items { dispatch_fits(item) }
+  require every position, item in items { deadline_fits(item, items[position + 1..]) }
   require was_never_overdrawn(payments)
   require settled_balance_of(payments) >= 0 and is_settled_in_order(payments)
   require every payment in payments { not (payment.is_settled and payment.is_dropped) }
   require value_to_pay(items) <= balance_of(payments) <= value_in_hand(items)
   require every position, item in items { overdue_payments_fit(item.status, position, payments) }
   require every payment in payments { fits_its_item(payment, items) }
+  require every position, item in items { extra_fits(item, extra_paid_for(position, payments)) }
+  require every position, item in items {
+    if item.is_in_warehouse() {
+      value_once_canceled(items) <= balance_of(payments) - extra_paid_for(position, payments)
+    }
+  }
+
   claim result.items == items and result.payments == payments and result.held == held
 
   Chain { items, payments, held }
@@ -408,11 +504,11 @@ pub fn Chain.exchange(edit self, position: Size, replacement: Product, terms: Te
     == (original.status is not :kept
       or not original.is_dispatched
       or (old @items).size == max_items)
-  claim if original.status is not :kept { fails :not_kept }
-  claim if fails { identical(self, old self) } else { position == (old @items).size - 1 }
+  claim if original.is_dispatched and original.status is not :kept { fails :not_kept }
+  claim if fails { identical(self, old self) } else { newest(old @items) == position }
   claim if succeeds {
     if terms.unreturned_elsewhere + with_original <= terms.limit {
-      ships_early(old @items, @items, replacement) and @held is none
+      ships_early(old @items, @items, position, replacement) and @held is none
     } else {
       only_status_changes(old @items, @items, position, :awaited) and @held == replacement
     }
@@ -422,8 +518,8 @@ pub fn Chain.exchange(edit self, position: Size, replacement: Product, terms: Te
     terms.unreturned_elsewhere + on_trust(@items) <= terms.limit
   }
 
-  if @items[position].status is not :kept { fail Refusal.not_kept }
   if not @items[position].is_dispatched { fail Refusal.not_dispatched }
+  if @items[position].status is not :kept { fail Refusal.not_kept }
   if @items.size == max_items { fail Refusal.chain_too_long }
   @items[position].status = :awaited
   @held = replacement
@@ -432,17 +528,19 @@ pub fn Chain.exchange(edit self, position: Size, replacement: Product, terms: Te
 
 // Ships the held replacement early, if there is one and the limit allows.
 pub fn Chain.release(edit self, terms: Terms) {
-  spec size = (old @items).size
-  spec with_original = on_trust(old @items) + (old @items)[size - 1].product.price
+  spec position = newest(old @items) else 0
+  spec with_original = on_trust(old @items) + (old @items)[position].product.price
   claim if old @held is some(waiting)
       and terms.unreturned_elsewhere + with_original <= terms.limit {
-    ships_early(old @items, @items, waiting) and @held is none and on_trust(@items) == with_original
+    ships_early(old @items, @items, position, waiting)
+      and @held is none
+      and on_trust(@items) == with_original
   } else {
     identical(self, old self)
   }
 
   replacement = @held else return
-  last = @items.size - 1
+  last = newest(@items) else panic("a held replacement has an original")
   if terms.unreturned_elsewhere + @unreturned() + @items[last].product.price > terms.limit {
     return
   }
@@ -450,7 +548,7 @@ pub fn Chain.release(edit self, terms: Terms) {
   @items[last].status = :owed
   @items.push(Item { product: replacement })
   @held = none
-  square_up(edit @payments, @items, last + 1)
+  square_up(edit @payments, @items, @items.size - 1)
 }
 
 // If the item's original is still owed, it's now due back by `due_at`. A second call is refused, so
@@ -459,6 +557,8 @@ pub fn Chain.dispatch(edit self, position: Size, due_at: Moment) {
   require position < @items.size
   claim if (old @items)[position].is_dispatched {
     fails :already_dispatched
+  } else if (old @items)[position].status is :canceled {
+    fails :canceled
   } else {
     fails == @payments.any(
       payment => payment.kind is :extra_charge
@@ -471,7 +571,7 @@ pub fn Chain.dispatch(edit self, position: Size, due_at: Moment) {
     @items[at]
       == if succeeds and at == position {
         Item { ..was, is_dispatched: true }
-      } else if succeeds and at == position - 1 and was.status is :owed {
+      } else if succeeds and newest((old @items)[..position]) == at and was.status is :owed {
         Item { ..was, due_at }
       } else {
         was
@@ -481,65 +581,113 @@ pub fn Chain.dispatch(edit self, position: Size, due_at: Moment) {
   claim @payments == old @payments and @held == old @held
 
   if @items[position].is_dispatched { fail Refusal.already_dispatched }
-  if @payments.any(payment => payment.replacement == position and not payment.is_settled) {
+  if @items[position].status is :canceled { fail Refusal.canceled }
+  if @payments.any(
+    payment => payment.kind is :extra_charge
+      and payment.replacement == position
+      and not payment.is_settled
+  ) {
     fail Refusal.unpaid
   }
 
   @items[position].is_dispatched = true
-  if position > 0 and @items[position - 1].status is :owed { @items[position - 1].due_at = due_at }
+  if newest(@items[..position]) is some(original) and @items[original].status is :owed {
+    @items[original].due_at = due_at
+  }
 }
 
 // A return for a refund, which is made when the item arrives.
 pub fn Chain.authorize_return(edit self, position: Size) {
   require position < @items.size
-  claim if (old @items)[position].status is not :kept {
-    fails :not_kept and @items == old @items
-  } else if not (old @items)[position].is_dispatched {
+  claim if not (old @items)[position].is_dispatched {
     fails :not_dispatched and @items == old @items
+  } else if (old @items)[position].status is not :kept {
+    fails :not_kept and @items == old @items
   } else {
     succeeds and only_status_changes(old @items, @items, position, :awaited)
   }
 
   claim @payments == old @payments and @held == old @held
 
-  if @items[position].status is not :kept { fail Refusal.not_kept }
   if not @items[position].is_dispatched { fail Refusal.not_dispatched }
+  if @items[position].status is not :kept { fail Refusal.not_kept }
   @items[position].status = :awaited
 }
 
-// Calls off a return, or an exchange whose replacement is still held.
+// Calls off a return, or an exchange whose replacement hasn't been dispatched.
 pub fn Chain.cancel(edit self, position: Size) {
   require position < @items.size
-  claim match (old @items)[position].status {
-    :awaited => succeeds and only_status_changes(old @items, @items, position, :kept)
-    :owed | :charged => fails :already_shipped
-    :kept | :returned => fails :not_awaited
+  spec before = old @items
+  claim match before[position].status {
+    :awaited => succeeds
+      and only_status_changes(before, @items, position, :kept)
+      and @payments == old @payments
+    :owed => if was_replaced(before, position) {
+      fails :already_shipped
+    } else {
+      succeeds and calls_off(before, @items, position, :kept)
+    }
+    :returned => if was_replaced(before, position) or newest(before) == position {
+      fails :not_awaited
+    } else {
+      succeeds and calls_off(before, @items, position, :returned)
+    }
+    :charged => fails :already_shipped
+    :kept | :canceled => fails :not_awaited
   }
 
-  claim if fails { identical(self, old self) } else { @held is none and @payments == old @payments }
+  claim if fails { identical(self, old self) } else { @held is none }
 
   match @items[position].status {
-    :kept | :returned => fail Refusal.not_awaited
-    :owed | :charged => fail Refusal.already_shipped
-    :awaited => @items[position].status = :kept
-  }
+    :kept | :canceled => fail Refusal.not_awaited
+    :charged => fail Refusal.already_shipped
+    :awaited => {
+      @items[position].status = :kept
+      @held = none
+    }
+    :owed | :returned => {
+      is_owed = @items[position].status is :owed
+      replacement = unsent_replacement(@items, position)
+        else fail if is_owed { Refusal.already_shipped } else { Refusal.not_awaited }
 
-  @held = none
+      @items[replacement].status = :canceled
+      if is_owed { @items[position].status = :kept }
+      amount = extra_paid_for(replacement, @payments)
+      if amount > 0 {
+        @payments.push(Payment {
+          position: replacement,
+          kind: :extra_reversal,
+          amount,
+          replacement,
+        })
+      }
+
+      square_up(edit @payments, @items, replacement)
+    }
+  }
+}
+
+// The position of the item's replacement, if that's still in the warehouse.
+fn unsent_replacement(items: [Item], position: Size) -> Size? {
+  last = try newest(items)
+  if items[last].is_in_warehouse() and newest(items[..last]) == position { last } else { none }
 }
 
 // If a replacement was being held for this item, it ships whatever the limit, as it isn't early.
 pub fn Chain.receive(edit self, position: Size) {
   require position < @items.size
-  claim fails == ((old @items)[position].status is :kept | :returned)
+  claim fails == ((old @items)[position].status is :kept | :returned | :canceled)
   claim if fails { identical(self, old self) } else { @items[position].status is :returned }
   claim every other, item in old @items { other == position or @items[other] == item }
-  claim if position == (old @items).size - 1 and old @held is some(waiting) {
-    @items.size == position + 2 and is_new(@items[position + 1], waiting) and @held is none
+  claim if newest(old @items) == position and old @held is some(waiting) {
+    @items.size == (old @items).size + 1
+      and is_new(@items[@items.size - 1], waiting)
+      and @held is none
   } else {
     @items.size == (old @items).size and @held == old @held
   }
 
-  if @items[position].status is :kept | :returned { fail Refusal.not_awaited }
+  if @items[position].status is :kept | :returned | :canceled { fail Refusal.not_awaited }
   if @items[position].status is :charged {
     amount = @items[position].product.price
     @payments.push(Payment { position, kind: :overdue_reversal, amount, is_settled: amount == 0 })

@@ -151,6 +151,26 @@ test "an exchange can be canceled until its replacement ships" {
   expect chain.cancel(1) fails :not_awaited
 }
 
+test "canceling frees the refund that a cheaper replacement's original was holding" {
+  var chain = swapped([200, 100])
+  chain.exchange(1, jacket(40), terms())
+  chain.receive(0)
+  chain.cancel(1)
+  expect chain.ledger() == "purchase 200.00, refund 60.00, refund 40.00"
+}
+
+test "a canceled exchange's refund still waits for goods that are owed" {
+  var chain = swapped([100, 100])
+  chain.exchange(1, jacket(150), terms(limit: 0))
+  chain.receive(1)
+  expect chain.cancel(0) fails :already_shipped
+  chain.cancel(1)
+  expect chain.ledger() == "purchase 100.00, extra_charge 50.00, extra_reversal 50.00"
+  chain.drop(1)
+  chain.receive(0)
+  expect chain.ledger().ends_with("refund 100.00") and paid_in(chain.payments) == 100
+}
+
 test "payments are settled in the order that they were decided" {
   var chain = swapped([100, 80])
   chain.charge_if_overdue(0, deadline)
@@ -177,13 +197,14 @@ type Step =
   | dispatch
   | give_back
   | cancel
+  | call_off
   | receive(Few)
   | expire(Few)
   | settle
   | drop(Few)
 
 fn Chain.attempt(edit self, step: Step) {
-  last = @items.size - 1
+  last = @newest_item()
 
   // Otherwise most of these would be refused, and the chains would stay short.
   if step is :exchange(_, _) | :give_back and not @items[last].is_dispatched {
@@ -201,6 +222,7 @@ fn Chain.attempt(edit self, step: Step) {
       :dispatch => @dispatch(last, deadline)
       :give_back => @authorize_return(last)
       :cancel => @cancel(last)
+      :call_off => @cancel(@last_sent())
       :receive(position) => @receive(position % @items.size)
       :expire(position) => @charge_if_overdue(position % @items.size, deadline)
       :settle => @settle(@payments.find_where(payment => payment.is_pending()) else 0)
@@ -220,7 +242,7 @@ test "whoever sends everything back in the end has paid just for what they keep"
     chain.receive(position) catch :not_awaited {}
   }
 
-  last = chain.items[chain.items.size - 1]
+  last = chain.items[chain.newest_item()]
   kept: Money = if last.status is :kept { last.product.price } else { 0 }
   expect paid_in(chain.payments) - refunded(chain.payments) == kept
   expect chain.unreturned() == 0 and chain.held is none
@@ -259,6 +281,8 @@ test "if stock runs out at any point, the customer pays just for what they were 
   expect paid_in(chain.payments) - refunded(chain.payments)
     == kept.sum(item => Money(item.product.price))
 }
+
+fn Chain.newest_item(self) -> Size { newest(@items) else panic("the purchase isn't canceled") }
 
 fn Chain.last_sent(self) -> Size {
   @items.find_last_where(item => item.is_dispatched) else panic("the purchase was sent")

@@ -258,17 +258,6 @@ pub Migrations is db.Schema {
         create index to_settle on payment (id) where not is_settled and not is_dropped
         """,
     ).block_rollback(),
-    db_rules.on_update(
-      "dropped_in_pairs",
-      "payment",
-      """
-        new.is_dropped = old.is_dropped or new.is_dropped and exists (
-          select 1 from payment partner
-          where partner.chain_id = new.chain_id and partner.position = new.position
-            and partner.is_dropped and partner.amount = new.amount
-            and array[partner.kind, new.kind] @> array['overdue_charge', 'overdue_reversal'])
-        """,
-    ),
     db_rules.always(
       "settled_refunds_are_covered",
       "chain",
@@ -300,7 +289,8 @@ pub Migrations is db.Schema {
       "extra_has_replacement",
       """
         alter table payment add foreign key (chain_id, replacement) references item (chain_id, position),
-          add constraint extra_has_replacement check ((kind = 'extra_charge') = (replacement is not null));
+          add constraint extra_has_replacement
+            check ((kind in ('extra_charge', 'extra_reversal')) = (replacement is not null));
         create unique index extra_once on payment (chain_id, replacement, kind) where replacement is not null
         """,
     ),
@@ -315,6 +305,77 @@ pub Migrations is db.Schema {
       """
         old.is_dispatched or not new.is_dispatched or not exists (
           select 1 from payment where chain_id = new.chain_id and replacement = new.position and not is_settled)
+        """,
+    ),
+    db_rules.on_update(
+      "dropped_in_pairs",
+      "payment",
+      """
+        new.is_dropped = old.is_dropped or new.is_dropped and exists (
+          select 1 from payment partner
+          where partner.chain_id = new.chain_id and partner.is_dropped and partner.amount = new.amount
+            and (array[partner.kind, new.kind] @> array['overdue_charge', 'overdue_reversal']
+                and partner.position = new.position
+              or array[partner.kind, new.kind] @> array['extra_charge', 'extra_reversal']
+                and partner.replacement = new.replacement))
+        """,
+    ),
+    db.step(
+      "add_canceling",
+      """
+        alter table item add constraint canceled_is_not_sent check (status <> 'canceled' or not is_dispatched);
+        drop index to_dispatch;
+        create index to_dispatch on item (id) where not is_dispatched and status = 'kept'
+        """,
+    ),
+    // These three come back below, allowing for canceled replacements and extra reversals.
+    db_rules.drop("refunds_within_payments"),
+    db_rules.drop("item_moves_forward"),
+    db_rules.drop("deadline_from_dispatch"),
+    db_rules.always(
+      "refunds_are_covered",
+      "chain",
+      """
+        0 <= (
+          select coalesce(sum(
+            case when kind in ('purchase', 'extra_charge', 'overdue_charge') then amount else -amount end), 0)
+          from payment where chain_id = chain.id)
+        """,
+    ),
+    db_rules.on_update(
+      "item_moves_in_order",
+      "item",
+      """
+        (new.chain_id, new.position, new.sku, new.price) = (old.chain_id, old.position, old.sku, old.price)
+          and case old.status
+            when 'kept' then new.status in ('kept', 'awaited', 'owed')
+              or new.status = 'canceled' and not old.is_dispatched
+            when 'awaited' then new.status in ('kept', 'awaited', 'owed', 'returned')
+            when 'owed' then new.status in ('owed', 'charged', 'returned')
+              or new.status = 'kept' and old.due_at is null and not exists (
+                select 1 from item later
+                where later.chain_id = new.chain_id and later.position > new.position and later.status <> 'canceled')
+            when 'charged' then new.status in ('charged', 'returned')
+            when 'returned' then new.status = 'returned'
+            when 'canceled' then new.status = 'canceled'
+          end
+        """,
+    ),
+    // Only the row that changed, and the original that it would be the replacement of, are checked.
+    db_rules.on_update(
+      "deadline_runs_from_dispatch",
+      "item",
+      """
+        not exists (
+          select 1 from item original
+          where original.chain_id = new.chain_id and original.status = 'owed'
+            and original.position in (new.position, (
+              select max(position) from item
+              where chain_id = new.chain_id and position < new.position and status <> 'canceled'))
+            and (original.due_at is null) = (
+              select is_dispatched from item
+              where chain_id = new.chain_id and position > original.position and status <> 'canceled'
+              order by position limit 1))
         """,
     ),
   ]

@@ -18,12 +18,12 @@ table Step      | weight: F64 {
   purchase      | 2.0
   exchange      | 10.0
   give_back     | 2.0
-  cancel        | 2.0
+  cancel        | 4.0
   dispatch      | 10.0
   scan          | 4.0
   match_by_hand | 2.0
   change_policy | 2.0
-  days_pass     | 2.0
+  days_pass     | 3.0
   settle        | 6.0
   drop          | 3.0
   audit         | 2.0
@@ -46,11 +46,14 @@ pub const every_outcome: List<Text> = [
   "return ok",
   "return not_kept",
   "cancel ok",
+  "canceled owed",
+  "canceled returned",
   "cancel not_awaited",
   "cancel already_shipped",
   "dispatch ok",
   "dispatch already_dispatched",
   "dispatch unpaid",
+  "dispatch canceled",
   "own slip",
   "wrong slip",
   "unmatched",
@@ -58,6 +61,7 @@ pub const every_outcome: List<Text> = [
   "match not_awaited",
   "match already_matched",
   "extra_charge",
+  "extra_reversal",
   "refund",
   "overdue_charge",
   "overdue_reversal",
@@ -116,10 +120,7 @@ fn Run.take_step(edit self, step: Step) {
       place = @some_place(item => item.status is :kept and item.is_dispatched)
       @post(place, "return", "", @model.ask_back(place, none))
     }
-    :cancel => {
-      place = @some_place(item => item.is_open())
-      @post(place, "cancel", "", @model.cancel(place))
-    }
+    :cancel => @cancel()
     :dispatch => @dispatch()
     :scan => @scan()
     :match_by_hand => @match_by_hand()
@@ -161,23 +162,39 @@ fn Run.expect_outcome(edit self, action: Str, reply: Reply, expected: Str) {
   @outcomes.add("{action} {expected}")
 }
 
+fn Run.cancel(edit self) {
+  is_out_of_stock = @rng.chance(0.6)
+  var place =
+    @some_place(item => if is_out_of_stock { item.is_in_warehouse() } else { item.is_open() })
+  if is_out_of_stock and @model.item(place).is_in_warehouse() {
+    place.position = @model.chains[place.chain].original_of(place.position)
+    @outcomes.add("canceled {@model.item(place).status.name}")
+  }
+
+  @post(place, "cancel", "", @model.cancel(place))
+}
+
 fn Run.dispatch(edit self) {
-  place = @some_place(item => not item.is_dispatched)
+  is_too_late = @rng.chance(0.1)
+  place =
+    @some_place(item => if is_too_late { item.status is :canceled } else { item.is_in_warehouse() })
   expected = @model.dispatch(place)
   @post(place, "dispatch", "", expected)
   if expected != "ok" { return }
 
   // The server read the clock a moment after the model did. From here on they have to agree.
   edit chain = @model.chains[place.chain]
-  ours = chain.items[place.position - 1].due_at else return
-  theirs = saved(chain).items[place.position - 1].due_at
+  original = chain.original_of(place.position)
+  ours = chain.items[original].due_at else return
+  theirs = saved(chain).items[original].due_at
   expect theirs is some(due_at) and ours <= due_at <= ours + 3s
-  chain.items[place.position - 1].due_at = theirs
+  chain.items[original].due_at = theirs
 }
 
 // A parcel has its own slip, anyone else's or none, and its sender may be known, unknown or wrong.
 fn Run.scan(edit self) {
-  sent = @some_place(item => item.is_open())
+  is_late = @rng.chance(0.4) and not @model.places(item => item.status is :charged).is_empty()
+  sent = @some_place(item => if is_late { item.status is :charged } else { item.is_open() })
   other = @some_place(item => item.is_open())
   slip = @one_of([some(sent), some(other), some(other), none])
   sender = if @rng.chance(0.3) { some(@one_of(customers)) } else { none }
@@ -338,7 +355,7 @@ fn Run.compare_chain(edit self, index: Int) {
 fn Run.audit(edit self) {
   for index in 0..@model.chains.size { @compare_chain(index) }
   expect list_at<Item>("/shipments") == @items_where(
-    (chain, position, item) => not item.is_dispatched and not chain.is_unpaid(position)
+    (chain, position, item) => item.is_in_warehouse() and not chain.is_unpaid(position)
   )
   expect list_at<Arrival>("/arrivals") == @arrivals
   expect list_at<Instruction>("/payments/due").sorted_by(due => due.chain_id)

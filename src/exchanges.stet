@@ -5,6 +5,7 @@ import server/http
 import server/verbs { Verbs }
 import ./access { Agent }
 import ./chain { Product, Sku }
+import ./held
 import ./money { Price }
 import ./purchases { ChainView }
 import ./store { StoredItem }
@@ -35,7 +36,10 @@ fn authorize_return(agent: Agent, edit tx: Tx, id: Int) -> ChainView {
 fn cancel(_: Agent, edit tx: Tx, id: Int) -> ChainView {
   item = store.find_item(edit tx, id)
   store.update(edit tx, item.key, (edit chain) => chain.cancel(item.position))
-  tx.must_change("update {access.items()} set authorized_by = null where id = {id}")
+
+  // One that's already back stays on record as an agent's return.
+  tx.execute("update {access.items()} set authorized_by = null where id = {id} and status = 'kept'")
+  held.release_for(edit tx, item.key.customer)
   purchases.view(edit tx, item.key.chain_id)
 }
 

@@ -1,4 +1,4 @@
-// Ships held replacements once there's room for them, after an arrival or a change of the limit.
+// Ships held replacements once there's room for them, after an arrival, a cancel or a higher limit.
 import sql { Row }
 import server/db { Tx }
 import ./access

@@ -632,6 +632,10 @@ fn set_up_shop(name: Str) -> Customer {
   _ = exchange(swap_early(coat, "coat-l", 450), "coat-xl", 300)
   _ = admin().post("/items/{hat.id}/return", "")
   _ = admin().post("/items/{hat.id}/cancel", "")
+  _ = exchange(hat, "crown", 30)
+  _ = cancel(hat)
+  due = admin().get("/payments/due")
+  _ = drop(due.int_at("items.{due.int_at("items.size") - 1}.id"))
   _ = exchange(hat, "cap", 10)
   _ = match_by_hand(arrive("unlabeled", none).int_at("id"), hat)
   _ = arrive("brick", coat.slip, sender: name)
@@ -673,9 +677,11 @@ test "a run of 500 requests leaves what a plain model does" {
 // ## The database's own rules
 
 // Commits a statement that no route should send.
-fn force(statement: sql.Statement) {
+fn force(statement: sql.Statement) { force_together([statement]) }
+
+fn force_together(statements: [sql.Statement]) {
   with db.Pool = db.new_pool(), Db = test_db.of_scene() {
-    db.transaction(tx => tx.execute(statement))
+    db.transaction(tx => for statement in statements { tx.execute(statement) })
   }
 }
 
@@ -700,6 +706,10 @@ test "the database refuses an excess refund or a second overdue charge" {
   with_server(() => {
     id = buy("ann", "hat", 20).chain_id
     expect force_payment(id, "refund", 21) fails _
+    expect breaks("refunds_are_covered", () => force("""
+      insert into {access.payments()} (chain_id, position, replacement, kind, amount)
+      values ({id}, 0, 0, 'extra_reversal', 21)
+      """))
     force_payment(id, "refund", 20)
     force_payment(id, "overdue_charge", 20)
     expect force_payment(id, "overdue_charge", 20) fails _
@@ -731,13 +741,39 @@ test "the database lets no item slip past the limit, change its price or go back
   with_server(() => {
     (coat, hat) = (buy("ann", "coat", 300), buy("ann", "hat", 20))
     _ = swap_early(coat, "new", 300)
-    expect breaks("item_moves_forward", () => force_item(hat, "status = 'charged', due_at = now()"))
-    expect breaks("item_moves_forward", () => force_item(coat, "price = 1"))
-    expect breaks("item_moves_forward", () => force_item(coat, "status = 'awaited'"))
+    expect breaks(
+      "item_moves_in_order",
+      () => force_item(hat, "status = 'charged', due_at = now()"),
+    )
+    expect breaks("item_moves_in_order", () => force_item(coat, "price = 1"))
+    expect breaks("item_moves_in_order", () => force_item(coat, "status = 'awaited'"))
     expect breaks("item_starts_kept", () => force("""
       insert into {access.items()} (chain_id, customer, position, sku, price, slip, status)
       values ({hat.chain_id}, 'ann', 1, 'sofa', 900, 'A', 'owed')
       """))
+  })
+}
+
+test "the database has an owed item kept again only if its replacement is canceled, for good" {
+  with_server(() => {
+    coat = buy("ann", "coat", 300)
+    first = last_item(exchange(coat, "new", 300))
+    expect breaks("item_moves_in_order", () => force_item(coat, "status = 'kept'"))
+    _ = cancel(coat)
+    expect breaks("item_moves_in_order", () => force_item(first, "status = 'kept'"))
+    expect force_item(first, "is_dispatched = true") fails error.Error {
+      cause: :constraint("canceled_is_not_sent"),
+      ..,
+    }
+
+    second = last_item(exchange(coat, "new", 300))
+    expect breaks("deadline_runs_from_dispatch", () => force_item(coat, "due_at = now()"))
+    expect breaks("deadline_runs_from_dispatch", () => force_item(second, "is_dispatched = true"))
+    _ = dispatch(second)
+    expect breaks(
+      "item_moves_in_order",
+      () => force_item(second, "status = 'canceled', is_dispatched = false"),
+    )
   })
 }
 
@@ -757,7 +793,10 @@ test "the database has an item returned exactly when one arrival is matched to i
     expect breaks("returned_when_matched", () => force_arrival(stray, coat.id))
     expect breaks("returned_when_matched", () => force_arrival(matched, none))
     expect force_arrival(stray, hat.id) fails error.Error { status: 409, .. }
-    expect breaks("item_moves_forward", () => force_item(hat, "status = 'owed'"))
+    expect breaks("item_moves_in_order", () => force_together([
+      "update {access.items()} set status = 'owed' where id = {hat.id}",
+      "update {access.arrivals()} set status = 'unmatched', item_id = null where id = {matched}",
+    ]))
   })
 }
 
@@ -768,7 +807,7 @@ test "the database refuses to move a deadline, or to charge an item before it" {
     let_pass(day * 30 - 1m)
     expect breaks("deadline_is_final", () => force_item(coat, "status = 'charged'"))
     expect breaks("deadline_is_final", () => force_item(coat, "due_at = now()"))
-    expect breaks("deadline_from_dispatch", () => force_item(coat, "due_at = null"))
+    expect breaks("deadline_is_final", () => force_item(coat, "due_at = null"))
     wait(1m)
     expect breaks("deadline_is_final", () => force_item(coat, "due_at = null"))
   })
@@ -778,8 +817,8 @@ test "the database has an owed item's deadline set exactly when its replacement 
   with_server(() => {
     coat = buy("ann", "coat", 300)
     cleared = last_item(exchange(coat, "new", 300))
-    expect breaks("deadline_from_dispatch", () => force_item(coat, "due_at = now()"))
-    expect breaks("deadline_from_dispatch", () => force_item(cleared, "is_dispatched = true"))
+    expect breaks("deadline_runs_from_dispatch", () => force_item(coat, "due_at = now()"))
+    expect breaks("deadline_runs_from_dispatch", () => force_item(cleared, "is_dispatched = true"))
   })
 }
 

@@ -21,19 +21,24 @@ pub data Item is Json {
 
 pub fn Item.is_open(self) -> Bool { @status is :awaited | :owed | :charged }
 
+pub fn Item.is_in_warehouse(self) -> Bool { @status is :kept and not @is_dispatched }
+
 pub fn Item.is_overdue(self) -> Bool {
   @status is :owed and @due_at is some(due_at) and due_at <= Clock.now()
 }
 
 pub data Payment is Json { position: Int, kind: Kind, amount: Money, is_dropped: Bool = false }
 
-pub fn Payment.is_to_customer(self) -> Bool { @kind is :refund | :overdue_reversal }
+pub fn Payment.is_to_customer(self) -> Bool {
+  @kind is :refund | :overdue_reversal | :extra_reversal
+}
 
 // What the server's chain doesn't show. A payment goes by its index.
 pub data Books {
   settled: Set<Int> = Set(),
   reversal_of: Map<Int, Int> = Map(),
   extra_charge_for: Map<Int, Int> = Map(),  // By the replacement's position.
+  original_of: Map<Int, Int> = Map(),       // Likewise.
 }
 
 pub data Chain {
@@ -83,8 +88,9 @@ fn Chain.refund_surplus(edit self, position: Int) {
 }
 
 // `cause` is the position that an extra charge is put down to.
-fn Chain.ship_held(edit self, cause: Int) {
+fn Chain.ship_held(edit self, original: Int, cause: Int) {
   goods = @held.take() else panic("only a held replacement ships")
+  @books.original_of[@items.size] = original
   @items.push(Item { sku: goods.sku, price: goods.price })
   uncovered = @value([:kept, :charged]) - (@paid_in - @refunded)
   if uncovered <= 0 { return }
@@ -94,6 +100,28 @@ fn Chain.ship_held(edit self, cause: Int) {
 
 pub fn Chain.is_unpaid(self, position: Int) -> Bool {
   @books.extra_charge_for.get(position) is some(charge) and not @books.settled.has(charge)
+}
+
+pub fn Chain.original_of(self, position: Int) -> Int {
+  @books.original_of.get(position) else panic("the purchase has no original")
+}
+
+pub fn Chain.unsent_replacement(self, position: Int) -> Int? {
+  for replacement, original in @books.original_of {
+    if original == position and @items[replacement].is_in_warehouse() { return replacement }
+  }
+
+  none
+}
+
+fn Chain.call_off(edit self, original: Int, replacement: Int) {
+  @items[replacement].status = :canceled
+  if @items[original].status is :owed { @items[original].status = :kept }
+  if @books.extra_charge_for.get(replacement) is some(charge) {
+    @reverse(charge, replacement, :extra_reversal)
+  }
+
+  @refund_surplus(replacement)
 }
 
 pub fn Chain.charge(edit self, position: Int) {
@@ -165,12 +193,13 @@ pub fn Shop.buy(edit self, id: Int, customer: Str, goods: Goods) {
 // This follows every step, whatever it was, so nothing that fits is ever left waiting.
 pub fn Shop.ship_what_fits(edit self) {
   for index in copy @queue {
-    last = @chains[index].items.size - 1
+    last = @chains[index].items.find_where(item => item.status is :awaited)
+      else panic("it has an original")
     if @unreturned(@chains[index].customer) + @chains[index].items[last].price <= @limit {
       @queue.retain(waiting => waiting != index)
       edit chain = @chains[index]
       chain.items[last].status = :owed
-      chain.ship_held(last + 1)
+      chain.ship_held(last, chain.items.size)
     }
   }
 }
@@ -189,6 +218,11 @@ pub fn Shop.ask_back(edit self, place: Place, replacement: Goods?) -> Text {
 }
 
 pub fn Shop.cancel(edit self, place: Place) -> Text {
+  if @chains[place.chain].unsent_replacement(place.position) is some(replacement) {
+    @chains[place.chain].call_off(place.position, replacement)
+    return "ok"
+  }
+
   if not @item(place).is_open() { return "not_awaited" }
   if @item(place).status is not :awaited { return "already_shipped" }
   @chains[place.chain].items[place.position].status = :kept
@@ -199,10 +233,12 @@ pub fn Shop.cancel(edit self, place: Place) -> Text {
 
 pub fn Shop.dispatch(edit self, place: Place) -> Text {
   if @item(place).is_dispatched { return "already_dispatched" }
+  if @item(place).status is :canceled { return "canceled" }
   if @chains[place.chain].is_unpaid(place.position) { return "unpaid" }
+  position = @chains[place.chain].original_of(place.position)
   edit items = @chains[place.chain].items
   items[place.position].is_dispatched = true
-  edit original = items[place.position - 1]
+  edit original = items[position]
   if original.status is :owed { original.due_at = Clock.now() + 24h * @return_days }
   "ok"
 }
@@ -219,7 +255,10 @@ pub fn Shop.receive(edit self, place: Place) -> Text {
     chain.reverse(charge, place.position, :overdue_reversal)
   }
 
-  if item.status is :awaited and chain.held is not none { chain.ship_held(place.position) }
+  if item.status is :awaited and chain.held is not none {
+    chain.ship_held(place.position, place.position)
+  }
+
   chain.refund_surplus(place.position)
   "ok"
 }

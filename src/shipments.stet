@@ -14,7 +14,7 @@ pub fn add_routes(edit router: http.Router<Text>) {
 
 fn list(_: SignedIn<Text>, paging: Paging) -> Page<ItemView> {
   ready = access.items().where("""
-    not is_dispatched and not exists (
+    not is_dispatched and status = 'kept' and not exists (
       select 1 from {access.payments()} charge
       where charge.chain_id = item.chain_id and charge.replacement = item.position and not charge.is_settled)
     """)

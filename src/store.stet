@@ -160,6 +160,7 @@ fn conflict(refusal: Refusal) -> error.Error {
       :not_dispatched => "That item hasn't left the warehouse yet."
       :already_dispatched => "That item has already been dispatched."
       :unpaid => "Its extra charge hasn't been collected yet."
+      :canceled => "Its exchange has been canceled."
       :already_shipped => "Its replacement has already shipped."
       :chain_too_long => "That purchase has been exchanged too many times."
       :out_of_order => "An earlier payment in its chain isn't settled yet."
