@@ -11,7 +11,7 @@ import ./drawn_run
 import ./shop {
   Sent, admin, arrive, let_pass, match_by_hand, send_back, buy, columns, last_item, exchange,
   fake_keys, hire, ledger, purchase, set_policy, statuses, swap_early, with_token, totals, offered,
-  first_due, settle, drop, dispatch, cancel, to_ship, unreturned,
+  first_due, settle, drop, dispatch, cancel, dismiss, to_ship, unreturned,
 }
 
 with scenarios
@@ -347,6 +347,72 @@ test "whatever fails at the deadline, only the missing item is paid for, and onl
     // The scan races the job, so the hat is either never charged, or charged and reversed.
     expect ledger(hat).trim_suffix(", overdue_charge 20.00, overdue_reversal 20.00")
       == "purchase 20.00"
+  })
+}
+
+test "an item that came before its exchange was authorized isn't charged" {
+  with_server(() => {
+    hat = buy("ed", "hat", 50)
+    arrival = arrive("hat", none, sender: "ed")
+    expect arrival.text_at("status") == "unmatched"
+    _ = swap_early(hat, "cap", 50)
+    let_pass(day * 31)
+    expect statuses(hat) == "hat owed, cap kept" and unreturned("ed") == "50.00"
+    for list in ["/owed", "/owed?sku=hat", "/customers/ed/owed"] {
+      expect admin().get(list).int_at("items.0.unmatched_arrival_id") == arrival.int_at("id")
+    }
+
+    expect match_by_hand(arrival.int_at("id"), hat).status() == 200
+    wait(5s)
+    expect statuses(hat) == "hat returned, cap kept" and ledger(hat) == "purchase 50.00"
+  })
+}
+
+test "an item whose slip came with a mistyped SKU isn't charged until that's dismissed" {
+  with_server(() => {
+    (boots, scarf) = (buy("flo", "boots", 80), buy("flo", "scarf", 20))
+    _ = (swap_early(boots, "new", 80), swap_early(scarf, "new", 20))
+    due_at = admin().get("/owed").text_at("items.0.due_at")
+    arrival = arrive("bots", boots.slip).int_at("id")
+    let_pass(day * 31)
+    expect ledger(scarf) == "purchase 20.00, overdue_charge 20.00"
+    expect ledger(boots) == "purchase 80.00"
+
+    expect dismiss(arrival).status() == 200
+    wait(5s)
+    expect ledger(boots) == "purchase 80.00, overdue_charge 80.00"
+    expect admin().get("/owed").text_at("items.0.due_at") == due_at
+
+    // A charge that has been made stands.
+    _ = arrive("scraf", scarf.slip)
+    wait(5s)
+    expect ledger(scarf) == "purchase 20.00, overdue_charge 20.00"
+    expect not admin().get("/owed").contains("unmatched_arrival_id")
+  })
+}
+
+test "a charge waits for the last unmatched arrival that could be its item, and for no other" {
+  with_server(() => {
+    (hat, coat, bos) = (buy("ed", "hat", 50), buy("ed", "coat", 90), buy("bo", "hat", 50))
+    by_others_slip = arrive("hat", coat.slip).int_at("id")
+    _ = (swap_early(hat, "cap", 50), admin().post("/items/{bos.id}/return", ""))
+    by_wrong_sender = arrive("hat", " {hat.slip.lower_ascii()}\n", sender: "edd").int_at("id")
+    _ = (
+      arrive("hat", coat.slip, sender: "cy"),
+      arrive("hat", none),
+      arrive("mug", none, sender: "ed"),
+    )
+    let_pass(day * 31)
+    expect admin().get("/owed?sku=hat").int_at("items.1.unmatched_arrival_id") == by_others_slip
+
+    _ = dismiss(by_others_slip)
+    wait(5s)
+    expect admin().get("/owed?sku=hat").int_at("items.1.unmatched_arrival_id") == by_wrong_sender
+    expect ledger(hat) == "purchase 50.00"
+
+    _ = match_by_hand(by_wrong_sender, bos)
+    wait(5s)
+    expect ledger(hat) == "purchase 50.00, overdue_charge 50.00"
   })
 }
 

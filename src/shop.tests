@@ -109,6 +109,8 @@ pub fn match_by_hand(arrival_id: Int, item: Sent) -> Reply {
   admin().post("/arrivals/{arrival_id}/match", json.object().put("item_id", item.id).finish())
 }
 
+pub fn dismiss(arrival_id: Int) -> Reply { admin().post("/arrivals/{arrival_id}/dismiss", "") }
+
 // Time passes quickest while the server is off. Its jobs then get five seconds to catch up.
 pub fn let_pass(time: Duration) {
   kill()
