@@ -4,9 +4,9 @@ import random { Rng }
 import server/scenarios { Reply, day, wait }
 import server/test_db
 import ./chain { Kind }
-import ./model { Books, Chain, Goods, Instruction, Item, Place, Shop }
+import ./model { Books, Chain, Goods, Instruction, Item, Place, Shop, Stray }
 import ./money { Money }
-import ./shop { admin, arrive, buy, let_pass, set_policy }
+import ./shop { admin, arrive, buy, dismiss, let_pass, set_policy }
 
 // With so few values, items are often alike, and totals often land on the limit or a cent from it.
 const customers: List<Text> = ["ann", "bo"]
@@ -22,6 +22,7 @@ table Step      | weight: F64 {
   dispatch      | 10.0
   scan          | 4.0
   match_by_hand | 2.0
+  dismiss       | 2.0
   change_policy | 2.0
   days_pass     | 3.0
   settle        | 6.0
@@ -60,6 +61,9 @@ pub const every_outcome: List<Text> = [
   "match ok",
   "match not_awaited",
   "match already_matched",
+  "dismiss ok",
+  "held off",
+  "charged at last",
   "extra_charge",
   "extra_reversal",
   "refund",
@@ -124,6 +128,7 @@ fn Run.take_step(edit self, step: Step) {
     :dispatch => @dispatch()
     :scan => @scan()
     :match_by_hand => @match_by_hand()
+    :dismiss => @dismiss()
     :change_policy => {
       (limit, days) = (@one_of(limits), @rng.between(1, 4))
       expect set_policy(limit, days).status() == 200
@@ -141,6 +146,11 @@ fn Run.take_step(edit self, step: Step) {
   }
 
   @model.ship_what_fits()
+  if not @model.to_charge().is_empty() {
+    wait(2s)  // A job charges what an arrival was holding off.
+    @charge_overdue()
+    @outcomes.add("charged at last")
+  }
 
   // Reading every chain is slow, so a change to one that should be left alone waits for an audit.
   for index in 0..@model.chains.size {
@@ -192,17 +202,23 @@ fn Run.dispatch(edit self) {
 }
 
 // A parcel has its own slip, anyone else's or none, and its sender may be known, unknown or wrong.
+// Its SKU may be mistyped, and it may come before anyone has asked for it.
 fn Run.scan(edit self) {
   is_late = @rng.chance(0.4) and not @model.places(item => item.status is :charged).is_empty()
   sent = @some_place(item => if is_late { item.status is :charged } else { item.is_open() })
   other = @some_place(item => item.is_open())
   slip = @one_of([some(sent), some(other), some(other), none])
   sender = if @rng.chance(0.3) { some(@one_of(customers)) } else { none }
-  sku = @model.item(sent).sku
+  sku = if @rng.chance(0.2) { "typo" } else { @model.item(sent).sku }
   matched = @model.find_match(sku, slip, sender)
   arrival = read_as<Arrival>(arrive(sku, slip.map(place => @model.item(place).slip), sender))
   expect arrival.item_id == matched.map(place => @model.item(place).id)
-  if matched is some(place) { expect @model.receive(place) == "ok" }
+  if matched is some(place) {
+    expect @model.receive(place) == "ok"
+  } else {
+    @model.strays.push(Stray { id: arrival.id, sku, slip, sender })
+  }
+
   @arrivals.push(arrival)
   @outcomes.add(
     if matched is none { "unmatched" } else if matched == slip { "own slip" } else { "wrong slip" }
@@ -219,20 +235,31 @@ fn Run.match_by_hand(edit self) {
   expected = if arrival.item_id is none { @model.receive(place) } else { "already_matched" }
   body = json.object().put("item_id", item_id).finish()
   @expect_outcome("match", admin().post("/arrivals/{arrival.id}/match", body), expected)
-  if expected == "ok" { @arrivals[index].item_id = item_id }
+  if expected != "ok" { return }
+  @model.strays.retain(stray => stray.id != arrival.id)
+  @arrivals[index].item_id = item_id
+}
+
+fn Run.dismiss(edit self) {
+  holding_off =
+    @model.places(item => item.is_overdue()).filter_map(place => @model.stray_for(place))
+  id = @rng.choice(holding_off) else @rng.choice(@model.strays)?.id else return
+  @expect_outcome("dismiss", dismiss(id), "ok")
+  @model.strays.retain(stray => stray.id != id)
 }
 
 // The job may charge a chain's overdue items in any order, so the model follows the server's.
 fn Run.charge_overdue(edit self) {
-  for edit chain in @model.chains {
-    for payment in saved(chain).payments[chain.payments.size..] {
+  for index in 0..@model.chains.size {
+    for payment in saved(@model.chains[index]).payments[@model.chains[index].payments.size..] {
       if payment.kind is not :overdue_charge { continue }
-      expect chain.items[payment.position].is_overdue()
-      chain.charge(payment.position)
+      expect @model.to_charge().has(Place { chain: index, position: payment.position })
+      @model.chains[index].charge(payment.position)
     }
   }
 
-  expect @model.places(item => item.is_overdue()).is_empty()
+  expect @model.to_charge().is_empty()
+  if not @model.places(item => item.is_overdue()).is_empty() { @outcomes.add("held off") }
 }
 
 // ## Billing
@@ -378,6 +405,6 @@ fn Run.items_where(self, is_wanted: fn(Chain, Int, Item) -> Bool) -> List<Item> 
   @model
     .places(_ => true)
     .filter(place => is_wanted(@model.chains[place.chain], place.position, @model.item(place)))
-    .map(place => @model.item(place))
+    .map(place => Item { ..@model.item(place), unmatched_arrival_id: @model.stray_for(place) })
     .sorted_by(item => item.id)
 }

@@ -17,6 +17,7 @@ pub data Item is Json {
   // The server chooses these two, so they're filled in from its replies.
   id: Int = 0,
   slip: Text = "",
+  unmatched_arrival_id: Int? = none,  // Only in the lists of what's owed.
 }
 
 pub fn Item.is_open(self) -> Bool { @status is :awaited | :owed | :charged }
@@ -133,11 +134,15 @@ pub fn Chain.charge(edit self, position: Int) {
 // An item, by its chain's index in the shop and its own position.
 pub data Place { chain: Int, position: Int }
 
+// An unmatched arrival. `slip` is the item whose slip came with it.
+pub data Stray { id: Int, sku: Text, slip: Place?, sender: Text? }
+
 pub data Shop {
   limit: Money = 500,
   return_days: Int = 30,
   chains: List<Chain> = [],
   queue: List<Int> = [],  // The chains that have a held replacement, oldest first.
+  strays: List<Stray> = [],
 }
 
 pub fn Shop.item(self, place: Place) -> Item { @chains[place.chain].items[place.position] }
@@ -155,6 +160,25 @@ pub fn Shop.places(self, is_wanted: fn(Item) -> Bool) -> List<Place> {
 
 pub fn Shop.unreturned(self, customer: Str) -> Money {
   @chains.filter(chain => chain.customer == customer).sum(chain => chain.value([:owed, :charged]))
+}
+
+// Whom an arrival belongs to.
+fn Shop.owner(self, slip: Place?, sender: Str?) -> Text? {
+  sender else slip.map(place => @chains[place.chain].customer[..])
+}
+
+// The oldest unmatched arrival that could be this owed item.
+pub fn Shop.stray_for(self, place: Place) -> Int? {
+  if @item(place).status is not :owed { return none }
+  @strays.first_where(stray => {
+    stray.slip == place
+      or (stray.sku == @item(place).sku
+        and @owner(stray.slip, stray.sender) == @chains[place.chain].customer)
+  })?.id
+}
+
+pub fn Shop.to_charge(self) -> List<Place> {
+  @places(item => item.is_overdue()).filter(place => @stray_for(place) is none)
 }
 
 pub data Instruction is Json {
@@ -283,7 +307,7 @@ pub fn Chain.drop(edit self, at: Int) -> Text {
 
 // The item that an arrival settles. `slip` is the item whose slip came with it.
 pub fn Shop.find_match(self, sku: Str, slip: Place?, sender: Str?) -> Place? {
-  customer = try (sender else slip.map(place => @chains[place.chain].customer[..]))
+  customer = try @owner(slip, sender)
   var fitting = List<Place>()
   for status in [Status.owed, :charged, :awaited] {
     fitting += @places(item => item.status == status and item.sku == sku)
