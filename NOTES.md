@@ -3,9 +3,6 @@
 ## Open questions
 - **Should canceled replacements count toward a chain's 200 items?** Here they do, since that quota
   bounds what each change loads. So an item in a full chain can be returned afresh, but not exchanged.
-- **Should an unmatched arrival hold off a charge?** Here a customer is charged for an item that's in
-  the warehouse, until an agent matches it. That happens if it came before its exchange was authorized,
-  or if its sender or SKU was mistyped, even with the right slip.
 
 ## What must always hold
 1. A customer is never refunded more along a chain than they paid into it. That also holds counting
@@ -67,8 +64,14 @@
 - So with two of one SKU open, one that's sent under the slip of an `awaited` or `charged` twin settles
   the twin, and one parcel that's scanned twice under different keys settles both.
 - A slip's case and surrounding spaces are ignored. SKUs and customers' ids have to match exactly.
-- An unmatched arrival stops no deadline, and isn't tried again. An agent may match it to any open
-  item, of any SKU, even after it has been dismissed. A match can't be undone.
+- An unmatched arrival isn't tried again. An agent may match it to any open item, of any SKU, even
+  after it has been dismissed. A match can't be undone.
+- An `owed` item isn't charged while an `unmatched` arrival bears its slip, or has its SKU and belongs to
+  its customer. One arrival holds off every such item. Their deadlines don't move, and they still count
+  toward the limit. Once the last such arrival is dismissed or matched elsewhere, one that's overdue is
+  charged. A charge that was already made stands.
+- Both lists of what's owed show the oldest such arrival as `unmatched_arrival_id`. They leave it out for
+  an `awaited` or a `charged` item.
 
 **Accounts**
 - Accounts can't be listed or closed. Access is ended by replacing a token.

@@ -44,7 +44,7 @@ Every account may read. An admin may also do what any other role does. `?` marks
 | `GET /chains/:id` | | Shows a chain's items, their return slips and its payments |
 | `GET /customers/:customer/chains` | | Lists a customer's chains |
 | `GET /customers/:customer/owed` | | Lists what they owe, with the total that counts toward the limit |
-| `GET /owed?sku=` | | Lists what everyone owes, by customer |
+| `GET /owed?sku=` | | Lists what everyone owes, by customer. In both lists, `unmatched_arrival_id` is an arrival that's holding off an item's charge |
 | `GET /shipments` | | Lists the replacements to send, each once any extra charge for it is settled |
 | `POST /items/:id/dispatch` | warehouse | Takes one off that list, and starts its original's deadline |
 | `POST /arrivals` `{sku, slip?, sender?}` | warehouse | Records one item that turned up, and tries to match it |

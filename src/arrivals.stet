@@ -12,6 +12,7 @@ import ./access { Agent, Arrivals, Paging, Warehouse }
 import ./chain { Sku }
 import ./held
 import ./matching { Candidate, Clues }
+import ./overdue
 import ./owed
 import ./store { CustomerId, Reference }
 
@@ -43,22 +44,28 @@ data Arrival is Json, Row {
 }
 
 fn record(clerk: Warehouse, edit tx: Tx, scan: Scan) -> Created<Arrival> {
-  item_id = find_match(edit tx, scan)
+  named = if scan.slip is some(slip) { item_with_slip(edit tx, slip) } else { none }
+  owner = scan.sender else named?.customer
+  item_id = if owner is some(customer) {
+    find_match(edit tx, Clues { customer, sku: scan.sku, slip_item: named?.id })
+  } else {
+    none
+  }
+
   if item_id is some(id) { receive(edit tx, id) }
   status: Outcome = if item_id is none { :unmatched } else { :matched }
   Created(row.required(tx.execute_one<Arrival>("""
-    insert into {access.arrivals()} (sku, slip, sender, recorded_by, status, item_id)
-    values ({scan.sku}, {scan.slip}, {scan.sender}, {clerk.id}, {status}, {item_id}) returning *
+    insert into {access.arrivals()} (sku, slip, sender, recorded_by, status, item_id, customer, slip_item_id)
+    values ({scan.sku}, {scan.slip}, {scan.sender}, {clerk.id}, {status}, {item_id}, {owner}, {named?.id})
+    returning *
     """)))
 }
 
-fn find_match(edit tx: Tx, scan: Scan) -> Int? {
-  named = if scan.slip is some(slip) { item_with_slip(edit tx, slip) } else { none }
-  customer = try (scan.sender else named?.customer)
+fn find_match(edit tx: Tx, clues: Clues) -> Int? {
   candidates = tx.all<Candidate>(
-    "select * from {owed.open_items()} where customer = {customer} and sku = {scan.sku}"
+    "select * from {owed.open_items()} where customer = {clues.customer} and sku = {clues.sku}"
   )
-  matching.choose(candidates, Clues { customer, sku: scan.sku, slip_item: named?.id })?.id
+  matching.choose(candidates, clues)?.id
 }
 
 fn item_with_slip(edit tx: Tx, typed: Str) -> Candidate? {
@@ -79,6 +86,7 @@ fn match_by_hand(agent: Agent, edit tx: Tx, id: Int, chosen: Match) -> Arrival {
   receive(edit tx, chosen.item_id)
   matched = Arrival { ..arrival, status: :matched, item_id: chosen.item_id, resolved_by: agent.id }
   tx.save(access.arrivals(), arrival, matched)
+  overdue.stop_waiting_for(edit tx, id)
   matched
 }
 
@@ -86,6 +94,7 @@ fn dismiss(agent: Agent, edit tx: Tx, id: Int) -> Arrival {
   arrival = find_unmatched(edit tx, id)
   dismissed = Arrival { ..arrival, status: :dismissed, resolved_by: agent.id }
   tx.save(access.arrivals(), arrival, dismissed)
+  overdue.stop_waiting_for(edit tx, id)
   dismissed
 }
 

@@ -378,5 +378,40 @@ pub Migrations is db.Schema {
               order by position limit 1))
         """,
     ),
+    // Whom an arrival belongs to, and the item whose slip it bears. They only matter while it's
+    // unmatched, which it never becomes again, so no older ones are filled in but those.
+    db.step(
+      "add_arrival_clues",
+      """
+        alter table arrival add customer text, add slip_item_id bigint references item;
+        create index unmatched_by_slip on arrival (slip_item_id, id) where status = 'unmatched';
+        create index unmatched_by_goods on arrival (customer, sku, id) where status = 'unmatched';
+        update arrival set (customer, slip_item_id) = (
+          select coalesce(arrival.sender, min(item.customer)), min(item.id) from item
+          where item.slip = upper(btrim(arrival.slip, ' ' || chr(9) || chr(10) || chr(12) || chr(13)) collate "C")
+            collate "default")
+        where status = 'unmatched'
+        """,
+    ),
+    // An overdue item that waits for an unmatched arrival is left out of the job that charges.
+    db.step(
+      "add_waiting",
+      """
+        alter table item drop charge_at, add waits_for bigint references arrival;
+        alter table item add charge_at timestamptz
+          generated always as (case when status = 'owed' and waits_for is null then due_at end) stored;
+        create index to_charge on item (charge_at, id) where charge_at is not null;
+        create index waiting on item (waits_for) where waits_for is not null
+        """,
+    ),
+    db_rules.on_update(
+      "not_charged_if_it_may_be_back",
+      "item",
+      """
+        new.status <> 'charged' or old.status = 'charged' or not exists (
+          select 1 from arrival
+          where status = 'unmatched' and (slip_item_id = new.id or customer = new.customer and sku = new.sku))
+        """,
+    ),
   ]
 }

@@ -21,8 +21,9 @@ table Step      | weight: F64 {
   cancel        | 4.0
   dispatch      | 10.0
   scan          | 4.0
+  mistyped_scan | 2.0
   match_by_hand | 2.0
-  dismiss       | 2.0
+  dismiss       | 4.0
   change_policy | 2.0
   days_pass     | 3.0
   settle        | 6.0
@@ -127,6 +128,7 @@ fn Run.take_step(edit self, step: Step) {
     :cancel => @cancel()
     :dispatch => @dispatch()
     :scan => @scan()
+    :mistyped_scan => @record("typo", @some_place(item => item.status is :owed), none)
     :match_by_hand => @match_by_hand()
     :dismiss => @dismiss()
     :change_policy => {
@@ -202,14 +204,16 @@ fn Run.dispatch(edit self) {
 }
 
 // A parcel has its own slip, anyone else's or none, and its sender may be known, unknown or wrong.
-// Its SKU may be mistyped, and it may come before anyone has asked for it.
 fn Run.scan(edit self) {
   is_late = @rng.chance(0.4) and not @model.places(item => item.status is :charged).is_empty()
   sent = @some_place(item => if is_late { item.status is :charged } else { item.is_open() })
   other = @some_place(item => item.is_open())
   slip = @one_of([some(sent), some(other), some(other), none])
   sender = if @rng.chance(0.3) { some(@one_of(customers)) } else { none }
-  sku = if @rng.chance(0.2) { "typo" } else { @model.item(sent).sku }
+  @record(@model.item(sent).sku, slip, sender)
+}
+
+fn Run.record(edit self, sku: Str, slip: Place?, sender: Str?) {
   matched = @model.find_match(sku, slip, sender)
   arrival = read_as<Arrival>(arrive(sku, slip.map(place => @model.item(place).slip), sender))
   expect arrival.item_id == matched.map(place => @model.item(place).id)
@@ -243,6 +247,9 @@ fn Run.match_by_hand(edit self) {
 fn Run.dismiss(edit self) {
   holding_off =
     @model.places(item => item.is_overdue()).filter_map(place => @model.stray_for(place))
+
+  // Most are left until a deadline has passed.
+  if holding_off.is_empty() and @rng.chance(0.8) { return }
   id = @rng.choice(holding_off) else @rng.choice(@model.strays)?.id else return
   @expect_outcome("dismiss", dismiss(id), "ok")
   @model.strays.retain(stray => stray.id != id)

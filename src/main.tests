@@ -416,6 +416,22 @@ test "a charge waits for the last unmatched arrival that could be its item, and 
   })
 }
 
+test "arrivals that are dismissed as the deadline passes leave each item charged once" {
+  with_server(() => {
+    coats = List.filled_by(4, i => buy("ann", "coat-{i}", 100))
+    for coat in coats { _ = swap_early(coat, "cape", 100) }
+    arrivals = List.filled_by(8, i => arrive("typo", coats[i / 2].slip).int_at("id"))
+    let_pass(day * 30 - 6s)
+    _ = tasks.map_index(8, i => {
+      wait(500ms * (i / 2 + 1))
+      expect dismiss(arrivals[i]).status() == 200
+    })
+
+    wait(5s)
+    expect coats.all(coat => ledger(coat) == "purchase 100.00, overdue_charge 100.00")
+  })
+}
+
 // ## Held replacements
 
 test "an arrival makes room for held replacements, oldest first" {
@@ -879,6 +895,18 @@ test "the database refuses to move a deadline, or to charge an item before it" {
   })
 }
 
+test "the database refuses to charge an item that an unmatched arrival could be" {
+  with_server(() => {
+    (hat, boots) = (buy("ed", "hat", 50), buy("flo", "boots", 80))
+    _ = (arrive("hat", none, sender: "ed"), arrive("bots", boots.slip))
+    _ = (swap_early(hat, "new", 50), swap_early(boots, "new", 80))
+    let_pass(day * 31)
+    for item in [hat, boots] {
+      expect breaks("not_charged_if_it_may_be_back", () => force_item(item, "status = 'charged'"))
+    }
+  })
+}
+
 test "the database has an owed item's deadline set exactly when its replacement is dispatched" {
   with_server(() => {
     coat = buy("ann", "coat", 300)
@@ -1004,6 +1032,25 @@ test "an upgrade finds which replacement each extra charge was for" {
       expect settle(first_due()).status() == 204
       expect admin().post("/items/{id}/dispatch", "").status() == 204
     }
+  })
+}
+
+test "an upgrade lets an arrival that was already unmatched hold off a charge" {
+  scans: Sql = """
+    update item set slip = 'AB' where id = 20;
+    insert into arrival (sku, slip, sender, recorded_by, status) values
+      ('coat', null, 'ann', 1, 'dismissed'), ('cot', chr(9) || 'ab ', 'bo', 1, 'unmatched'),
+      ('coat', '31', null, 1, 'unmatched'), ('coat', null, 'ann', 1, 'unmatched')
+    """
+  with_upgrade([early_deadlines, scans], () => {
+    let_pass(day * 2)
+    for id in [2, 3, 4] {
+      expect admin().get("/owed").int_at("items.1.unmatched_arrival_id") == id
+      _ = dismiss(id)
+      wait(2s)
+    }
+
+    expect admin().get("/owed").text_at("items.1.status") == "charged"
   })
 }
 

@@ -1,7 +1,8 @@
 // Lists the items that customers have yet to send back.
 import error
+import format
 import json { Json }
-import sql
+import sql { Row }
 import server/db { Page, Tx }
 import server/http { SignedIn }
 import server/verbs { Verbs }
@@ -20,10 +21,30 @@ pub fn open_items() -> sql.Rows<Items> {
   access.items().where("status in ('awaited', 'owed', 'charged')").read_only()
 }
 
+data OwedItem is Json, Row { item: format.Flat<ItemView>, unmatched_arrival_id: Int? }
+
+// Adds to each `owed` item the oldest unmatched arrival that could be it, which holds off its
+// charge.
+fn with_arrivals(items: sql.Rows<Items>) -> sql.Rows<OwedItem> {
+  """
+    select item.*, case when item.status = 'owed' then least(
+      (select min(arrival.id) from {access.arrivals()}
+        where arrival.status = 'unmatched' and arrival.slip_item_id = item.id),
+      (select min(arrival.id) from {access.arrivals()}
+        where arrival.status = 'unmatched' and arrival.customer = item.customer and arrival.sku = item.sku))
+      end as unmatched_arrival_id
+    from {items}
+    """
+}
+
+pub fn unmatched_arrival_for(edit tx: Tx, item_id: Int) -> Int? {
+  tx.find<OwedItem>(with_arrivals(open_items()), item_id)?.unmatched_arrival_id
+}
+
 data Statement is Json {
   unreturned: Money,
   unreturned_limit: Money,
-  items: List<ItemView>,
+  items: List<OwedItem>,
   next: Text?,
 }
 
@@ -33,7 +54,8 @@ fn owed_by_customer(_: SignedIn<Text>, edit tx: Tx, customer: Str, paging: Pagin
     tx.one<Int>("select id from {access.chains()} where customer = {customer} limit 1")
   )
 
-  page = tx.page<ItemView>(open_items().where("customer = {customer}"), "id", paging.page())
+  rows = with_arrivals(open_items().where("customer = {customer}"))
+  page = tx.page<OwedItem>(rows, "id", paging.page())
   Statement {
     unreturned: store.unreturned_value(edit tx, customer),
     unreturned_limit: policy.current(edit tx).unreturned_limit,
@@ -44,8 +66,8 @@ fn owed_by_customer(_: SignedIn<Text>, edit tx: Tx, customer: Str, paging: Pagin
 
 data Filter is http.Query { sku: Text? }
 
-fn owed_by_anyone(_: SignedIn<Text>, filter: Filter, paging: Paging) -> Page<ItemView> {
+fn owed_by_anyone(_: SignedIn<Text>, filter: Filter, paging: Paging) -> Page<OwedItem> {
   var rows = open_items()
   if filter.sku is some(sku) { rows = rows.where("sku = {sku}") }
-  db.page<ItemView>(rows, "customer, id", paging.page())
+  db.page<OwedItem>(with_arrivals(rows), "customer, id", paging.page())
 }
