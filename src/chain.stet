@@ -95,12 +95,7 @@ pub type Chain {
   claim every position, item in @items { overdue_payments_fit(item.status, position, @payments) }
   claim every payment in @payments { fits_its_item(payment, @items) }
   claim every position, item in @items { extra_fits(item, net_extra(position, @payments)) }
-  // If an exchange is called off, they've still paid for what they keep without its extra charge.
-  claim every position, item in @items {
-    if item.is_in_warehouse() {
-      least_once_canceled(@items) <= net_paid(@payments) - net_extra(position, @payments)
-    }
-  }
+  claim every position in 0..@items.size { could_be_canceled(position, @items, @payments) }
   // Only these two send anything on trust, and they keep to the limit.
   claim every method except [exchange, release] { on_trust(@items) <= on_trust(old @items) }
   // Nothing but a missed deadline gets an item charged.
@@ -141,8 +136,7 @@ pub type Chain {
       }
     }
   }
-  // An item keeps its price, and its deadline once it has one. One that's back or canceled stays
-  // so.
+  // An item keeps its price, and its deadline once it has one. Returned or canceled, it stays so.
   claim every method {
     every position, was in old @items {
       @items.get(position) is some(item) and carries_on(was, item)
@@ -242,6 +236,20 @@ spec fn is_called_for(at: Int, payments: [Payment], before: [Item], after: [Item
   }
 }
 
+// A canceled replacement's extra charge has been given back whole.
+spec fn extra_fits(item: Item, extra: Money) -> Bool {
+  if item.status is :canceled { extra == 0 } else { 0 <= extra <= item.product.price }
+}
+
+// Without a waiting replacement's extra charge, the customer has still paid for what they'd keep.
+spec fn could_be_canceled(position: Int, items: [Item], payments: [Payment]) -> Bool {
+  if items.get(position) is some(item) and item.is_in_warehouse() {
+    least_once_canceled(items) <= net_paid(payments) - net_extra(position, payments)
+  } else {
+    true
+  }
+}
+
 spec fn was_replaced(items: [Item], position: Int) -> Bool {
   any later, item in items { later > position and item.is_dispatched }
 }
@@ -316,11 +324,6 @@ fn deadline_fits(item: Item, later: [Item]) -> Bool {
     :charged => item.due_at is not none
     :returned => true
   }
-}
-
-// A canceled replacement's extra charge has been given back whole.
-fn extra_fits(item: Item, extra: Money) -> Bool {
-  if item.status is :canceled { extra == 0 } else { 0 <= extra <= item.product.price }
 }
 
 // An item is charged at most once, and that's reversed exactly when it has come back.
@@ -431,19 +434,41 @@ fn value_to_pay(items: [Item]) -> Money {
 fn value_once_canceled(items: [Item]) -> Money {
   claim result == least_once_canceled(items)
 
-  items
-    .filter(item => item.is_dispatched and item.status is not :returned | :canceled)
-    .sum(item => if item.status is :owed and item.due_at is not none {
-      0
+  items.sum(item => {
+    stays = if item.status is :owed {
+      item.due_at is none
     } else {
-      item.product.price
-    })
+      item.is_dispatched and item.status is not :returned | :canceled
+    }
+
+    if stays { item.product.price } else { 0 }
+  })
 }
 
 fn value_in_hand(items: [Item]) -> Money {
   claim result == most_to_pay(items)
 
   items.sum(item => if item.status is :returned | :canceled { 0 } else { item.product.price })
+}
+
+fn extra_charges_fit(items: [Item], payments: [Payment]) -> Bool {
+  claim result == every position, item in items {
+    extra_fits(item, net_extra(position, payments)) and could_be_canceled(position, items, payments)
+  }
+
+  spare = balance_of(payments) - value_once_canceled(items)
+  for position, item in items {
+    invariant every done in 0..position {
+      extra_fits(items[done], net_extra(done, payments))
+        and could_be_canceled(done, items, payments)
+    }
+
+    extra = extra_paid_for(position, payments)
+    most: Money = if item.status is :canceled { 0 } else { item.product.price }
+    if extra < 0 or extra > most or (item.is_in_warehouse() and extra > spare) { return false }
+  }
+
+  true
 }
 
 // ## Decisions
@@ -476,13 +501,7 @@ pub fn Chain.restore(
   require value_to_pay(items) <= balance_of(payments) <= value_in_hand(items)
   require every position, item in items { overdue_payments_fit(item.status, position, payments) }
   require every payment in payments { fits_its_item(payment, items) }
-  require every position, item in items { extra_fits(item, extra_paid_for(position, payments)) }
-  require every position, item in items {
-    if item.is_in_warehouse() {
-      value_once_canceled(items) <= balance_of(payments) - extra_paid_for(position, payments)
-    }
-  }
-
+  require extra_charges_fit(items, payments)
   claim result.items == items and result.payments == payments and result.held == held
 
   Chain { items, payments, held }
@@ -545,10 +564,20 @@ pub fn Chain.release(edit self, terms: Terms) {
     return
   }
 
+  prove every item in @items { item.status is not :owed or item.due_at is not none }
+  prove least_once_canceled(@items) == least_to_pay(@items)
+  prove net_extra(@items.size, @payments) == 0
   @items[last].status = :owed
   @items.push(Item { product: replacement })
   @held = none
+  prove least_once_canceled(@items) == least_to_pay(old @items)
   square_up(edit @payments, @items, @items.size - 1)
+  prove every at in (old @payments).size..@payments.size {
+    is_called_for(at, @payments, old @items, @items)
+  }
+
+  prove outlay(@items, @payments)
+    <= max(outlay(old @items, old @payments), @items[@items.size - 1].product.price)
 }
 
 // If the item's original is still owed, it's now due back by `due_at`. A second call is refused, so
@@ -652,6 +681,12 @@ pub fn Chain.cancel(edit self, position: Size) {
 
       @items[replacement].status = :canceled
       if is_owed { @items[position].status = :kept }
+      prove calls_off(before, @items, position, @items[position].status)
+      prove every at, was in before {
+        if was.status is :owed and was.due_at is none { at == position }
+      }
+
+      prove least_to_pay(@items) == least_once_canceled(before)
       amount = extra_paid_for(replacement, @payments)
       if amount > 0 {
         @payments.push(Payment {
@@ -662,6 +697,9 @@ pub fn Chain.cancel(edit self, position: Size) {
         })
       }
 
+      prove least_to_pay(@items) <= net_paid(@payments)
+      prove every at, item in @items { overdue_payments_fit(item.status, at, old @payments) }
+      prove every at, item in @items { overdue_payments_fit(item.status, at, @payments) }
       square_up(edit @payments, @items, replacement)
     }
   }
@@ -696,10 +734,14 @@ pub fn Chain.receive(edit self, position: Size) {
   if @items[position].status is :awaited and @held.take() is some(replacement) {
     // No payment names the new item's position yet.
     prove overdue_payments_fit(:kept, @items.size, @payments)
+    prove net_extra(@items.size, @payments) == 0
     @items.push(Item { product: replacement })
   }
 
   @items[position].status = :returned
+  prove every at, item in @items { extra_fits(item, net_extra(at, @payments)) }
+  prove every at in 0..@items.size { could_be_canceled(at, @items, @payments) }
+  prove least_to_pay(@items) <= net_paid(@payments) + @items[@items.size - 1].product.price
   prove every at, item in @items { overdue_payments_fit(item.status, at, @payments) }
   prove outlay(@items, @payments) == outlay(old @items, old @payments)
   prove if @items.size == (old @items).size { least_to_pay(@items) <= net_paid(@payments) }
@@ -722,7 +764,9 @@ pub fn Chain.charge_if_overdue(edit self, position: Size, now: Moment) {
   }
 
   if not @items[position].is_overdue(now) { return }
+  prove was_replaced(@items, position)
   @items[position].status = :charged
+  prove was_replaced(@items, position)
   amount = @items[position].product.price
   @payments.push(Payment { position, kind: :overdue_charge, amount, is_settled: amount == 0 })
   square_up(edit @payments, @items, position)
@@ -794,6 +838,29 @@ fn square_up(edit payments: List<Payment>, items: [Item], position: Size) {
   claim every at, item in items {
     overdue_payments_fit(item.status, at, payments)
       == overdue_payments_fit(item.status, at, old payments)
+  }
+
+  claim every at in 0..items.size {
+    net_extra(at, payments)
+      == net_extra(at, old payments)
+        + if at == items.size - 1 {
+          max(least_to_pay(items) - net_paid(old payments), 0)
+        } else {
+          0
+        }
+  }
+
+  claim every at, item in items {
+    if could_be_canceled(at, items, old payments)
+        and extra_fits(item, net_extra(at, old payments)) {
+      could_be_canceled(at, items, payments)
+    }
+  }
+
+  prove every item in items {
+    if item.is_in_warehouse() {
+      least_once_canceled(items) + item.product.price <= most_to_pay(items)
+    }
   }
 
   balance = balance_of(payments)
