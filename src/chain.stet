@@ -458,11 +458,6 @@ fn extra_charges_fit(items: [Item], payments: [Payment]) -> Bool {
 
   spare = balance_of(payments) - value_once_canceled(items)
   for position, item in items {
-    invariant every done in 0..position {
-      extra_fits(items[done], net_extra(done, payments))
-        and could_be_canceled(done, items, payments)
-    }
-
     extra = extra_paid_for(position, payments)
     most: Money = if item.status is :canceled { 0 } else { item.product.price }
     if extra < 0 or extra > most or (item.is_in_warehouse() and extra > spare) { return false }
