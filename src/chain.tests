@@ -282,6 +282,25 @@ test "if stock runs out at any point, the customer pays just for what they were 
     == kept.sum(item => Money(item.product.price))
 }
 
+test "if billing drops all that it may, in either order, no refund outruns what it has collected" (
+  first: Few,
+  steps: List<Step>,
+  is_last_first: Bool,
+) {
+  var chain = Chain(jacket(Money.units(first)))
+  for step in steps { chain.attempt(step) }
+  size = chain.payments.size
+  for n in 0..size {
+    chain.drop(if is_last_first { size - 1 - n } else { n }) catch :not_droppable {}
+  }
+
+  var collected: Money = 0
+  for payment in chain.payments.filter(payment => not payment.is_dropped) {
+    collected += if payment.kind.is_refund { -payment.amount } else { payment.amount }
+    expect collected >= 0
+  }
+}
+
 fn Chain.newest_item(self) -> Size { newest(@items) else panic("the purchase isn't canceled") }
 
 fn Chain.last_sent(self) -> Size {

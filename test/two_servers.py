@@ -2,6 +2,7 @@
 """Runs two copies of the built server on one database, with races and the longest chain."""
 import json
 import os
+import random
 import subprocess
 import time
 import urllib.error
@@ -33,6 +34,17 @@ def call(method, path, body=None, server=0):
     )
     with OPENER.open(request, timeout=60) as reply:
         return json.loads(reply.read() or "null", parse_float=Decimal)
+
+
+def attempt(path, server):
+    """Posts with no body, and returns "ok" or the code of the 409."""
+    try:
+        call("POST", path, server=server)
+        return "ok"
+    except urllib.error.HTTPError as refusal:
+        if refusal.code != 409:
+            raise
+        return json.load(refusal)["code"]
 
 
 def wait_until(condition):
@@ -148,10 +160,10 @@ def racing_charges():
 
 
 @contextmanager
-def payments_locked():
-    """Stops every transaction at the point where it adds a payment, until the block ends."""
+def locked(statement):
+    """Holds the locks that the statement takes, until the block ends."""
     with subprocess.Popen(psql(), stdin=PIPE, stdout=PIPE, text=True) as session:
-        session.stdin.write("begin; lock table payment in share mode; select 'locked';\n")
+        session.stdin.write(f"begin; {statement}; select 'locked';\n")
         session.stdin.flush()
         assert session.stdout.readline() == "locked\n"
         yield
@@ -169,7 +181,7 @@ def arrival_during_a_charge(server):
     customer = f"ed-{server}"
     coat = buy(customer, "coat", 100)
     with ThreadPoolExecutor(1) as pool:
-        with payments_locked():
+        with locked("lock table payment in share mode"):
             fall_overdue(customer)
             wait_until(lambda: count_blocked() >= 1)
             before = count_blocked()
@@ -177,6 +189,73 @@ def arrival_during_a_charge(server):
             wait_until(lambda: count_blocked() > before)
         arrival.result()
     assert ledger(coat) == REVERSED and unreturned(customer) == 0
+
+
+def record_mistyped(item):
+    return call("POST", "/arrivals", {"sku": "typo", "slip": item["slip"]})["id"]
+
+
+def dismissal_as_a_charge_is_put_off(server):
+    """The job has read the arrival as unmatched, and the dismissal sees nothing waiting for it."""
+    customer = f"flo-{server}"
+    coat = buy(customer, "coat", 100)
+    arrival = record_mistyped(coat)
+    with ThreadPoolExecutor(1) as pool:
+        with locked(f"do $$ begin perform from arrival where id = {arrival} for update; end $$"):
+            fall_overdue(customer)
+            wait_until(lambda: count_blocked() >= 1)
+            before = count_blocked()
+            dismissal = pool.submit(attempt, f"/arrivals/{arrival}/dismiss", server)
+            wait_until(lambda: count_blocked() > before)
+        assert dismissal.result() == "ok"
+    wait_until(lambda: ledger(coat) == CHARGED)
+
+
+def payment_ids(item, kind):
+    return query(f"select id from payment where chain_id = {item['chain_id']} and kind = '{kind}'").split()
+
+
+def racing_cancels():
+    """Billing, the warehouse and an agent all act on one exchange at once."""
+    for number in range(30):
+        coat = buy(f"gus-{number}", "coat", 100)
+        parka = exchange(coat, "parka", 150)["items"][1]
+        [charge] = payment_ids(coat, "extra_charge")
+        paths = {
+            "settle": f"/payments/{charge}/settle",
+            "drop": f"/payments/{charge}/drop",
+            "dispatch": f"/items/{parka['id']}/dispatch",
+            "cancel": f"/items/{coat['id']}/cancel",
+        }
+        # The head start makes for a race between dispatch and cancel, or between settle and drop.
+        head_start = [[], ["settle"], ["cancel"]][number % 3]
+        answers = {action: attempt(paths[action], 0) for action in head_start}
+        rest = random.Random(number).sample(sorted(paths.keys() - answers.keys()), 4 - len(answers))
+        answers.update(zip(rest, at_once(lambda i: attempt(paths[rest[i]], i), len(rest))))
+
+        chain = call("GET", f"/chains/{coat['chain_id']}")
+        assert (
+            {action for action, answer in answers.items() if answer == "ok"},
+            [(item["status"], item["is_dispatched"]) for item in chain["items"]],
+            (chain["paid_in"], chain["refunded"]),
+        ) in [
+            ({"settle", "dispatch"}, [("owed", True), ("kept", True)], (150, 0)),
+            ({"settle", "cancel"}, [("kept", True), ("canceled", False)], (150, 50)),
+            ({"cancel", "drop"}, [("kept", True), ("canceled", False)], (100, 0)),
+        ], answers
+
+
+def most_cancels():
+    """Fills a chain with canceled replacements, and then drops all of their charges, last first."""
+    set_limit(500)
+    sock = buy("hal", "sock", 1)
+    for number in range(199):
+        exchange(sock, f"{number:0100}", 10_000_000)
+        call("POST", f"/items/{sock['id']}/cancel")
+    for charge in sorted(payment_ids(sock, "extra_charge"), key=int, reverse=True):
+        call("POST", f"/payments/{charge}/drop")
+    chain = call("GET", f"/chains/{sock['chain_id']}")
+    assert (len(chain["payments"]), chain["paid_in"], chain["refunded"]) == (399, 1, 0)
 
 
 def longest_chain():
@@ -213,6 +292,10 @@ def main():
             racing_charges()
             arrival_during_a_charge(server=0)
             arrival_during_a_charge(server=1)
+            dismissal_as_a_charge_is_put_off(server=0)
+            dismissal_as_a_charge_is_put_off(server=1)
+            racing_cancels()
+            most_cancels()
             longest_chain()
             many_held_exchanges()
             assert "deadlock" not in LOG.read_text()
