@@ -258,16 +258,6 @@ pub Migrations is db.Schema {
         create index to_settle on payment (id) where not is_settled and not is_dropped
         """,
     ).block_rollback(),
-    db_rules.always(
-      "settled_refunds_are_covered",
-      "chain",
-      """
-        0 <= (
-          select coalesce(sum(
-            case when kind in ('purchase', 'extra_charge', 'overdue_charge') then amount else -amount end), 0)
-          from payment where chain_id = chain.id and is_settled)
-        """,
-    ),
     // An extra charge has its replacement's position, or its original's if that arrived while the
     // replacement was held. Either way it brought what the customer had put in, overdue charges
     // aside, up to the replacement's price. In the second case that's more than the original's.
@@ -332,13 +322,16 @@ pub Migrations is db.Schema {
     db_rules.drop("refunds_within_payments"),
     db_rules.drop("item_moves_forward"),
     db_rules.drop("deadline_from_dispatch"),
+    // This counts all that has been decided, and then just what billing has carried out.
     db_rules.always(
       "refunds_are_covered",
       "chain",
       """
         0 <= (
-          select coalesce(sum(
-            case when kind in ('purchase', 'extra_charge', 'overdue_charge') then amount else -amount end), 0)
+          select coalesce(least(
+            sum(case when kind in ('refund', 'overdue_reversal', 'extra_reversal') then -amount else amount end),
+            sum(case when kind in ('refund', 'overdue_reversal', 'extra_reversal') then -amount else amount end)
+              filter (where is_settled)), 0)
           from payment where chain_id = chain.id)
         """,
     ),

@@ -966,7 +966,7 @@ test "the database refuses to dispatch a replacement with its extra charge uncol
 test "the database refuses to have more paid out than has been collected" {
   with_server(() => {
     send_back(overdue_jacket())
-    expect breaks("settled_refunds_are_covered", () => force_payments([3, 4], "is_settled = true"))
+    expect breaks("refunds_are_covered", () => force_payments([3, 4], "is_settled = true"))
     force_payments([2, 3, 4], "is_settled = true")
   })
 }
