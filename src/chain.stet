@@ -76,9 +76,9 @@ pub data Terms {
 }
 
 pub type Chain {
-  pub readonly items: List<Item>,  // The purchase, and then each replacement that has shipped.
+  pub readonly items: List<Item>,  // The purchase, and then each replacement that was cleared.
   pub readonly payments: List<Payment>,
-  // A replacement for the last item, which couldn't ship early.
+  // A replacement for the newest item, which couldn't ship early.
   pub readonly held: Product? = none,
 }
   claim has_chain_shape(@items, @held)
@@ -811,6 +811,8 @@ pub fn Chain.drop(edit self, at: Size) {
     @payments == before and succeeds == (before[at].is_dropped and not before[at].kind.is_refund)
   }
 
+  // Neither the customer nor the shop gains by it.
+  claim net_paid(@payments) == net_paid(before) and net_settled(@payments) == net_settled(before)
   claim @items == old @items and @held == old @held
 
   charge = @payments[at]
