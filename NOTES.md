@@ -3,6 +3,8 @@
 ## Open questions
 - **Should canceled replacements count toward a chain's 200 items?** Here they do, since that quota
   bounds what each change loads. So an item in a full chain can be returned afresh, but not exchanged.
+- **Should an unmatched arrival hold off a charge for good?** Here it does until an agent deals with it,
+  even if it's a second scan or an empty box, so somebody has to work through the unmatched ones.
 
 ## What must always hold
 1. A customer is never refunded more along a chain than they paid into it. That also holds counting

@@ -69,7 +69,11 @@ under the same `Idempotency-Key` header isn't done again, apart from issuing a t
 ## What's proved, and what isn't
 
 **Proved of one chain's decisions,** in src/chain.stet:
-- At no point do a chain's refunds exceed its purchase and charges, and no payment is ever altered.
+- At no point do a chain's refunds exceed its purchase and charges, whether that counts all that's
+  decided or only what billing has carried out. For a drop, the rule is checked on every call.
+- Payments are settled in order, and nothing about one ever changes but its being settled or dropped.
+- A charge is dropped only together with a reversal, which leaves the balance as it was, and never once
+  it's settled. A dropped payment can't be settled. That it's the charge's own reversal is only tested.
 - A customer has been charged for all that they keep, and on balance never for more than they have
   or have coming from the warehouse.
 - An extra charge is made only when a replacement ships, for just what earlier payments don't cover. A
@@ -79,15 +83,17 @@ under the same `Idempotency-Key` header isn't done again, apart from issuing a t
   is reversed exactly when the item comes back. An item comes back at most once.
 - An exchange ships early exactly when that keeps the customer within the limit, and so does a held
   one when it's tried again.
-- A replacement is dispatched once. Only then does its original get a deadline, which never moves, so
-  nobody is charged as overdue while their replacement is still in the warehouse.
+- A replacement is dispatched once, and never while its extra charge is unsettled or after it has been
+  canceled. Only then does its original get a deadline, which never moves, so nobody is charged as
+  overdue while their replacement is still in the warehouse.
 - A held replacement ships when its original arrives, whatever the limit.
-- Only a kept item that has left the warehouse can be exchanged or returned, and only an awaited one
-  can be canceled, which drops its held replacement. Authorizing a return or canceling moves no money,
-  and a refusal changes nothing.
+- Only a kept item that has left the warehouse can be exchanged or returned. Authorizing a return moves
+  no money, nor does canceling a return or a held exchange, and a refusal changes nothing.
+- An owed or returned item's exchange can be canceled exactly while its replacement is in the warehouse.
+  Any extra charge is then given back whole, before any refund. Nothing else takes an owed item back a step.
 
-Here a replacement *ships* when it's cleared for the warehouse to send, and a payment counts from when
-it's decided. That billing collects a charge before it's offered a later refund is only tested.
+Here a replacement *ships* when it's cleared for the warehouse to send. Unless a rule says otherwise, a
+payment counts from when it's decided until it's dropped.
 
 These proofs stop at what a decision is handed: the chain as it was loaded, the time, the limit, the
 deadline and the sum of the customer's other chains. Reading those is only tested.
@@ -97,7 +103,7 @@ deadline and the sum of the customer's other chains. Reading those is only teste
   that NOTES.md sets out. Finding an arrival's customer and candidates is only tested.
 - `store.save` hands each difference between two chains to the function that writes that kind of row,
   and no caller makes a change that it can't save. That `store.update` gives it the right two chains,
-  and the SQL in those four functions, are only tested.
+  and the SQL in those five functions, are only tested.
 - A route for agents, the warehouse or billing admits that role and admins, and nobody else. Every
   exchange and return is made for an agent or an admin. Finding a token's role, and which role each
   other route asks for, are only tested.
@@ -107,18 +113,24 @@ deadline and the sum of the customer's other chains. Reading those is only teste
   overlap, this relies on their being serializable, as all of the server's are
 - leaves an item `returned` without exactly one arrival matched to it, or matches one to any other item
 - marks an item `charged` before its deadline, moves a deadline, alters an item's SKU or price, or
-  takes an `owed`, `charged` or `returned` item back a step
+  takes an item back a step from `charged`, `returned` or `canceled`, or from `owed` unless its
+  replacement is canceled
+- marks an item `charged` while an unmatched arrival bears its slip, or has its SKU and its customer
+- dispatches a replacement that's canceled, or whose extra charge is unsettled
 - gives an owed item a deadline before its replacement is dispatched, or leaves it without one after
-- refunds more than a chain's payments, or charges or reverses one item twice
+- refunds more than a chain's payments, counting all of them or just the settled ones, or charges
+  or reverses one item twice
 - alters or removes a payment, or makes a settled one unsettled
+- drops a payment that's settled, drops a charge or its reversal without the other, or undoes a drop
 
 Postgres doesn't tie an overdue payment to its item's status. That's checked whenever a chain is loaded
 for a change, along with its shape, deadlines and balance.
 
-**Only tested,** besides what's named above: the jobs that find overdue items and held exchanges, the
-order in which held ones ship, the lists, the order of billing, and what happens in races,
-retries and crashes.
+**Only tested,** besides what's named above: the jobs that find overdue items and held exchanges,
+charging an item once no arrival holds that off, the order in which held ones ship, the lists, and what
+happens in races, retries and crashes.
 - src/drawn_run.tests sends runs of 120 and 500 drawn requests, one at a time, with restarts, missed
   deadlines and changes of policy. Every saved chain and work list has to equal a plain model's.
+  At the end everything comes back, and billing has to clear its list without any overdue charge.
 - test/two_servers.py, which needs `psql`, races two real servers for a customer's limit, for overdue
-  items, and between a charge and its arrival.
+  items, between a charge and its arrival or dismissal, and to settle, drop, dispatch and cancel at once.
