@@ -1,34 +1,37 @@
 # Notes
 
 ## Open questions
-- **Should canceled replacements count toward a chain's 200 items?** Here they do, since that quota
-  bounds what each change loads. So an item in a full chain can be returned afresh, but not exchanged.
-- **Should an unmatched arrival hold off a charge for good?** Here it does until an agent deals with it,
-  even if it's a second scan or an empty box, so somebody has to work through the unmatched ones.
+- **What should happen when a damage charge is declined for good?** Here it can't be dropped and its
+  assessment is final, so its chain's later refunds and replacements wait until billing settles it.
+- **Should a refund that an overdue charge freed wait, if the item then arrives damaged?** Here it
+  doesn't, as it's already decided and billing's order is unchanged. So billing may drop the charge and
+  pay that refund before the assessment, and the deduction then has to be collected as a damage charge.
 
 ## What must always hold
 1. A customer is never refunded more along a chain than they paid into it. That also holds counting
    only what billing has really carried out.
 2. A customer has paid for all that they keep, and never for more than the goods that they have or
-   have coming from the warehouse.
+   have coming from the warehouse. That leaves deductions aside, and counts a `damaged` item like an owed one.
 3. An overdue item is charged once, and never before it's due or before its replacement has been
    dispatched. Its late arrival reverses that charge.
 4. No replacement ships early if that would put the customer's unreturned goods over the shop's limit.
 5. One arrival settles at most one item, and no item is settled twice.
-6. Only support agents authorize exchanges, and only warehouse staff record arrivals. An admin may do both.
+6. Only support agents authorize exchanges and assess damage, and only warehouse staff record arrivals.
+   An admin may do all three.
 7. A charge is dropped only together with its reversal, and never once it's settled.
-8. No replacement is dispatched with its extra charge uncollected or its exchange canceled, even when
-   requests race.
+8. No replacement is dispatched with its extra charge or any damage charge in its chain uncollected, or
+   with its exchange canceled, even when requests race.
+9. Damage costs a customer exactly what an agent deducted, once, and never more than the item's price.
+10. Until it's assessed, a damaged item frees no `refund`, no held replacement and no room under the limit.
 
 ## Other rules
 **Money**
 - There's one currency, with two decimal places. An exchange with no price is an even swap.
 - When a replacement ships, the customer is charged whatever the chain's payments don't already cover.
-- A refund is kept back for as long as it covers goods that are still owed in that chain.
+- A refund is kept back for as long as it covers goods that are still owed or `damaged` in that chain.
 - An overdue item is charged at its full price, which may free a refund that was waiting for it.
 - An item that arrives after its deadline, but before it has been charged, isn't charged.
 - There's no time limit on reversing an overdue charge.
-- A matched arrival gets full credit, even if it's damaged.
 - Billing is never asked to settle a purchase, or a payment of 0.00. Those count as settled.
 - A chain's payments are settled in order, so later ones wait behind a charge that's declined. Once that
   has been reversed, billing may either settle it or drop it, and may drop it out of turn.
@@ -43,14 +46,16 @@
 - Reaching the limit exactly is allowed. Lowering it recalls nothing that has been cleared to ship.
 - An item whose replacement is held, or that's being returned for a refund, has no deadline and doesn't
   count toward the limit. It's listed with what the customer owes.
-- A held replacement ships when its original arrives, or when another arrival, a cancel or a higher
-  limit makes room. Among those held, the oldest that fits goes first.
+- A held replacement ships when its original arrives sound or is assessed, or when another arrival, an
+  assessment, a cancel or a higher limit makes room. Among those held, the oldest that fits goes first.
 - A replacement with an extra charge isn't on the warehouse's list until that charge is settled, and
   dispatching it is refused as `unpaid`. Its original counts toward the limit meanwhile.
+- The same goes for every replacement in a chain while that has an unsettled damage charge.
 - A replacement can't be exchanged or returned until it has been dispatched.
 
 **Canceling**
 - An exchange can be canceled until its replacement is dispatched, unless its original is `charged`.
+  Canceling a `damaged` item is refused as `not_assessed`.
 - A replacement that had been cleared stays in its chain as `canceled`. It's on no work list, and can
   never be dispatched, exchanged, returned or matched to an arrival.
 - Any extra charge for it is given back whole by an `extra_reversal`, and after that comes any refund.
@@ -72,15 +77,33 @@
   its customer. One arrival holds off every such item. Their deadlines don't move, and they still count
   toward the limit. Once the last such arrival is dismissed or matched elsewhere, one that's overdue is
   charged. A charge that was already made stands.
+- An arrival holds off a charge until an agent deals with it, even if it's a second scan or an empty box.
 - Both lists of what's owed show the oldest such arrival as `unmatched_arrival_id`. They leave it out for
   an `awaited` or a `charged` item.
+
+**Damage**
+- An arrival's `damage` note doesn't affect which item is matched. That item becomes `damaged`, whether
+  it's matched at once or by hand. One that's matched to any other arrival gets full credit.
+- A `damaged` item is back. It's on neither list of what's owed, can't be matched again, gets no new
+  deadline and is never charged as overdue. An overdue charge is reversed whole when it arrives.
+- It counts toward the limit if it did before it arrived. A replacement that's held for it stays held,
+  whatever room there is, and one that's already cleared may still be dispatched.
+- Items wait to be assessed in the order that their arrivals were recorded, and not that they were matched.
+- An assessment deducts from 0.00 to the item's price, leaves it `returned`, and is final. A deduction
+  that's missing, negative, finer than a cent or too large to read as money is a 400, whatever the item.
+  After that, an item that isn't `damaged` is `not_damaged`, and a deduction above its price `over_price`.
+- The deduction comes off the refund that full credit would bring at that moment. The rest of it is a
+  `damage_charge`, which comes ahead of any extra charge and can't be dropped. Neither is made for 0.00.
+- From then on, the chain's payments are those that full credit would have led to. A deduction is never
+  given back by a later return or cancel, and never helps to pay for a later replacement.
 
 **Accounts**
 - Accounts can't be listed or closed. Access is ended by replacing a token.
 
 **Sizes**
 - An order line is recorded once, so each unit of a larger quantity needs its own `order_line`.
-- A chain has up to 200 items. A price is up to 10,000,000, the limit up to 1,000,000,000, and the time
-  to return an item 1 to 3,650 days.
+- A chain has up to 200 items, counting canceled replacements. So an item in a full chain can be
+  returned afresh, but not exchanged.
+- A price is up to 10,000,000, the limit up to 1,000,000,000, and the time to return an item 1 to 3,650 days.
 - A customer's id is up to 100 ASCII letters, digits, `-` or `_`. A SKU is up to 100 bytes, and an order
-  line, a payment reference or a scanned slip up to 200.
+  line, a payment reference, a scanned slip or a note of damage up to 200.
