@@ -51,10 +51,7 @@ pub data Payment is Row {
   is_dropped: Bool = false,   // A charge and its reversal, neither of which will be carried out.
 }
 
-pub Payment is Json {
-  skip is_settled
-  skip replacement
-}
+pub Payment is Json { skip replacement }
 
 pub type Refusal =
   | not_kept

@@ -2,7 +2,6 @@
 import json { Json }
 import random { Rng }
 import server/scenarios { Reply, day, wait }
-import server/test_db
 import ./chain { Kind }
 import ./model { Books, Chain, Goods, Instruction, Item, Place, Shop, Stray }
 import ./money { Money }
@@ -282,12 +281,6 @@ fn Run.some_payment(edit self, suits: fn(Chain, Int) -> Bool) -> (Int, Int) {
   @one_of(if suitable.is_empty() or @rng.chance(0.25) { all } else { suitable })
 }
 
-// The API only shows a payment's id while it's due.
-fn payment_id(chain: Chain, at: Int) -> Text {
-  test_db.rows("select id from payment where chain_id = {chain.id} order by id")[at][0]
-    else panic("an id is never null")
-}
-
 fn Run.settle(edit self) {
   wanted = @rng.below(5)
   (index, at) = @some_payment((chain, at) => match wanted {
@@ -303,21 +296,21 @@ fn Run.settle(edit self) {
 
 fn Run.drop(edit self) {
   (index, at) = @some_payment(
-    (chain, at) => chain.books.reversal_of.has(at) and not chain.books.settled.has(at)
+    (chain, at) => chain.books.reversal_of.has(at) and not chain.payments[at].is_settled
   )
   @bill("drop", index, at, @model.chains[index].drop(at))
 }
 
 fn Run.bill(edit self, action: Str, index: Int, at: Int, expected: Str) {
-  id = payment_id(@model.chains[index], at)
+  id = @model.chains[index].payments[at].id
   @expect_outcome(action, admin().post("/payments/{id}/{action}", ""), expected)
   expect collected(@model.chains[index]) >= 0
 }
 
 // What the customer is out of pocket, counting only what billing has carried out.
 fn collected(chain: Chain) -> Money {
-  chain.books.settled.keys()
-    .map(at => chain.payments[at])
+  chain.payments
+    .filter(paid => paid.is_settled)
     .sum(paid => if paid.is_to_customer() { -paid.amount } else { paid.amount })
 }
 
@@ -379,6 +372,11 @@ fn Run.compare_chain(edit self, index: Int) {
     if chain.items[position].id != 0 { continue }
     chain.items[position].id = item.id
     chain.items[position].slip = item.slip
+  }
+
+  expect actual.payments.size == chain.payments.size
+  for at, payment in actual.payments {
+    if chain.payments[at].id == 0 { chain.payments[at].id = payment.id }
   }
 
   expect actual == Chain { ..chain, books: Books {} }

@@ -611,6 +611,16 @@ fn overdue_jacket() -> Sent {
   jacket
 }
 
+test "a chain shows each payment's id, and whether it's settled" {
+  with_server(() => {
+    path = "/chains/{overdue_jacket().chain_id}"
+    expect columns(admin().get(path), "payments", "id", "is_settled") == "1 true, 2 false, 3 false"
+    expect first_due() == 2 and settle(2).status() == 204
+    expect admin().get(path).json_at("payments.1")
+      == `{"id":2,"position":0,"kind":"overdue_charge","amount":100.00,"is_settled":true,"is_dropped":false}`
+  })
+}
+
 test "billing drops a declined charge once the item is back, which frees the refund behind it" {
   with_server(() => {
     (cashier, jacket) = (hire("billing"), overdue_jacket())

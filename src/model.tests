@@ -28,7 +28,14 @@ pub fn Item.is_overdue(self) -> Bool {
   @status is :owed and @due_at is some(due_at) and due_at <= Clock.now()
 }
 
-pub data Payment is Json { position: Int, kind: Kind, amount: Money, is_dropped: Bool = false }
+pub data Payment is Json {
+  position: Int,
+  kind: Kind,
+  amount: Money,
+  is_settled: Bool = false,
+  is_dropped: Bool = false,
+  id: Int = 0,  // Filled in from the server's replies, as an item's is.
+}
 
 pub fn Payment.is_to_customer(self) -> Bool {
   @kind is :refund | :overdue_reversal | :extra_reversal
@@ -36,7 +43,6 @@ pub fn Payment.is_to_customer(self) -> Bool {
 
 // What the server's chain doesn't show. A payment goes by its index.
 pub data Books {
-  settled: Set<Int> = Set(),
   reversal_of: Map<Int, Int> = Map(),
   extra_charge_for: Map<Int, Int> = Map(),  // By the replacement's position.
   original_of: Map<Int, Int> = Map(),       // Likewise.
@@ -60,8 +66,7 @@ pub fn Chain.value(self, statuses: [Status]) -> Money {
 }
 
 fn Chain.pay(edit self, position: Int, kind: Kind, amount: Money) {
-  payment = Payment { position, kind, amount }
-  if amount == 0 { @books.settled.add(@payments.size) }
+  payment = Payment { position, kind, amount, is_settled: amount == 0 }
   if payment.is_to_customer() { @refunded += amount } else { @paid_in += amount }
   @payments.push(payment)
 }
@@ -72,7 +77,7 @@ fn Chain.reverse(edit self, charge: Int, position: Int, kind: Kind) {
 }
 
 pub fn Chain.is_pending(self, at: Int) -> Bool {
-  not @books.settled.has(at) and not @payments[at].is_dropped
+  not @payments[at].is_settled and not @payments[at].is_dropped
 }
 
 pub fn Chain.next_due(self) -> Int? {
@@ -100,7 +105,7 @@ fn Chain.ship_held(edit self, original: Int, cause: Int) {
 }
 
 pub fn Chain.is_unpaid(self, position: Int) -> Bool {
-  @books.extra_charge_for.get(position) is some(charge) and not @books.settled.has(charge)
+  @books.extra_charge_for.get(position) is some(charge) and not @payments[charge].is_settled
 }
 
 pub fn Chain.original_of(self, position: Int) -> Int {
@@ -182,6 +187,7 @@ pub fn Shop.to_charge(self) -> List<Place> {
 }
 
 pub data Instruction is Json {
+  id: Int,
   chain_id: Int,
   customer: Text,
   kind: Kind,
@@ -194,6 +200,7 @@ pub fn Shop.payments_due(self) -> List<Instruction> {
   @chains.filter_map(chain => {
     next = try chain.next_due()
     Instruction {
+      id: chain.payments[next].id,
       chain_id: chain.id,
       customer: chain.customer,
       kind: chain.payments[next].kind,
@@ -208,9 +215,8 @@ pub fn Shop.buy(edit self, id: Int, customer: Str, goods: Goods) {
     id,
     customer,
     items: [Item { sku: goods.sku, price: goods.price, is_dispatched: true }],
-    payments: [Payment { position: 0, kind: :purchase, amount: goods.price }],
+    payments: [Payment { position: 0, kind: :purchase, amount: goods.price, is_settled: true }],
     paid_in: goods.price,
-    books: Books { settled: Set.of([0]) },
   })
 }
 
@@ -290,13 +296,13 @@ pub fn Shop.receive(edit self, place: Place) -> Text {
 pub fn Chain.settle(edit self, at: Int) -> Text {
   if @payments[at].is_dropped { return "dropped" }
   if @is_pending(at) and @next_due() != at { return "out_of_order" }
-  @books.settled.add(at)
+  @payments[at].is_settled = true
   "ok"
 }
 
 pub fn Chain.drop(edit self, at: Int) -> Text {
   reversal = @books.reversal_of.get(at) else return "not_droppable"
-  if @books.settled.has(at) { return "not_droppable" }
+  if @payments[at].is_settled { return "not_droppable" }
   if @payments[at].is_dropped { return "ok" }
   @payments[at].is_dropped = true
   @payments[reversal].is_dropped = true

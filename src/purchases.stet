@@ -1,5 +1,6 @@
 // Agents record purchases, each of which begins a chain. Any member of staff can look chains up.
 import error
+import format
 import json { Json }
 import sql { Row }
 import server/db { Page, Tx }
@@ -55,7 +56,7 @@ pub data ChainView is Json {
   payment_reference: Text,
   items: List<ItemView>,
   held: Product?,
-  payments: List<Payment>,
+  payments: List<PaymentView>,
   paid_in: Money,
   refunded: Money,
 }
@@ -77,9 +78,12 @@ pub data ItemView is Json, Row {
   authorized_by: Int?,
 }
 
+pub data PaymentView is Json, Row { id: Int, payment: format.Flat<Payment> }
+
 pub fn view(edit tx: Tx, id: Int) -> ChainView {
   summary = error.found(tx.find<Summary>(access.chains(), id))
-  payments = store.payments_of(edit tx, id)
+  shown = tx.all<PaymentView>("select * from {access.payments()} where chain_id = {id} order by id")
+  payments = shown.map(row => row.payment.value)
   ChainView {
     id: summary.id,
     customer: summary.customer,
@@ -91,6 +95,6 @@ pub fn view(edit tx: Tx, id: Int) -> ChainView {
     held: store.held_in(edit tx, id),
     paid_in: chain.paid_in(payments),
     refunded: chain.refunded(payments),
-    payments,
+    payments: shown,
   }
 }

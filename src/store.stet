@@ -182,7 +182,7 @@ pub fn held_in(edit tx: Tx, chain_id: Int) -> Product? {
   tx.one<Product>("select * from {access.held_exchanges()} where chain_id = {chain_id}")
 }
 
-pub fn payments_of(edit tx: Tx, chain_id: Int) -> List<Payment> {
+fn payments_of(edit tx: Tx, chain_id: Int) -> List<Payment> {
   tx.all<Payment>("select * from {access.payments()} where chain_id = {chain_id} order by id")
 }
 
