@@ -28,14 +28,17 @@ type Outcome = matched | unmatched | dismissed
 Outcome is Json
 Outcome is Row
 
+type DamageNote = Text where 1 <= it.size <= 200
+
 // `sender` is the customer that the parcel came from, if the warehouse can tell.
-data Scan is Json { sku: Sku, slip: Reference?, sender: CustomerId? }
+data Scan is Json { sku: Sku, slip: Reference?, sender: CustomerId?, damage: DamageNote? }
 
 data Arrival is Json, Row {
   id: Id<Arrivals>,
   sku: Text,
   slip: Text?,
   sender: Text?,
+  damage: Text?,
   recorded_by: Int,
   recorded_at: Moment,
   status: Outcome,
@@ -52,11 +55,13 @@ fn record(clerk: Warehouse, edit tx: Tx, scan: Scan) -> Created<Arrival> {
     none
   }
 
-  if item_id is some(id) { receive(edit tx, id) }
+  if item_id is some(id) { receive(edit tx, id, is_damaged: scan.damage is not none) }
   status: Outcome = if item_id is none { :unmatched } else { :matched }
   Created(row.required(tx.execute_one<Arrival>("""
-    insert into {access.arrivals()} (sku, slip, sender, recorded_by, status, item_id, customer, slip_item_id)
-    values ({scan.sku}, {scan.slip}, {scan.sender}, {clerk.id}, {status}, {item_id}, {owner}, {named?.id})
+    insert into {access.arrivals()}
+      (sku, slip, sender, damage, recorded_by, status, item_id, customer, slip_item_id)
+    values ({scan.sku}, {scan.slip}, {scan.sender}, {scan.damage}, {clerk.id}, {status}, {item_id},
+      {owner}, {named?.id})
     returning *
     """)))
 }
@@ -72,10 +77,14 @@ fn item_with_slip(edit tx: Tx, typed: Str) -> Candidate? {
   tx.one<Candidate>("select * from {access.items()} where slip = {typed.trim().upper_ascii()}")
 }
 
-fn receive(edit tx: Tx, item_id: Int) {
+fn receive(edit tx: Tx, item_id: Int, is_damaged: Bool) {
   item = store.find_item(edit tx, item_id)
-  store.update(edit tx, item.key, (edit chain) => chain.receive(item.position))
-  held.release_for(edit tx, item.key.customer)
+  if is_damaged {
+    store.update(edit tx, item.key, (edit chain) => chain.receive_damaged(item.position))
+  } else {
+    store.update(edit tx, item.key, (edit chain) => chain.receive(item.position))
+    held.release_for(edit tx, item.key.customer)
+  }
 }
 
 data Match is Json { item_id: Int }
@@ -83,7 +92,7 @@ data Match is Json { item_id: Int }
 // The SKUs may differ, since the goods may have been mislabeled or misread.
 fn match_by_hand(agent: Agent, edit tx: Tx, id: Int, chosen: Match) -> Arrival {
   arrival = find_unmatched(edit tx, id)
-  receive(edit tx, chosen.item_id)
+  receive(edit tx, chosen.item_id, is_damaged: arrival.damage is not none)
   matched = Arrival { ..arrival, status: :matched, item_id: chosen.item_id, resolved_by: agent.id }
   tx.save(access.arrivals(), arrival, matched)
   overdue.stop_waiting_for(edit tx, id)

@@ -15,6 +15,7 @@ pub type Status =
   | awaited  // It should come back, but has no deadline, since nothing has been sent in its place.
   | owed     // Its replacement was cleared to ship early. It has a deadline once that's dispatched.
   | charged  // It missed that deadline, and the customer was charged its price.
+  | damaged  // It's back, but earns no credit until an agent has assessed it.
   | returned
   | canceled  // A replacement whose exchange was called off before it was dispatched.
 
@@ -26,6 +27,7 @@ pub data Item is Row {
   is_dispatched: Bool = false,  // Until it is, a replacement has only been cleared to ship.
   status: Status = :kept,
   due_at: Moment? = none,
+  was_on_trust: Bool = false,  // It counted toward the limit when it arrived damaged.
 }
 
 pub table Kind     | is_refund: Bool {
@@ -61,6 +63,7 @@ pub type Refusal =
   | unpaid
   | canceled
   | already_shipped
+  | not_assessed
   | chain_too_long
   | out_of_order
   | not_droppable
@@ -127,7 +130,7 @@ pub type Chain {
   claim every method except [cancel] {
     every position, item in @items {
       if (old @items).get(position)?.status == :owed {
-        item.status is :owed | :charged | :returned
+        item.status is :owed | :charged | :damaged | :returned
       } else if item.status is :canceled {
         (old @items).get(position) == item
       }
@@ -186,7 +189,7 @@ spec fn least_once_canceled(items: [Item]) -> Money {
   items.sum(item => match item.status {
     :kept | :awaited | :charged => if item.is_dispatched { item.product.price } else { 0 }
     :owed => if item.due_at is none { item.product.price } else { 0 }
-    :returned | :canceled => 0
+    :damaged | :returned | :canceled => 0
   })
 }
 
@@ -195,10 +198,10 @@ spec fn most_to_pay(items: [Item]) -> Money {
 }
 
 spec fn on_trust(items: [Item]) -> Money {
-  items.sum(item => if item.status is :kept | :awaited | :returned | :canceled {
-    0
-  } else {
-    item.product.price
+  items.sum(item => match item.status {
+    :owed | :charged => item.product.price
+    :damaged => if item.was_on_trust { item.product.price } else { 0 }
+    :kept | :awaited | :returned | :canceled => 0
   })
 }
 
@@ -218,7 +221,7 @@ spec fn is_called_for(at: Int, payments: [Payment], before: [Item], after: [Item
   match payment.kind {
     :purchase => false
     :overdue_charge => was == :owed and now == :charged
-    :overdue_reversal => was == :charged and now == :returned
+    :overdue_reversal => was == :charged and (now == :damaged or now == :returned)
     :extra_reversal => was == :kept
       and now == :canceled
       and payment.replacement == payment.position
@@ -228,7 +231,7 @@ spec fn is_called_for(at: Int, payments: [Payment], before: [Item], after: [Item
       and after.size > before.size
       and payment.replacement == before.size
       and net_paid(payments) == least_to_pay(after)
-    // Whatever covers goods that are still owed is kept back.
+    // Whatever covers goods that are still owed, or not yet assessed, is kept back.
     :refund => squares_up and net_paid(payments) == most_to_pay(after)
   }
 }
@@ -302,9 +305,9 @@ fn has_chain_shape(items: [Item], held: Product?) -> Bool {
   last = newest(items) else return false
   items[..last].all(item => item.status is not :kept | :awaited)
     and if held is none {
-      items[last].status is :kept | :awaited | :returned and items.size <= max_items
+      items[last].status is :kept | :awaited | :damaged | :returned and items.size <= max_items
     } else {
-      items[last].status is :awaited and items.size < max_items
+      items[last].status is :awaited | :damaged and items.size < max_items
     }
 }
 
@@ -319,7 +322,7 @@ fn deadline_fits(item: Item, later: [Item]) -> Bool {
     :kept | :awaited | :canceled => item.due_at is none
     :owed => later.any(next => next.is_dispatched) == (item.due_at is not none)
     :charged => item.due_at is not none
-    :returned => true
+    :damaged | :returned => true
   }
 }
 
@@ -330,7 +333,7 @@ fn overdue_payments_fit(status: Status, position: Int, payments: [Payment]) -> B
   match status {
     :kept | :awaited | :owed | :canceled => charges == 0 and reversals == 0
     :charged => charges == 1 and reversals == 0
-    :returned => charges <= 1 and reversals == charges
+    :damaged | :returned => charges <= 1 and reversals == charges
   }
 }
 
@@ -421,7 +424,7 @@ fn was_never_overdrawn(payments: [Payment]) -> Bool {
 fn value_to_pay(items: [Item]) -> Money {
   claim result == least_to_pay(items)
 
-  items.sum(item => if item.status is :owed | :returned | :canceled {
+  items.sum(item => if item.status is :owed | :damaged | :returned | :canceled {
     0
   } else {
     item.product.price
@@ -435,7 +438,7 @@ fn value_once_canceled(items: [Item]) -> Money {
     stays = if item.status is :owed {
       item.due_at is none
     } else {
-      item.is_dispatched and item.status is not :returned | :canceled
+      item.is_dispatched and item.status is not :damaged | :returned | :canceled
     }
 
     if stays { item.product.price } else { 0 }
@@ -503,7 +506,11 @@ pub fn Chain.restore(
 pub fn Chain.unreturned(self) -> Money {
   claim result == on_trust(@items)
 
-  @items.sum(item => if item.status is :owed | :charged { item.product.price } else { 0 })
+  @items.sum(item => if item.is_on_trust() { item.product.price } else { 0 })
+}
+
+fn Item.is_on_trust(self) -> Bool {
+  @status is :owed | :charged or (@status is :damaged and @was_on_trust)
 }
 
 // The replacement ships at once if the limit allows, and is otherwise held.
@@ -537,11 +544,13 @@ pub fn Chain.exchange(edit self, position: Size, replacement: Product, terms: Te
   @release(terms)
 }
 
-// Ships the held replacement early, if there is one and the limit allows.
+// Ships the held replacement early, if there is one, the limit allows and its original isn't
+// damaged.
 pub fn Chain.release(edit self, terms: Terms) {
   spec position = newest(old @items) else 0
   spec with_original = on_trust(old @items) + (old @items)[position].product.price
   claim if old @held is some(waiting)
+      and (old @items)[position].status is not :damaged
       and terms.unreturned_elsewhere + with_original <= terms.limit {
     ships_early(old @items, @items, position, waiting)
       and @held is none
@@ -552,6 +561,7 @@ pub fn Chain.release(edit self, terms: Terms) {
 
   replacement = @held else return
   last = newest(@items) else panic("a held replacement has an original")
+  if @items[last].status is :damaged { return }
   if terms.unreturned_elsewhere + @unreturned() + @items[last].product.price > terms.limit {
     return
   }
@@ -654,6 +664,7 @@ pub fn Chain.cancel(edit self, position: Size) {
       succeeds and calls_off(before, @items, position, :returned)
     }
     :charged => fails :already_shipped
+    :damaged => fails :not_assessed
     :kept | :canceled => fails :not_awaited
   }
 
@@ -662,6 +673,7 @@ pub fn Chain.cancel(edit self, position: Size) {
   match @items[position].status {
     :kept | :canceled => fail Refusal.not_awaited
     :charged => fail Refusal.already_shipped
+    :damaged => fail Refusal.not_assessed
     :awaited => {
       @items[position].status = :kept
       @held = none
@@ -706,7 +718,7 @@ fn unsent_replacement(items: [Item], position: Size) -> Size? {
 // If a replacement was being held for this item, it ships whatever the limit, as it isn't early.
 pub fn Chain.receive(edit self, position: Size) {
   require position < @items.size
-  claim fails == ((old @items)[position].status is :kept | :returned | :canceled)
+  claim fails == ((old @items)[position].status is :kept | :damaged | :returned | :canceled)
   claim if fails { identical(self, old self) } else { @items[position].status is :returned }
   claim every other, item in old @items { other == position or @items[other] == item }
   claim if newest(old @items) == position and old @held is some(waiting) {
@@ -717,12 +729,8 @@ pub fn Chain.receive(edit self, position: Size) {
     @items.size == (old @items).size and @held == old @held
   }
 
-  if @items[position].status is :kept | :returned | :canceled { fail Refusal.not_awaited }
-  if @items[position].status is :charged {
-    amount = @items[position].product.price
-    @payments.push(Payment { position, kind: :overdue_reversal, amount, is_settled: amount == 0 })
-  }
-
+  if not @items[position].is_open() { fail Refusal.not_awaited }
+  reverse_if_charged(edit @payments, @items[position], position)
   if @items[position].status is :awaited and @held.take() is some(replacement) {
     // No payment names the new item's position yet.
     prove overdue_payments_fit(:kept, @items.size, @payments)
@@ -744,6 +752,32 @@ pub fn Chain.receive(edit self, position: Size) {
 
   prove outlay(@items, @payments)
     <= max(outlay(old @items, old @payments), @items[@items.size - 1].product.price)
+}
+
+// An overdue charge is reversed, but all else that a sound arrival brings has to wait.
+pub fn Chain.receive_damaged(edit self, position: Size) {
+  require position < @items.size
+  claim succeeds == ((old @items)[position].status is :awaited | :owed | :charged)
+  claim if fails { identical(self, old self) } else { @items[position].status is :damaged }
+  claim @items.size == (old @items).size
+  claim every other, item in old @items { other == position or @items[other] == item }
+
+  // It frees no room, no held replacement and no refund.
+  claim on_trust(@items) == on_trust(old @items) and @held == old @held
+  claim every payment in @payments[(old @payments).size..] { payment.kind is :overdue_reversal }
+
+  if not @items[position].is_open() { fail Refusal.not_awaited }
+  reverse_if_charged(edit @payments, @items[position], position)
+  @items[position].was_on_trust = @items[position].is_on_trust()
+  @items[position].status = :damaged
+}
+
+fn Item.is_open(self) -> Bool { @status is :awaited | :owed | :charged }
+
+fn reverse_if_charged(edit payments: List<Payment>, item: Item, position: Size) {
+  if item.status is not :charged { return }
+  amount = item.product.price
+  payments.push(Payment { position, kind: :overdue_reversal, amount, is_settled: amount == 0 })
 }
 
 pub fn Chain.charge_if_overdue(edit self, position: Size, now: Moment) {

@@ -189,6 +189,23 @@ test "a reversed charge is dropped with its own reversal, even out of turn" {
   expect chain.settle(3) fails :out_of_order
 }
 
+test "a refund is kept back for a damaged item, as for an owed one" {
+  var chain = swapped([100, 30, 10])
+  chain.receive_damaged(1)
+  chain.receive(0)
+  expect chain.ledger() == "purchase 100.00, refund 60.00" and chain.unreturned() == 30
+  expect chain.receive(1) fails :not_awaited
+  expect chain.receive_damaged(each(0..3)) fails :not_awaited
+}
+
+test "no room releases a replacement that's held for a damaged item" {
+  var chain = Chain(jacket(100))
+  chain.exchange(0, jacket(80), terms(limit: 0))
+  chain.receive_damaged(0)
+  chain.release(terms())
+  expect chain.held == jacket(80) and chain.unreturned() == 0
+}
+
 type Few = Int where 0 <= it <= 4
 
 type Step =

@@ -406,5 +406,66 @@ pub Migrations is db.Schema {
           where status = 'unmatched' and (slip_item_id = new.id or customer = new.customer and sku = new.sku))
         """,
     ),
+    // Earlier builds can't read a damaged item.
+    db.step("add_damage_note", "alter table arrival add damage text").block_rollback(),
+    db.step(
+      "add_damaged_items",
+      """
+        alter table item add was_on_trust boolean not null default false;
+        create index to_assess on item (customer) where status = 'damaged';
+        create or replace function early_within_limit() returns trigger language plpgsql as $$
+        begin
+          if (select unreturned_limit from policy where id = 1) < (
+            select sum(price) from item
+            where customer = new.customer and (status in ('owed', 'charged') or status = 'damaged' and was_on_trust))
+          then
+            raise sqlstate 'LIMIT' using message = 'an early shipment is over the limit';
+          end if;
+          return null;
+        end $$
+        """,
+    ),
+    // These two come back below, allowing for damaged items.
+    db_rules.drop("item_moves_in_order"),
+    db_rules.drop("returned_when_matched"),
+    db_rules.on_update(
+      "item_moves_by_steps",
+      "item",
+      """
+        (new.chain_id, new.position, new.sku, new.price) = (old.chain_id, old.position, old.sku, old.price)
+          and case old.status
+            when 'kept' then new.status in ('kept', 'awaited', 'owed')
+              or new.status = 'canceled' and not old.is_dispatched
+            when 'awaited' then new.status in ('kept', 'awaited', 'owed', 'damaged', 'returned')
+            when 'owed' then new.status in ('owed', 'charged', 'damaged', 'returned')
+              or new.status = 'kept' and old.due_at is null and not exists (
+                select 1 from item later
+                where later.chain_id = new.chain_id and later.position > new.position and later.status <> 'canceled')
+            when 'charged' then new.status in ('charged', 'damaged', 'returned')
+            when 'damaged' then new.status in ('damaged', 'returned')
+            when 'returned' then new.status = 'returned'
+            when 'canceled' then new.status = 'canceled'
+          end
+        """,
+    ),
+    db_rules.always(
+      "back_when_matched",
+      "item",
+      "(status in ('damaged', 'returned')) = exists (select 1 from arrival where item_id = item.id)",
+    ),
+    // An item comes back damaged just if its arrival says so. Until it's assessed it gets no
+    // deadline, and counts toward the limit if it did before.
+    db_rules.on_update(
+      "damage_is_held_back",
+      "item",
+      """
+        case when old.status = 'damaged' then
+          new.was_on_trust = old.was_on_trust and new.due_at is not distinct from old.due_at
+        when old.status <> 'returned' and new.status in ('damaged', 'returned') then
+          (new.status = 'damaged') = exists (select 1 from arrival where item_id = new.id and damage is not null)
+            and new.was_on_trust = (new.status = 'damaged' and old.status in ('owed', 'charged'))
+        else true end
+        """,
+    ),
   ]
 }

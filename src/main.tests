@@ -11,7 +11,8 @@ import ./drawn_run
 import ./shop {
   Sent, admin, arrive, let_pass, match_by_hand, send_back, buy, columns, last_item, exchange,
   fake_keys, hire, ledger, purchase, set_policy, statuses, swap_early, with_token, totals, offered,
-  first_due, settle, drop, dispatch, cancel, dismiss, to_ship, unreturned,
+  first_due, settle, drop, dispatch, cancel, dismiss, to_ship, unreturned, authorize_return,
+  send_back_damaged,
 }
 
 with scenarios
@@ -564,6 +565,93 @@ test "an exchange that's paid for, dispatched and canceled at once is sent or ca
   })
 }
 
+// ## Damaged goods
+
+test "a note of damage has 1 to 200 bytes, and its arrival shows it" {
+  with_server(() => {
+    longest = "é".repeat(100)
+    for note in ["", "{longest}!"] { expect arrive("hat", none, damage: note).status() == 400 }
+    expect arrive("hat", none, damage: longest).text_at("damage") == longest
+    expect not arrive("hat", none).contains("damage")
+    expect admin().get("/arrivals").text_at("items.0.damage") == longest
+  })
+}
+
+test "a damaged return is back, but isn't refunded" {
+  with_server(() => {
+    coat = buy("ann", "coat", 100)
+    authorize_return(coat)
+    expect arrive("coat", coat.slip, damage: "torn lining").int_at("item_id") == coat.id
+    expect statuses(coat) == "coat damaged" and ledger(coat) == "purchase 100.00"
+    for list in ["/owed", "/customers/ann/owed"] {
+      expect admin().get(list).int_at("items.size") == 0
+    }
+
+    expect unreturned("ann") == "0.00"
+    second = arrive("coat", coat.slip)
+    expect second.text_at("status") == "unmatched"
+    expect match_by_hand(second.int_at("id"), coat).text_at("code") == "not_awaited"
+    expect exchange(coat, "cape", 100).text_at("code") == "not_kept"
+  })
+}
+
+test "a damaged item isn't charged at its deadline, but still counts toward the limit" {
+  with_server(() => {
+    jacket = buy("bo", "jacket", 100)
+    _ = swap_early(jacket, "jacket-l", 100)
+    send_back_damaged(jacket)
+    let_pass(day * 31)
+    expect ledger(jacket) == "purchase 100.00" and unreturned("bo") == "100.00"
+    expect exchange(buy("bo", "sofa", 401), "bed", 401).text_at("held.sku") == "bed"
+  })
+}
+
+test "a replacement that's held for a damaged item stays held, whatever room there is" {
+  with_server(() => {
+    coat = buy("di", "coat", 600)
+    expect exchange(coat, "parka", 650).text_at("held.sku") == "parka"
+    send_back_damaged(coat)
+    _ = set_policy(1000)
+    wait(5s)
+    expect admin().get("/chains/{coat.chain_id}").text_at("held.sku") == "parka"
+    expect statuses(coat) == "coat damaged" and unreturned("di") == "0.00"
+    expect cancel(coat).status() == 409 and cancel(coat).text_at("code") == "not_assessed"
+  })
+}
+
+test "one that's already cleared is still dispatched, which starts no deadline" {
+  with_server(() => {
+    coat = buy("ed", "coat", 450)
+    large = last_item(exchange(coat, "coat-l", 450))
+    send_back_damaged(coat)
+    expect cancel(coat).text_at("code") == "not_assessed" and to_ship() == "ed coat-l"
+    expect dispatch(large).status() == 204 and unreturned("ed") == "450.00"
+    expect not admin().get("/chains/{coat.chain_id}").contains("due_at")
+  })
+}
+
+test "an overdue charge is reversed whole when its item arrives damaged" {
+  with_server(() => {
+    boots = buy("flo", "boots", 100)
+    _ = swap_early(boots, "boots-l", 100)
+    let_pass(day * 30)
+    send_back_damaged(boots)
+    expect ledger(boots) == "purchase 100.00, overdue_charge 100.00, overdue_reversal 100.00"
+    expect unreturned("flo") == "100.00"
+  })
+}
+
+test "a damaged arrival that's matched by hand leaves its item damaged" {
+  with_server(() => {
+    hat = buy("hal", "hat", 80)
+    arrival = arrive("hat", none, sender: "hal", damage: "crushed")
+    expect arrival.text_at("status") == "unmatched"
+    _ = swap_early(hat, "cap", 30)
+    expect match_by_hand(arrival.int_at("id"), hat).text_at("damage") == "crushed"
+    expect statuses(hat) == "hat damaged, cap kept" and ledger(hat) == "purchase 80.00"
+  })
+}
+
 // ## Billing
 
 // Ann swapped a gift for a coat, which an earlier build dispatched with its extra charge unsettled.
@@ -834,11 +922,11 @@ test "the database lets no item slip past the limit, change its price or go back
     (coat, hat) = (buy("ann", "coat", 300), buy("ann", "hat", 20))
     _ = swap_early(coat, "new", 300)
     expect breaks(
-      "item_moves_in_order",
+      "item_moves_by_steps",
       () => force_item(hat, "status = 'charged', due_at = now()"),
     )
-    expect breaks("item_moves_in_order", () => force_item(coat, "price = 1"))
-    expect breaks("item_moves_in_order", () => force_item(coat, "status = 'awaited'"))
+    expect breaks("item_moves_by_steps", () => force_item(coat, "price = 1"))
+    expect breaks("item_moves_by_steps", () => force_item(coat, "status = 'awaited'"))
     expect breaks("item_starts_kept", () => force("""
       insert into {access.items()} (chain_id, customer, position, sku, price, slip, status)
       values ({hat.chain_id}, 'ann', 1, 'sofa', 900, 'A', 'owed')
@@ -850,9 +938,9 @@ test "the database has an owed item kept again only if its replacement is cancel
   with_server(() => {
     coat = buy("ann", "coat", 300)
     first = last_item(exchange(coat, "new", 300))
-    expect breaks("item_moves_in_order", () => force_item(coat, "status = 'kept'"))
+    expect breaks("item_moves_by_steps", () => force_item(coat, "status = 'kept'"))
     _ = cancel(coat)
-    expect breaks("item_moves_in_order", () => force_item(first, "status = 'kept'"))
+    expect breaks("item_moves_by_steps", () => force_item(first, "status = 'kept'"))
     expect force_item(first, "is_dispatched = true") fails error.Error {
       cause: :constraint("canceled_is_not_sent"),
       ..,
@@ -863,7 +951,7 @@ test "the database has an owed item kept again only if its replacement is cancel
     expect breaks("deadline_runs_from_dispatch", () => force_item(second, "is_dispatched = true"))
     _ = dispatch(second)
     expect breaks(
-      "item_moves_in_order",
+      "item_moves_by_steps",
       () => force_item(second, "status = 'canceled', is_dispatched = false"),
     )
   })
@@ -881,14 +969,48 @@ test "the database has an item returned exactly when one arrival is matched to i
     (coat, hat) = (buy("ann", "coat", 300), buy("ann", "hat", 20))
     _ = (swap_early(coat, "new", 300), swap_early(hat, "new", 20))
     (matched, stray) = (arrive("hat", hat.slip).int_at("id"), arrive("brick", none).int_at("id"))
-    expect breaks("returned_when_matched", () => force_item(coat, "status = 'returned'"))
-    expect breaks("returned_when_matched", () => force_arrival(stray, coat.id))
-    expect breaks("returned_when_matched", () => force_arrival(matched, none))
+    expect breaks("back_when_matched", () => force_item(coat, "status = 'returned'"))
+    expect breaks("back_when_matched", () => force_arrival(stray, coat.id))
+    expect breaks("back_when_matched", () => force_arrival(matched, none))
     expect force_arrival(stray, hat.id) fails error.Error { status: 409, .. }
-    expect breaks("item_moves_in_order", () => force_together([
+    expect breaks("item_moves_by_steps", () => force_together([
       "update {access.items()} set status = 'owed' where id = {hat.id}",
       "update {access.arrivals()} set status = 'unmatched', item_id = null where id = {matched}",
     ]))
+  })
+}
+
+// Matches an arrival to an item, and makes these changes to the item.
+fn force_match(arrival_id: Int, item: Sent, changes: sql.Assign<access.Items, sql.Everyone>) {
+  force_together([
+    "update {access.items()} set {changes} where id = {item.id}",
+    "update {access.arrivals()} set status = 'matched', item_id = {item.id} where id = {arrival_id}",
+  ])
+}
+
+test "the database has an item damaged just if its arrival is, and keeps it under the limit" {
+  with_server(() => {
+    coat = buy("ann", "coat", 300)
+    _ = exchange(coat, "new", 300)
+    (sound, torn) =
+      (arrive("rag", none).int_at("id"), arrive("rag", none, damage: "torn").int_at("id"))
+    rule = "damage_is_held_back"
+    expect breaks(rule, () => force_match(torn, coat, "status = 'returned'"))
+    expect breaks(rule, () => force_match(sound, coat, "status = 'damaged', was_on_trust = true"))
+    expect breaks(rule, () => force_match(torn, coat, "status = 'damaged'"))
+    force_match(torn, coat, "status = 'damaged', was_on_trust = true")
+
+    expect breaks(rule, () => force_item(coat, "was_on_trust = false"))
+    expect breaks(rule, () => force_item(coat, "due_at = now()"))
+    expect breaks("back_when_matched", () => force_arrival(torn, none))
+    expect breaks("item_moves_by_steps", () => force_together([
+      "update {access.items()} set status = 'owed' where id = {coat.id}",
+      "update {access.arrivals()} set status = 'unmatched', item_id = null where id = {torn}",
+    ]))
+
+    boots = buy("ann", "boots", 201)
+    expect force_item(boots, "{ship_early}") fails error.Error { status: 500, .. }
+    force_item(buy("ann", "hat", 200), "{ship_early}")
   })
 }
 

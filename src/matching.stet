@@ -19,7 +19,7 @@ pub data Clues { customer: Text, sku: Text, slip_item: Int? }
 spec fn could_be(item: Candidate, clues: Clues) -> Bool {
   item.customer == clues.customer
     and item.sku == clues.sku
-    and item.status is not :kept | :returned | :canceled
+    and item.status is not :kept | :damaged | :returned | :canceled
 }
 
 spec fn is_due_sooner(item: Candidate, other: Candidate) -> Bool {
@@ -82,7 +82,7 @@ fn most_urgent(items: [Candidate]) -> Candidate? {
 
 // Preventing a charge comes before reversing one.
 table rank(status: Status) -> Int {
-  :owed                                       => 0
-  :charged                                    => 1
-  :awaited or :kept or :returned or :canceled => 2
+  :owed    => 0
+  :charged => 1
+  :awaited or :kept or :damaged or :returned or :canceled => 2
 }

@@ -16,6 +16,7 @@ test "the goods count for more than the slip" {
 test "only the customer's own open items are matched" {
   expect choice([Candidate { ..hat(1, :owed), customer: "bo" }], 1) is none
   expect choice([hat(1, :returned), hat(2, :kept)], 1) is none
+  expect choice([hat(1, :damaged)], 1) is none
 }
 
 test "with no help from the slip, the most urgent item is chosen" {

@@ -64,6 +64,10 @@ pub fn exchange(item: Sent, sku: Str, price: Int) -> Reply {
 
 pub fn dispatch(item: Sent) -> Reply { admin().post("/items/{item.id}/dispatch", "") }
 
+pub fn authorize_return(item: Sent) {
+  expect admin().post("/items/{item.id}/return", "").status() == 200
+}
+
 pub fn cancel(item: Sent) -> Reply { admin().post("/items/{item.id}/cancel", "") }
 
 pub fn to_ship() -> Text {
@@ -94,15 +98,25 @@ pub fn swap_early(item: Sent, sku: Str, price: Int) -> Sent {
   replacement
 }
 
-data Scan is Json { sku: Text, slip: Text?, sender: Text? }
+data Scan is Json { sku: Text, slip: Text?, sender: Text?, damage: Text? }
 
-pub fn arrive(sku: Str, slip: Str?, sender: Str? = none, key: Str? = none) -> Reply {
+pub fn arrive(
+  sku: Str,
+  slip: Str?,
+  sender: Str? = none,
+  key: Str? = none,
+  damage: Str? = none,
+) -> Reply {
   clerk = admin().with_header("idempotency-key", key else unique_text())
-  clerk.post("/arrivals", json.encode(Scan { sku, slip, sender }))
+  clerk.post("/arrivals", json.encode(Scan { sku, slip, sender, damage }))
 }
 
 pub fn send_back(item: Sent) {
   expect arrive(item.sku, item.slip).int_at("item_id") == item.id
+}
+
+pub fn send_back_damaged(item: Sent) {
+  expect arrive(item.sku, item.slip, damage: "torn").int_at("item_id") == item.id
 }
 
 pub fn match_by_hand(arrival_id: Int, item: Sent) -> Reply {

@@ -57,7 +57,9 @@ pub fn unreturned_value(edit tx: Tx, customer: Str) -> Money {
 
 // The items that count toward a customer's limit.
 fn unreturned(customer: Str) -> sql.Rows<access.Items> {
-  access.items().where("customer = {customer} and status in ('owed', 'charged')").read_only()
+  access.items().read_only().where("""
+    customer = {customer} and (status in ('owed', 'charged') or status = 'damaged' and was_on_trust)
+    """)
 }
 
 // Returns the new chain's id.
@@ -162,6 +164,7 @@ fn conflict(refusal: Refusal) -> error.Error {
       :unpaid => "Its extra charge hasn't been collected yet."
       :canceled => "Its exchange has been canceled."
       :already_shipped => "Its replacement has already shipped."
+      :not_assessed => "That item came back damaged, and hasn't been assessed yet."
       :chain_too_long => "That purchase has been exchanged too many times."
       :out_of_order => "An earlier payment in its chain isn't settled yet."
       :not_droppable => "Only an unsettled charge that has been reversed can be dropped."
@@ -200,7 +203,8 @@ fn add_item(edit tx: Tx, key: ChainKey, position: Int, item: Item) {
 fn save_status(edit tx: Tx, key: ChainKey, position: Int, item: Item) {
   tx.must_change("""
     update {access.items()}
-    set is_dispatched = {item.is_dispatched}, status = {item.status}, due_at = {item.due_at}
+    set is_dispatched = {item.is_dispatched}, status = {item.status}, due_at = {item.due_at},
+      was_on_trust = {item.was_on_trust}
     where chain_id = {key.chain_id} and position = {position}
     """)
 }
