@@ -14,6 +14,7 @@ import ./chain
 import ./database
 import ./billing
 import ./arrivals
+import ./assessments
 import ./held
 import ./overdue
 import ./owed
@@ -39,6 +40,7 @@ fn add_routes(edit router: http.Router<Text>) {
   shipments.add_routes(edit router)
   owed.add_routes(edit router)
   arrivals.add_routes(edit router)
+  assessments.add_routes(edit router)
   billing.add_routes(edit router)
   router.background(overdue.run)
   router.background(held.run_rechecks)

@@ -12,7 +12,7 @@ import ./shop {
   Sent, admin, arrive, let_pass, match_by_hand, send_back, buy, columns, last_item, exchange,
   fake_keys, hire, ledger, purchase, set_policy, statuses, swap_early, with_token, totals, offered,
   first_due, settle, drop, dispatch, cancel, dismiss, to_ship, unreturned, authorize_return,
-  send_back_damaged,
+  send_back_damaged, to_assess,
 }
 
 with scenarios
@@ -587,7 +587,7 @@ test "a damaged return is back, but isn't refunded" {
       expect admin().get(list).int_at("items.size") == 0
     }
 
-    expect unreturned("ann") == "0.00"
+    expect to_assess() == "coat torn lining" and unreturned("ann") == "0.00"
     second = arrive("coat", coat.slip)
     expect second.text_at("status") == "unmatched"
     expect match_by_hand(second.int_at("id"), coat).text_at("code") == "not_awaited"
@@ -649,6 +649,25 @@ test "a damaged arrival that's matched by hand leaves its item damaged" {
     _ = swap_early(hat, "cap", 30)
     expect match_by_hand(arrival.int_at("id"), hat).text_at("damage") == "crushed"
     expect statuses(hat) == "hat damaged, cap kept" and ledger(hat) == "purchase 80.00"
+  })
+}
+
+test "damaged items are listed by their arrivals, oldest first, whenever they were matched" {
+  with_server(() => {
+    items = ["coat", "scarf", "boots", "hat"].map(sku => buy("ann", sku, 20))
+    early = arrive("hat", items[3].slip, damage: "crushed").int_at("id")
+    _ = arrive("brick", none, damage: "chipped")
+    for item in items { authorize_return(item) }
+    send_back_damaged(items[2])
+    send_back(items[1])
+    send_back_damaged(items[0])
+    _ = match_by_hand(early, items[3])
+    expect to_assess() == "hat crushed, boots torn, coat torn"
+
+    first = hire("warehouse").get("/assessments?limit=1")
+    expect columns(first, "items", "id", "arrival_id") == "{items[3].id} {early}"
+    rest = admin().get("/assessments?after={first.text_at("next")}")
+    expect columns(rest, "items", "sku", "status") == "boots damaged, coat damaged"
   })
 }
 

@@ -74,6 +74,10 @@ pub fn to_ship() -> Text {
   columns(admin().get("/shipments"), "items", "customer", "sku")
 }
 
+pub fn to_assess() -> Text {
+  columns(admin().get("/assessments"), "items", "sku", "damage")
+}
+
 pub fn unreturned(customer: Str) -> Text {
   admin().get("/customers/{customer}/owed").json_at("unreturned")
 }
