@@ -28,6 +28,7 @@ pub data Item is Row {
   status: Status = :kept,
   due_at: Moment? = none,
   was_on_trust: Bool = false,  // It counted toward the limit when it arrived damaged.
+  deduction: Amount? = none,   // What an agent has assessed that damage at.
 }
 
 pub table Kind     | is_refund: Bool {
@@ -37,13 +38,14 @@ pub table Kind     | is_refund: Bool {
   refund           | true
   overdue_charge   | false
   overdue_reversal | true
+  damage_charge    | false
 }
 
 pub Kind is Json
 pub Kind is Row
 
-// `position` is that of the item whose purchase, shipment, arrival, deadline or cancellation led to
-// the payment.
+// `position` is that of the item whose purchase, shipment, arrival, assessment, deadline or
+// cancellation led to the payment.
 pub data Payment is Row {
   position: Size,
   kind: Kind,
@@ -64,6 +66,8 @@ pub type Refusal =
   | canceled
   | already_shipped
   | not_assessed
+  | not_damaged
+  | over_price
   | chain_too_long
   | out_of_order
   | not_droppable
@@ -83,6 +87,7 @@ pub type Chain {
 }
   claim has_chain_shape(@items, @held)
   claim every item in @items { dispatch_fits(item) }
+  claim every item in @items { deduction_fits(item) }
   claim every position, item in @items { deadline_fits(item, @items[position + 1..]) }
   // At no point in the list have refunds exceeded what was paid in.
   claim every count in 0..=@payments.size { net_paid(@payments[..count]) >= 0 }
@@ -90,8 +95,9 @@ pub type Chain {
   claim net_settled(@payments) >= 0
   claim is_settled_in_order(@payments)
   claim every payment in @payments { not (payment.is_settled and payment.is_dropped) }
-  // The customer has paid for what they keep, and for no more than they have.
-  claim least_to_pay(@items) <= net_paid(@payments) <= most_to_pay(@items)
+  // Besides each deduction, the customer has paid for what they keep, and for no more than they
+  // have.
+  claim least_to_pay(@items) <= paid_for_goods(@items, @payments) <= most_to_pay(@items)
   claim every position, item in @items { overdue_payments_fit(item.status, position, @payments) }
   claim every payment in @payments { fits_its_item(payment, @items) }
   claim every position, item in @items { extra_fits(item, net_extra(position, @payments)) }
@@ -136,7 +142,19 @@ pub type Chain {
       }
     }
   }
-  // An item keeps its price, and its deadline once it has one. Returned or canceled, it stays so.
+  // Only an assessment deducts anything, or moves on a damaged item or what's held for it.
+  claim every method except [assess] {
+    deducted(@items) == deducted(old @items) and every position, was in old @items {
+      if was.status is :damaged { @items.get(position) == was }
+    }
+  }
+  claim every method except [assess] {
+    if newest(old @items) is some(last) and (old @items)[last].status is :damaged {
+      @held == old @held and @items.size == (old @items).size
+    }
+  }
+  // An item keeps its price, and its deadline once it has one. Returned or canceled, it stays so,
+  // with the same deduction.
   claim every method {
     every position, was in old @items {
       @items.get(position) is some(item) and carries_on(was, item)
@@ -152,7 +170,8 @@ pub type Chain {
       is_called_for(at, @payments, old @items, @items)
     }
   }
-  // Overdue goods aside, the customer is never asked to put in more than their newest item costs.
+  // Overdue goods and deductions aside, the customer is never asked to put in more than their
+  // newest item costs.
   claim every method {
     outlay(@items, @payments)
       <= max(outlay(old @items, old @payments), @items[@items.size - 1].product.price)
@@ -170,9 +189,16 @@ spec fn net_settled(payments: [Payment]) -> Money {
 
 spec fn signed_amount(payment: Payment) -> Money {
   match payment.kind {
-    :purchase | :extra_charge | :overdue_charge => Money(payment.amount)
+    :purchase | :extra_charge | :overdue_charge | :damage_charge => Money(payment.amount)
     :refund | :overdue_reversal | :extra_reversal => -payment.amount
   }
+}
+
+spec fn deducted(items: [Item]) -> Money { items.sum(item => Money(item.deduction else 0)) }
+
+// What the customer would have put in if every item that's `returned` had earned full credit.
+spec fn paid_for_goods(items: [Item], payments: [Payment]) -> Money {
+  net_paid(payments) - deducted(items)
 }
 
 // What has been charged extra for the item at `position`, and not given back.
@@ -205,9 +231,10 @@ spec fn on_trust(items: [Item]) -> Money {
   })
 }
 
-// What the customer is out of pocket, apart from the charges that a late arrival would reverse.
+// What the customer is out of pocket, apart from deductions, and the charges that a late arrival
+// would reverse.
 spec fn outlay(items: [Item], payments: [Payment]) -> Money {
-  net_paid(payments)
+  paid_for_goods(items, payments)
     - items.sum(item => if item.status is :charged { item.product.price } else { 0 })
 }
 
@@ -222,6 +249,7 @@ spec fn is_called_for(at: Int, payments: [Payment], before: [Item], after: [Item
     :purchase => false
     :overdue_charge => was == :owed and now == :charged
     :overdue_reversal => was == :charged and (now == :damaged or now == :returned)
+    :damage_charge => was == :damaged and now == :returned and payment.amount > 0
     :extra_reversal => was == :kept
       and now == :canceled
       and payment.replacement == payment.position
@@ -230,9 +258,9 @@ spec fn is_called_for(at: Int, payments: [Payment], before: [Item], after: [Item
     :extra_charge => squares_up
       and after.size > before.size
       and payment.replacement == before.size
-      and net_paid(payments) == least_to_pay(after)
+      and paid_for_goods(after, payments) == least_to_pay(after)
     // Whatever covers goods that are still owed, or not yet assessed, is kept back.
-    :refund => squares_up and net_paid(payments) == most_to_pay(after)
+    :refund => squares_up and paid_for_goods(after, payments) == most_to_pay(after)
   }
 }
 
@@ -244,7 +272,7 @@ spec fn extra_fits(item: Item, extra: Money) -> Bool {
 // Without a waiting replacement's extra charge, the customer has still paid for what they'd keep.
 spec fn could_be_canceled(position: Int, items: [Item], payments: [Payment]) -> Bool {
   if items.get(position) is some(item) and item.is_in_warehouse() {
-    least_once_canceled(items) <= net_paid(payments) - net_extra(position, payments)
+    least_once_canceled(items) <= paid_for_goods(items, payments) - net_extra(position, payments)
   } else {
     true
   }
@@ -258,7 +286,8 @@ spec fn carries_on(was: Item, item: Item) -> Bool {
   item.product == was.product
     and (item.is_dispatched or not was.is_dispatched)
     and (was.due_at is none or item.due_at == was.due_at)
-    and (was.status is not :returned | :canceled or item.status == was.status)
+    and (was.status is not :returned | :canceled
+      or (item.status == was.status and item.deduction == was.deduction))
 }
 
 spec fn only_status_changes(before: [Item], after: [Item], position: Int, status: Status) -> Bool {
@@ -295,6 +324,21 @@ spec fn is_new(item: Item, product: Product) -> Bool {
     and item.due_at is none
 }
 
+// Whether `new` is what an assessment leads to, if the customer had put in `paid` for goods.
+spec fn charges_for_damage(new: [Payment], deduction: Money, paid: Money, after: [Item]) -> Bool {
+  // These two are what full credit would bring.
+  refund = max(paid - most_to_pay(after), 0)
+  extra = max(least_to_pay(after) - paid, 0)
+  net_paid(new) == extra - refund + deduction and every payment in new {
+    match payment.kind {
+      :refund => payment.amount == refund - deduction
+      :damage_charge => payment.amount == deduction - refund
+      :extra_charge => payment.amount == extra
+      else => false
+    }
+  }
+}
+
 // The position of the last item that hasn't been canceled.
 fn newest(items: [Item]) -> Size? { items.find_last_where(item => item.status is not :canceled) }
 
@@ -314,6 +358,12 @@ fn has_chain_shape(items: [Item], held: Product?) -> Bool {
 // Nobody is asked to send back what they were never sent, or is sent what was canceled.
 fn dispatch_fits(item: Item) -> Bool {
   item.status is :kept or item.is_dispatched == (item.status is not :canceled)
+}
+
+// Damage never costs more than the item did.
+fn deduction_fits(item: Item) -> Bool {
+  deduction = item.deduction else return true
+  item.status is :returned and deduction <= item.product.price
 }
 
 // The time to return an item runs from when its replacement is dispatched.
@@ -342,6 +392,7 @@ fn fits_its_item(payment: Payment, items: [Item]) -> Bool {
   item = items.get(payment.position) else return false
   match payment.kind {
     :purchase | :refund => payment.replacement is none
+    :damage_charge => payment.replacement is none and not payment.is_dropped
     :overdue_charge | :overdue_reversal =>
       payment.replacement is none and payment.amount == item.product.price
     :extra_charge | :extra_reversal =>
@@ -387,6 +438,13 @@ fn balance_of(payments: [Payment]) -> Money {
   claim result == net_paid(payments)
 
   paid_in(payments) - refunded(payments)
+}
+
+// What's carried along the chain. A deduction is spent, so it's never refunded and buys nothing.
+fn credit_of(items: [Item], payments: [Payment]) -> Money {
+  claim result == paid_for_goods(items, payments)
+
+  balance_of(payments) - items.sum(item => Money(item.deduction else 0))
 }
 
 fn settled_balance_of(payments: [Payment]) -> Money {
@@ -456,7 +514,7 @@ fn extra_charges_fit(items: [Item], payments: [Payment]) -> Bool {
     extra_fits(item, net_extra(position, payments)) and could_be_canceled(position, items, payments)
   }
 
-  spare = balance_of(payments) - value_once_canceled(items)
+  spare = credit_of(items, payments) - value_once_canceled(items)
   for position, item in items {
     extra = extra_paid_for(position, payments)
     most: Money = if item.status is :canceled { 0 } else { item.product.price }
@@ -488,12 +546,12 @@ pub fn Chain.restore(
   take held: Product?,
 ) -> Chain {
   require has_chain_shape(items, held)
-  require every item in items { dispatch_fits(item) }
+  require every item in items { dispatch_fits(item) and deduction_fits(item) }
   require every position, item in items { deadline_fits(item, items[position + 1..]) }
   require was_never_overdrawn(payments)
   require settled_balance_of(payments) >= 0 and is_settled_in_order(payments)
   require every payment in payments { not (payment.is_settled and payment.is_dropped) }
-  require value_to_pay(items) <= balance_of(payments) <= value_in_hand(items)
+  require value_to_pay(items) <= credit_of(items, payments) <= value_in_hand(items)
   require every position, item in items { overdue_payments_fit(item.status, position, payments) }
   require every payment in payments { fits_its_item(payment, items) }
   require extra_charges_fit(items, payments)
@@ -701,7 +759,7 @@ pub fn Chain.cancel(edit self, position: Size) {
         })
       }
 
-      prove least_to_pay(@items) <= net_paid(@payments)
+      prove least_to_pay(@items) <= paid_for_goods(@items, @payments)
       prove every at, item in @items { overdue_payments_fit(item.status, at, old @payments) }
       prove every at, item in @items { overdue_payments_fit(item.status, at, @payments) }
       square_up(edit @payments, @items, replacement)
@@ -741,10 +799,14 @@ pub fn Chain.receive(edit self, position: Size) {
   @items[position].status = :returned
   prove every at, item in @items { extra_fits(item, net_extra(at, @payments)) }
   prove every at in 0..@items.size { could_be_canceled(at, @items, @payments) }
-  prove least_to_pay(@items) <= net_paid(@payments) + @items[@items.size - 1].product.price
+  prove least_to_pay(@items)
+    <= paid_for_goods(@items, @payments) + @items[@items.size - 1].product.price
   prove every at, item in @items { overdue_payments_fit(item.status, at, @payments) }
   prove outlay(@items, @payments) == outlay(old @items, old @payments)
-  prove if @items.size == (old @items).size { least_to_pay(@items) <= net_paid(@payments) }
+  prove if @items.size == (old @items).size {
+    least_to_pay(@items) <= paid_for_goods(@items, @payments)
+  }
+
   square_up(edit @payments, @items, position)
   prove every at in (old @payments).size..@payments.size {
     is_called_for(at, @payments, old @items, @items)
@@ -778,6 +840,49 @@ fn reverse_if_charged(edit payments: List<Payment>, item: Item, position: Size) 
   if item.status is not :charged { return }
   amount = item.product.price
   payments.push(Payment { position, kind: :overdue_reversal, amount, is_settled: amount == 0 })
+}
+
+// Does what a sound arrival would have, and has the customer pay the deduction besides.
+pub fn Chain.assess(edit self, position: Size, deduction: Amount) {
+  require position < @items.size
+  spec before = (old @items)[position]
+  claim if before.status is not :damaged {
+    fails :not_damaged
+  } else if deduction > before.product.price {
+    fails :over_price
+  } else {
+    succeeds and @items[position] == Item { ..before, status: :returned, deduction }
+  }
+
+  claim if fails { identical(self, old self) }
+  claim every other, item in old @items { other == position or @items[other] == item }
+  claim if succeeds and newest(old @items) == position and old @held is some(waiting) {
+    @items.size == (old @items).size + 1
+      and is_new(@items[@items.size - 1], waiting)
+      and @held is none
+  } else {
+    @items.size == (old @items).size and @held == old @held
+  }
+
+  spec paid = paid_for_goods(old @items, old @payments)
+  claim if succeeds {
+    charges_for_damage(@payments[(old @payments).size..], deduction, paid, @items)
+  }
+
+  if @items[position].status is not :damaged { fail Refusal.not_damaged }
+  if deduction > @items[position].product.price { fail Refusal.over_price }
+  if newest(@items) == position and @held.take() is some(replacement) {
+    @items.push(Item { product: replacement })
+  }
+
+  @items[position].status = :returned
+  full_refund = max(credit_of(@items, @payments) - value_in_hand(@items), 0)
+  @items[position].deduction = deduction
+  if deduction > full_refund {
+    @payments.push(Payment { position, kind: :damage_charge, amount: deduction - full_refund })
+  }
+
+  square_up(edit @payments, @items, position)
 }
 
 pub fn Chain.charge_if_overdue(edit self, position: Size, now: Moment) {
@@ -862,7 +967,7 @@ pub fn Chain.drop(edit self, at: Size) {
 // Moves as little money as it can. What was paid is carried along the chain, and any surplus stays
 // with the shop for as long as it covers goods that are still owed.
 fn square_up(edit payments: List<Payment>, items: [Item], position: Size) {
-  claim 0 <= least_to_pay(items) <= net_paid(payments) <= most_to_pay(items)
+  claim 0 <= least_to_pay(items) <= paid_for_goods(items, payments) <= most_to_pay(items)
   claim every at, item in items {
     overdue_payments_fit(item.status, at, payments)
       == overdue_payments_fit(item.status, at, old payments)
@@ -872,7 +977,7 @@ fn square_up(edit payments: List<Payment>, items: [Item], position: Size) {
     net_extra(at, payments)
       == net_extra(at, old payments)
         + if at == items.size - 1 {
-          max(least_to_pay(items) - net_paid(old payments), 0)
+          max(least_to_pay(items) - paid_for_goods(items, old payments), 0)
         } else {
           0
         }
@@ -891,9 +996,9 @@ fn square_up(edit payments: List<Payment>, items: [Item], position: Size) {
     }
   }
 
-  balance = balance_of(payments)
-  shortfall = value_to_pay(items) - balance
-  surplus = balance - value_in_hand(items)
+  credit = credit_of(items, payments)
+  shortfall = value_to_pay(items) - credit
+  surplus = credit - value_in_hand(items)
   if shortfall > 0 {
     payments.push(Payment {
       position,

@@ -467,5 +467,28 @@ pub Migrations is db.Schema {
         else true end
         """,
     ),
+    db.step(
+      "add_assessment",
+      """
+        alter table item add deduction numeric(12, 2), add assessed_by bigint references account,
+          add constraint deduction_within_price check (deduction between 0 and price)
+        """,
+    ),
+    db.step(
+      "damage_once",
+      "create unique index damage_once on payment (chain_id, position) where kind = 'damage_charge'",
+    ),
+    db_rules.on_update(
+      "assessed_once",
+      "item",
+      """
+        case when old.status = 'damaged' and new.status = 'returned' then
+          new.deduction is not null and new.assessed_by is not null
+        else
+          new.deduction is not distinct from old.deduction
+            and (old.status = 'damaged' or new.assessed_by is not distinct from old.assessed_by)
+        end
+        """,
+    ),
   ]
 }

@@ -1,4 +1,5 @@
-// Ships held replacements once there's room for them, after an arrival, a cancel or a higher limit.
+// Ships held replacements once there's room for them, after an arrival, an assessment, a cancel or
+// a higher limit.
 import sql { Row }
 import server/db { Tx }
 import ./access

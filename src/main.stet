@@ -32,6 +32,11 @@ claim before chain.Chain.authorize_return(_, position) inside db.change {
   last exchanges.authorize returned item and item.position == position
 }
 
+// Nor does one assess an item without `sign_off`, which takes an Agent too.
+claim before chain.Chain.assess(_, position, _) inside db.change {
+  last assessments.sign_off returned item and item.position == position
+}
+
 fn add_routes(edit router: http.Router<Text>) {
   accounts.add_routes(edit router)
   policy.add_routes(edit router)

@@ -12,7 +12,7 @@ import ./shop {
   Sent, admin, arrive, let_pass, match_by_hand, send_back, buy, columns, last_item, exchange,
   fake_keys, hire, ledger, purchase, set_policy, statuses, swap_early, with_token, totals, offered,
   first_due, settle, drop, dispatch, cancel, dismiss, to_ship, unreturned, authorize_return,
-  send_back_damaged, to_assess,
+  send_back_damaged, to_assess, assess,
 }
 
 with scenarios
@@ -577,7 +577,7 @@ test "a note of damage has 1 to 200 bytes, and its arrival shows it" {
   })
 }
 
-test "a damaged return is back, but isn't refunded" {
+test "a damaged return is back, but is refunded only once an agent has assessed it" {
   with_server(() => {
     coat = buy("ann", "coat", 100)
     authorize_return(coat)
@@ -592,17 +592,67 @@ test "a damaged return is back, but isn't refunded" {
     expect second.text_at("status") == "unmatched"
     expect match_by_hand(second.int_at("id"), coat).text_at("code") == "not_awaited"
     expect exchange(coat, "cape", 100).text_at("code") == "not_kept"
+
+    (agent, path) = (hire("agent"), "/items/{coat.id}/assess")
+    expect hire("warehouse").post(path, `{"deduction":30}`).status() == 403
+    for deduction in ["100.01", "10000000.01", "1000000000000000"] {
+      reply = assess(coat, deduction)
+      expect reply.status() == 409 and reply.text_at("code") == "over_price"
+    }
+
+    for deduction in ["-1", "0.001", "null"] { expect assess(coat, deduction).status() == 400 }
+    expect agent.post(path, `{}`).status() == 400
+    expect not admin().get("/assessments").contains("assessed_by")
+
+    assessed = agent.post(path, `{"deduction":30.00}`)
+    expect columns(assessed, "items", "status", "deduction") == "returned 30.00"
+    expect assessed.int_at("items.0.assessed_by") == 2
+    expect to_assess() == "" and ledger(coat) == "purchase 100.00, refund 70.00"
+    for deduction in ["30", "100.01"] {
+      reply = assess(coat, deduction)
+      expect reply.status() == 409 and reply.text_at("code") == "not_damaged"
+    }
+
+    expect admin().get("/chains/{coat.chain_id}").body == assessed.body
   })
 }
 
-test "a damaged item isn't charged at its deadline, but still counts toward the limit" {
+test "a damaged item isn't charged as overdue, and its damage charge is never given back" {
   with_server(() => {
     jacket = buy("bo", "jacket", 100)
-    _ = swap_early(jacket, "jacket-l", 100)
+    large = swap_early(jacket, "jacket-l", 100)
     send_back_damaged(jacket)
     let_pass(day * 31)
     expect ledger(jacket) == "purchase 100.00" and unreturned("bo") == "100.00"
-    expect exchange(buy("bo", "sofa", 401), "bed", 401).text_at("held.sku") == "bed"
+
+    assessed = assess(jacket, "25")
+    expect ledger(jacket) == "purchase 100.00, damage_charge 25.00" and unreturned("bo") == "0.00"
+    expect assessed.json_at("payments.1.is_settled") == "false"
+    expect assessed.int_at("payments.1.id") == first_due()
+    expect drop(first_due()).text_at("code") == "not_droppable"
+    expect settle(first_due()).status() == 204
+
+    authorize_return(large)
+    send_back(large)
+    expect ledger(jacket).ends_with("damage_charge 25.00, refund 100.00")
+    expect totals(jacket) == "125.00 in, 100.00 out"
+  })
+}
+
+test "a deduction comes off the refund first, and only the rest is charged" {
+  with_server(() => {
+    for (customer, deduction, payments) in [
+      ("al", "0.00", "purchase 100.00, refund 60.00"),
+      ("bea", "60.00", "purchase 100.00"),
+      ("cy", "80.00", "purchase 100.00, damage_charge 20.00"),
+    ] {
+      jacket = buy(customer, "jacket", 100)
+      _ = swap_early(jacket, "vest", 40)
+      send_back_damaged(jacket)
+      expect ledger(jacket) == "purchase 100.00"
+      expect assess(jacket, deduction).json_at("items.0.deduction") == deduction
+      expect ledger(jacket) == payments
+    }
   })
 }
 
@@ -616,6 +666,16 @@ test "a replacement that's held for a damaged item stays held, whatever room the
     expect admin().get("/chains/{coat.chain_id}").text_at("held.sku") == "parka"
     expect statuses(coat) == "coat damaged" and unreturned("di") == "0.00"
     expect cancel(coat).status() == 409 and cancel(coat).text_at("code") == "not_assessed"
+
+    _ = set_policy(500)
+    expect not assess(coat, "100").contains("held")
+    expect statuses(coat) == "coat returned, parka kept"
+    expect ledger(coat) == "purchase 600.00, damage_charge 100.00, extra_charge 50.00"
+    for next in ["damage_charge 100.00", "extra_charge 50.00"] {
+      expect to_ship() == "" and offered() == next and settle(first_due()).status() == 204
+    }
+
+    expect to_ship() == "di parka"
   })
 }
 
@@ -630,6 +690,20 @@ test "one that's already cleared is still dispatched, which starts no deadline" 
   })
 }
 
+test "the room that a damaged item takes goes to a held exchange once it's assessed" {
+  with_server(() => {
+    (coat, shirt) = (buy("ed", "coat", 450), buy("ed", "shirt", 60))
+    _ = exchange(coat, "coat-l", 450)
+    expect exchange(shirt, "shirt-l", 60).text_at("held.sku") == "shirt-l"
+    send_back_damaged(coat)
+    expect statuses(shirt) == "shirt awaited" and to_ship() == "ed coat-l"
+    expect exchange(buy("ed", "sofa", 451), "bed", 451).text_at("held.sku") == "bed"
+    expect assess(coat, "50").status() == 200
+    expect ledger(coat) == "purchase 450.00, damage_charge 50.00"
+    expect statuses(shirt) == "shirt owed, shirt-l kept"
+  })
+}
+
 test "an overdue charge is reversed whole when its item arrives damaged" {
   with_server(() => {
     boots = buy("flo", "boots", 100)
@@ -638,17 +712,34 @@ test "an overdue charge is reversed whole when its item arrives damaged" {
     send_back_damaged(boots)
     expect ledger(boots) == "purchase 100.00, overdue_charge 100.00, overdue_reversal 100.00"
     expect unreturned("flo") == "100.00"
+    expect drop(first_due()).status() == 204 and assess(boots, "60").status() == 200
+    expect offered() == "damage_charge 60.00" and totals(boots) == "160.00 in, 0.00 out"
   })
 }
 
-test "a damaged arrival that's matched by hand leaves its item damaged" {
+test "a deduction isn't taken from a refund that's still kept back, or returned by a cancel" {
+  with_server(() => {
+    jacket = buy("gus", "jacket", 100)
+    coat = swap_early(jacket, "coat", 100)
+    _ = exchange(coat, "vest", 40)
+    send_back_damaged(jacket)
+    expect assess(jacket, "50").status() == 200 and cancel(coat).status() == 200
+    expect statuses(jacket) == "jacket returned, coat kept, vest canceled"
+    expect ledger(jacket) == "purchase 100.00, damage_charge 50.00"
+    expect totals(jacket) == "150.00 in, 0.00 out"
+  })
+}
+
+test "a damaged arrival that's matched by hand is assessed, and its deduction buys nothing" {
   with_server(() => {
     hat = buy("hal", "hat", 80)
     arrival = arrive("hat", none, sender: "hal", damage: "crushed")
     expect arrival.text_at("status") == "unmatched"
-    _ = swap_early(hat, "cap", 30)
+    cap = swap_early(hat, "cap", 30)
     expect match_by_hand(arrival.int_at("id"), hat).text_at("damage") == "crushed"
     expect statuses(hat) == "hat damaged, cap kept" and ledger(hat) == "purchase 80.00"
+    expect assess(hat, "20").status() == 200 and exchange(cap, "scarf", 45).status() == 200
+    expect ledger(hat) == "purchase 80.00, refund 30.00, extra_charge 15.00"
   })
 }
 
@@ -804,6 +895,7 @@ const writes: List<(Text, Text, Text)> = [
   ("agent", "POST", "/items/99/exchange"),
   ("agent", "POST", "/items/99/return"),
   ("agent", "POST", "/items/99/cancel"),
+  ("agent", "POST", "/items/99/assess"),
   ("agent", "POST", "/arrivals/99/match"),
   ("agent", "POST", "/arrivals/99/dismiss"),
   ("warehouse", "POST", "/arrivals"),
@@ -838,6 +930,13 @@ fn set_up_shop(name: Str) -> Customer {
   _ = exchange(hat, "cap", 10)
   _ = match_by_hand(arrive("unlabeled", none).int_at("id"), hat)
   _ = arrive("brick", coat.slip, sender: name)
+  scarves = [buy(name, "scarf", 10), buy(name, "scarf", 10)]
+  for scarf in scarves {
+    _ = exchange(scarf, "shawl", 10)
+    _ = arrive("scarf", scarf.slip, damage: "torn")
+  }
+
+  _ = assess(scarves[0], "5")
   _ = admin().post("/payments/{admin().get("/payments/due").int_at("items.0.id")}/settle", "")
   for list in ["owed", "chains"] { _ = admin().get("/customers/{name}/{list}") }
   cashier = hire("billing")
@@ -1030,6 +1129,27 @@ test "the database has an item damaged just if its arrival is, and keeps it unde
     boots = buy("ann", "boots", 201)
     expect force_item(boots, "{ship_early}") fails error.Error { status: 500, .. }
     force_item(buy("ann", "hat", 200), "{ship_early}")
+  })
+}
+
+test "the database has a damaged item assessed once, for no more than its price" {
+  with_server(() => {
+    (coat, hat) = (buy("ann", "coat", 300), buy("ann", "hat", 20))
+    _ = swap_early(coat, "new", 300)
+    send_back_damaged(coat)
+    expect breaks("assessed_once", () => force_item(hat, "deduction = 5"))
+    expect breaks("assessed_once", () => force_item(coat, "status = 'returned', assessed_by = 1"))
+    expect breaks("assessed_once", () => force_item(coat, "status = 'returned', deduction = 5"))
+    expect force_item(
+      coat,
+      "status = 'returned', assessed_by = 1, deduction = 300.01",
+    ) fails error.Error { cause: :constraint("deduction_within_price"), .. }
+
+    expect assess(coat, "300").status() == 200
+    expect breaks("assessed_once", () => force_item(coat, "deduction = 5"))
+    expect breaks("assessed_once", () => force_item(coat, "assessed_by = null"))
+    expect force_payment(coat.chain_id, "damage_charge", 300) fails error.Error { status: 409, .. }
+    expect breaks("dropped_in_pairs", () => force_payments([first_due()], "is_dropped = true"))
   })
 }
 

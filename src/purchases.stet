@@ -76,6 +76,8 @@ pub data ItemView is Json, Row {
   status: Status,
   due_at: Moment?,
   authorized_by: Int?,
+  deduction: Money?,
+  assessed_by: Int?,
 }
 
 pub data PaymentView is Json, Row { id: Int, payment: format.Flat<Payment> }

@@ -70,6 +70,11 @@ pub fn authorize_return(item: Sent) {
 
 pub fn cancel(item: Sent) -> Reply { admin().post("/items/{item.id}/cancel", "") }
 
+// The deduction is sent as it's written here.
+pub fn assess(item: Sent, deduction: Str) -> Reply {
+  admin().post("/items/{item.id}/assess", "\{\"deduction\":{deduction}}")
+}
+
 pub fn to_ship() -> Text {
   columns(admin().get("/shipments"), "items", "customer", "sku")
 }

@@ -165,6 +165,8 @@ fn conflict(refusal: Refusal) -> error.Error {
       :canceled => "Its exchange has been canceled."
       :already_shipped => "Its replacement has already shipped."
       :not_assessed => "That item came back damaged, and hasn't been assessed yet."
+      :not_damaged => "That item isn't waiting to be assessed."
+      :over_price => "A deduction can't be more than the item's price."
       :chain_too_long => "That purchase has been exchanged too many times."
       :out_of_order => "An earlier payment in its chain isn't settled yet."
       :not_droppable => "Only an unsettled charge that has been reversed can be dropped."
@@ -204,7 +206,7 @@ fn save_status(edit tx: Tx, key: ChainKey, position: Int, item: Item) {
   tx.must_change("""
     update {access.items()}
     set is_dispatched = {item.is_dispatched}, status = {item.status}, due_at = {item.due_at},
-      was_on_trust = {item.was_on_trust}
+      was_on_trust = {item.was_on_trust}, deduction = {item.deduction}
     where chain_id = {key.chain_id} and position = {position}
     """)
 }
