@@ -132,6 +132,14 @@ pub type Chain {
       }
     }
   }
+  // Nor is anything dispatched while a damage charge is.
+  claim every method {
+    if @payments.any(payment => payment.kind is :damage_charge and not payment.is_settled) {
+      every position, item in @items {
+        item.is_dispatched == ((old @items).get(position)?.is_dispatched else false)
+      }
+    }
+  }
   // Only canceling takes an owed item back a step, or stops a replacement from being sent.
   claim every method except [cancel] {
     every position, item in @items {
@@ -650,9 +658,11 @@ pub fn Chain.dispatch(edit self, position: Size, due_at: Moment) {
     fails :canceled
   } else {
     fails == @payments.any(
-      payment => payment.kind is :extra_charge
-        and payment.replacement == position
-        and not payment.is_settled
+      payment => not payment.is_settled and match payment.kind {
+        :extra_charge => payment.replacement == position
+        :damage_charge => true
+        else => false
+      }
     )
   }
 
@@ -671,18 +681,17 @@ pub fn Chain.dispatch(edit self, position: Size, due_at: Moment) {
 
   if @items[position].is_dispatched { fail Refusal.already_dispatched }
   if @items[position].status is :canceled { fail Refusal.canceled }
-  if @payments.any(
-    payment => payment.kind is :extra_charge
-      and payment.replacement == position
-      and not payment.is_settled
-  ) {
-    fail Refusal.unpaid
-  }
-
+  if @payments.any(payment => payment.holds_up(position)) { fail Refusal.unpaid }
   @items[position].is_dispatched = true
   if newest(@items[..position]) is some(original) and @items[original].status is :owed {
     @items[original].due_at = due_at
   }
+}
+
+// Whether the replacement at `position` has to wait for this payment to be collected.
+fn Payment.holds_up(self, position: Size) -> Bool {
+  not @is_settled
+    and (@kind is :damage_charge or (@kind is :extra_charge and @replacement == position))
 }
 
 // A return for a refund, which is made when the item arrives.

@@ -490,5 +490,13 @@ pub Migrations is db.Schema {
         end
         """,
     ),
+    db_rules.on_update(
+      "damage_paid_before_dispatch",
+      "item",
+      """
+        old.is_dispatched or not new.is_dispatched or not exists (
+          select 1 from payment where chain_id = new.chain_id and kind = 'damage_charge' and not is_settled)
+        """,
+    ),
   ]
 }

@@ -690,17 +690,55 @@ test "one that's already cleared is still dispatched, which starts no deadline" 
   })
 }
 
-test "the room that a damaged item takes goes to a held exchange once it's assessed" {
+test "the room that a damaged item takes is freed once it's assessed, but its replacement then waits" {
   with_server(() => {
     (coat, shirt) = (buy("ed", "coat", 450), buy("ed", "shirt", 60))
-    _ = exchange(coat, "coat-l", 450)
+    large = last_item(exchange(coat, "coat-l", 450))
     expect exchange(shirt, "shirt-l", 60).text_at("held.sku") == "shirt-l"
     send_back_damaged(coat)
     expect statuses(shirt) == "shirt awaited" and to_ship() == "ed coat-l"
     expect exchange(buy("ed", "sofa", 451), "bed", 451).text_at("held.sku") == "bed"
     expect assess(coat, "50").status() == 200
     expect ledger(coat) == "purchase 450.00, damage_charge 50.00"
-    expect statuses(shirt) == "shirt owed, shirt-l kept"
+    expect statuses(shirt) == "shirt owed, shirt-l kept" and to_ship() == "ed shirt-l"
+    expect dispatch(large).status() == 409 and dispatch(large).text_at("code") == "unpaid"
+    expect settle(first_due()).status() == 204
+    expect to_ship() == "ed coat-l, ed shirt-l" and dispatch(large).status() == 204
+  })
+}
+
+test "a damage charge holds up a replacement that's cleared after it, too" {
+  with_server(() => {
+    jacket = buy("bo", "jacket", 100)
+    coat = swap_early(jacket, "coat", 100)
+    send_back_damaged(jacket)
+    expect assess(jacket, "0.01").status() == 200
+    cape = last_item(exchange(coat, "cape", 100))
+    expect to_ship() == "" and dispatch(cape).text_at("code") == "unpaid"
+    expect settle(first_due()).status() == 204 and dispatch(cape).status() == 204
+  })
+}
+
+test "of agents who assess an item at once, one does, and nothing is dispatched after that" {
+  with_server(() => {
+    for round in 0..6 {
+      coat = buy("cy-{round}", "coat", 100)
+      cape = last_item(exchange(coat, "cape", 100))
+      send_back_damaged(coat)
+      answers = tasks.map_index(3, i => if i == round % 3 {
+        dispatch(cape).status()
+      } else {
+        status = assess(coat, "{i + 1}").status()
+        expect dispatch(cape).status() == 409
+        status
+      })
+
+      winner = answers.find(200) else panic("one of them assesses it")
+      expect answers.count(status => status == 200) == 1
+      expect ledger(coat) == "purchase 100.00, damage_charge {winner + 1}.00"
+      expect admin().get("/chains/{coat.chain_id}").json_at("items.1.is_dispatched")
+        == "{answers.has(204)}"
+    }
   })
 }
 
@@ -1231,6 +1269,18 @@ test "the database refuses to dispatch a replacement with its extra charge uncol
     expect breaks("paid_replacement_is_final", () => force_payments([2], "replacement = 0"))
     force_payments([2], "is_settled = true")
     force_item(television, "is_dispatched = true")
+  })
+}
+
+test "the database refuses to dispatch a replacement with a damage charge uncollected" {
+  with_server(() => {
+    coat = buy("ed", "coat", 100)
+    cape = last_item(exchange(coat, "cape", 100))
+    send_back_damaged(coat)
+    expect assess(coat, "50").status() == 200
+    expect breaks("damage_paid_before_dispatch", () => force_item(cape, "is_dispatched = true"))
+    force_payments([2], "is_settled = true")
+    force_item(cape, "is_dispatched = true")
   })
 }
 

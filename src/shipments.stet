@@ -17,6 +17,9 @@ fn list(_: SignedIn<Text>, paging: Paging) -> Page<ItemView> {
     not is_dispatched and status = 'kept' and not exists (
       select 1 from {access.payments()} charge
       where charge.chain_id = item.chain_id and charge.replacement = item.position and not charge.is_settled)
+    and not exists (
+      select 1 from {access.payments()} charge
+      where charge.chain_id = item.chain_id and charge.kind = 'damage_charge' and not charge.is_settled)
     """)
   db.page<ItemView>(ready, "id", paging.page())
 }

@@ -161,7 +161,7 @@ fn conflict(refusal: Refusal) -> error.Error {
       :not_awaited => "The shop isn't waiting for that item."
       :not_dispatched => "That item hasn't left the warehouse yet."
       :already_dispatched => "That item has already been dispatched."
-      :unpaid => "Its extra charge hasn't been collected yet."
+      :unpaid => "Its extra charge, or a damage charge in its chain, hasn't been collected yet."
       :canceled => "Its exchange has been canceled."
       :already_shipped => "Its replacement has already shipped."
       :not_assessed => "That item came back damaged, and hasn't been assessed yet."
