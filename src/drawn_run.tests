@@ -2,6 +2,7 @@
 import json { Json }
 import random { Rng }
 import server/scenarios { Reply, day, wait }
+import ./access { admin_id }
 import ./chain { Kind }
 import ./model { Books, Chain, Goods, Instruction, Item, Place, Shop, Stray }
 import ./money { Money }
@@ -23,6 +24,7 @@ table Step      | weight: F64 {
   mistyped_scan | 2.0
   match_by_hand | 2.0
   dismiss       | 4.0
+  assess        | 3.0
   change_policy | 2.0
   days_pass     | 3.0
   settle        | 6.0
@@ -30,7 +32,8 @@ table Step      | weight: F64 {
   audit         | 2.0
 }
 
-data Arrival is Json { id: Int, item_id: Int? }
+data Arrival is Json { id: Int, item_id: Int?, damage: Text? }
+data ToAssess is Json { id: Int, arrival_id: Int, damage: Text? }
 
 type Run {
   rng: Rng,
@@ -51,6 +54,7 @@ pub const every_outcome: List<Text> = [
   "canceled returned",
   "cancel not_awaited",
   "cancel already_shipped",
+  "cancel not_assessed",
   "dispatch ok",
   "dispatch already_dispatched",
   "dispatch unpaid",
@@ -62,6 +66,10 @@ pub const every_outcome: List<Text> = [
   "match not_awaited",
   "match already_matched",
   "dismiss ok",
+  "assess ok",
+  "assess not_damaged",
+  "assess over_price",
+  "damage_charge",
   "held off",
   "charged at last",
   "extra_charge",
@@ -130,6 +138,7 @@ fn Run.take_step(edit self, step: Step) {
     :mistyped_scan => @record("typo", @some_place(item => item.status is :owed), none)
     :match_by_hand => @match_by_hand()
     :dismiss => @dismiss()
+    :assess => @assess()
     :change_policy => {
       (limit, days) = (@one_of(limits), @rng.between(1, 4))
       expect set_policy(limit, days).status() == 200
@@ -175,8 +184,12 @@ fn Run.expect_outcome(edit self, action: Str, reply: Reply, expected: Str) {
 
 fn Run.cancel(edit self) {
   is_out_of_stock = @rng.chance(0.6)
-  var place =
-    @some_place(item => if is_out_of_stock { item.is_in_warehouse() } else { item.is_open() })
+  var place = @some_place(item => if is_out_of_stock {
+    item.is_in_warehouse()
+  } else {
+    item.is_open() or item.status is :damaged
+  })
+
   if is_out_of_stock and @model.item(place).is_in_warehouse() {
     place.position = @model.chains[place.chain].original_of(place.position)
     @outcomes.add("canceled {@model.item(place).status.name}")
@@ -214,10 +227,14 @@ fn Run.scan(edit self) {
 
 fn Run.record(edit self, sku: Str, slip: Place?, sender: Str?) {
   matched = @model.find_match(sku, slip, sender)
-  arrival = read_as<Arrival>(arrive(sku, slip.map(place => @model.item(place).slip), sender))
+  damage = if @rng.chance(0.4) { some("tear {@arrivals.size}") } else { none }
+  arrival = read_as<Arrival>(
+    arrive(sku, slip.map(place => @model.item(place).slip), sender, damage: damage)
+  )
+  expect arrival.damage == damage
   expect arrival.item_id == matched.map(place => @model.item(place).id)
   if matched is some(place) {
-    expect @model.receive(place) == "ok"
+    expect @model.receive(place, damage is not none) == "ok"
   } else {
     @model.strays.push(Stray { id: arrival.id, sku, slip, sender })
   }
@@ -235,7 +252,12 @@ fn Run.match_by_hand(edit self) {
   (index, place) =
     (@one_of([unmatched, unmatched, any_arrival]), @some_place(item => item.is_open()))
   (arrival, item_id) = (@arrivals[index], @model.item(place).id)
-  expected = if arrival.item_id is none { @model.receive(place) } else { "already_matched" }
+  expected = if arrival.item_id is none {
+    @model.receive(place, arrival.damage is not none)
+  } else {
+    "already_matched"
+  }
+
   body = json.object().put("item_id", item_id).finish()
   @expect_outcome("match", admin().post("/arrivals/{arrival.id}/match", body), expected)
   if expected != "ok" { return }
@@ -252,6 +274,16 @@ fn Run.dismiss(edit self) {
   id = @rng.choice(holding_off) else @rng.choice(@model.strays)?.id else return
   @expect_outcome("dismiss", dismiss(id), "ok")
   @model.strays.retain(stray => stray.id != id)
+}
+
+fn Run.assess(edit self) {
+  // Some are left for a while, so that other steps meet them.
+  if @rng.chance(0.3) { return }
+  place = @some_place(item => item.status is :damaged)
+  price = @model.item(place).price
+  deduction = @one_of([0, 0.01, 25, 50, price, price + 0.01])
+  expected = @model.chains[place.chain].assess(place.position, deduction, admin_id)
+  @post(place, "assess", json.object().put("deduction", deduction).finish(), expected)
 }
 
 // The job may charge a chain's overdue items in any order, so the model follows the server's.
@@ -316,8 +348,9 @@ fn collected(chain: Chain) -> Money {
 
 data Due is Json { id: Int, chain_id: Int, kind: Kind, amount: Money, is_reversed: Bool = false }
 
-// Everything comes back, and billing works through its list, dropping whatever it may. Whatever
-// went before, it never has to collect for an item that's back, and no refund is left waiting.
+// Everything comes back and is assessed, and billing works through its list, dropping whatever it
+// may. Whatever went before, it never has to collect for an item that's back, and no refund is left
+// waiting.
 fn Run.wind_down(edit self) {
   var paid = Map.of(@model.chains, chain => (chain.id, collected(chain)))
   for item in list_at<Item>("/owed") {
@@ -326,6 +359,13 @@ fn Run.wind_down(edit self) {
         .post("/arrivals/{arrival}/match", json.object().put("item_id", item.id).finish())
         .status()
       == 200
+  }
+
+  var deducted = Map.of(@model.chains, chain => (chain.id, chain.books.deducted))
+  for place in @model.places(item => item.status is :damaged) {
+    price = @model.item(place).price
+    @post(place, "assess", json.object().put("deduction", price).finish(), "ok")
+    deducted.get_or_insert(@model.chains[place.chain].id, 0) += price
   }
 
   loop {
@@ -337,12 +377,15 @@ fn Run.wind_down(edit self) {
       expect admin().post("/payments/{due.id}/{action}", "").status() == 204
       if due.is_reversed { continue }
       edit balance = paid.get_or_insert(due.chain_id, 0)
-      balance += if due.kind is :extra_charge { due.amount } else { -due.amount }
+      balance += if due.kind is :extra_charge | :damage_charge { due.amount } else { -due.amount }
       expect balance >= 0
     }
   }
 
-  for chain in @model.chains { expect paid.get(chain.id) == saved(chain).value([:kept]) }
+  for chain in @model.chains {
+    expect paid.get(chain.id)
+      == deducted.get(chain.id).map(sum => sum + saved(chain).value([:kept]))
+  }
 }
 
 // ## Comparing
@@ -390,6 +433,12 @@ fn Run.audit(edit self) {
     (chain, position, item) => item.is_in_warehouse() and not chain.is_unpaid(position)
   )
   expect list_at<Arrival>("/arrivals") == @arrivals
+  damaged = @model.places(item => item.status is :damaged).map(place => @model.item(place).id)
+  expect list_at<ToAssess>("/assessments") == @arrivals.filter_map(arrival => {
+    id = try damaged.first_where(id => arrival.item_id == id)
+    ToAssess { id, arrival_id: arrival.id, damage: arrival.damage }
+  })
+
   expect list_at<Instruction>("/payments/due").sorted_by(due => due.chain_id)
     == @model.payments_due()
 

@@ -1002,10 +1002,10 @@ test "a long run of requests leaves what a plain model does" (seed: u64) {
 }
 
 // This one is longer, and also checks that the drawing reaches every kind of outcome.
-test "a run of 500 requests leaves what a plain model does" {
+test "a run of 800 requests leaves what a plain model does" {
   set_time_limit(5m)
   with_server(() => {
-    reached = drawn_run.compare_with_model(1, steps: 500)
+    reached = drawn_run.compare_with_model(1, steps: 800)
     for outcome in drawn_run.every_outcome { expect reached.has(outcome) }
   })
 }

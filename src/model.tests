@@ -14,6 +14,8 @@ pub data Item is Json {
   status: Status = :kept,
   is_dispatched: Bool = false,
   due_at: Moment? = none,
+  deduction: Money? = none,
+  assessed_by: Int? = none,
   // The server chooses these two, so they're filled in from its replies.
   id: Int = 0,
   slip: Text = "",
@@ -45,7 +47,9 @@ pub fn Payment.is_to_customer(self) -> Bool {
 pub data Books {
   reversal_of: Map<Int, Int> = Map(),
   extra_charge_for: Map<Int, Int> = Map(),  // By the replacement's position.
-  original_of: Map<Int, Int> = Map(),       // Likewise.
+  original_of: Map<Int, Int> = Map(),  // Likewise.
+  still_counted: Set<Int> = Set(),  // The damaged items that count toward the limit, by position.
+  deducted: Money = 0,
 }
 
 pub data Chain {
@@ -88,8 +92,11 @@ pub fn Chain.next_due(self) -> Int? {
   none
 }
 
+// What full credit would have left with the shop.
+fn Chain.carried(self) -> Money { @paid_in - @refunded - @books.deducted }
+
 fn Chain.refund_surplus(edit self, position: Int) {
-  surplus = @paid_in - @refunded - @value([:kept, :awaited, :owed, :charged])
+  surplus = @carried() - @value([:kept, :awaited, :owed, :charged, :damaged])
   if surplus > 0 { @pay(position, :refund, surplus) }
 }
 
@@ -98,13 +105,14 @@ fn Chain.ship_held(edit self, original: Int, cause: Int) {
   goods = @held.take() else panic("only a held replacement ships")
   @books.original_of[@items.size] = original
   @items.push(Item { sku: goods.sku, price: goods.price })
-  uncovered = @value([:kept, :charged]) - (@paid_in - @refunded)
+  uncovered = @value([:kept, :charged]) - @carried()
   if uncovered <= 0 { return }
   @books.extra_charge_for[@items.size - 1] = @payments.size
   @pay(cause, :extra_charge, uncovered)
 }
 
 pub fn Chain.is_unpaid(self, position: Int) -> Bool {
+  if @payments.any(paid => paid.kind is :damage_charge and not paid.is_settled) { return true }
   @books.extra_charge_for.get(position) is some(charge) and not @payments[charge].is_settled
 }
 
@@ -136,6 +144,30 @@ pub fn Chain.charge(edit self, position: Int) {
   @refund_surplus(position)
 }
 
+fn Chain.give_full_credit(edit self, position: Int, has_held: Bool) {
+  @items[position].status = :returned
+  if has_held { @ship_held(position, position) }
+  @refund_surplus(position)
+}
+
+pub fn Chain.assess(edit self, position: Int, deduction: Money, agent: Int) -> Text {
+  item = @items[position]
+  if item.status is not :damaged { return "not_damaged" }
+  if deduction > item.price { return "over_price" }
+  has_held = @held is not none and not @books.still_counted.has(position)
+  var sound = copy self
+  sound.give_full_credit(position, has_held)
+  refund = sound.refunded - @refunded
+
+  if refund > deduction { @pay(position, :refund, refund - deduction) }
+  if refund < deduction { @pay(position, :damage_charge, deduction - refund) }
+  @books.deducted += deduction
+  _ = @books.still_counted.swap_remove(position)
+  @items[position] = Item { ..item, status: :returned, deduction, assessed_by: agent }
+  if has_held { @ship_held(position, position) }
+  "ok"
+}
+
 // An item, by its chain's index in the shop and its own position.
 pub data Place { chain: Int, position: Int }
 
@@ -164,7 +196,10 @@ pub fn Shop.places(self, is_wanted: fn(Item) -> Bool) -> List<Place> {
 }
 
 pub fn Shop.unreturned(self, customer: Str) -> Money {
-  @chains.filter(chain => chain.customer == customer).sum(chain => chain.value([:owed, :charged]))
+  @chains.filter(chain => chain.customer == customer).sum(chain => {
+    chain.value([:owed, :charged])
+      + chain.books.still_counted.keys().sum(position => chain.items[position].price)
+  })
 }
 
 // Whom an arrival belongs to.
@@ -248,6 +283,7 @@ pub fn Shop.ask_back(edit self, place: Place, replacement: Goods?) -> Text {
 }
 
 pub fn Shop.cancel(edit self, place: Place) -> Text {
+  if @item(place).status is :damaged { return "not_assessed" }
   if @chains[place.chain].unsent_replacement(place.position) is some(replacement) {
     @chains[place.chain].call_off(place.position, replacement)
     return "ok"
@@ -273,23 +309,24 @@ pub fn Shop.dispatch(edit self, place: Place) -> Text {
   "ok"
 }
 
-pub fn Shop.receive(edit self, place: Place) -> Text {
+pub fn Shop.receive(edit self, place: Place, is_damaged: Bool) -> Text {
   item = @item(place)
   if not item.is_open() { return "not_awaited" }
   if item.status is :awaited { @queue.retain(waiting => waiting != place.chain) }
   edit chain = @chains[place.chain]
-  chain.items[place.position].status = :returned
   if chain.payments.find_where(
     paid => paid.kind is :overdue_charge and paid.position == place.position
   ) is some(charge) {
     chain.reverse(charge, place.position, :overdue_reversal)
   }
 
-  if item.status is :awaited and chain.held is not none {
-    chain.ship_held(place.position, place.position)
+  if is_damaged {
+    chain.items[place.position].status = :damaged
+    if item.status is not :awaited { chain.books.still_counted.add(place.position) }
+  } else {
+    chain.give_full_credit(place.position, item.status is :awaited and chain.held is not none)
   }
 
-  chain.refund_surplus(place.position)
   "ok"
 }
 
