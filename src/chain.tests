@@ -216,6 +216,8 @@ type Step =
   | cancel
   | call_off
   | receive(Few)
+  | damage(Few)
+  | assess(deduction: Few)
   | expire(Few)
   | settle
   | drop(Few)
@@ -241,6 +243,8 @@ fn Chain.attempt(edit self, step: Step) {
       :cancel => @cancel(last)
       :call_off => @cancel(@last_sent())
       :receive(position) => @receive(position % @items.size)
+      :damage(position) => @receive_damaged(position % @items.size)
+      :assess(deduction) => @assess(@first_damaged() else 0, Money.units(deduction))
       :expire(position) => @charge_if_overdue(position % @items.size, deadline)
       :settle => @settle(@payments.find_where(payment => payment.is_pending()) else 0)
       :drop(back) => @drop(max(@payments.size - 2 - back, 0))
@@ -248,20 +252,25 @@ fn Chain.attempt(edit self, step: Step) {
   } catch Refusal(_) {}
 }
 
-test "whoever sends everything back in the end has paid just for what they keep" (
+// Everything that's still out comes back sound, and nothing more is deducted.
+fn Chain.bring_all_back(edit self) {
+  size = @items.size
+  for position in 0..size {
+    @receive(position) catch :not_awaited {}
+    @assess(position, 0) catch :not_damaged {}
+  }
+}
+
+test "whoever sends everything back in the end has paid just for what they keep, and for damage" (
   first: Few,
   steps: List<Step>,
 ) {
   var chain = Chain(jacket(Money.units(first)))
   for step in steps { chain.attempt(step) }
-  size = chain.items.size
-  for position in 0..size {
-    chain.receive(position) catch :not_awaited {}
-  }
-
+  chain.bring_all_back()
   last = chain.items[chain.newest_item()]
   kept: Money = if last.status is :kept { last.product.price } else { 0 }
-  expect paid_in(chain.payments) - refunded(chain.payments) == kept
+  expect paid_in(chain.payments) - refunded(chain.payments) == kept + chain.deductions()
   expect chain.unreturned() == 0 and chain.held is none
 }
 
@@ -277,6 +286,7 @@ test "nothing leaves the warehouse until billing has collected its price" (
       if chain.items[position].is_dispatched == was.is_dispatched { continue }
       settled = chain.payments.filter(payment => payment.is_settled)
       expect paid_in(settled) - refunded(settled) >= was.product.price
+      expect chain.payments.all(payment => payment.is_settled or payment.kind is not :damage_charge)
     }
   }
 }
@@ -287,16 +297,13 @@ test "if stock runs out at any point, the customer pays just for what they were 
 ) {
   var chain = Chain(jacket(Money.units(first)))
   for step in steps { chain.attempt(step) }
+  chain.assess(chain.last_sent(), 0) catch :not_damaged {}  // Until then it can't be canceled.
   chain.cancel(chain.last_sent()) catch Refusal(_) {}
-  size = chain.items.size
-  for position in 0..size {
-    chain.receive(position) catch :not_awaited {}
-  }
-
+  chain.bring_all_back()
   chain.settle_all()
   kept = chain.items.filter(item => item.is_dispatched and item.status is :kept)
   expect paid_in(chain.payments) - refunded(chain.payments)
-    == kept.sum(item => Money(item.product.price))
+    == kept.sum(item => Money(item.product.price)) + chain.deductions()
 }
 
 test "if billing drops all that it may, in either order, no refund outruns what it has collected" (
@@ -317,6 +324,54 @@ test "if billing drops all that it may, in either order, no refund outruns what 
     expect collected >= 0
   }
 }
+
+test "damage that's assessed at once at 0.00 leaves what a sound arrival does" (
+  first: Few,
+  steps: List<Step>,
+) {
+  var chain = Chain(jacket(Money.units(first)))
+  for step in steps {
+    chain.attempt(step)
+    position = chain.items.find_last_where(item => item.is_open()) else continue
+    var sound = copy chain, damaged = copy chain
+    sound.receive(position)
+    damaged.receive_damaged(position)
+    damaged.assess(position, 0)
+    expect damaged.payments == sound.payments and damaged.statuses() == sound.statuses()
+  }
+}
+
+test "a deduction is paid when it's assessed, and changes no later payment" (
+  first: Few,
+  steps: List<Step>,
+) {
+  var chain = Chain(jacket(Money.units(first))), let_off = copy chain
+  for step in steps {
+    (ours, theirs) = (chain.payments.size, let_off.payments.size)
+    if step is :assess(wanted) {
+      position = chain.first_damaged() else continue
+      deduction = min(Money.units(wanted), chain.items[position].product.price)
+      chain.assess(position, deduction)
+      let_off.assess(position, 0)
+      expect balance_of(chain.payments[ours..])
+        == balance_of(let_off.payments[theirs..]) + deduction
+    } else {
+      chain.attempt(step)
+      let_off.attempt(step)
+      expect chain.payments[ours..] == let_off.payments[theirs..]
+    }
+
+    expect chain.statuses() == let_off.statuses()
+    chain.settle_all()
+    let_off.settle_all()
+  }
+}
+
+fn Chain.statuses(self) -> List<Status> { @items.map(item => item.status) }
+
+fn Chain.deductions(self) -> Money { @items.sum(item => Money(item.deduction else 0)) }
+
+fn Chain.first_damaged(self) -> Size? { @items.find_where(item => item.status is :damaged) }
 
 fn Chain.newest_item(self) -> Size { newest(@items) else panic("the purchase isn't canceled") }
 
