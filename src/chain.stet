@@ -639,6 +639,8 @@ pub fn Chain.release(edit self, terms: Terms) {
   @items.push(Item { product: replacement })
   @held = none
   prove least_once_canceled(@items) == least_to_pay(old @items)
+  prove deducted(@items) == deducted(old @items)
+  prove outlay(@items, @payments) == outlay(old @items, old @payments)
   square_up(edit @payments, @items, @items.size - 1)
   prove every at in (old @payments).size..@payments.size {
     is_called_for(at, @payments, old @items, @items)
@@ -788,7 +790,7 @@ pub fn Chain.receive(edit self, position: Size) {
   claim fails == ((old @items)[position].status is :kept | :damaged | :returned | :canceled)
   claim if fails { identical(self, old self) } else { @items[position].status is :returned }
   claim every other, item in old @items { other == position or @items[other] == item }
-  claim if newest(old @items) == position and old @held is some(waiting) {
+  claim if succeeds and newest(old @items) == position and old @held is some(waiting) {
     @items.size == (old @items).size + 1
       and is_new(@items[@items.size - 1], waiting)
       and @held is none
@@ -806,6 +808,15 @@ pub fn Chain.receive(edit self, position: Size) {
   }
 
   @items[position].status = :returned
+  prove deducted(@items) == deducted(old @items)
+  prove if @items.size > (old @items).size {
+    every item in @items { item.status is not :owed or item.due_at is not none }
+  }
+
+  prove if @items.size > (old @items).size {
+    least_once_canceled(@items) <= least_to_pay(old @items)
+  }
+
   prove every at, item in @items { extra_fits(item, net_extra(at, @payments)) }
   prove every at in 0..@items.size { could_be_canceled(at, @items, @payments) }
   prove least_to_pay(@items)
@@ -881,17 +892,43 @@ pub fn Chain.assess(edit self, position: Size, deduction: Amount) {
   if @items[position].status is not :damaged { fail Refusal.not_damaged }
   if deduction > @items[position].product.price { fail Refusal.over_price }
   if newest(@items) == position and @held.take() is some(replacement) {
+    prove overdue_payments_fit(:kept, @items.size, @payments)
+    prove net_extra(@items.size, @payments) == 0
+    prove every item in @items { item.status is not :owed or item.due_at is not none }
+    prove least_once_canceled(@items) == least_to_pay(@items)
     @items.push(Item { product: replacement })
   }
 
   @items[position].status = :returned
+  prove deducted(@items) == deducted(old @items)
   full_refund = max(credit_of(@items, @payments) - value_in_hand(@items), 0)
   @items[position].deduction = deduction
   if deduction > full_refund {
     @payments.push(Payment { position, kind: :damage_charge, amount: deduction - full_refund })
   }
 
+  prove deducted(@items) == deducted(old @items) + deduction
+  prove full_refund == max(paid - most_to_pay(@items), 0)
+  prove paid_for_goods(@items, @payments) == paid - min(deduction, full_refund)
+  prove least_once_canceled(@items) == least_once_canceled(old @items)
+  prove least_once_canceled(@items) <= most_to_pay(@items)
+  prove every at, item in @items { extra_fits(item, net_extra(at, @payments)) }
+  prove every at in 0..@items.size { could_be_canceled(at, @items, @payments) }
+  prove least_to_pay(@items)
+    <= paid_for_goods(@items, @payments) + @items[@items.size - 1].product.price
+  prove every at, item in @items { overdue_payments_fit(item.status, at, @payments) }
+  prove outlay(@items, @payments) <= outlay(old @items, old @payments)
+  prove if @items.size == (old @items).size {
+    least_to_pay(@items) <= paid_for_goods(@items, @payments)
+  }
+
   square_up(edit @payments, @items, position)
+  prove every at in (old @payments).size..@payments.size {
+    is_called_for(at, @payments, old @items, @items)
+  }
+
+  prove outlay(@items, @payments)
+    <= max(outlay(old @items, old @payments), @items[@items.size - 1].product.price)
 }
 
 pub fn Chain.charge_if_overdue(edit self, position: Size, now: Moment) {
