@@ -242,8 +242,11 @@ spec fn on_trust(items: [Item]) -> Money {
 // What the customer is out of pocket, apart from deductions, and the charges that a late arrival
 // would reverse.
 spec fn outlay(items: [Item], payments: [Payment]) -> Money {
-  paid_for_goods(items, payments)
-    - items.sum(item => if item.status is :charged { item.product.price } else { 0 })
+  paid_for_goods(items, payments) - overdue_value(items)
+}
+
+spec fn overdue_value(items: [Item]) -> Money {
+  items.sum(item => if item.status is :charged { item.product.price } else { 0 })
 }
 
 // Whether a change of the items from `before` to `after` calls for the new payment at `at`.
@@ -641,6 +644,7 @@ pub fn Chain.release(edit self, terms: Terms) {
   prove least_once_canceled(@items) == least_to_pay(old @items)
   prove deducted(@items) == deducted(old @items)
   prove outlay(@items, @payments) == outlay(old @items, old @payments)
+  prove least_to_pay(@items) == overdue_value(@items) + @items[@items.size - 1].product.price
   square_up(edit @payments, @items, @items.size - 1)
   prove every at in (old @payments).size..@payments.size {
     is_called_for(at, @payments, old @items, @items)
@@ -907,6 +911,7 @@ pub fn Chain.assess(edit self, position: Size, deduction: Amount) {
     @payments.push(Payment { position, kind: :damage_charge, amount: deduction - full_refund })
   }
 
+  prove net_settled(@payments) == net_settled(old @payments)
   prove deducted(@items) == deducted(old @items) + deduction
   prove full_refund == max(paid - most_to_pay(@items), 0)
   prove paid_for_goods(@items, @payments) == paid - min(deduction, full_refund)
@@ -918,6 +923,10 @@ pub fn Chain.assess(edit self, position: Size, deduction: Amount) {
     <= paid_for_goods(@items, @payments) + @items[@items.size - 1].product.price
   prove every at, item in @items { overdue_payments_fit(item.status, at, @payments) }
   prove outlay(@items, @payments) <= outlay(old @items, old @payments)
+  prove if @items.size > (old @items).size {
+    least_to_pay(@items) == overdue_value(@items) + @items[@items.size - 1].product.price
+  }
+
   prove if @items.size == (old @items).size {
     least_to_pay(@items) <= paid_for_goods(@items, @payments)
   }
@@ -1014,6 +1023,7 @@ pub fn Chain.drop(edit self, at: Size) {
 // with the shop for as long as it covers goods that are still owed.
 fn square_up(edit payments: List<Payment>, items: [Item], position: Size) {
   claim 0 <= least_to_pay(items) <= paid_for_goods(items, payments) <= most_to_pay(items)
+  claim net_settled(payments) == net_settled(old payments)
   claim every at, item in items {
     overdue_payments_fit(item.status, at, payments)
       == overdue_payments_fit(item.status, at, old payments)
