@@ -36,10 +36,10 @@ def call(method, path, body=None, server=0):
         return json.loads(reply.read() or "null", parse_float=Decimal)
 
 
-def attempt(path, server):
-    """Posts with no body, and returns "ok" or the code of the 409."""
+def attempt(path, server, body=None):
+    """Posts, and returns "ok" or the code of the 409."""
     try:
-        call("POST", path, server=server)
+        call("POST", path, body, server)
         return "ok"
     except urllib.error.HTTPError as refusal:
         if refusal.code != 409:
@@ -80,8 +80,13 @@ def exchange(item, sku, price, server=0):
     return call("POST", f"/items/{item['id']}/exchange", {"sku": sku, "price": price}, server)
 
 
-def arrive(sku, slip, server=0):
-    assert call("POST", "/arrivals", {"sku": sku, "slip": slip}, server)["status"] == "matched"
+def arrive(sku, slip, server=0, damage=None):
+    scan = {"sku": sku, "slip": slip, "damage": damage}
+    assert call("POST", "/arrivals", scan, server)["status"] == "matched"
+
+
+def assess(item, deduction, server=0):
+    return attempt(f"/items/{item['id']}/assess", server, {"deduction": deduction})
 
 
 def unreturned(customer):
@@ -245,6 +250,30 @@ def racing_cancels():
         ], answers
 
 
+def racing_assessments():
+    """Four agents assess one item at once, each at a different amount."""
+    for number in range(20):
+        coat = buy(f"ivy-{number}", "coat", 100)
+        exchange(coat, "cape", 70)
+        arrive("coat", coat["slip"], damage="torn")
+        answers = at_once(lambda i: assess(coat, 20 * i, server=i), 4)
+        assert sorted(answers) == ["not_damaged"] * 3 + ["ok"]
+        assert net_paid(coat) == 70 + 20 * answers.index("ok")
+
+
+def assessment_during_a_dispatch(server):
+    """The dispatch has found nothing unpaid, when a damage charge is committed ahead of it."""
+    coat = buy(f"jo-{server}", "coat", 100)
+    cape = exchange(coat, "cape", 100)["items"][1]
+    arrive("coat", coat["slip"], damage="torn")
+    with ThreadPoolExecutor(1) as pool:
+        with locked(f"do $$ begin perform from item where id = {cape['id']} for update; end $$"):
+            dispatch = pool.submit(attempt, f"/items/{cape['id']}/dispatch", server)
+            wait_until(lambda: count_blocked() >= 1)
+            assert assess(coat, 50) == "ok"
+        assert dispatch.result() == "unpaid"
+
+
 def most_cancels():
     """Fills a chain with canceled replacements, and then drops all of their charges, last first."""
     set_limit(500)
@@ -258,16 +287,33 @@ def most_cancels():
     assert (len(chain["payments"]), chain["paid_in"], chain["refunded"]) == (399, 1, 0)
 
 
-def longest_chain():
+def ask_back_a_full_chain(customer):
     set_limit(1_000_000_000)
-    items = [buy("bo", "first", 10_000_000)]
+    items = [buy(customer, "first", 10_000_000)]
     for number in range(199):
         items.append(exchange(items[-1], f"{number:0100}", 4_000_000 - number)["items"][-1])
         call("POST", f"/items/{items[-1]['id']}/dispatch")
     call("POST", f"/items/{items[-1]['id']}/return")
+    return items
+
+
+def longest_chain():
+    items = ask_back_a_full_chain("bo")
     for item in items:
         arrive(item["sku"], items[0]["slip"])
     assert net_paid(items[0]) == 0 and unreturned("bo") == 0
+
+
+def most_damage():
+    """Every item of a full chain comes back ruined, and its whole price is deducted."""
+    items = ask_back_a_full_chain("kit")
+    for item in items:
+        arrive(item["sku"], item["slip"], damage="x" * 200)
+    listed = call("GET", "/assessments?limit=100")["items"]
+    assert [item["id"] for item in listed] == [item["id"] for item in items[:100]]
+    for item in items:
+        assert assess(item, int(item["price"])) == "ok"
+    assert net_paid(items[0]) == sum(item["price"] for item in items) and unreturned("kit") == 0
 
 
 def many_held_exchanges():
@@ -295,8 +341,12 @@ def main():
             dismissal_as_a_charge_is_put_off(server=0)
             dismissal_as_a_charge_is_put_off(server=1)
             racing_cancels()
+            racing_assessments()
+            assessment_during_a_dispatch(server=0)
+            assessment_during_a_dispatch(server=1)
             most_cancels()
             longest_chain()
+            most_damage()
             many_held_exchanges()
             assert "deadlock" not in LOG.read_text()
         except Exception:
