@@ -543,7 +543,7 @@ test "a second exchange's extra charge isn't taken for the first one's" {
 
 test "an exchange that's paid for, dispatched and canceled at once is sent or called off" {
   with_server(() => {
-    for round in 0..6 {
+    for round in 0..8 {
       coat = buy("cy-{round}", "coat", 100)
       parka = last_item(exchange(coat, "parka", 150))
       charge = first_due()
@@ -551,7 +551,10 @@ test "an exchange that's paid for, dispatched and canceled at once is sent or ca
       answers = tasks.map_index(3, i => match (i + round) % 3 {
         0 => ("settle", settle(charge).status())
         1 => ("dispatch", dispatch(parka).status())
-        else => ("cancel", cancel(coat).status())
+        else => {
+          if round >= 6 { wait(1s) }  // Otherwise the dispatch might never come first.
+          ("cancel", cancel(coat).status())
+        }
       })
 
       if answers.has(("dispatch", 204)) {
