@@ -18,10 +18,12 @@ pub fn add_routes(edit router: http.Router<Text>) {
 
 data DamagedItem is Json, Row { item: format.Flat<ItemView>, arrival_id: Int, damage: Text? }
 
+// This starts from the items. With a plain join, Postgres may go through every past arrival in
+// order.
 fn list(_: SignedIn<Text>, paging: Paging) -> Page<DamagedItem> {
   rows: sql.Rows<DamagedItem> = """
     select item.*, arrival.id as arrival_id, arrival.damage
-    from {access.items()} join {access.arrivals()} on arrival.item_id = item.id
+    from {access.items()}, lateral (select * from {access.arrivals()} where item_id = item.id limit 1) arrival
     where item.status = 'damaged'
     """
   db.page<DamagedItem>(rows, "arrival_id", paging.page())
