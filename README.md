@@ -41,24 +41,27 @@ Every account may read. An admin may also do what any other role does. `?` marks
 | `POST /items/:id/exchange` `{sku, price?}` | agent | Ships a replacement early, or shows it as `held` |
 | `POST /items/:id/return` | agent | Expects the item back for a refund |
 | `POST /items/:id/cancel` | agent | Calls off a return, or an exchange whose replacement hasn't been dispatched |
-| `GET /chains/:id` | | Shows a chain's items, their return slips and its payments |
+| `GET /chains/:id` | | Shows a chain's items, their return slips and its payments, each with its `id` and `is_settled` |
 | `GET /customers/:customer/chains` | | Lists a customer's chains |
 | `GET /customers/:customer/owed` | | Lists what they owe, with the total that counts toward the limit |
 | `GET /owed?sku=` | | Lists what everyone owes, by customer. In both lists, `unmatched_arrival_id` is an arrival that's holding off an item's charge |
-| `GET /shipments` | | Lists the replacements to send, each once any extra charge for it is settled |
+| `GET /shipments` | | Lists the replacements to send, each once its extra charge and any damage charge in its chain are settled |
 | `POST /items/:id/dispatch` | warehouse | Takes one off that list, and starts its original's deadline |
-| `POST /arrivals` `{sku, slip?, sender?}` | warehouse | Records one item that turned up, and tries to match it |
+| `POST /arrivals` `{sku, slip?, sender?, damage?}` | warehouse | Records one item that turned up, with a note of any damage, and tries to match it |
 | `GET /arrivals?status=` | | Lists arrivals: `matched`, `unmatched` or `dismissed` |
 | `POST /arrivals/:id/match` `{item_id}` | agent | Matches one by hand |
 | `POST /arrivals/:id/dismiss` | agent | Sets one aside |
+| `GET /assessments` | | Lists the `damaged` items, oldest arrival first, each with its `arrival_id` and `damage` |
+| `POST /items/:id/assess` `{deduction}` | agent | Credits one with its price less the deduction. It then shows its `deduction` and `assessed_by` |
 | `GET /payments/due` | | Lists the next payment to carry out in each chain. `is_reversed` marks a charge that may be dropped |
 | `POST /payments/:id/settle` | billing | Records that it was carried out |
 | `POST /payments/:id/drop` | billing | Calls off an unsettled charge along with its reversal. The chain shows both as `is_dropped` |
 | `GET /healthz` | | Says whether the server is up, without asking the database. It needs no token |
 
 An item is `kept`, `awaited` (expected back, with nothing sent in its place), `owed` (its replacement
-shipped early), `charged` (overdue), `returned` or `canceled` (a replacement that was called off).
-A `purchase`, `extra_charge` or `overdue_charge` is paid by the customer, and a `refund`,
+shipped early), `charged` (overdue), `damaged` (back, but not yet assessed), `returned` or `canceled`
+(a replacement that was called off).
+A `purchase`, `extra_charge`, `overdue_charge` or `damage_charge` is paid by the customer, and a `refund`,
 `extra_reversal` or `overdue_reversal` is paid to them. Billing should give its payment provider a
 payment's `id` as an idempotency key.
 
@@ -74,19 +77,25 @@ under the same `Idempotency-Key` header isn't done again, apart from issuing a t
 - Payments are settled in order, and nothing about one ever changes but its being settled or dropped.
 - A charge is dropped only together with a reversal, which leaves the balance as it was, and never once
   it's settled. A dropped payment can't be settled. That it's the charge's own reversal is only tested.
-- A customer has been charged for all that they keep, and on balance never for more than they have
-  or have coming from the warehouse.
+- Besides their deductions, a customer has been charged for all that they keep, and on balance never
+  for more than they have or have coming from the warehouse. A damaged item counts like an owed one.
 - An extra charge is made only when a replacement ships, for just what earlier payments don't cover. A
-  refund gives back only what exceeds the goods that the customer has, including those still owed.
-- Overdue charges aside, no change raises what a customer has put in above their newest item's price.
+  refund gives back only what exceeds the goods that the customer has, including those still owed or
+  damaged. Neither counts a deduction as paid toward goods, so one is never given back and buys nothing.
+- Until it's assessed, a damaged item frees no refund, no held replacement and no room under the limit.
+  It gets no new deadline, is never charged as overdue, and can't be canceled.
+- A damaged item is assessed once, at any amount from 0.00 to its price, and nothing else deducts anything.
+  That costs the customer exactly the deduction more than full credit would. It comes off the refund
+  first, and the rest is a damage charge, which comes ahead of any extra charge and is never dropped.
+- Overdue charges and deductions aside, no change raises what a customer has put in above their newest item's price.
 - An item is charged as overdue at most once, for its price, and not before its deadline. That amount
   is reversed exactly when the item comes back. An item comes back at most once.
 - An exchange ships early exactly when that keeps the customer within the limit, and so does a held
-  one when it's tried again.
-- A replacement is dispatched once, and never while its extra charge is unsettled or after it has been
-  canceled. Only then does its original get a deadline, which never moves, so nobody is charged as
-  overdue while their replacement is still in the warehouse.
-- A held replacement ships when its original arrives, whatever the limit.
+  one when it's tried again, unless its original is damaged.
+- A replacement is dispatched once, and never while its extra charge or a damage charge in its chain is
+  unsettled, or after it has been canceled. Only then does its original get a deadline, which never
+  moves, so nobody is charged as overdue while their replacement is still in the warehouse.
+- A held replacement ships when its original arrives sound or is assessed, whatever the limit.
 - Only a kept item that has left the warehouse can be exchanged or returned. Authorizing a return moves
   no money, nor does canceling a return or a held exchange, and a refusal changes nothing.
 - An owed or returned item's exchange can be canceled exactly while its replacement is in the warehouse.
@@ -96,7 +105,8 @@ Here a replacement *ships* when it's cleared for the warehouse to send. Unless a
 payment counts from when it's decided until it's dropped.
 
 These proofs stop at what a decision is handed: the chain as it was loaded, the time, the limit, the
-deadline and the sum of the customer's other chains. Reading those is only tested.
+deadline, the sum of the customer's other chains, the deduction and whether an arrival was damaged.
+Reading those is only tested.
 
 **Proved of the code around them:**
 - Matching picks an open item of the right customer and SKU whenever it's given one, in the order
@@ -105,32 +115,38 @@ deadline and the sum of the customer's other chains. Reading those is only teste
   and no caller makes a change that it can't save. That `store.update` gives it the right two chains,
   and the SQL in those five functions, are only tested.
 - A route for agents, the warehouse or billing admits that role and admins, and nobody else. Every
-  exchange and return is made for an agent or an admin. Finding a token's role, and which role each
-  other route asks for, are only tested.
+  exchange, return and assessment is made for an agent or an admin. Finding a token's role, and which
+  role each other route asks for, are only tested.
 
 **Checked at run time, and not proved.** Whichever route or job sends it, Postgres refuses a write that:
 - ships early and leaves the customer's saved chains, taken together, over the limit. For writes that
   overlap, this relies on their being serializable, as all of the server's are
-- leaves an item `returned` without exactly one arrival matched to it, or matches one to any other item
+- leaves an item `damaged` or `returned` without exactly one arrival matched to it, or matches one to any
+  other item
+- takes an item back as sound when its arrival is damaged, or the other way round, or gives a damaged item a new
+  deadline or changes whether it counts toward the limit
+- makes a damaged item `returned` without a deduction and an assessor, changes either afterward, deducts
+  more than its price, or makes a second damage charge for it
 - marks an item `charged` before its deadline, moves a deadline, alters an item's SKU or price, or
-  takes an item back a step from `charged`, `returned` or `canceled`, or from `owed` unless its
-  replacement is canceled
+  takes an item back a step from `charged`, `damaged`, `returned` or `canceled`, or from `owed` unless
+  its replacement is canceled
 - marks an item `charged` while an unmatched arrival bears its slip, or has its SKU and its customer
-- dispatches a replacement that's canceled, or whose extra charge is unsettled
+- dispatches a replacement that's canceled, or whose extra charge or chain's damage charge is unsettled
 - gives an owed item a deadline before its replacement is dispatched, or leaves it without one after
 - refunds more than a chain's payments, counting all of them or just the settled ones, or charges
   or reverses one item twice
 - alters or removes a payment, or makes a settled one unsettled
 - drops a payment that's settled, drops a charge or its reversal without the other, or undoes a drop
 
-Postgres doesn't tie an overdue payment to its item's status. That's checked whenever a chain is loaded
-for a change, along with its shape, deadlines and balance.
+Postgres doesn't tie an overdue payment to its item's status, or a chain's balance to its deductions.
+Those are checked whenever a chain is loaded for a change, along with its shape and deadlines.
 
 **Only tested,** besides what's named above: the jobs that find overdue items and held exchanges,
 charging an item once no arrival holds that off, the order in which held ones ship, the lists, and what
 happens in races, retries and crashes.
-- src/drawn_run.tests sends runs of 120 and 500 drawn requests, one at a time, with restarts, missed
+- src/drawn_run.tests sends runs of 120 and 800 drawn requests, one at a time, with restarts, missed
   deadlines and changes of policy. Every saved chain and work list has to equal a plain model's.
-  At the end everything comes back, and billing has to clear its list without any overdue charge.
+  At the end everything comes back and is assessed, and billing has to clear its list without any overdue charge.
 - test/two_servers.py, which needs `psql`, races two real servers for a customer's limit, for overdue
-  items, between a charge and its arrival or dismissal, and to settle, drop, dispatch and cancel at once.
+  items, between a charge and its arrival or dismissal, to settle, drop, dispatch and cancel at once,
+  and between an assessment and another or a dispatch.

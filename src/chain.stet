@@ -132,7 +132,7 @@ pub type Chain {
       }
     }
   }
-  // Nor is anything dispatched while a damage charge is.
+  // Nor while its chain has an uncollected damage charge.
   claim every method {
     if @payments.any(payment => payment.kind is :damage_charge and not payment.is_settled) {
       every position, item in @items {
