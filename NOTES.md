@@ -1,28 +1,32 @@
 # Notes
 
 ## Open questions
-- **What should happen when a damage charge is declined for good?** Here it can't be dropped and its
-  assessment is final, so its chain's later refunds and replacements wait until billing settles it.
-- **Should a refund that an overdue charge freed wait, if the item then arrives damaged?** Here it
-  doesn't, as it's already decided and billing's order is unchanged. So billing may drop the charge and
-  pay that refund before the assessment, and the deduction then has to be collected as a damage charge.
+- **May goodwill take a chain's refunds past what was paid into it?** Its ticket counts it in `refunded`,
+  whatever the items' status, and leaves later refunds as they were. But SPEC.md and rule 1 forbid paying
+  out more than came in, so here they win, just where the two clash:
+  - Goodwill that the chain's payments can't cover is refused, as `over_paid`. That's 15.00 on a 10.00
+    item, or any amount once a chain has been refunded in full.
+  - A later refund is cut to fit. Whoever is given 15.00 on a 100.00 coat, and returns it, is refunded 85.00.
 
 ## What must always hold
 1. A customer is never refunded more along a chain than they paid into it. That also holds counting
-   only what billing has really carried out.
+   only what billing has really carried out. Goodwill counts as refunded.
 2. A customer has paid for all that they keep, and never for more than the goods that they have or
    have coming from the warehouse. That leaves deductions aside, and counts a `damaged` item like an owed one.
+   Goods still count as paid for after goodwill.
 3. An overdue item is charged once, and never before it's due or before its replacement has been
    dispatched. Its late arrival reverses that charge.
 4. No replacement ships early if that would put the customer's unreturned goods over the shop's limit.
 5. One arrival settles at most one item, and no item is settled twice.
-6. Only support agents authorize exchanges and assess damage, and only warehouse staff record arrivals.
-   An admin may do all three.
+6. Only support agents authorize exchanges, assess damage and give goodwill, and only warehouse staff
+   record arrivals. An admin may do all four.
 7. A charge is dropped only together with its reversal, and never once it's settled.
 8. No replacement is dispatched with its extra charge or any damage charge in its chain uncollected, or
    with its exchange canceled, even when requests race.
 9. Damage costs a customer exactly what an agent deducted, once, and never more than the item's price.
 10. Until it's assessed, a damaged item frees no `refund`, no held replacement and no room under the limit.
+11. A chain never gets more than 50.00 of goodwill, even when requests race.
+12. Goodwill never brings a charge, or makes a later one larger.
 
 ## Other rules
 **Money**
@@ -96,6 +100,20 @@
   `damage_charge`, which comes ahead of any extra charge and can't be dropped. Neither is made for 0.00.
 - From then on, the chain's payments are those that full credit would have led to. A deduction is never
   given back by a later return or cancel, and never helps to pay for a later replacement.
+- A damage charge that's declined stays until billing settles it, and its chain waits for that.
+- A refund that an overdue charge freed stands if the item then arrives damaged.
+
+**Goodwill**
+- It may be given more than once, whatever the items' status, and changes no item, deadline, deduction or
+  held replacement. It's settled in its chain's order and can't be dropped. No dispatch waits for it,
+  though a charge that's behind it does.
+- An amount that's missing, zero, negative, finer than a cent or too large to read as money is a 400. After
+  that, one that takes the chain past 50.00 is `over_goodwill`, and one that it can't spare `over_paid`.
+- A chain can spare its `paid_in` less its `refunded`, leaving out any charge that may yet have to be
+  reversed whole: a `charged` item's overdue charge, and the extra charge for a replacement in the warehouse.
+- Later charges and refunds are worked out with the goodwill left aside, and so is what a deduction comes
+  off. Only then is a refund cut to what the chain can spare. None is made for 0.00.
+- What's cut from a refund is still carried along the chain, so it goes toward a later replacement or deduction.
 
 **Accounts**
 - Accounts can't be listed or closed. Access is ended by replacing a token.
