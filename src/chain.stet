@@ -2,10 +2,12 @@
 // module makes every decision about a chain, and knows nothing of HTTP or SQL.
 import json { Json }
 import sql { Row }
-import ./money { Amount, Money, Price }
+import ./money { Amount, Gift, Money, Price }
 
 // A quota, since each change loads a whole chain.
 const max_items = 200
+
+const max_goodwill: Money = 50
 
 pub type Sku = Text where 1 <= it.size <= 100
 pub data Product is Row { sku: Sku, price: Price }
@@ -39,13 +41,14 @@ pub table Kind     | is_refund: Bool {
   overdue_charge   | false
   overdue_reversal | true
   damage_charge    | false
+  goodwill         | true
 }
 
 pub Kind is Json
 pub Kind is Row
 
 // `position` is that of the item whose purchase, shipment, arrival, assessment, deadline or
-// cancellation led to the payment.
+// cancellation led to the payment. For goodwill it's 0.
 pub data Payment is Row {
   position: Size,
   kind: Kind,
@@ -68,6 +71,8 @@ pub type Refusal =
   | not_assessed
   | not_damaged
   | over_price
+  | over_goodwill
+  | over_paid
   | chain_too_long
   | out_of_order
   | not_droppable
@@ -91,13 +96,17 @@ pub type Chain {
   claim every position, item in @items { deadline_fits(item, @items[position + 1..]) }
   // At no point in the list have refunds exceeded what was paid in.
   claim every count in 0..=@payments.size { net_paid(@payments[..count]) >= 0 }
+  // Nor will they once every charge that may yet be reversed has been.
+  claim spare(@items, @payments) >= 0
   // Nor have they if we count only what billing has really carried out.
   claim net_settled(@payments) >= 0
   claim is_settled_in_order(@payments)
   claim every payment in @payments { not (payment.is_settled and payment.is_dropped) }
-  // Besides each deduction, the customer has paid for what they keep, and for no more than they
-  // have.
-  claim least_to_pay(@items) <= paid_for_goods(@items, @payments) <= most_to_pay(@items)
+  // Besides each deduction, the customer has paid for what they keep, and is out of pocket for no
+  // more than they have.
+  claim least_to_pay(@items) <= paid_for_goods(@items, @payments)
+  claim net_paid(@payments) - deducted(@items) <= most_to_pay(@items)
+  claim gifted(@payments) <= 50
   claim every position, item in @items { overdue_payments_fit(item.status, position, @payments) }
   claim every payment in @payments { fits_its_item(payment, @items) }
   claim every position, item in @items { extra_fits(item, net_extra(position, @payments)) }
@@ -178,6 +187,8 @@ pub type Chain {
       is_called_for(at, @payments, old @items, @items)
     }
   }
+  // Only an agent's gift is goodwill.
+  claim every method except [give_goodwill] { gifted(@payments) == gifted(old @payments) }
   // Overdue goods and deductions aside, the customer is never asked to put in more than their
   // newest item costs.
   claim every method {
@@ -198,15 +209,31 @@ spec fn net_settled(payments: [Payment]) -> Money {
 spec fn signed_amount(payment: Payment) -> Money {
   match payment.kind {
     :purchase | :extra_charge | :overdue_charge | :damage_charge => Money(payment.amount)
-    :refund | :overdue_reversal | :extra_reversal => -payment.amount
+    :refund | :overdue_reversal | :extra_reversal | :goodwill => -payment.amount
   }
 }
 
 spec fn deducted(items: [Item]) -> Money { items.sum(item => Money(item.deduction else 0)) }
 
-// What the customer would have put in if every item that's `returned` had earned full credit.
+spec fn gifted(payments: [Payment]) -> Money {
+  payments.sum(payment => if payment.kind is :goodwill { Money(payment.amount) } else { 0 })
+}
+
+// What the customer would have put in if every item that's `returned` had earned full credit, and
+// they'd been given no goodwill.
 spec fn paid_for_goods(items: [Item], payments: [Payment]) -> Money {
-  net_paid(payments) - deducted(items)
+  net_paid(payments) + gifted(payments) - deducted(items)
+}
+
+// What the shop would be left with if every overdue item came back, and any replacement that's in
+// the warehouse were canceled.
+spec fn spare(items: [Item], payments: [Payment]) -> Money {
+  net_paid(payments) - overdue_value(items) - unsent_extra(items, payments)
+}
+
+spec fn unsent_extra(items: [Item], payments: [Payment]) -> Money {
+  last = newest(items) else return 0
+  if items[last].is_in_warehouse() { net_extra(last, payments) } else { 0 }
 }
 
 // What has been charged extra for the item at `position`, and not given back.
@@ -258,6 +285,7 @@ spec fn is_called_for(at: Int, payments: [Payment], before: [Item], after: [Item
   squares_up = at == payments.size - 1 and payment.amount > 0 and was != now
   match payment.kind {
     :purchase => false
+    :goodwill => after == before and payment.position == 0 and payment.amount > 0
     :overdue_charge => was == :owed and now == :charged
     :overdue_reversal => was == :charged and (now == :damaged or now == :returned)
     :damage_charge => was == :damaged and now == :returned and payment.amount > 0
@@ -403,7 +431,7 @@ fn fits_its_item(payment: Payment, items: [Item]) -> Bool {
   item = items.get(payment.position) else return false
   match payment.kind {
     :purchase | :refund => payment.replacement is none
-    :damage_charge => payment.replacement is none and not payment.is_dropped
+    :damage_charge | :goodwill => payment.replacement is none and not payment.is_dropped
     :overdue_charge | :overdue_reversal =>
       payment.replacement is none and payment.amount == item.product.price
     :extra_charge | :extra_reversal =>
@@ -451,11 +479,33 @@ fn balance_of(payments: [Payment]) -> Money {
   paid_in(payments) - refunded(payments)
 }
 
+fn goodwill_in(payments: [Payment]) -> Money {
+  claim result == gifted(payments)
+
+  payments.sum(payment => if payment.kind is :goodwill { payment.amount } else { 0 })
+}
+
 // What's carried along the chain. A deduction is spent, so it's never refunded and buys nothing.
+// Goodwill is a gift, so it takes nothing from what was paid for the goods.
 fn credit_of(items: [Item], payments: [Payment]) -> Money {
   claim result == paid_for_goods(items, payments)
 
-  balance_of(payments) - items.sum(item => Money(item.deduction else 0))
+  balance_of(payments) + goodwill_in(payments) - items.sum(item => Money(item.deduction else 0))
+}
+
+// The most that can be paid out now. A charge that may yet be reversed has to be there to give
+// back.
+fn spare_of(items: [Item], payments: [Payment]) -> Money {
+  claim result == spare(items, payments)
+
+  overdue: Money = items.sum(item => if item.status is :charged { item.product.price } else { 0 })
+  extra: Money = if newest(items) is some(last) and items[last].is_in_warehouse() {
+    extra_paid_for(last, payments)
+  } else {
+    0
+  }
+
+  balance_of(payments) - overdue - extra
 }
 
 fn settled_balance_of(payments: [Payment]) -> Money {
@@ -525,11 +575,11 @@ fn extra_charges_fit(items: [Item], payments: [Payment]) -> Bool {
     extra_fits(item, net_extra(position, payments)) and could_be_canceled(position, items, payments)
   }
 
-  spare = credit_of(items, payments) - value_once_canceled(items)
+  leeway = credit_of(items, payments) - value_once_canceled(items)
   for position, item in items {
     extra = extra_paid_for(position, payments)
     most: Money = if item.status is :canceled { 0 } else { item.product.price }
-    if extra < 0 or extra > most or (item.is_in_warehouse() and extra > spare) { return false }
+    if extra < 0 or extra > most or (item.is_in_warehouse() and extra > leeway) { return false }
   }
 
   true
@@ -559,10 +609,12 @@ pub fn Chain.restore(
   require has_chain_shape(items, held)
   require every item in items { dispatch_fits(item) and deduction_fits(item) }
   require every position, item in items { deadline_fits(item, items[position + 1..]) }
-  require was_never_overdrawn(payments)
+  require was_never_overdrawn(payments) and spare_of(items, payments) >= 0
   require settled_balance_of(payments) >= 0 and is_settled_in_order(payments)
   require every payment in payments { not (payment.is_settled and payment.is_dropped) }
-  require value_to_pay(items) <= credit_of(items, payments) <= value_in_hand(items)
+  require value_to_pay(items) <= credit_of(items, payments)
+  require credit_of(items, payments) - goodwill_in(payments) <= value_in_hand(items)
+  require goodwill_in(payments) <= max_goodwill
   require every position, item in items { overdue_payments_fit(item.status, position, payments) }
   require every payment in payments { fits_its_item(payment, items) }
   require extra_charges_fit(items, payments)
@@ -960,6 +1012,26 @@ pub fn Chain.charge_if_overdue(edit self, position: Size, now: Moment) {
 
 fn Item.is_overdue(self, now: Moment) -> Bool {
   @status is :owed and @due_at is some(due_at) and now >= due_at
+}
+
+pub fn Chain.give_goodwill(edit self, amount: Gift) {
+  claim if gifted(old @payments) + amount > 50 {
+    fails :over_goodwill
+  } else if amount > spare(old @items, old @payments) {
+    fails :over_paid
+  } else {
+    succeeds and @payments == old @payments + [Payment { position: 0, kind: :goodwill, amount }]
+  }
+
+  claim if fails { identical(self, old self) }
+  claim @items == old @items and @held == old @held
+
+  // Every charge is worked out from this, so none is any larger for the gift.
+  claim paid_for_goods(@items, @payments) == paid_for_goods(old @items, old @payments)
+
+  if amount > max_goodwill - goodwill_in(@payments) { fail Refusal.over_goodwill }
+  if amount > spare_of(@items, @payments) { fail Refusal.over_paid }
+  @payments.push(Payment { position: 0, kind: :goodwill, amount })
 }
 
 // Records that billing has carried out the payment at `at`. A repeat changes nothing.

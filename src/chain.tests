@@ -206,6 +206,44 @@ test "no room releases a replacement that's held for a damaged item" {
   expect chain.held == jacket(80) and chain.unreturned() == 0
 }
 
+test "a chain is given up to 50.00 of goodwill, and its goods still count as paid for" {
+  var chain = swapped([100, 100])
+  chain.give_goodwill(30)
+  expect chain.give_goodwill(20.01) fails :over_goodwill
+  chain.give_goodwill(20)
+  expect chain.give_goodwill(0.01) fails :over_goodwill
+  chain.exchange(1, jacket(130), terms())
+  expect chain.ledger() == "purchase 100.00, goodwill 30.00, goodwill 20.00, extra_charge 30.00"
+}
+
+test "goodwill is never more than what's left of the customer's payments" {
+  var chain = swapped([100, 10])
+  chain.receive(0)
+  expect chain.give_goodwill(50.01) fails :over_goodwill
+  expect chain.give_goodwill(10.01) fails :over_paid
+  chain.give_goodwill(10)
+  expect chain.give_goodwill(0.01) fails :over_paid
+}
+
+test "goodwill isn't paid out of an overdue charge, which may yet be reversed" {
+  var chain = swapped([20, 20])
+  chain.charge_if_overdue(0, deadline)
+  chain.settle_all()
+  expect chain.give_goodwill(20.01) fails :over_paid
+  chain.give_goodwill(20)
+  chain.receive(0)
+  expect chain.ledger().ends_with("goodwill 20.00, overdue_reversal 20.00")
+}
+
+test "nor out of an extra charge, until its replacement has been dispatched" {
+  var chain = Chain(jacket(10))
+  chain.exchange(0, jacket(100), terms())
+  chain.settle_all()
+  expect chain.give_goodwill(10.01) fails :over_paid
+  chain.dispatch(1, deadline)
+  chain.give_goodwill(50)
+}
+
 type Few = Int where 0 <= it <= 4
 
 type Step =

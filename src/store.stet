@@ -167,6 +167,8 @@ fn conflict(refusal: Refusal) -> error.Error {
       :not_assessed => "That item came back damaged, and hasn't been assessed yet."
       :not_damaged => "That item isn't waiting to be assessed."
       :over_price => "A deduction can't be more than the item's price."
+      :over_goodwill => "That would take the chain past its limit of goodwill."
+      :over_paid => "That could give the customer back more than they've paid into the chain."
       :chain_too_long => "That purchase has been exchanged too many times."
       :out_of_order => "An earlier payment in its chain isn't settled yet."
       :not_droppable => "Only an unsettled charge that has been reversed can be dropped."
