@@ -114,6 +114,7 @@
 - Later charges and refunds are worked out with the goodwill left aside, and so is what a deduction comes
   off. Only then is a refund cut to what the chain can spare. None is made for 0.00.
 - What's cut from a refund is still carried along the chain, so it goes toward a later replacement or deduction.
+  A deduction also leaves the chain more to spare, so less may be cut than with full credit.
 
 **Accounts**
 - Accounts can't be listed or closed. Access is ended by replacing a token.

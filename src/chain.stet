@@ -187,6 +187,11 @@ pub type Chain {
       is_called_for(at, @payments, old @items, @items)
     }
   }
+  // A refund is cut only if the chain has no more to spare.
+  claim every method {
+    cut_from_refunds(@items, @payments) <= cut_from_refunds(old @items, old @payments)
+      or spare(@items, @payments) == 0
+  }
   // Only an agent's gift is goodwill.
   claim every method except [give_goodwill] { gifted(@payments) == gifted(old @payments) }
   // Overdue goods and deductions aside, the customer is never asked to put in more than their
@@ -229,6 +234,11 @@ spec fn paid_for_goods(items: [Item], payments: [Payment]) -> Money {
 // the warehouse were canceled.
 spec fn spare(items: [Item], payments: [Payment]) -> Money {
   net_paid(payments) - overdue_value(items) - unsent_extra(items, payments)
+}
+
+// What would have been refunded by now, if goodwill hadn't left too little to spare.
+spec fn cut_from_refunds(items: [Item], payments: [Payment]) -> Money {
+  max(paid_for_goods(items, payments) - most_to_pay(items), 0)
 }
 
 spec fn unsent_extra(items: [Item], payments: [Payment]) -> Money {
@@ -299,7 +309,9 @@ spec fn is_called_for(at: Int, payments: [Payment], before: [Item], after: [Item
       and payment.replacement == before.size
       and paid_for_goods(after, payments) == least_to_pay(after)
     // Whatever covers goods that are still owed, or not yet assessed, is kept back.
-    :refund => squares_up and paid_for_goods(after, payments) == most_to_pay(after)
+    :refund => squares_up
+      and paid_for_goods(after, payments) >= most_to_pay(after)
+      and (cut_from_refunds(after, payments) == 0 or spare(after, payments) == 0)
   }
 }
 
@@ -363,14 +375,21 @@ spec fn is_new(item: Item, product: Product) -> Bool {
     and item.due_at is none
 }
 
-// Whether `new` is what an assessment leads to, if the customer had put in `paid` for goods.
-spec fn charges_for_damage(new: [Payment], deduction: Money, paid: Money, after: [Item]) -> Bool {
+// Whether `new` is what an assessment leads to, if the customer had put in `paid` for goods, and
+// `cut` of their refund can't be spared.
+spec fn charges_for_damage(
+  new: [Payment],
+  deduction: Money,
+  paid: Money,
+  cut: Money,
+  after: [Item],
+) -> Bool {
   // These two are what full credit would bring.
   refund = max(paid - most_to_pay(after), 0)
   extra = max(least_to_pay(after) - paid, 0)
-  net_paid(new) == extra - refund + deduction and every payment in new {
+  net_paid(new) == extra - refund + deduction + cut and every payment in new {
     match payment.kind {
-      :refund => payment.amount == refund - deduction
+      :refund => payment.amount == refund - deduction - cut
       :damage_charge => payment.amount == deduction - refund
       :extra_charge => payment.amount == extra
       else => false
@@ -942,7 +961,12 @@ pub fn Chain.assess(edit self, position: Size, deduction: Amount) {
 
   spec paid = paid_for_goods(old @items, old @payments)
   claim if succeeds {
-    charges_for_damage(@payments[(old @payments).size..], deduction, paid, @items)
+    cut = cut_from_refunds(@items, @payments)
+    charges_for_damage(@payments[(old @payments).size..], deduction, paid, cut, @items)
+  }
+
+  claim if succeeds {
+    cut_from_refunds(@items, @payments) == 0 or spare(@items, @payments) == 0
   }
 
   if @items[position].status is not :damaged { fail Refusal.not_damaged }
@@ -1092,9 +1116,13 @@ pub fn Chain.drop(edit self, at: Size) {
 }
 
 // Moves as little money as it can. What was paid is carried along the chain, and any surplus stays
-// with the shop for as long as it covers goods that are still owed.
+// with the shop for as long as it covers goods that are still owed. After goodwill, the chain may
+// not be able to spare all of the rest.
 fn square_up(edit payments: List<Payment>, items: [Item], position: Size) {
-  claim 0 <= least_to_pay(items) <= paid_for_goods(items, payments) <= most_to_pay(items)
+  claim 0 <= least_to_pay(items) <= paid_for_goods(items, payments)
+  claim cut_from_refunds(items, payments) == 0 or spare(items, payments) <= 0
+  claim if spare(items, old payments) >= 0 { spare(items, payments) >= 0 }
+  claim gifted(payments) == gifted(old payments)
   claim net_settled(payments) == net_settled(old payments)
   claim every at, item in items {
     overdue_payments_fit(item.status, at, payments)
@@ -1135,6 +1163,7 @@ fn square_up(edit payments: List<Payment>, items: [Item], position: Size) {
       replacement: items.size - 1,
     })
   } else if surplus > 0 {
-    payments.push(Payment { position, kind: :refund, amount: surplus })
+    amount = min(surplus, spare_of(items, payments))
+    if amount > 0 { payments.push(Payment { position, kind: :refund, amount }) }
   }
 }

@@ -244,6 +244,44 @@ test "nor out of an extra charge, until its replacement has been dispatched" {
   chain.give_goodwill(50)
 }
 
+test "a refund is cut only as far as it and the goodwill would exceed what was paid in" {
+  var chain = swapped([100, 60])
+  chain.give_goodwill(15)
+  chain.receive(0)
+  chain.authorize_return(1)
+  chain.receive(1)
+  expect chain.ledger() == "purchase 100.00, goodwill 15.00, refund 40.00, refund 45.00"
+}
+
+test "a refund that an overdue charge frees leaves enough to reverse that charge, or drop it" {
+  var chain = swapped([100, 10])
+  chain.give_goodwill(50)
+  chain.charge_if_overdue(0, deadline)
+  chain.receive(0)
+  expect chain.ledger().ends_with("overdue_charge 100.00, refund 50.00, overdue_reversal 100.00")
+  chain.drop(2)
+  chain.settle_all()
+  expect paid_in(chain.payments) == 100 and refunded(chain.payments) == 100
+}
+
+test "what's cut from a refund goes toward a later replacement" {
+  var chain = swapped([100, 10])
+  chain.give_goodwill(50)
+  chain.receive(0)
+  chain.exchange(1, jacket(100), terms())
+  expect chain.ledger() == "purchase 100.00, goodwill 50.00, refund 50.00, extra_charge 50.00"
+}
+
+test "a deduction comes off a refund before that's cut, so goodwill brings no damage charge" {
+  (deduction, last) = each((10, "refund 80.00"), (90, "refund 10.00"), (100, "goodwill 20.00"))
+  var chain = Chain(jacket(100))
+  chain.give_goodwill(20)
+  chain.authorize_return(0)
+  chain.receive_damaged(0)
+  chain.assess(0, Money(deduction))
+  expect chain.ledger().ends_with(last) and paid_in(chain.payments) == 100
+}
+
 type Few = Int where 0 <= it <= 4
 
 type Step =
@@ -257,6 +295,7 @@ type Step =
   | damage(Few)
   | assess(deduction: Few)
   | expire(Few)
+  | goodwill(Few)
   | settle
   | drop(Few)
 
@@ -284,6 +323,7 @@ fn Chain.attempt(edit self, step: Step) {
       :damage(position) => @receive_damaged(position % @items.size)
       :assess(deduction) => @assess(@first_damaged() else 0, Money.units(deduction))
       :expire(position) => @charge_if_overdue(position % @items.size, deadline)
+      :goodwill(amount) => @give_goodwill(Money.units(amount + 1))
       :settle => @settle(@payments.find_where(payment => payment.is_pending()) else 0)
       :drop(back) => @drop(max(@payments.size - 2 - back, 0))
     }
@@ -308,7 +348,7 @@ test "whoever sends everything back in the end has paid just for what they keep,
   chain.bring_all_back()
   last = chain.items[chain.newest_item()]
   kept: Money = if last.status is :kept { last.product.price } else { 0 }
-  expect paid_in(chain.payments) - refunded(chain.payments) == kept + chain.deductions()
+  expect paid_in(chain.payments) - refunded(chain.payments) == chain.bill_for(kept)
   expect chain.unreturned() == 0 and chain.held is none
 }
 
@@ -322,7 +362,7 @@ test "nothing leaves the warehouse until billing has collected its price" (
     chain.attempt(step)
     for position, was in before.items {
       if chain.items[position].is_dispatched == was.is_dispatched { continue }
-      settled = chain.payments.filter(payment => payment.is_settled)
+      settled = chain.payments.filter(payment => payment.is_settled and payment.kind != :goodwill)
       expect paid_in(settled) - refunded(settled) >= was.product.price
       expect chain.payments.all(payment => payment.is_settled or payment.kind is not :damage_charge)
     }
@@ -341,7 +381,7 @@ test "if stock runs out at any point, the customer pays just for what they were 
   chain.settle_all()
   kept = chain.items.filter(item => item.is_dispatched and item.status is :kept)
   expect paid_in(chain.payments) - refunded(chain.payments)
-    == kept.sum(item => Money(item.product.price)) + chain.deductions()
+    == chain.bill_for(kept.sum(item => Money(item.product.price)))
 }
 
 test "if billing drops all that it may, in either order, no refund outruns what it has collected" (
@@ -385,6 +425,7 @@ test "a deduction is paid when it's assessed, and changes no later payment" (
 ) {
   var chain = Chain(jacket(Money.units(first))), let_off = copy chain
   for step in steps {
+    if step is :goodwill(_) { continue }  // After that, a deduction may change what's cut.
     (ours, theirs) = (chain.payments.size, let_off.payments.size)
     if step is :assess(wanted) {
       position = chain.first_damaged() else continue
@@ -405,9 +446,42 @@ test "a deduction is paid when it's assessed, and changes no later payment" (
   }
 }
 
+test "goodwill makes no charge larger, and changes no other payment until the chain runs dry" (
+  first: Few,
+  steps: List<Step>,
+) {
+  var chain = Chain(jacket(Money.units(first))), without = copy chain, has_run_dry = false
+  for step in steps {
+    (ours, theirs) = (chain.payments.size, without.payments.size)
+    chain.attempt(step)
+    if step is not :goodwill(_) { without.attempt(step) }
+    new = chain.payments[ours..].filter(payment => payment.kind is not :goodwill)
+    usual = without.payments[theirs..]
+    for charge in new.filter(payment => not payment.kind.is_refund) {
+      expect usual.any(other => other.kind == charge.kind and other.amount >= charge.amount)
+    }
+
+    var all_back = copy chain
+    for position, item in chain.items {
+      if item.status is :charged { all_back.receive_damaged(position) }
+    }
+
+    if balance_of(all_back.payments) == 0 { has_run_dry = true }
+    expect new == usual or has_run_dry
+    expect chain.items == without.items and chain.held == without.held
+    chain.settle_all()
+    without.settle_all()
+  }
+}
+
 fn Chain.statuses(self) -> List<Status> { @items.map(item => item.status) }
 
-fn Chain.deductions(self) -> Money { @items.sum(item => Money(item.deduction else 0)) }
+// What a customer should end up paying, if they keep goods of this value.
+fn Chain.bill_for(self, kept: Money) -> Money {
+  deductions = @items.sum(item => Money(item.deduction else 0))
+  gifts = refunded(@payments.filter(payment => payment.kind is :goodwill))
+  max(kept + deductions - gifts, 0)
+}
 
 fn Chain.first_damaged(self) -> Size? { @items.find_where(item => item.status is :damaged) }
 
