@@ -56,6 +56,7 @@ pub data Payment is Row {
   replacement: Size? = none,  // The position of the item that an extra charge or reversal is for.
   is_settled: Bool = false,   // Billing has carried it out, or there was nothing to carry out.
   is_dropped: Bool = false,   // A charge and its reversal, neither of which will be carried out.
+  given_by: Int? = none,      // The account of the agent who gave goodwill.
 }
 
 pub Payment is Json { skip replacement }
@@ -1038,13 +1039,14 @@ fn Item.is_overdue(self, now: Moment) -> Bool {
   @status is :owed and @due_at is some(due_at) and now >= due_at
 }
 
-pub fn Chain.give_goodwill(edit self, amount: Gift) {
+pub fn Chain.give_goodwill(edit self, amount: Gift, given_by: Int) {
   claim if gifted(old @payments) + amount > 50 {
     fails :over_goodwill
   } else if amount > spare(old @items, old @payments) {
     fails :over_paid
   } else {
-    succeeds and @payments == old @payments + [Payment { position: 0, kind: :goodwill, amount }]
+    succeeds
+      and @payments == old @payments + [Payment { position: 0, kind: :goodwill, amount, given_by }]
   }
 
   claim if fails { identical(self, old self) }
@@ -1055,7 +1057,7 @@ pub fn Chain.give_goodwill(edit self, amount: Gift) {
 
   if amount > max_goodwill - goodwill_in(@payments) { fail Refusal.over_goodwill }
   if amount > spare_of(@items, @payments) { fail Refusal.over_paid }
-  @payments.push(Payment { position: 0, kind: :goodwill, amount })
+  @payments.push(Payment { position: 0, kind: :goodwill, amount, given_by })
 }
 
 // Records that billing has carried out the payment at `at`. A repeat changes nothing.

@@ -1,4 +1,5 @@
 const deadline = Moment.epoch() + 24h
+const agent = 2
 
 fn jacket(price: Price) -> Product { Product { sku: "jacket", price } }
 
@@ -208,10 +209,10 @@ test "no room releases a replacement that's held for a damaged item" {
 
 test "a chain is given up to 50.00 of goodwill, and its goods still count as paid for" {
   var chain = swapped([100, 100])
-  chain.give_goodwill(30)
-  expect chain.give_goodwill(20.01) fails :over_goodwill
-  chain.give_goodwill(20)
-  expect chain.give_goodwill(0.01) fails :over_goodwill
+  chain.give_goodwill(30, agent)
+  expect chain.give_goodwill(20.01, agent) fails :over_goodwill
+  chain.give_goodwill(20, agent)
+  expect chain.give_goodwill(0.01, agent) fails :over_goodwill
   chain.exchange(1, jacket(130), terms())
   expect chain.ledger() == "purchase 100.00, goodwill 30.00, goodwill 20.00, extra_charge 30.00"
 }
@@ -219,18 +220,18 @@ test "a chain is given up to 50.00 of goodwill, and its goods still count as pai
 test "goodwill is never more than what's left of the customer's payments" {
   var chain = swapped([100, 10])
   chain.receive(0)
-  expect chain.give_goodwill(50.01) fails :over_goodwill
-  expect chain.give_goodwill(10.01) fails :over_paid
-  chain.give_goodwill(10)
-  expect chain.give_goodwill(0.01) fails :over_paid
+  expect chain.give_goodwill(50.01, agent) fails :over_goodwill
+  expect chain.give_goodwill(10.01, agent) fails :over_paid
+  chain.give_goodwill(10, agent)
+  expect chain.give_goodwill(0.01, agent) fails :over_paid
 }
 
 test "goodwill isn't paid out of an overdue charge, which may yet be reversed" {
   var chain = swapped([20, 20])
   chain.charge_if_overdue(0, deadline)
   chain.settle_all()
-  expect chain.give_goodwill(20.01) fails :over_paid
-  chain.give_goodwill(20)
+  expect chain.give_goodwill(20.01, agent) fails :over_paid
+  chain.give_goodwill(20, agent)
   chain.receive(0)
   expect chain.ledger().ends_with("goodwill 20.00, overdue_reversal 20.00")
 }
@@ -239,14 +240,14 @@ test "nor out of an extra charge, until its replacement has been dispatched" {
   var chain = Chain(jacket(10))
   chain.exchange(0, jacket(100), terms())
   chain.settle_all()
-  expect chain.give_goodwill(10.01) fails :over_paid
+  expect chain.give_goodwill(10.01, agent) fails :over_paid
   chain.dispatch(1, deadline)
-  chain.give_goodwill(50)
+  chain.give_goodwill(50, agent)
 }
 
 test "a refund is cut only as far as it and the goodwill would exceed what was paid in" {
   var chain = swapped([100, 60])
-  chain.give_goodwill(15)
+  chain.give_goodwill(15, agent)
   chain.receive(0)
   chain.authorize_return(1)
   chain.receive(1)
@@ -255,7 +256,7 @@ test "a refund is cut only as far as it and the goodwill would exceed what was p
 
 test "a refund that an overdue charge frees leaves enough to reverse that charge, or drop it" {
   var chain = swapped([100, 10])
-  chain.give_goodwill(50)
+  chain.give_goodwill(50, agent)
   chain.charge_if_overdue(0, deadline)
   chain.receive(0)
   expect chain.ledger().ends_with("overdue_charge 100.00, refund 50.00, overdue_reversal 100.00")
@@ -266,7 +267,7 @@ test "a refund that an overdue charge frees leaves enough to reverse that charge
 
 test "what's cut from a refund goes toward a later replacement" {
   var chain = swapped([100, 10])
-  chain.give_goodwill(50)
+  chain.give_goodwill(50, agent)
   chain.receive(0)
   chain.exchange(1, jacket(100), terms())
   expect chain.ledger() == "purchase 100.00, goodwill 50.00, refund 50.00, extra_charge 50.00"
@@ -275,7 +276,7 @@ test "what's cut from a refund goes toward a later replacement" {
 test "a deduction comes off a refund before that's cut, so goodwill brings no damage charge" {
   (deduction, last) = each((10, "refund 80.00"), (90, "refund 10.00"), (100, "goodwill 20.00"))
   var chain = Chain(jacket(100))
-  chain.give_goodwill(20)
+  chain.give_goodwill(20, agent)
   chain.authorize_return(0)
   chain.receive_damaged(0)
   chain.assess(0, Money(deduction))
@@ -323,7 +324,7 @@ fn Chain.attempt(edit self, step: Step) {
       :damage(position) => @receive_damaged(position % @items.size)
       :assess(deduction) => @assess(@first_damaged() else 0, Money.units(deduction))
       :expire(position) => @charge_if_overdue(position % @items.size, deadline)
-      :goodwill(amount) => @give_goodwill(Money.units(amount + 1))
+      :goodwill(amount) => @give_goodwill(Money.units(amount + 1), agent)
       :settle => @settle(@payments.find_where(payment => payment.is_pending()) else 0)
       :drop(back) => @drop(max(@payments.size - 2 - back, 0))
     }

@@ -498,5 +498,13 @@ pub Migrations is db.Schema {
           select 1 from payment where chain_id = new.chain_id and kind = 'damage_charge' and not is_settled)
         """,
     ),
+    // Earlier builds can't read a goodwill payment.
+    db.step(
+      "add_goodwill",
+      """
+        alter table payment add given_by bigint references account,
+          add constraint goodwill_has_giver check ((kind = 'goodwill') = (given_by is not null))
+        """,
+    ).block_rollback(),
   ]
 }

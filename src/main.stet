@@ -15,6 +15,7 @@ import ./database
 import ./billing
 import ./arrivals
 import ./assessments
+import ./goodwill
 import ./held
 import ./overdue
 import ./owed
@@ -46,6 +47,7 @@ fn add_routes(edit router: http.Router<Text>) {
   owed.add_routes(edit router)
   arrivals.add_routes(edit router)
   assessments.add_routes(edit router)
+  goodwill.add_routes(edit router)
   billing.add_routes(edit router)
   router.background(overdue.run)
   router.background(held.run_rechecks)

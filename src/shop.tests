@@ -75,6 +75,11 @@ pub fn assess(item: Sent, deduction: Str) -> Reply {
   admin().post("/items/{item.id}/assess", "\{\"deduction\":{deduction}}")
 }
 
+// So is this amount.
+pub fn give_goodwill(item: Sent, amount: Str, by: TestClient = admin()) -> Reply {
+  by.post("/chains/{item.chain_id}/goodwill", "\{\"amount\":{amount}}")
+}
+
 pub fn to_ship() -> Text {
   columns(admin().get("/shipments"), "items", "customer", "sku")
 }

@@ -23,6 +23,12 @@ pub data Sale { customer: CustomerId, order_line: Reference, payment_reference: 
 
 pub data ChainKey is Row { chain_id: Int, customer: Text }
 
+pub fn find_chain(edit tx: Tx, id: Int) -> ChainKey {
+  error.found(
+    tx.one<ChainKey>("select id as chain_id, customer from {access.chains()} where id = {id}")
+  )
+}
+
 pub data StoredItem is Row { id: Int, key: ChainKey, position: Size, price: Price }
 
 pub fn find_item(edit tx: Tx, id: Int) -> StoredItem {
@@ -216,9 +222,10 @@ fn save_status(edit tx: Tx, key: ChainKey, position: Int, item: Item) {
 fn add_payments(edit tx: Tx, key: ChainKey, payments: [Payment]) {
   for payment in payments {
     tx.execute("""
-      insert into {access.payments()} (chain_id, position, kind, amount, replacement, is_settled)
+      insert into {access.payments()}
+        (chain_id, position, kind, amount, replacement, is_settled, given_by)
       values ({key.chain_id}, {payment.position}, {payment.kind}, {payment.amount},
-        {payment.replacement}, {payment.is_settled})
+        {payment.replacement}, {payment.is_settled}, {payment.given_by})
       """)
   }
 }
