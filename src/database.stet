@@ -506,5 +506,32 @@ pub Migrations is db.Schema {
           add constraint goodwill_has_giver check ((kind = 'goodwill') = (given_by is not null))
         """,
     ).block_rollback(),
+    // This comes back below, counting goodwill as paid out.
+    db_rules.drop("refunds_are_covered"),
+    db_rules.always(
+      "payouts_are_covered",
+      "chain",
+      """
+        0 <= (
+          select coalesce(least(
+            sum(case when kind in ('refund', 'overdue_reversal', 'extra_reversal', 'goodwill') then -amount else amount end),
+            sum(case when kind in ('refund', 'overdue_reversal', 'extra_reversal', 'goodwill') then -amount else amount end)
+              filter (where is_settled)), 0)
+          from payment where chain_id = chain.id)
+        """,
+    ),
+    db_rules.on_insert(
+      "goodwill_within_limit",
+      "payment",
+      """
+        new.kind <> 'goodwill'
+          or 50 >= (select sum(amount) from payment where chain_id = new.chain_id and kind = 'goodwill')
+        """,
+    ),
+    db_rules.on_update(
+      "giver_is_final",
+      "payment",
+      "new.given_by is not distinct from old.given_by",
+    ),
   ]
 }

@@ -8,6 +8,7 @@ import server/request_search
 import server/scenarios { TestClient, anonymous, becomes_true, day, kill, start, wait }
 import server/test_db
 import ./drawn_run
+import ./money { Money }
 import ./shop {
   Sent, admin, arrive, let_pass, match_by_hand, send_back, buy, columns, last_item, exchange,
   fake_keys, hire, ledger, purchase, set_policy, statuses, swap_early, with_token, totals, offered,
@@ -1183,7 +1184,7 @@ test "the database refuses an excess refund or a second overdue charge" {
   with_server(() => {
     id = buy("ann", "hat", 20).chain_id
     expect force_payment(id, "refund", 21) fails _
-    expect breaks("refunds_are_covered", () => force("""
+    expect breaks("payouts_are_covered", () => force("""
       insert into {access.payments()} (chain_id, position, replacement, kind, amount)
       values ({id}, 0, 0, 'extra_reversal', 21)
       """))
@@ -1428,8 +1429,34 @@ test "the database refuses to dispatch a replacement with a damage charge uncoll
 test "the database refuses to have more paid out than has been collected" {
   with_server(() => {
     send_back(overdue_jacket())
-    expect breaks("refunds_are_covered", () => force_payments([3, 4], "is_settled = true"))
+    expect breaks("payouts_are_covered", () => force_payments([3, 4], "is_settled = true"))
     force_payments([2, 3, 4], "is_settled = true")
+  })
+}
+
+fn force_goodwill(item: Sent, amount: Money) {
+  force("""
+    insert into {access.payments()} (chain_id, position, kind, amount, given_by)
+    values ({item.chain_id}, 0, 'goodwill', {amount}, 1)
+    """)
+}
+
+test "the database keeps goodwill within 50.00 and what was paid in, with whoever gave it" {
+  with_server(() => {
+    (coat, sock) = (buy("ann", "coat", 200), buy("ann", "sock", 10))
+    force_goodwill(coat, 30)
+    force_goodwill(coat, 20)
+    expect breaks("goodwill_within_limit", () => force_goodwill(coat, 0.01))
+    expect breaks("payouts_are_covered", () => force_payment(coat.chain_id, "refund", 151))
+    expect breaks("payouts_are_covered", () => force_goodwill(sock, 10.01))
+    expect force_payment(sock.chain_id, "goodwill", 5) fails error.Error {
+      cause: :constraint("goodwill_has_giver"),
+      ..,
+    }
+
+    _ = hire("agent")
+    expect breaks("giver_is_final", () => force_payments([first_due()], "given_by = 2"))
+    expect breaks("dropped_in_pairs", () => force_payments([first_due()], "is_dropped = true"))
   })
 }
 
