@@ -12,6 +12,7 @@ import ./shop { admin, arrive, buy, dismiss, let_pass, set_policy }
 const customers: List<Text> = ["ann", "bo"]
 const skus: List<Text> = ["hat", "coat"]
 const prices: List<Money> = [0, 50, 100, 100, 100, 100.01, 200]
+const gifts: List<Money> = [0.01, 25, 25, 50]
 const limits: List<Int> = [0, 200, 300, 500]
 
 table Step      | weight: F64 {
@@ -25,6 +26,7 @@ table Step      | weight: F64 {
   match_by_hand | 2.0
   dismiss       | 4.0
   assess        | 3.0
+  goodwill      | 3.0
   change_policy | 2.0
   days_pass     | 3.0
   settle        | 6.0
@@ -70,6 +72,10 @@ pub const every_outcome: List<Text> = [
   "assess not_damaged",
   "assess over_price",
   "damage_charge",
+  "goodwill ok",
+  "goodwill over_goodwill",
+  "goodwill over_paid",
+  "refund cut",
   "held off",
   "charged at last",
   "extra_charge",
@@ -139,6 +145,7 @@ fn Run.take_step(edit self, step: Step) {
     :match_by_hand => @match_by_hand()
     :dismiss => @dismiss()
     :assess => @assess()
+    :goodwill => @give_goodwill()
     :change_policy => {
       (limit, days) = (@one_of(limits), @rng.between(1, 4))
       expect set_policy(limit, days).status() == 200
@@ -286,6 +293,14 @@ fn Run.assess(edit self) {
   @post(place, "assess", json.object().put("deduction", deduction).finish(), expected)
 }
 
+fn Run.give_goodwill(edit self) {
+  (index, amount) = (@rng.below(@model.chains.size), @one_of(gifts))
+  expected = @model.chains[index].give_goodwill(amount, admin_id)
+  body = json.object().put("amount", amount).finish()
+  reply = admin().post("/chains/{@model.chains[index].id}/goodwill", body)
+  @expect_outcome("goodwill", reply, expected)
+}
+
 // The job may charge a chain's overdue items in any order, so the model follows the server's.
 fn Run.charge_overdue(edit self) {
   for index in 0..@model.chains.size {
@@ -383,8 +398,8 @@ fn Run.wind_down(edit self) {
   }
 
   for chain in @model.chains {
-    expect paid.get(chain.id)
-      == deducted.get(chain.id).map(sum => sum + saved(chain).value([:kept]))
+    expect paid.get(chain.id) == deducted.get(chain.id)
+      .map(sum => max(sum + saved(chain).value([:kept]) - chain.books.gifted, 0))
   }
 }
 
@@ -425,6 +440,7 @@ fn Run.compare_chain(edit self, index: Int) {
   expect actual == Chain { ..chain, books: Books {} }
   for payment in chain.payments { @outcomes.add(payment.kind.name) }
   if chain.held is not none { @outcomes.add("held") }
+  if chain.surplus() > 0 { @outcomes.add("refund cut") }
 }
 
 fn Run.audit(edit self) {

@@ -36,11 +36,12 @@ pub data Payment is Json {
   amount: Money,
   is_settled: Bool = false,
   is_dropped: Bool = false,
+  given_by: Int? = none,
   id: Int = 0,  // Filled in from the server's replies, as an item's is.
 }
 
 pub fn Payment.is_to_customer(self) -> Bool {
-  @kind is :refund | :overdue_reversal | :extra_reversal
+  @kind is :refund | :overdue_reversal | :extra_reversal | :goodwill
 }
 
 // What the server's chain doesn't show. A payment goes by its index.
@@ -50,6 +51,7 @@ pub data Books {
   original_of: Map<Int, Int> = Map(),  // Likewise.
   still_counted: Set<Int> = Set(),  // The damaged items that count toward the limit, by position.
   deducted: Money = 0,
+  gifted: Money = 0,
 }
 
 pub data Chain {
@@ -92,13 +94,29 @@ pub fn Chain.next_due(self) -> Int? {
   none
 }
 
-// What full credit would have left with the shop.
-fn Chain.carried(self) -> Money { @paid_in - @refunded - @books.deducted }
+// What full credit, and no goodwill, would have left with the shop.
+fn Chain.carried(self) -> Money { @paid_in - @refunded - @books.deducted + @books.gifted }
 
-fn Chain.refund_surplus(edit self, position: Int) {
-  surplus = @carried() - @value([:kept, :awaited, :owed, :charged, :damaged])
-  if surplus > 0 { @pay(position, :refund, surplus) }
+fn Chain.spare(self) -> Money {
+  var left = @paid_in - @refunded - @value([:charged])
+  for position, charge in @books.extra_charge_for {
+    if @items[position].is_in_warehouse() { left -= @payments[charge].amount }
+  }
+
+  left
 }
+
+// Between requests, this is what has been cut from refunds.
+pub fn Chain.surplus(self) -> Money {
+  max(@carried() - @value([:kept, :awaited, :owed, :charged, :damaged]), 0)
+}
+
+fn Chain.refund(edit self, position: Int, wanted: Money) {
+  amount = min(wanted, @spare())
+  if amount > 0 { @pay(position, :refund, amount) }
+}
+
+fn Chain.refund_surplus(edit self, position: Int) { @refund(position, @surplus()) }
 
 // `cause` is the position that an extra charge is put down to.
 fn Chain.ship_held(edit self, original: Int, cause: Int) {
@@ -157,14 +175,23 @@ pub fn Chain.assess(edit self, position: Int, deduction: Money, agent: Int) -> T
   has_held = @held is not none and not @books.still_counted.has(position)
   var sound = copy self
   sound.give_full_credit(position, has_held)
-  refund = sound.refunded - @refunded
+  refund = sound.refunded - @refunded + sound.surplus()
 
-  if refund > deduction { @pay(position, :refund, refund - deduction) }
+  if refund > deduction { @refund(position, refund - deduction) }
   if refund < deduction { @pay(position, :damage_charge, deduction - refund) }
   @books.deducted += deduction
   _ = @books.still_counted.swap_remove(position)
   @items[position] = Item { ..item, status: :returned, deduction, assessed_by: agent }
   if has_held { @ship_held(position, position) }
+  "ok"
+}
+
+pub fn Chain.give_goodwill(edit self, amount: Money, agent: Int) -> Text {
+  if @books.gifted + amount > 50 { return "over_goodwill" }
+  if amount > @spare() { return "over_paid" }
+  @payments.push(Payment { position: 0, kind: :goodwill, amount, given_by: agent })
+  @refunded += amount
+  @books.gifted += amount
   "ok"
 }
 
