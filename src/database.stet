@@ -533,5 +533,11 @@ pub Migrations is db.Schema {
       "payment",
       "new.given_by is not distinct from old.given_by",
     ),
+    // Goodwill can give a chain thousands of payments. This keeps billing's list from going through
+    // all the settled ones for each that's pending.
+    db.step(
+      "index_pending_by_chain",
+      "create index pending_by_chain on payment (chain_id, id) where not is_settled and not is_dropped",
+    ),
   ]
 }
