@@ -89,6 +89,10 @@ def assess(item, deduction, server=0):
     return attempt(f"/items/{item['id']}/assess", server, {"deduction": deduction})
 
 
+def give_goodwill(item, amount, server=0):
+    return attempt(f"/chains/{item['chain_id']}/goodwill", server, {"amount": amount})
+
+
 def unreturned(customer):
     return call("GET", f"/customers/{customer}/owed")["unreturned"]
 
@@ -274,6 +278,28 @@ def assessment_during_a_dispatch(server):
         assert dispatch.result() == "unpaid"
 
 
+def racing_goodwill():
+    """Eight agents apologize at once, and there's room for two."""
+    for number in range(20):
+        coat = buy(f"lee-{number}", "coat", 200)
+        answers = at_once(lambda i: give_goodwill(coat, 20, server=i), 8)
+        assert sorted(answers) == ["ok"] * 2 + ["over_goodwill"] * 6
+        assert net_paid(coat) == 160
+
+
+def goodwill_during_a_refund(server):
+    """The arrival has decided on a full refund, when goodwill is committed ahead of it."""
+    coat = buy(f"max-{server}", "coat", 100)
+    call("POST", f"/items/{coat['id']}/return")
+    with ThreadPoolExecutor(1) as pool:
+        with locked(f"do $$ begin perform from item where id = {coat['id']} for no key update; end $$"):
+            arrival = pool.submit(arrive, "coat", coat["slip"], server)
+            wait_until(lambda: count_blocked() >= 1)
+            assert give_goodwill(coat, 15) == "ok"
+        arrival.result()
+    assert ledger(coat) == [("purchase", 100), ("goodwill", 15), ("refund", 85)]
+
+
 def most_cancels():
     """Fills a chain with canceled replacements, and then drops all of their charges, last first."""
     set_limit(500)
@@ -328,26 +354,14 @@ def many_held_exchanges():
     wait_until(lambda: unreturned("cy") == 2000)
 
 
-def main():
+@contextmanager
+def serving():
     with LOG.open("a") as log:
         settings = [{**os.environ, "ADMIN_TOKEN": TOKEN, "PORT": str(port)} for port in PORTS]
         servers = [subprocess.Popen([os.environ["PROGRAM"]], env=env, stderr=log) for env in settings]
         try:
             wait_until(lambda: is_up(0) and is_up(1))
-            racing_staff()
-            racing_charges()
-            arrival_during_a_charge(server=0)
-            arrival_during_a_charge(server=1)
-            dismissal_as_a_charge_is_put_off(server=0)
-            dismissal_as_a_charge_is_put_off(server=1)
-            racing_cancels()
-            racing_assessments()
-            assessment_during_a_dispatch(server=0)
-            assessment_during_a_dispatch(server=1)
-            most_cancels()
-            longest_chain()
-            most_damage()
-            many_held_exchanges()
+            yield
             assert "deadlock" not in LOG.read_text()
         except Exception:
             print(LOG.read_text()[-4000:])
@@ -356,6 +370,27 @@ def main():
             for server in servers:
                 server.terminate()
                 server.wait()
+
+
+def main():
+    with serving():
+        racing_staff()
+        racing_charges()
+        arrival_during_a_charge(server=0)
+        arrival_during_a_charge(server=1)
+        dismissal_as_a_charge_is_put_off(server=0)
+        dismissal_as_a_charge_is_put_off(server=1)
+        racing_cancels()
+        racing_assessments()
+        assessment_during_a_dispatch(server=0)
+        assessment_during_a_dispatch(server=1)
+        racing_goodwill()
+        goodwill_during_a_refund(server=0)
+        goodwill_during_a_refund(server=1)
+        most_cancels()
+        longest_chain()
+        most_damage()
+        many_held_exchanges()
 
 
 if __name__ == "__main__":
