@@ -234,7 +234,22 @@ spec fn paid_for_goods(items: [Item], payments: [Payment]) -> Money {
 // What the shop would be left with if every overdue item came back, and any replacement that's in
 // the warehouse were canceled.
 spec fn spare(items: [Item], payments: [Payment]) -> Money {
-  net_paid(payments) - overdue_value(items) - unsent_extra(items, payments)
+  net_paid(payments) - reversible(items, payments)
+}
+
+spec fn reversible(items: [Item], payments: [Payment]) -> Money {
+  overdue_value(items) + unsent_extra(items, payments)
+}
+
+proof fn reversible_is_within_goods(items: [Item], payments: [Payment]) {
+  require every position, item in items { extra_fits(item, net_extra(position, payments)) }
+  claim 0 <= reversible(items, payments) <= most_to_pay(items)
+
+  prove every item in items {
+    if item.is_in_warehouse() {
+      overdue_value(items) + item.product.price <= most_to_pay(items)
+    }
+  }
 }
 
 // What would have been refunded by now, if goodwill hadn't left too little to spare.
@@ -243,6 +258,7 @@ spec fn cut_from_refunds(items: [Item], payments: [Payment]) -> Money {
 }
 
 spec fn unsent_extra(items: [Item], payments: [Payment]) -> Money {
+  opaque
   last = newest(items) else return 0
   if items[last].is_in_warehouse() { net_extra(last, payments) } else { 0 }
 }
@@ -717,6 +733,8 @@ pub fn Chain.release(edit self, terms: Terms) {
   prove deducted(@items) == deducted(old @items)
   prove outlay(@items, @payments) == outlay(old @items, old @payments)
   prove least_to_pay(@items) == overdue_value(@items) + @items[@items.size - 1].product.price
+  prove unsent_extra(@items, @payments) == 0
+  prove spare(@items, @payments) >= 0
   square_up(edit @payments, @items, @items.size - 1)
   prove every at in (old @payments).size..@payments.size {
     is_called_for(at, @payments, old @items, @items)
@@ -849,6 +867,11 @@ pub fn Chain.cancel(edit self, position: Size) {
       prove least_to_pay(@items) <= paid_for_goods(@items, @payments)
       prove every at, item in @items { overdue_payments_fit(item.status, at, old @payments) }
       prove every at, item in @items { overdue_payments_fit(item.status, at, @payments) }
+      prove unsent_extra(before, old @payments) == amount
+      prove unsent_extra(@items, @payments) == 0
+      prove overdue_value(@items) == overdue_value(before) and overdue_value(@items) >= 0
+      prove spare(@items, @payments) == spare(before, old @payments)
+      prove every count in 0..=@payments.size { net_paid(@payments[..count]) >= 0 }
       square_up(edit @payments, @items, replacement)
     }
   }
@@ -903,7 +926,11 @@ pub fn Chain.receive(edit self, position: Size) {
     least_to_pay(@items) <= paid_for_goods(@items, @payments)
   }
 
+  prove unsent_extra(@items, @payments) == unsent_extra(old @items, old @payments)
+  prove spare(@items, @payments) == spare(old @items, old @payments)
+  proof reversible_is_within_goods(@items, @payments)
   square_up(edit @payments, @items, position)
+  prove spare(@items, @payments) >= 0
   prove every at in (old @payments).size..@payments.size {
     is_called_for(at, @payments, old @items, @items)
   }
@@ -928,6 +955,10 @@ pub fn Chain.receive_damaged(edit self, position: Size) {
   reverse_if_charged(edit @payments, @items[position], position)
   @items[position].was_on_trust = @items[position].is_on_trust()
   @items[position].status = :damaged
+  prove unsent_extra(@items, @payments) == unsent_extra(old @items, old @payments)
+  prove spare(@items, @payments) == spare(old @items, old @payments)
+  proof reversible_is_within_goods(@items, @payments)
+  prove net_paid(@payments) >= 0
 }
 
 fn Item.is_open(self) -> Bool { @status is :awaited | :owed | :charged }
@@ -1008,7 +1039,13 @@ pub fn Chain.assess(edit self, position: Size, deduction: Amount) {
     least_to_pay(@items) <= paid_for_goods(@items, @payments)
   }
 
+  prove unsent_extra(@items, @payments) == unsent_extra(old @items, old @payments)
+  prove overdue_value(@items) == overdue_value(old @items)
+  prove spare(@items, @payments) >= 0
+  proof reversible_is_within_goods(@items, @payments)
   square_up(edit @payments, @items, position)
+  prove spare(@items, @payments) >= 0
+  prove cut_from_refunds(@items, @payments) == 0 or spare(@items, @payments) == 0
   prove every at in (old @payments).size..@payments.size {
     is_called_for(at, @payments, old @items, @items)
   }
@@ -1032,7 +1069,22 @@ pub fn Chain.charge_if_overdue(edit self, position: Size, now: Moment) {
   prove was_replaced(@items, position)
   amount = @items[position].product.price
   @payments.push(Payment { position, kind: :overdue_charge, amount, is_settled: amount == 0 })
+  prove every payment in old @payments { fits_its_item(payment, @items) }
+  prove every payment in @payments { fits_its_item(payment, @items) }
+  prove unsent_extra(@items, @payments) == unsent_extra(old @items, old @payments)
+  prove spare(@items, @payments) == spare(old @items, old @payments)
+  proof reversible_is_within_goods(@items, @payments)
+  prove every count in 0..=@payments.size { net_paid(@payments[..count]) >= 0 }
+  prove deducted(@items) == deducted(old @items)
+  prove least_to_pay(@items) <= paid_for_goods(@items, @payments)
+  prove outlay(@items, @payments) == outlay(old @items, old @payments)
   square_up(edit @payments, @items, position)
+  prove cut_from_refunds(@items, @payments) == 0 or spare(@items, @payments) == 0
+  prove every at in (old @payments).size..@payments.size {
+    is_called_for(at, @payments, old @items, @items)
+  }
+
+  prove outlay(@items, @payments) <= outlay(old @items, old @payments)
 }
 
 fn Item.is_overdue(self, now: Moment) -> Bool {
@@ -1081,7 +1133,13 @@ pub fn Chain.settle(edit self, at: Size) {
   if @payments[at].is_dropped { fail Refusal.dropped }
   if @payments[at].is_settled { return }
   if @payments[..at].any(earlier => earlier.is_pending()) { fail Refusal.out_of_order }
+  prove every later in @payments[at + 1..] { not later.is_settled or later.amount == 0 }
   @payments[at].is_settled = true
+  prove net_settled(@payments[at + 1..]) == 0
+  prove net_settled(@payments[..at + 1]) == net_paid(@payments[..at + 1])
+  prove net_paid(@payments[..at + 1]) == net_paid((old @payments)[..at + 1])
+  prove net_settled(@payments)
+    == net_settled(@payments[..at + 1]) + net_settled(@payments[at + 1..])
 }
 
 // Calls off the charge at `at` and its reversal, if billing has carried out neither. A repeat
@@ -1125,6 +1183,18 @@ fn square_up(edit payments: List<Payment>, items: [Item], position: Size) {
   claim cut_from_refunds(items, payments) == 0 or spare(items, payments) <= 0
   claim if spare(items, old payments) >= 0 { spare(items, payments) >= 0 }
   claim gifted(payments) == gifted(old payments)
+  claim if position < items.size
+      and every payment in old payments { fits_its_item(payment, items) } {
+    every payment in payments { fits_its_item(payment, items) }
+  }
+
+  claim net_paid(payments) - deducted(items)
+    <= max(most_to_pay(items), reversible(items, old payments))
+  claim if (every count in 0..=(old payments).size { net_paid((old payments)[..count]) >= 0 })
+      and reversible(items, old payments) >= 0 {
+    every count in 0..=payments.size { net_paid(payments[..count]) >= 0 }
+  }
+
   claim net_settled(payments) == net_settled(old payments)
   claim every at, item in items {
     overdue_payments_fit(item.status, at, payments)

@@ -38,6 +38,9 @@ claim before chain.Chain.assess(_, position, _) inside db.change {
   last assessments.sign_off returned item and item.position == position
 }
 
+// Goodwill is given only by its route, which takes an Agent as well.
+claim never uses chain.Chain.give_goodwill except [goodwill.give]
+
 fn add_routes(edit router: http.Router<Text>) {
   accounts.add_routes(edit router)
   policy.add_routes(edit router)
