@@ -244,12 +244,6 @@ spec fn reversible(items: [Item], payments: [Payment]) -> Money {
 proof fn reversible_is_within_goods(items: [Item], payments: [Payment]) {
   require every position, item in items { extra_fits(item, net_extra(position, payments)) }
   claim 0 <= reversible(items, payments) <= most_to_pay(items)
-
-  prove every item in items {
-    if item.is_in_warehouse() {
-      overdue_value(items) + item.product.price <= most_to_pay(items)
-    }
-  }
 }
 
 // What would have been refunded by now, if goodwill hadn't left too little to spare.
