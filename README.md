@@ -53,6 +53,7 @@ Every account may read. An admin may also do what any other role does. `?` marks
 | `POST /arrivals/:id/dismiss` | agent | Sets one aside |
 | `GET /assessments` | | Lists the `damaged` items, oldest arrival first, each with its `arrival_id` and `damage` |
 | `POST /items/:id/assess` `{deduction}` | agent | Credits one with its price less the deduction. It then shows its `deduction` and `assessed_by` |
+| `POST /chains/:id/goodwill` `{amount}` | agent | Gives a little money back, up to 50.00 in a chain, and never more than is left of what was paid in. The payment shows its `given_by` |
 | `GET /payments/due` | | Lists the next payment to carry out in each chain. `is_reversed` marks a charge that may be dropped |
 | `POST /payments/:id/settle` | billing | Records that it was carried out |
 | `POST /payments/:id/drop` | billing | Calls off an unsettled charge along with its reversal. The chain shows both as `is_dropped` |
@@ -62,8 +63,8 @@ An item is `kept`, `awaited` (expected back, with nothing sent in its place), `o
 shipped early), `charged` (overdue), `damaged` (back, but not yet assessed), `returned` or `canceled`
 (a replacement that was called off).
 A `purchase`, `extra_charge`, `overdue_charge` or `damage_charge` is paid by the customer, and a `refund`,
-`extra_reversal` or `overdue_reversal` is paid to them. Billing should give its payment provider a
-payment's `id` as an idempotency key.
+`extra_reversal`, `overdue_reversal` or `goodwill` is paid to them. Billing should give its payment
+provider a payment's `id` as an idempotency key.
 
 Lists take `limit`, and `after` with the last page's `next`. A write that's repeated within a day
 under the same `Idempotency-Key` header isn't done again, apart from issuing a token, and
@@ -72,8 +73,8 @@ under the same `Idempotency-Key` header isn't done again, apart from issuing a t
 ## What's proved, and what isn't
 
 **Proved of one chain's decisions,** in src/chain.stet:
-- At no point do a chain's refunds exceed its purchase and charges, whether that counts all that's
-  decided or only what billing has carried out. For a drop, the rule is checked on every call.
+- At no point do a chain's refunds and goodwill exceed its purchase and charges, whether that counts all
+  that's decided or only what billing has carried out. For a drop, the rule is checked on every call.
 - Payments are settled in order, and nothing about one ever changes but its being settled or dropped.
 - A charge is dropped only together with a reversal, which leaves the balance as it was, and never once
   it's settled. A dropped payment can't be settled. That it's the charge's own reversal is only tested.
@@ -85,9 +86,16 @@ under the same `Idempotency-Key` header isn't done again, apart from issuing a t
 - Until it's assessed, a damaged item frees no refund, no held replacement and no room under the limit.
   It gets no new deadline, is never charged as overdue, and can't be canceled.
 - A damaged item is assessed once, at any amount from 0.00 to its price, and nothing else deducts anything.
-  That costs the customer exactly the deduction more than full credit would. It comes off the refund
-  first, and the rest is a damage charge, which comes ahead of any extra charge and is never dropped.
-- Overdue charges and deductions aside, no change raises what a customer has put in above their newest item's price.
+  Before any refund is cut for goodwill, that costs the customer exactly the deduction more than full
+  credit would. It comes off the refund first, and the rest is a damage charge, which comes ahead of any
+  extra charge and is never dropped.
+- A chain never gets more than 50.00 of goodwill. Within that, it's given exactly when the chain can spare
+  it, as NOTES.md defines that. It adds that one payment, which is never dropped, and changes nothing else.
+- Charges and refunds are worked out with goodwill left aside. A refund is then cut only if the chain has no
+  more to spare, and by no more than the goodwill in all. That no later charge is larger than in the same
+  chain without goodwill is only tested.
+- Overdue charges, deductions and goodwill aside, no change raises what a customer has put in above their
+  newest item's price.
 - An item is charged as overdue at most once, for its price, and not before its deadline. That amount
   is reversed exactly when the item comes back. An item comes back at most once.
 - An exchange ships early exactly when that keeps the customer within the limit, and so does a held
@@ -105,8 +113,8 @@ Here a replacement *ships* when it's cleared for the warehouse to send. Unless a
 payment counts from when it's decided until it's dropped.
 
 These proofs stop at what a decision is handed: the chain as it was loaded, the time, the limit, the
-deadline, the sum of the customer's other chains, the deduction and whether an arrival was damaged.
-Reading those is only tested.
+deadline, the sum of the customer's other chains, the deduction, the amount of goodwill and whether an
+arrival was damaged. Reading those is only tested.
 
 **Proved of the code around them:**
 - Matching picks an open item of the right customer and SKU whenever it's given one, in the order
@@ -115,8 +123,9 @@ Reading those is only tested.
   and no caller makes a change that it can't save. That `store.update` gives it the right two chains,
   and the SQL in those five functions, are only tested.
 - A route for agents, the warehouse or billing admits that role and admins, and nobody else. Every
-  exchange, return and assessment is made for an agent or an admin. Finding a token's role, and which
-  role each other route asks for, are only tested.
+  exchange, return and assessment is made for an agent or an admin. So is goodwill, for the amount that
+  they sent and in their name. Finding a token's role, and which role each other route asks for, are
+  only tested.
 
 **Checked at run time, and not proved.** Whichever route or job sends it, Postgres refuses a write that:
 - ships early and leaves the customer's saved chains, taken together, over the limit. For writes that
@@ -133,13 +142,15 @@ Reading those is only tested.
 - marks an item `charged` while an unmatched arrival bears its slip, or has its SKU and its customer
 - dispatches a replacement that's canceled, or whose extra charge or chain's damage charge is unsettled
 - gives an owed item a deadline before its replacement is dispatched, or leaves it without one after
-- refunds more than a chain's payments, counting all of them or just the settled ones, or charges
-  or reverses one item twice
+- pays out more than a chain's payments, goodwill included, counting all of them or just the settled ones,
+  or charges or reverses one item twice
+- gives a chain more than 50.00 of goodwill, or gives any in nobody's name
 - alters or removes a payment, or makes a settled one unsettled
 - drops a payment that's settled, drops a charge or its reversal without the other, or undoes a drop
 
-Postgres doesn't tie an overdue payment to its item's status, or a chain's balance to its deductions.
-Those are checked whenever a chain is loaded for a change, along with its shape and deadlines.
+Postgres doesn't tie an overdue payment to its item's status, or a chain's balance to its deductions or to
+the charges that may yet be reversed. Those are checked whenever a chain is loaded for a change, along with
+its shape and deadlines.
 
 **Only tested,** besides what's named above: the jobs that find overdue items and held exchanges,
 charging an item once no arrival holds that off, the order in which held ones ship, the lists, and what
@@ -149,4 +160,5 @@ happens in races, retries and crashes.
   At the end everything comes back and is assessed, and billing has to clear its list without any overdue charge.
 - test/two_servers.py, which needs `psql`, races two real servers for a customer's limit, for overdue
   items, between a charge and its arrival or dismissal, to settle, drop, dispatch and cancel at once,
-  and between an assessment and another or a dispatch.
+  between an assessment and another or a dispatch, and between goodwill and more of it or a refund.
+- test/most_goodwill.py takes back a chain of 200 items that has been given 5,000 single cents.
