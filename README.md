@@ -72,32 +72,46 @@ under the same `Idempotency-Key` header isn't done again, apart from issuing a t
 
 ## What's proved, and what isn't
 
-**Proved of one chain's decisions,** in src/chain.stet:
+**Proved of one chain's decisions,** in src/chain.stet. Here a replacement *ships* when it's cleared for the
+warehouse to send. Unless a rule says otherwise, a payment counts from when it's decided, even if billing
+hasn't carried it out, until it's dropped.
+
+*Payments*
 - At no point do a chain's refunds and goodwill exceed its purchase and charges, whether that counts all
   that's decided or only what billing has carried out. For a drop, the rule is checked on every call.
 - Payments are settled in order, and nothing about one ever changes but its being settled or dropped.
 - A charge is dropped only together with a reversal, which leaves the balance as it was, and never once
   it's settled. A dropped payment can't be settled. That it's the charge's own reversal is only tested.
+- An item is charged as overdue at most once, for its price, and not before its deadline. That amount
+  is reversed exactly when the item comes back. An item comes back at most once.
+
+*Amounts.* These rules don't count goodwill as money paid back. Where it leads to a refund being cut, see below.
 - Besides their deductions, a customer has been charged for all that they keep, and on balance never
   for more than they have or have coming from the warehouse. A damaged item counts like an owed one.
-- An extra charge is made only when a replacement ships, for just what earlier payments don't cover. A
-  refund gives back only what exceeds the goods that the customer has, including those still owed or
-  damaged. Neither counts a deduction as paid toward goods, so one is never given back and buys nothing.
-- Until it's assessed, a damaged item frees no refund, no held replacement and no room under the limit.
-  It gets no new deadline, is never charged as overdue, and can't be canceled.
-- A damaged item is assessed once, at any amount from 0.00 to its price, and nothing else deducts anything.
-  Before any refund is cut for goodwill, that costs the customer exactly the deduction more than full
-  credit would. It comes off the refund first, and the rest is a damage charge, which comes ahead of any
-  extra charge and is never dropped.
+- An extra charge is made only when a replacement ships, for just what earlier payments don't cover.
+  Apart from overdue charges and deductions, it brings what the customer has paid up to that replacement's
+  price, and no higher.
+- A refund gives back only what exceeds the goods that the customer has, including those still owed or damaged.
+- A deduction costs the customer exactly that much more than full credit would. It comes off the refund
+  first, and the rest is a damage charge, which comes ahead of any extra charge. It's never given back, and
+  never helps to pay for a replacement.
+
+*Goodwill*
 - A chain never gets more than 50.00 of goodwill. Within that, it's given exactly when the chain can spare
   it, as NOTES.md defines that. It adds that one payment, which is never dropped, and changes nothing else.
 - Charges and refunds are worked out with goodwill left aside. A refund is then cut only if the chain has no
-  more to spare, and by no more than the goodwill in all. That no later charge is larger than in the same
-  chain without goodwill is only tested.
-- Overdue charges, deductions and goodwill aside, no change raises what a customer has put in above their
-  newest item's price.
-- An item is charged as overdue at most once, for its price, and not before its deadline. That amount
-  is reversed exactly when the item comes back. An item comes back at most once.
+  more to spare, and by no more than the goodwill in all. So a customer can get back less than the rules
+  above say, and a deduction can end up costing them less than its amount, or nothing.
+- That no later charge is larger than in the same chain without goodwill is only tested.
+
+*Damage*
+- Until it's assessed, a damaged item frees no refund, no held replacement and no room under the limit,
+  though any overdue charge for it is reversed. It gets no new deadline, is never charged as overdue, and
+  can't be canceled.
+- It's assessed once, at any amount from 0.00 to its price, and nothing else deducts anything. A damage
+  charge is never dropped.
+
+*Shipping and canceling*
 - An exchange ships early exactly when that keeps the customer within the limit, and so does a held
   one when it's tried again, unless its original is damaged.
 - A replacement is dispatched once, and never while its extra charge or a damage charge in its chain is
@@ -109,23 +123,21 @@ under the same `Idempotency-Key` header isn't done again, apart from issuing a t
 - An owed or returned item's exchange can be canceled exactly while its replacement is in the warehouse.
   Any extra charge is then given back whole, before any refund. Nothing else takes an owed item back a step.
 
-Here a replacement *ships* when it's cleared for the warehouse to send. Unless a rule says otherwise, a
-payment counts from when it's decided until it's dropped.
-
-These proofs stop at what a decision is handed: the chain as it was loaded, the time, the limit, the
-deadline, the sum of the customer's other chains, the deduction, the amount of goodwill and whether an
-arrival was damaged. Reading those is only tested.
+These proofs take on trust what a decision is handed: the chain as it was loaded, which item or payment is
+meant, the prices and other amounts, the time, the deadline, the limit, what counts toward that in the
+customer's other chains, and whether an arrival was damaged. Reading those is only tested.
 
 **Proved of the code around them:**
 - Matching picks an open item of the right customer and SKU whenever it's given one, in the order
-  that NOTES.md sets out. Finding an arrival's customer and candidates is only tested.
-- `store.save` hands each difference between two chains to the function that writes that kind of row,
-  and no caller makes a change that it can't save. That `store.update` gives it the right two chains,
-  and the SQL in those five functions, are only tested.
+  that NOTES.md sets out. Finding an arrival's customer and candidates is only tested. Nothing proves that
+  it's the item that was really sent, so a customer can be charged for goods that are back (REVIEWS.md).
+- When a chain is saved, each change to it is passed on to be written, and no decision makes a change that
+  can't be saved. That `store.update` compares the right two versions of the chain, and the SQL that writes
+  the rows, are only tested.
 - A route for agents, the warehouse or billing admits that role and admins, and nobody else. Every
   exchange, return and assessment is made for an agent or an admin. So is goodwill, for the amount that
-  they sent and in their name. Finding a token's role, and which role each other route asks for, are
-  only tested.
+  they sent. Finding a token's role, recording the right account as the giver, and which role each other
+  route asks for, are only tested.
 
 **Checked at run time, and not proved.** Whichever route or job sends it, Postgres refuses a write that:
 - ships early and leaves the customer's saved chains, taken together, over the limit. For writes that
