@@ -278,6 +278,25 @@ test "two agents can't use one arrival for two items" {
   })
 }
 
+// ## Identical items
+
+test "a shirt that's back before its exchange is canceled is refunded, though its twin is due" {
+  with_server(() => {
+    (first, second) = (buy("cy", "shirt-m", 50), buy("cy", "shirt-m", 50))
+    _ = (swap_early(first, "shirt-l", 50), exchange(second, "shirt-l", 50))
+    expect arrive("shirt-m", second.slip).int_at("item_id") == second.id
+    expect statuses(first) == "shirt-m owed, shirt-l kept"
+
+    expect cancel(second).status() == 200
+    expect statuses(second) == "shirt-m returned, shirt-l canceled"
+    expect ledger(second) == "purchase 50.00, refund 50.00"
+
+    expect arrive("shirt-m", first.slip).int_at("item_id") == first.id
+    expect admin().get("/customers/cy/owed").int_at("items.size") == 0
+    expect ledger(first) == "purchase 50.00"
+  })
+}
+
 // ## Overdue items
 
 test "an item is charged once at its deadline, and its late arrival reverses that" {
