@@ -15,6 +15,7 @@ import ./shop {
   first_due, settle, drop, dispatch, cancel, dismiss, to_ship, unreturned, authorize_return,
   send_back_damaged, to_assess, assess, give_goodwill,
 }
+import ./twins
 
 with scenarios
 with Keys, KeyChecks = fake_keys()
@@ -295,6 +296,11 @@ test "a shirt that's back before its exchange is canceled is refunded, though it
     expect admin().get("/customers/cy/owed").int_at("items.size") == 0
     expect ledger(first) == "purchase 50.00"
   })
+}
+
+test "whoever sends back identical items pays for just what they have" (seed: u64) {
+  set_time_limit(5m)
+  with_server(() => twins.send_back_twins(seed, customers: 12))
 }
 
 // ## Overdue items

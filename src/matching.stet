@@ -54,6 +54,12 @@ pub fn choose(candidates: [Candidate], clues: Clues) -> Candidate? {
     }
   }
 
+  // An item with no deadline may yet be canceled, and is only refunded then if it's known to be
+  // back.
+  claim if possible.first_where(item => clues.slip_item == item.id) is some(on_slip) {
+    on_slip.due_at is not none or result == on_slip
+  }
+
   fitting = candidates.filter(item => item.fits(clues))
   named = fitting.first_where(item => clues.slip_item == item.id) else return most_urgent(fitting)
 
