@@ -69,11 +69,12 @@
 **Matching**
 - An arrival belongs to its sender if the warehouse names one, and otherwise to its slip's customer.
   It's matched only to an open item of theirs with the same SKU.
-- The slip's own item is chosen if it fits, unless it's `owed` and so is another of the same price
-  that's due sooner. Failing that, `owed` items come first, then `charged`, then `awaited`, each by
+- The slip's own item is chosen if it fits, and always while its replacement is in the warehouse. But if it's
+  `owed` and has a deadline, another `owed` one of the same price that's due sooner is chosen instead.
+- If it doesn't fit, as when it's already back, `owed` items come first, then `charged`, then `awaited`, each by
   deadline and then by age. An item with no deadline yet counts as due last.
-- So with two of one SKU open, one that's sent under the slip of an `awaited` or `charged` twin settles
-  the twin, and one parcel that's scanned twice under different keys settles both.
+- So with two of one SKU open, one that's sent under the slip of a twin that's `charged`, or has no deadline,
+  settles the twin, and one parcel that's scanned twice under different keys settles both.
 - A slip's case and surrounding spaces are ignored. SKUs and customers' ids have to match exactly.
 - An unmatched arrival isn't tried again. An agent may match it to any open item, of any SKU, even
   after it has been dismissed. A match can't be undone.

@@ -66,6 +66,9 @@ A `purchase`, `extra_charge`, `overdue_charge` or `damage_charge` is paid by the
 `extra_reversal`, `overdue_reversal` or `goodwill` is paid to them. Billing should give its payment
 provider a payment's `id` as an idempotency key.
 
+While an item's replacement is still in the warehouse, a parcel with its slip and SKU settles that item, and never an
+identical one. So a shirt that's sent under such a slip by mistake leaves its twin owed, and the twin can be charged as overdue.
+
 Lists take `limit`, and `after` with the last page's `next`. A write that's repeated within a day
 under the same `Idempotency-Key` header isn't done again, apart from issuing a token, and
 `POST /arrivals` requires one. A refusal is a 409 with a `code`. [NOTES.md](NOTES.md) has the finer rules.

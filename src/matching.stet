@@ -33,6 +33,7 @@ spec fn is_due_sooner(item: Candidate, other: Candidate) -> Bool {
 spec fn stands_in_for(item: Candidate, named: Candidate) -> Bool {
   (item.status, named.status) is (:owed, :owed)
     and item.price == named.price
+    and named.due_at is not none
     and is_due_sooner(item, named)
 }
 
@@ -76,7 +77,8 @@ fn Candidate.is_earlier_twin_of(self, other: Candidate) -> Bool {
     and other.status is :owed
     and @price == other.price
     and @due_at is some(mine)
-    and not (other.due_at is some(theirs) and theirs <= mine)
+    and other.due_at is some(theirs)
+    and mine < theirs
 }
 
 fn most_urgent(items: [Candidate]) -> Candidate? {

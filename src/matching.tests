@@ -34,9 +34,10 @@ test "a slip that fits is believed, unless an identical item is due sooner" {
   expect choice([hat(1, :owed, 4), hat(2, :owed, 5)], 2) == 1
 }
 
-test "an owed item with no deadline yet comes after one that has a deadline" {
+test "an owed item with no deadline yet comes after one that has, except under its own slip" {
   waiting = Candidate { ..hat(1, :owed), due_at: none }
-  expect choice([waiting, hat(2, :owed, 5)], each(some(1), none)) == 2
+  expect choice([waiting, hat(2, :owed, 5)], each(some(2), some(7), none)) == 2
+  expect choice([waiting, hat(2, :owed, 5)], 1) == 1
   expect choice([waiting, hat(2, :charged)], none) == 1
   expect choice([waiting, Candidate { ..waiting, id: 2 }], 2) == 2
 }

@@ -386,6 +386,7 @@ pub fn Shop.find_match(self, sku: Str, slip: Place?, sender: Str?) -> Place? {
   }
 
   named = fitting.first_where(place => slip == place) else return fitting.first()
+  if @chains[named.chain].unsent_replacement(named.position) is not none { return named }
   own = @item(named)
   twin = fitting.first_where(place => {
     @item(place).status is :owed and @item(place).price == own.price
