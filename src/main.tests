@@ -298,6 +298,65 @@ test "a shirt that's back before its exchange is canceled is refunded, though it
   })
 }
 
+// The first is due sooner.
+fn two_shirts_owed(customer: Str) -> (Sent, Sent) {
+  shirts = List.filled_by(2, _ => buy(customer, "shirt-m", 50))
+  for shirt in shirts { _ = swap_early(shirt, "shirt-l", 50) }
+  (shirts[0], shirts[1])
+}
+
+fn expect_held_off(customer: Str, item: Sent, arrival_id: Int) {
+  for list in ["/owed", "/customers/{customer}/owed"] {
+    expect columns(admin().get(list), "items", "id", "unmatched_arrival_id")
+      == "{item.id} {arrival_id}"
+  }
+}
+
+test "a mistyped scan holds off the charge for a twin, once its own item has been settled" {
+  with_server(() => {
+    (first, second) = two_shirts_owed("ann")
+    mistyped = arrive("shirt-n", first.slip)
+    expect mistyped.text_at("status") == "unmatched"
+    expect arrive("shirt-m", second.slip).int_at("item_id") == first.id
+    expect_held_off("ann", second, mistyped.int_at("id"))
+    let_pass(day * 31)
+
+    expect match_by_hand(mistyped.int_at("id"), second).status() == 200
+    for shirt in [first, second] {
+      expect statuses(shirt) == "shirt-m returned, shirt-l kept"
+      expect ledger(shirt) == "purchase 50.00"
+    }
+  })
+}
+
+test "so does one whose item was settled before it came, until it's dismissed" {
+  with_server(() => {
+    (first, second) = two_shirts_owed("di")
+    expect arrive("shirt-m", second.slip).int_at("item_id") == first.id
+    mistyped = arrive("shirt-n", first.slip).int_at("id")
+    expect_held_off("di", second, mistyped)
+    let_pass(day * 31)
+    expect [first, second].all(shirt => ledger(shirt) == "purchase 50.00")
+
+    expect dismiss(mistyped).status() == 200
+    wait(5s)
+    expect ledger(second) == "purchase 50.00, overdue_charge 50.00"
+    expect ledger(first) == "purchase 50.00"
+  })
+}
+
+test "a slip holds off the twins of a kept item, whoever sent it, and nothing else" {
+  with_server(() => {
+    (kept, twin) = (buy("ed", "hat", 20), buy("ed", "hat", 30))
+    others = [buy("ed", "coat", 20), buy("bo", "hat", 20)]
+    for item in [twin, others[0], others[1]] { _ = swap_early(item, "new", 20) }
+    _ = arrive("hta", kept.slip, sender: "bo")
+    let_pass(day * 31)
+    expect ledger(twin) == "purchase 30.00"
+    expect others.all(item => ledger(item) == "purchase 20.00, overdue_charge 20.00")
+  })
+}
+
 test "whoever sends back identical items pays for just what they have" (seed: u64) {
   set_time_limit(5m)
   with_server(() => twins.send_back_twins(seed, customers: 12))
@@ -1565,6 +1624,16 @@ test "an upgrade lets an arrival that was already unmatched hold off a charge" {
     }
 
     expect admin().get("/owed").text_at("items.1.status") == "charged"
+  })
+}
+
+test "an upgrade lets the slip on an arrival that was already unmatched hold off a twin's charge" {
+  scan: Sql =
+    "insert into arrival (sku, slip, recorded_by, status) values ('cot', '21', 1, 'unmatched')"
+  with_upgrade([early_deadlines, scan], () => {
+    let_pass(day * 2)
+    expect columns(admin().get("/owed?limit=2"), "items", "id", "status") == "10 owed, 20 owed"
+    expect admin().get("/owed").int_at("items.1.unmatched_arrival_id") == 1
   })
 }
 
