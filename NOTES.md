@@ -27,6 +27,8 @@
 10. Until it's assessed, a damaged item frees no `refund`, no held replacement and no room under the limit.
 11. A chain never gets more than 50.00 of goodwill, even when requests race.
 12. Goodwill never brings a charge, or makes a later one larger.
+13. No item is charged as overdue while an unmatched arrival bears the slip of any of that customer's
+    items with the same SKU.
 
 ## Other rules
 **Money**
@@ -78,10 +80,10 @@
 - A slip's case and surrounding spaces are ignored. SKUs and customers' ids have to match exactly.
 - An unmatched arrival isn't tried again. An agent may match it to any open item, of any SKU, even
   after it has been dismissed. A match can't be undone.
-- An `owed` item isn't charged while an `unmatched` arrival bears its slip, or has its SKU and belongs to
-  its customer. One arrival holds off every such item. Their deadlines don't move, and they still count
-  toward the limit. Once the last such arrival is dismissed or matched elsewhere, one that's overdue is
-  charged. A charge that was already made stands.
+- An `owed` item isn't charged while an `unmatched` arrival has its SKU and belongs to its customer, or bears
+  the slip of any item with its customer and SKU, whatever that one's status. One arrival holds off every
+  such item. Their deadlines don't move, and they still count toward the limit. Once the last such arrival
+  is dismissed or matched elsewhere, one that's overdue is charged. A charge that was already made stands.
 - An arrival holds off a charge until an agent deals with it, even if it's a second scan or an empty box.
 - Both lists of what's owed show the oldest such arrival as `unmatched_arrival_id`. They leave it out for
   an `awaited` or a `charged` item.

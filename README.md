@@ -154,7 +154,8 @@ customer's other chains, and whether an arrival was damaged. Reading those is on
 - marks an item `charged` before its deadline, moves a deadline, alters an item's SKU or price, or
   takes an item back a step from `charged`, `damaged`, `returned` or `canceled`, or from `owed` unless
   its replacement is canceled
-- marks an item `charged` while an unmatched arrival bears its slip, or has its SKU and its customer
+- marks an item `charged` while an unmatched arrival has its customer and SKU, or bears the slip of an item
+  that has. This goes by what was looked up for the arrival when it was recorded
 - dispatches a replacement that's canceled, or whose extra charge or chain's damage charge is unsettled
 - gives an owed item a deadline before its replacement is dispatched, or leaves it without one after
 - pays out more than a chain's payments, goodwill included, counting all of them or just the settled ones,

@@ -59,9 +59,9 @@ fn record(clerk: Warehouse, edit tx: Tx, scan: Scan) -> Created<Arrival> {
   status: Outcome = if item_id is none { :unmatched } else { :matched }
   Created(row.required(tx.execute_one<Arrival>("""
     insert into {access.arrivals()}
-      (sku, slip, sender, damage, recorded_by, status, item_id, customer, slip_item_id)
+      (sku, slip, sender, damage, recorded_by, status, item_id, customer, slip_customer, slip_sku)
     values ({scan.sku}, {scan.slip}, {scan.sender}, {scan.damage}, {clerk.id}, {status}, {item_id},
-      {owner}, {named?.id})
+      {owner}, {named?.customer}, {named?.sku})
     returning *
     """)))
 }

@@ -539,5 +539,33 @@ pub Migrations is db.Schema {
       "index_pending_by_chain",
       "create index pending_by_chain on payment (chain_id, id) where not is_settled and not is_dropped",
     ),
+    // A slip now stands for its item's customer and SKU, and the rule comes back below saying so.
+    // Only earlier builds use `slip_item_id`, so a later release can drop it.
+    db_rules.drop("not_charged_if_it_may_be_back"),
+    db.step(
+      "add_slip_goods",
+      """
+        alter table arrival add slip_customer text, add slip_sku text;
+        update arrival set (slip_customer, slip_sku) = (select customer, sku from item where id = arrival.slip_item_id)
+        where status = 'unmatched'
+        """,
+    ).block_rollback(),
+    db.step(
+      "index_slip_goods",
+      """
+        drop index unmatched_by_slip;
+        create index unmatched_by_slip on arrival (slip_customer, slip_sku, id) where status = 'unmatched'
+        """,
+    ),
+    db_rules.on_update(
+      "not_charged_if_one_like_it_may_be_back",
+      "item",
+      """
+        new.status <> 'charged' or old.status = 'charged' or not exists (
+          select 1 from arrival
+          where status = 'unmatched' and (slip_customer = new.customer and slip_sku = new.sku
+            or customer = new.customer and sku = new.sku))
+        """,
+    ),
   ]
 }

@@ -1433,11 +1433,15 @@ test "the database refuses to move a deadline, or to charge an item before it" {
 test "the database refuses to charge an item that an unmatched arrival could be" {
   with_server(() => {
     (hat, boots) = (buy("ed", "hat", 50), buy("flo", "boots", 80))
+    twin = buy("flo", "boots", 90)
     _ = (arrive("hat", none, sender: "ed"), arrive("bots", boots.slip))
-    _ = (swap_early(hat, "new", 50), swap_early(boots, "new", 80))
+    for item in [hat, boots, twin] { _ = swap_early(item, "new", 50) }
     let_pass(day * 31)
-    for item in [hat, boots] {
-      expect breaks("not_charged_if_it_may_be_back", () => force_item(item, "status = 'charged'"))
+    for item in [hat, boots, twin] {
+      expect breaks(
+        "not_charged_if_one_like_it_may_be_back",
+        () => force_item(item, "status = 'charged'"),
+      )
     }
   })
 }

@@ -237,10 +237,12 @@ fn Shop.owner(self, slip: Place?, sender: Str?) -> Text? {
 // The oldest unmatched arrival that could be this owed item.
 pub fn Shop.stray_for(self, place: Place) -> Int? {
   if @item(place).status is not :owed { return none }
+  (customer, sku) = (@chains[place.chain].customer, @item(place).sku)
   @strays.first_where(stray => {
-    stray.slip == place
-      or (stray.sku == @item(place).sku
-        and @owner(stray.slip, stray.sender) == @chains[place.chain].customer)
+    (stray.slip is some(slip)
+        and @chains[slip.chain].customer == customer
+        and @item(slip).sku == sku)
+      or (stray.sku == sku and @owner(stray.slip, stray.sender) == customer)
   })?.id
 }
 

@@ -24,12 +24,12 @@ pub fn open_items() -> sql.Rows<Items> {
 data OwedItem is Json, Row { item: format.Flat<ItemView>, unmatched_arrival_id: Int? }
 
 // Adds to each `owed` item the oldest unmatched arrival that could be it, which holds off its
-// charge.
+// charge. The slip of any item like it counts, since one twin's parcel may have settled the other.
 fn with_arrivals(items: sql.Rows<Items>) -> sql.Rows<OwedItem> {
   """
     select item.*, case when item.status = 'owed' then least(
       (select min(arrival.id) from {access.arrivals()}
-        where arrival.status = 'unmatched' and arrival.slip_item_id = item.id),
+        where arrival.status = 'unmatched' and arrival.slip_customer = item.customer and arrival.slip_sku = item.sku),
       (select min(arrival.id) from {access.arrivals()}
         where arrival.status = 'unmatched' and arrival.customer = item.customer and arrival.sku = item.sku))
       end as unmatched_arrival_id
