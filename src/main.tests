@@ -234,6 +234,31 @@ test "the sender counts for more than the slip, and without either nothing is gu
   })
 }
 
+test "an agent is asked when the slip and the goods agree, but the sender is someone else" {
+  with_server(() => {
+    (sent, other) = (buy("c1001", "hat", 20), buy("c1002", "hat", 20))
+    _ = swap_early(sent, "cap", 20)
+    authorize_return(other)
+    arrival = arrive("hat", sent.slip, sender: "c1002")
+    expect arrival.text_at("status") == "unmatched"
+    let_pass(day * 31)
+    expect statuses(sent) == "hat owed, cap kept" and statuses(other) == "hat awaited"
+
+    expect match_by_hand(arrival.int_at("id"), sent).status() == 200
+    expect statuses(sent) == "hat returned, cap kept"
+    expect [sent, other].all(hat => ledger(hat) == "purchase 20.00")
+  })
+}
+
+test "the sender still decides when the slip is for other goods" {
+  with_server(() => {
+    (hat, scarf) = (buy("ed", "hat", 20), buy("flo", "scarf", 30))
+    for item in [hat, scarf] { authorize_return(item) }
+    expect arrive("hat", scarf.slip, sender: "ed").int_at("item_id") == hat.id
+    expect ledger(hat) == "purchase 20.00, refund 20.00" and statuses(scarf) == "scarf awaited"
+  })
+}
+
 test "an item that's scanned several times at once is refunded once" {
   with_server(() => {
     hat = buy("ann", "hat", 20)
