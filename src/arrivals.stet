@@ -48,27 +48,23 @@ data Arrival is Json, Row {
 
 fn record(clerk: Warehouse, edit tx: Tx, scan: Scan) -> Created<Arrival> {
   named = if scan.slip is some(slip) { item_with_slip(edit tx, slip) } else { none }
-  owner = scan.sender else named?.customer
-  item_id = if owner is some(customer) {
-    find_match(edit tx, Clues { customer, sku: scan.sku, slip_item: named?.id })
-  } else {
-    none
-  }
-
+  clues = Clues { sku: scan.sku, sender: scan.sender, slip_item: named }
+  item_id = find_match(edit tx, clues)
   if item_id is some(id) { receive(edit tx, id, is_damaged: scan.damage is not none) }
   status: Outcome = if item_id is none { :unmatched } else { :matched }
   Created(row.required(tx.execute_one<Arrival>("""
     insert into {access.arrivals()}
       (sku, slip, sender, damage, recorded_by, status, item_id, customer, slip_customer, slip_sku)
     values ({scan.sku}, {scan.slip}, {scan.sender}, {scan.damage}, {clerk.id}, {status}, {item_id},
-      {owner}, {named?.customer}, {named?.sku})
+      {clues.owner()}, {named?.customer}, {named?.sku})
     returning *
     """)))
 }
 
 fn find_match(edit tx: Tx, clues: Clues) -> Int? {
+  customer = try clues.owner()
   candidates = tx.all<Candidate>(
-    "select * from {owed.open_items()} where customer = {clues.customer} and sku = {clues.sku}"
+    "select * from {owed.open_items()} where customer = {customer} and sku = {clues.sku}"
   )
   matching.choose(candidates, clues)?.id
 }

@@ -13,13 +13,23 @@ pub data Candidate is Row {
   due_at: Moment?,
 }
 
-// `slip_item` is the id of the item whose slip came with the goods.
-pub data Clues { customer: Text, sku: Text, slip_item: Int? }
+// `slip_item` is the item whose slip came with the goods, whatever its status.
+pub data Clues { sku: Text, sender: Text?, slip_item: Candidate? }
+
+// Whom the arrival belongs to.
+pub fn Clues.owner(self) -> Text? { @sender else @slip_item?.customer }
+
+spec fn is_expected(item: Candidate, sku: Str) -> Bool {
+  item.sku == sku and item.status is not :kept | :damaged | :returned | :canceled
+}
 
 spec fn could_be(item: Candidate, clues: Clues) -> Bool {
-  item.customer == clues.customer
-    and item.sku == clues.sku
-    and item.status is not :kept | :damaged | :returned | :canceled
+  is_expected(item, clues.sku)
+    and if clues.sender is some(sender) {
+      item.customer == sender
+    } else {
+      clues.slip_item is some(on_slip) and item.customer == on_slip.customer
+    }
 }
 
 spec fn is_due_sooner(item: Candidate, other: Candidate) -> Bool {
@@ -47,7 +57,7 @@ pub fn choose(candidates: [Candidate], clues: Clues) -> Candidate? {
   claim if result is some(chosen) { candidates.has(chosen) and could_be(chosen, clues) }
   spec possible = candidates.filter(item => could_be(item, clues))
   claim if result is some(chosen) {
-    if possible.first_where(item => clues.slip_item == item.id) is some(on_slip) {
+    if possible.first_where(item => clues.slip_item?.id == item.id) is some(on_slip) {
       (chosen == on_slip or stands_in_for(chosen, on_slip))
         and not possible.any(item => stands_in_for(item, on_slip) and goes_before(item, chosen))
     } else {
@@ -57,20 +67,25 @@ pub fn choose(candidates: [Candidate], clues: Clues) -> Candidate? {
 
   // An item with no deadline may yet be canceled, and is only refunded then if it's known to be
   // back.
-  claim if possible.first_where(item => clues.slip_item == item.id) is some(on_slip) {
+  claim if possible.first_where(item => clues.slip_item?.id == item.id) is some(on_slip) {
     on_slip.due_at is not none or result == on_slip
   }
 
-  fitting = candidates.filter(item => item.fits(clues))
-  named = fitting.first_where(item => clues.slip_item == item.id) else return most_urgent(fitting)
+  // Nobody is credited for a parcel whose slip and goods both say that it's someone else's.
+  claim if result is some(chosen) and clues.slip_item is some(on_slip) {
+    chosen.customer == on_slip.customer or not is_expected(on_slip, clues.sku)
+  }
+
+  customer = try clues.owner()
+  fitting = candidates.filter(item => item.customer == customer and item.fits(clues.sku))
+  named =
+    fitting.first_where(item => clues.slip_item?.id == item.id) else return most_urgent(fitting)
 
   // Nobody should be charged for one item because they sent it back under its twin's slip.
   most_urgent(fitting.filter(item => item.is_earlier_twin_of(named))) else named
 }
 
-fn Candidate.fits(self, clues: Clues) -> Bool {
-  @customer == clues.customer and @sku == clues.sku and @status is :awaited | :owed | :charged
-}
+fn Candidate.fits(self, sku: Str) -> Bool { @sku == sku and @status is :awaited | :owed | :charged }
 
 fn Candidate.is_earlier_twin_of(self, other: Candidate) -> Bool {
   @status is :owed

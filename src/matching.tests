@@ -3,8 +3,10 @@ fn hat(id: Int, status: Status, due_day: Int = 0, price: Price = 20) -> Candidat
   Candidate { id, customer: "ann", sku: "hat", price, status, due_at }
 }
 
-fn choice(candidates: [Candidate], slip_item: Int?) -> Int? {
-  choose(candidates, Clues { customer: "ann", sku: "hat", slip_item })?.id
+// Ann sends a hat. A slip that's no candidate's is that of a hat that she has kept.
+fn choice(candidates: [Candidate], slip: Int?) -> Int? {
+  slip_item = slip.map(id => candidates.first_where(item => item.id == id) else hat(id, :kept))
+  choose(candidates, Clues { sku: "hat", sender: "ann", slip_item })?.id
 }
 
 test "the goods count for more than the slip" {
