@@ -71,6 +71,8 @@
 **Matching**
 - An arrival belongs to its sender if the warehouse names one, and otherwise to its slip's customer.
   It's matched only to an open item of theirs with the same SKU.
+- If the slip's own item is open and has the scanned SKU, but the sender is someone else, the arrival is
+  `unmatched`. It holds off charges like any other, so both the sender's and the slip's customer's.
 - The slip's own item is chosen if it fits, and always while its replacement is in the warehouse. But if it's
   `owed` and has a deadline, another `owed` one of the same price that's due sooner is chosen instead.
 - If it doesn't fit, as when it's already back, `owed` items come first, then `charged`, then `awaited`, each by

@@ -64,6 +64,7 @@ pub const every_outcome: List<Text> = [
   "own slip",
   "wrong slip",
   "unmatched",
+  "sender in doubt",
   "match ok",
   "match not_awaited",
   "match already_matched",
@@ -234,6 +235,7 @@ fn Run.scan(edit self) {
 
 fn Run.record(edit self, sku: Str, slip: Place?, sender: Str?) {
   matched = @model.find_match(sku, slip, sender)
+  if @model.doubts_sender(sku, slip, sender) { @outcomes.add("sender in doubt") }
   damage = if @rng.chance(0.4) { some("tear {@arrivals.size}") } else { none }
   arrival = read_as<Arrival>(
     arrive(sku, slip.map(place => @model.item(place).slip), sender, damage: damage)

@@ -220,17 +220,18 @@ test "two jackets come back under each other's slips" {
   })
 }
 
-test "the sender counts for more than the slip, and without either nothing is guessed" {
+test "the sender outranks the slip of an item that's back, and without either nothing is guessed" {
   with_server(() => {
     (anns, bos) = (buy("ann", "hat", 20), buy("bo", "hat", 20))
     for hat in [anns, bos] { _ = swap_early(hat, "cap", 20) }
     expect arrive("hat", none).text_at("status") == "unmatched"
     expect arrive("hat", "smudged").text_at("status") == "unmatched"
     expect arrive("brick", anns.slip).text_at("status") == "unmatched"
-    expect arrive("hat", anns.slip, sender: "bo").int_at("item_id") == bos.id
     expect arrive("hat", anns.slip, sender: "bo").text_at("status") == "unmatched"
     expect arrive("hat", none, sender: "ann").int_at("item_id") == anns.id
-    expect admin().get("/arrivals?status=unmatched").int_at("items.size") == 4
+    expect arrive("hat", anns.slip, sender: "bo").int_at("item_id") == bos.id
+    expect arrive("hat", anns.slip, sender: "bo").text_at("status") == "unmatched"
+    expect admin().get("/arrivals?status=unmatched").int_at("items.size") == 5
   })
 }
 

@@ -32,6 +32,13 @@ spec fn could_be(item: Candidate, clues: Clues) -> Bool {
     }
 }
 
+spec fn is_in_doubt(clues: Clues) -> Bool {
+  clues.slip_item is some(on_slip)
+    and is_expected(on_slip, clues.sku)
+    and clues.sender is some(sender)
+    and sender != on_slip.customer
+}
+
 spec fn is_due_sooner(item: Candidate, other: Candidate) -> Bool {
   match (item.due_at, other.due_at) {
     (some(mine), some(theirs)) => mine < theirs
@@ -53,7 +60,8 @@ spec fn goes_before(item: Candidate, other: Candidate) -> Bool {
 }
 
 pub fn choose(candidates: [Candidate], clues: Clues) -> Candidate? {
-  claim (result is not none) == candidates.any(item => could_be(item, clues))
+  claim (result is not none)
+    == (candidates.any(item => could_be(item, clues)) and not is_in_doubt(clues))
   claim if result is some(chosen) { candidates.has(chosen) and could_be(chosen, clues) }
   spec possible = candidates.filter(item => could_be(item, clues))
   claim if result is some(chosen) {
@@ -67,7 +75,8 @@ pub fn choose(candidates: [Candidate], clues: Clues) -> Candidate? {
 
   // An item with no deadline may yet be canceled, and is only refunded then if it's known to be
   // back.
-  claim if possible.first_where(item => clues.slip_item?.id == item.id) is some(on_slip) {
+  claim if possible.first_where(item => clues.slip_item?.id == item.id) is some(on_slip)
+      and clues.slip_item == on_slip {
     on_slip.due_at is not none or result == on_slip
   }
 
@@ -77,6 +86,12 @@ pub fn choose(candidates: [Candidate], clues: Clues) -> Candidate? {
   }
 
   customer = try clues.owner()
+
+  // Either the sender or the slip is wrong, and an agent has to say which.
+  if clues.slip_item is some(other) and other.customer != customer and other.fits(clues.sku) {
+    return none
+  }
+
   fitting = candidates.filter(item => item.customer == customer and item.fits(clues.sku))
   named =
     fitting.first_where(item => clues.slip_item?.id == item.id) else return most_urgent(fitting)

@@ -16,9 +16,18 @@ test "the goods count for more than the slip" {
 }
 
 test "only the customer's own open items are matched" {
-  expect choice([Candidate { ..hat(1, :owed), customer: "bo" }], 1) is none
+  expect choice([Candidate { ..hat(1, :owed), customer: "bo" }], each(some(1), none)) is none
   expect choice([hat(1, :returned), hat(2, :kept)], 1) is none
   expect choice([hat(1, :damaged)], 1) is none
+}
+
+test "someone else's slip is ignored, unless its item is open and has the same SKU" {
+  for status in Status.all {
+    bos = Candidate { ..hat(2, status), customer: "bo" }
+    expect choice([hat(1, :owed), Candidate { ..bos, sku: "coat" }], 2) == 1
+    expect choice([hat(1, :owed), bos], 2)
+      == if status is :awaited | :owed | :charged { none } else { some(1) }
+  }
 }
 
 test "with no help from the slip, the most urgent item is chosen" {

@@ -377,8 +377,17 @@ pub fn Chain.drop(edit self, at: Int) -> Text {
   "ok"
 }
 
+pub fn Shop.doubts_sender(self, sku: Str, slip: Place?, sender: Str?) -> Bool {
+  place = slip else return false
+  @item(place).is_open()
+    and @item(place).sku == sku
+    and sender is some(name)
+    and name != @chains[place.chain].customer
+}
+
 // The item that an arrival settles. `slip` is the item whose slip came with it.
 pub fn Shop.find_match(self, sku: Str, slip: Place?, sender: Str?) -> Place? {
+  if @doubts_sender(sku, slip, sender) { return none }
   customer = try @owner(slip, sender)
   var fitting = List<Place>()
   for status in [Status.owed, :charged, :awaited] {
