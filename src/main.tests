@@ -13,7 +13,7 @@ import ./shop {
   Sent, admin, arrive, let_pass, match_by_hand, send_back, buy, columns, last_item, exchange,
   fake_keys, hire, ledger, purchase, set_policy, statuses, swap_early, with_token, totals, offered,
   first_due, settle, drop, dispatch, cancel, dismiss, to_ship, unreturned, authorize_return,
-  send_back_damaged, to_assess, assess, give_goodwill,
+  send_back_damaged, to_assess, assess, give_goodwill, match_to_id,
 }
 import ./twins
 
@@ -292,6 +292,46 @@ test "an agent dismisses an unmatched arrival, or matches it to an item that's e
     expect match_by_hand(id, hat).int_at("item_id") == hat.id
     expect ledger(hat) == "purchase 20.00, refund 20.00"
     expect admin().post("/arrivals/{id}/dismiss", "").text_at("code") == "already_matched"
+  })
+}
+
+test "a parcel is matched to a stranger's item only if the agent names the stranger" {
+  with_server(() => {
+    (hat, television) = (buy("gus", "hat", 20), buy("bo", "tv", 5000))
+    _ = swap_early(hat, "cap", 20)
+    authorize_return(television)
+    id = arrive("hta", hat.slip, sender: "gus").int_at("id")
+    for reply in [
+      match_by_hand(id, television),
+      match_by_hand(id, television, "gus"),
+      match_by_hand(id, hat, "bo"),
+    ] {
+      expect reply.status() == 409 and reply.text_at("code") == "wrong_customer"
+    }
+
+    expect admin().get("/arrivals?status=unmatched").int_at("items.0.id") == id
+    expect statuses(television) == "tv awaited" and statuses(hat) == "hat owed, cap kept"
+    expect match_by_hand(id, television, "bo").status() == 200
+    expect ledger(television) == "purchase 5000.00, refund 5000.00"
+  })
+}
+
+test "the wrong customer is refused after a 404 or already_matched, and before not_awaited" {
+  with_server(() => {
+    (belt, coat) = (buy("hal", "belt", 40), buy("hal", "coat", 100))
+    authorize_return(belt)
+    id = arrive("belt", none).int_at("id")
+    expect dismiss(id).status() == 200
+    for item in [belt, coat] {
+      expect match_by_hand(id, item).text_at("code") == "wrong_customer"
+    }
+
+    expect match_to_id(id, 99).status() == 404 and match_by_hand(99, belt, "bo").status() == 404
+    expect match_by_hand(id, belt, "hal ").status() == 400
+    expect match_by_hand(id, coat, "hal").text_at("code") == "not_awaited"
+    expect match_by_hand(id, belt, "hal").status() == 200
+    expect ledger(belt) == "purchase 40.00, refund 40.00"
+    expect match_by_hand(id, belt).text_at("code") == "already_matched"
   })
 }
 
@@ -1664,6 +1704,23 @@ test "an upgrade lets the slip on an arrival that was already unmatched hold off
     let_pass(day * 2)
     expect columns(admin().get("/owed?limit=2"), "items", "id", "status") == "10 owed, 20 owed"
     expect admin().get("/owed").int_at("items.1.unmatched_arrival_id") == 1
+  })
+}
+
+test "an arrival that was dismissed long ago is still its sender's and its slip's customer's" {
+  scans: Sql = """
+    update item set slip = 'AB' where id = 21;
+    select setval('chain_id_seq', 3);
+    insert into arrival (sku, slip, sender, recorded_by, status) values
+      ('cot', chr(9) || 'ab ', 'bo', 1, 'dismissed'), ('cot', '99', 'ann', 1, 'dismissed')
+    """
+  with_upgrade([early_deadlines, scans], () => {
+    hat = buy("cy", "hat", 20)
+    authorize_return(hat)
+    for id in [1, 2] {
+      expect match_by_hand(id, hat).text_at("code") == "wrong_customer"
+      expect match_to_id(id, id * 10).status() == 200
+    }
   })
 }
 

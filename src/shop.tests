@@ -133,8 +133,14 @@ pub fn send_back_damaged(item: Sent) {
   expect arrive(item.sku, item.slip, damage: "torn").int_at("item_id") == item.id
 }
 
-pub fn match_by_hand(arrival_id: Int, item: Sent) -> Reply {
-  admin().post("/arrivals/{arrival_id}/match", json.object().put("item_id", item.id).finish())
+data Match is Json { item_id: Int, customer: Text? }
+
+pub fn match_to_id(arrival_id: Int, item_id: Int, customer: Str? = none) -> Reply {
+  admin().post("/arrivals/{arrival_id}/match", json.encode(Match { item_id, customer }))
+}
+
+pub fn match_by_hand(arrival_id: Int, item: Sent, customer: Str? = none) -> Reply {
+  match_to_id(arrival_id, item.id, customer)
 }
 
 pub fn dismiss(arrival_id: Int) -> Reply { admin().post("/arrivals/{arrival_id}/dismiss", "") }

@@ -6,7 +6,7 @@ import server/scenarios { day }
 import ./money { Money }
 import ./shop {
   Sent, admin, arrive, authorize_return, buy, cancel, dispatch, exchange, last_item, ledger,
-  let_pass, match_by_hand,
+  let_pass, match_to_id,
 }
 
 data Shirt {
@@ -80,7 +80,7 @@ fn Shirt.match_if_mistyped(self, customer: Str) {
   if @is_canceled { authorize_return(@original) }
   owed = admin().get("/customers/{customer}/owed")
   id = if @is_canceled { @original.id } else { owed.int_at("items.0.id") }
-  expect match_by_hand(arrival_id, Sent { ..@original, id }).status() == 200
+  expect match_to_id(arrival_id, id).status() == 200
 }
 
 fn Shirt.value_kept(self) -> Int {
