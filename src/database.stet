@@ -567,5 +567,22 @@ pub Migrations is db.Schema {
             or customer = new.customer and sku = new.sku))
         """,
     ),
+    // Whom the agent named, in a match by hand.
+    db.step("add_named_customer", "alter table arrival add named_customer text"),
+    // This looks the slip up afresh, so it trusts nothing that the server found for the arrival.
+    db_rules.on_update(
+      "settled_by_own_parcel",
+      "item",
+      """
+        new.status not in ('damaged', 'returned') or old.status in ('damaged', 'returned') or not exists (
+          select 1 from arrival
+          where item_id = new.id and new.customer is distinct from sender
+            and new.customer is distinct from named_customer
+            and new.customer is distinct from (
+              select customer from item
+              where item.slip = upper(btrim(arrival.slip, ' ' || chr(9) || chr(10) || chr(12) || chr(13)) collate "C")
+                collate "default"))
+        """,
+    ),
   ]
 }

@@ -1416,7 +1416,8 @@ test "the database has an item returned exactly when one arrival is matched to i
   with_server(() => {
     (coat, hat) = (buy("ann", "coat", 300), buy("ann", "hat", 20))
     _ = (swap_early(coat, "new", 300), swap_early(hat, "new", 20))
-    (matched, stray) = (arrive("hat", hat.slip).int_at("id"), arrive("brick", none).int_at("id"))
+    (matched, stray) =
+      (arrive("hat", hat.slip).int_at("id"), arrive("brick", coat.slip).int_at("id"))
     expect breaks("back_when_matched", () => force_item(coat, "status = 'returned'"))
     expect breaks("back_when_matched", () => force_arrival(stray, coat.id))
     expect breaks("back_when_matched", () => force_arrival(matched, none))
@@ -1436,12 +1437,33 @@ fn force_match(arrival_id: Int, item: Sent, changes: sql.Assign<access.Items, sq
   ])
 }
 
+test "the database settles only an item of the sender, the slip's customer or whoever was named" {
+  with_server(() => {
+    hats = ["ann", "bo", "cy"].map(customer => buy(customer, "hat", 20))
+    for hat in hats { authorize_return(hat) }
+    ids = List.filled_by(
+      3,
+      _ => arrive("hta", " {hats[0].slip.lower_ascii()}", sender: "bo").int_at("id"),
+    )
+    (blank, torn) =
+      (arrive("hat", none).int_at("id"), arrive("hat", none, damage: "torn").int_at("id"))
+    rule = "settled_by_own_parcel"
+    for id in [ids[2], blank] {
+      expect breaks(rule, () => force_match(id, hats[2], "status = 'returned'"))
+    }
+
+    expect breaks(rule, () => force_match(torn, hats[2], "status = 'damaged'"))
+    force("update {access.arrivals()} set named_customer = 'cy' where id = {ids[2]}")
+    for at, hat in hats { force_match(ids[at], hat, "status = 'returned'") }
+  })
+}
+
 test "the database has an item damaged just if its arrival is, and keeps it under the limit" {
   with_server(() => {
     coat = buy("ann", "coat", 300)
     _ = exchange(coat, "new", 300)
     (sound, torn) =
-      (arrive("rag", none).int_at("id"), arrive("rag", none, damage: "torn").int_at("id"))
+      (arrive("rag", coat.slip).int_at("id"), arrive("rag", coat.slip, damage: "torn").int_at("id"))
     rule = "damage_is_held_back"
     expect breaks(rule, () => force_match(torn, coat, "status = 'returned'"))
     expect breaks(rule, () => force_match(sound, coat, "status = 'damaged', was_on_trust = true"))
