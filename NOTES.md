@@ -29,6 +29,8 @@
 12. Goodwill never brings a charge, or makes a later one larger.
 13. No item is charged as overdue while an unmatched arrival bears the slip of any of that customer's
     items with the same SKU.
+14. A parcel never settles the item of someone who is neither its sender nor its slip's customer, unless an
+    agent names them.
 
 ## Other rules
 **Money**
@@ -82,6 +84,9 @@
 - A slip's case and surrounding spaces are ignored. SKUs and customers' ids have to match exactly.
 - An unmatched arrival isn't tried again. An agent may match it to any open item, of any SKU, even
   after it has been dismissed. A match can't be undone.
+- A match by hand is `wrong_customer` if it names a `customer` who isn't the item's, or names none and the item
+  is neither the sender's nor the slip's customer's. That comes after `already_matched` and any 404, and before
+  `not_awaited`. A `customer` that couldn't be anyone's id is a 400.
 - An `owed` item isn't charged while an `unmatched` arrival has its SKU and belongs to its customer, or bears
   the slip of any item with its customer and SKU, whatever that one's status. One arrival holds off every
   such item. Their deadlines don't move, and they still count toward the limit. Once the last such arrival

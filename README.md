@@ -49,7 +49,7 @@ Every account may read. An admin may also do what any other role does. `?` marks
 | `POST /items/:id/dispatch` | warehouse | Takes one off that list, and starts its original's deadline |
 | `POST /arrivals` `{sku, slip?, sender?, damage?}` | warehouse | Records one item that turned up, with a note of any damage, and tries to match it |
 | `GET /arrivals?status=` | | Lists arrivals: `matched`, `unmatched` or `dismissed` |
-| `POST /arrivals/:id/match` `{item_id}` | agent | Matches one by hand |
+| `POST /arrivals/:id/match` `{item_id, customer?}` | agent | Matches one by hand. If the item is neither the sender's nor the slip's customer's, `customer` has to say whose it is |
 | `POST /arrivals/:id/dismiss` | agent | Sets one aside |
 | `GET /assessments` | | Lists the `damaged` items, oldest arrival first, each with its `arrival_id` and `damage` |
 | `POST /items/:id/assess` `{deduction}` | agent | Credits one with its price less the deduction. It then shows its `deduction` and `assessed_by` |
@@ -147,6 +147,7 @@ customer's other chains, and whether an arrival was damaged. Reading those is on
   overlap, this relies on their being serializable, as all of the server's are
 - leaves an item `damaged` or `returned` without exactly one arrival matched to it, or matches one to any
   other item
+- takes an item back by an arrival whose sender and slip aren't its customer's, unless that customer was named
 - takes an item back as sound when its arrival is damaged, or the other way round, or gives a damaged item a new
   deadline or changes whether it counts toward the limit
 - makes a damaged item `returned` without a deduction and an assessor, changes either afterward, deducts

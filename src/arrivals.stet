@@ -14,7 +14,7 @@ import ./held
 import ./matching { Candidate, Clues }
 import ./overdue
 import ./owed
-import ./store { CustomerId, Reference }
+import ./store { CustomerId, Reference, StoredItem }
 
 pub fn add_routes(edit router: http.Router<Text>) {
   // Only its key tells a retry from a second, identical item.
@@ -47,16 +47,19 @@ data Arrival is Json, Row {
 }
 
 fn record(clerk: Warehouse, edit tx: Tx, scan: Scan) -> Created<Arrival> {
-  named = if scan.slip is some(slip) { item_with_slip(edit tx, slip) } else { none }
-  clues = Clues { sku: scan.sku, sender: scan.sender, slip_item: named }
+  slip_item = item_with_slip(edit tx, scan.slip)
+  clues = Clues { sku: scan.sku, sender: scan.sender, slip_item }
   item_id = find_match(edit tx, clues)
-  if item_id is some(id) { receive(edit tx, id, is_damaged: scan.damage is not none) }
+  if item_id is some(id) {
+    receive(edit tx, store.find_item(edit tx, id), is_damaged: scan.damage is not none)
+  }
+
   status: Outcome = if item_id is none { :unmatched } else { :matched }
   Created(row.required(tx.execute_one<Arrival>("""
     insert into {access.arrivals()}
       (sku, slip, sender, damage, recorded_by, status, item_id, customer, slip_customer, slip_sku)
     values ({scan.sku}, {scan.slip}, {scan.sender}, {scan.damage}, {clerk.id}, {status}, {item_id},
-      {clues.owner()}, {named?.customer}, {named?.sku})
+      {clues.owner()}, {slip_item?.customer}, {slip_item?.sku})
     returning *
     """)))
 }
@@ -69,12 +72,12 @@ fn find_match(edit tx: Tx, clues: Clues) -> Int? {
   matching.choose(candidates, clues)?.id
 }
 
-fn item_with_slip(edit tx: Tx, typed: Str) -> Candidate? {
-  tx.one<Candidate>("select * from {access.items()} where slip = {typed.trim().upper_ascii()}")
+fn item_with_slip(edit tx: Tx, typed: Str?) -> Candidate? {
+  slip = (try typed).trim().upper_ascii()
+  tx.one<Candidate>("select * from {access.items()} where slip = {slip}")
 }
 
-fn receive(edit tx: Tx, item_id: Int, is_damaged: Bool) {
-  item = store.find_item(edit tx, item_id)
+fn receive(edit tx: Tx, item: StoredItem, is_damaged: Bool) {
   if is_damaged {
     store.update(edit tx, item.key, (edit chain) => chain.receive_damaged(item.position))
   } else {
@@ -83,16 +86,29 @@ fn receive(edit tx: Tx, item_id: Int, is_damaged: Bool) {
   }
 }
 
-data Match is Json { item_id: Int }
+data Match is Json { item_id: Int, customer: CustomerId? }
 
 // The SKUs may differ, since the goods may have been mislabeled or misread.
 fn match_by_hand(agent: Agent, edit tx: Tx, id: Int, chosen: Match) -> Arrival {
   arrival = find_unmatched(edit tx, id)
-  receive(edit tx, chosen.item_id, is_damaged: arrival.damage is not none)
-  matched = Arrival { ..arrival, status: :matched, item_id: chosen.item_id, resolved_by: agent.id }
-  tx.save(access.arrivals(), arrival, matched)
+  item = store.find_item(edit tx, chosen.item_id)
+  if not may_be_from(edit tx, arrival, item.key.customer, named: chosen.customer) {
+    fail error.conflict("That item is another customer's.", code: "wrong_customer")
+  }
+
+  receive(edit tx, item, is_damaged: arrival.damage is not none)
   overdue.stop_waiting_for(edit tx, id)
-  matched
+  row.required(tx.execute_one<Arrival>("""
+    update {access.arrivals()}
+    set status = 'matched', item_id = {item.id}, resolved_by = {agent.id}, named_customer = {chosen.customer}
+    where id = {id} returning *
+    """))
+}
+
+// A customer whom the agent has named overrides both the sender and the slip.
+fn may_be_from(edit tx: Tx, arrival: Arrival, customer: Str, named: Str?) -> Bool {
+  if named is not none { return named == customer }
+  arrival.sender == customer or item_with_slip(edit tx, arrival.slip)?.customer == customer
 }
 
 fn dismiss(agent: Agent, edit tx: Tx, id: Int) -> Arrival {

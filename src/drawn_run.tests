@@ -6,7 +6,7 @@ import ./access { admin_id }
 import ./chain { Kind }
 import ./model { Books, Chain, Goods, Instruction, Item, Place, Shop, Stray }
 import ./money { Money }
-import ./shop { admin, arrive, buy, dismiss, let_pass, set_policy }
+import ./shop { admin, arrive, buy, dismiss, let_pass, match_to_id, set_policy }
 
 // With so few values, items are often alike, and totals often land on the limit or a cent from it.
 const customers: List<Text> = ["ann", "bo"]
@@ -41,6 +41,7 @@ type Run {
   rng: Rng,
   model: Shop = Shop {},
   arrivals: List<Arrival> = [],
+  scans: List<Stray> = [],  // What was scanned for each of those, whatever came of it.
   outcomes: Set<Text> = Set(),
 }
 
@@ -67,6 +68,7 @@ pub const every_outcome: List<Text> = [
   "sender in doubt",
   "match ok",
   "match not_awaited",
+  "match wrong_customer",
   "match already_matched",
   "dismiss ok",
   "assess ok",
@@ -242,13 +244,15 @@ fn Run.record(edit self, sku: Str, slip: Place?, sender: Str?) {
   )
   expect arrival.damage == damage
   expect arrival.item_id == matched.map(place => @model.item(place).id)
+  scan = Stray { id: arrival.id, sku, slip, sender }
   if matched is some(place) {
     expect @model.receive(place, damage is not none) == "ok"
   } else {
-    @model.strays.push(Stray { id: arrival.id, sku, slip, sender })
+    @model.strays.push(scan)
   }
 
   @arrivals.push(arrival)
+  @scans.push(scan)
   @outcomes.add(
     if matched is none { "unmatched" } else if matched == slip { "own slip" } else { "wrong slip" }
   )
@@ -261,14 +265,14 @@ fn Run.match_by_hand(edit self) {
   (index, place) =
     (@one_of([unmatched, unmatched, any_arrival]), @some_place(item => item.is_open()))
   (arrival, item_id) = (@arrivals[index], @model.item(place).id)
+  named = if @rng.chance(0.4) { some(@one_of(customers)) } else { none }
   expected = if arrival.item_id is none {
-    @model.receive(place, arrival.damage is not none)
+    @model.match_by_hand(@scans[index], place, named, arrival.damage is not none)
   } else {
     "already_matched"
   }
 
-  body = json.object().put("item_id", item_id).finish()
-  @expect_outcome("match", admin().post("/arrivals/{arrival.id}/match", body), expected)
+  @expect_outcome("match", match_to_id(arrival.id, item_id, named), expected)
   if expected != "ok" { return }
   @model.strays.retain(stray => stray.id != arrival.id)
   @arrivals[index].item_id = item_id
@@ -371,11 +375,8 @@ data Due is Json { id: Int, chain_id: Int, kind: Kind, amount: Money, is_reverse
 fn Run.wind_down(edit self) {
   var paid = Map.of(@model.chains, chain => (chain.id, collected(chain)))
   for item in list_at<Item>("/owed") {
-    arrival = arrive("unlabeled", none).int_at("id")
-    expect admin()
-        .post("/arrivals/{arrival}/match", json.object().put("item_id", item.id).finish())
-        .status()
-      == 200
+    arrival = arrive("unlabeled", item.slip).int_at("id")
+    expect match_to_id(arrival, item.id).status() == 200
   }
 
   var deducted = Map.of(@model.chains, chain => (chain.id, chain.books.deducted))

@@ -284,12 +284,12 @@ test "a scan that's retried after a lost reply doesn't settle a second item" {
 test "an agent dismisses an unmatched arrival, or matches it to an item that's expected" {
   with_server(() => {
     (hat, id) = (buy("ann", "hat", 20), arrive("unlabeled", none).int_at("id"))
-    expect match_by_hand(id, hat).text_at("code") == "not_awaited"
+    expect match_by_hand(id, hat, "ann").text_at("code") == "not_awaited"
     expect admin().post("/arrivals/{id}/dismiss", "").text_at("status") == "dismissed"
     expect admin().get("/arrivals?status=unmatched").int_at("items.size") == 0
 
     _ = admin().post("/items/{hat.id}/return", "")
-    expect match_by_hand(id, hat).int_at("item_id") == hat.id
+    expect match_by_hand(id, hat, "ann").int_at("item_id") == hat.id
     expect ledger(hat) == "purchase 20.00, refund 20.00"
     expect admin().post("/arrivals/{id}/dismiss", "").text_at("code") == "already_matched"
   })
@@ -337,10 +337,12 @@ test "the wrong customer is refused after a 404 or already_matched, and before n
 
 test "two agents can't use one arrival for two items" {
   with_server(() => {
-    hats = [buy("ann", "hat", 20), buy("bo", "hat", 20)]
+    customers = ["ann", "bo"]
+    hats = customers.map(customer => buy(customer, "hat", 20))
     for hat in hats { _ = swap_early(hat, "cap", 20) }
     id = arrive("hat", none).int_at("id")
-    expect tasks.map_index(2, i => match_by_hand(id, hats[i]).status()).sorted() == [200, 409]
+    expect tasks.map_index(2, i => match_by_hand(id, hats[i], customers[i]).status()).sorted()
+      == [200, 409]
     expect admin().get("/owed").int_at("items.size") == 1
   })
 }
@@ -562,7 +564,7 @@ test "a charge waits for the last unmatched arrival that could be its item, and 
     expect admin().get("/owed?sku=hat").int_at("items.1.unmatched_arrival_id") == by_wrong_sender
     expect ledger(hat) == "purchase 50.00"
 
-    _ = match_by_hand(by_wrong_sender, bos)
+    expect match_by_hand(by_wrong_sender, bos, "bo").status() == 200
     wait(5s)
     expect ledger(hat) == "purchase 50.00, overdue_charge 50.00"
   })
@@ -1257,7 +1259,7 @@ fn set_up_shop(name: Str) -> Customer {
   due = admin().get("/payments/due")
   _ = drop(due.int_at("items.{due.int_at("items.size") - 1}.id"))
   _ = exchange(hat, "cap", 10)
-  _ = match_by_hand(arrive("unlabeled", none).int_at("id"), hat)
+  _ = match_by_hand(arrive("unlabeled", none).int_at("id"), hat, name)
   _ = arrive("brick", coat.slip, sender: name)
   scarves = [buy(name, "scarf", 10), buy(name, "scarf", 10)]
   for scarf in scarves {

@@ -359,6 +359,22 @@ pub fn Shop.receive(edit self, place: Place, is_damaged: Bool) -> Text {
   "ok"
 }
 
+// `named` is the customer that the agent gave.
+pub fn Shop.match_by_hand(
+  edit self,
+  stray: Stray,
+  place: Place,
+  named: Str?,
+  is_damaged: Bool,
+) -> Text {
+  customer = @chains[place.chain].customer
+  is_on_parcel = stray.sender == customer
+    or (stray.slip is some(slip) and @chains[slip.chain].customer == customer)
+  if named is some(name) and name != customer { return "wrong_customer" }
+  if named is none and not is_on_parcel { return "wrong_customer" }
+  @receive(place, is_damaged)
+}
+
 pub fn Chain.settle(edit self, at: Int) -> Text {
   if @payments[at].is_dropped { return "dropped" }
   if @is_pending(at) and @next_due() != at { return "out_of_order" }
