@@ -147,7 +147,8 @@ customer's other chains, and whether an arrival was damaged. Reading those is on
   overlap, this relies on their being serializable, as all of the server's are
 - leaves an item `damaged` or `returned` without exactly one arrival matched to it, or matches one to any
   other item
-- takes an item back by an arrival whose sender and slip aren't its customer's, unless that customer was named
+- takes an item back by an arrival whose sender and slip aren't its customer's, unless that customer was named.
+  This goes by whose the slip was found to be when the arrival was recorded
 - takes an item back as sound when its arrival is damaged, or the other way round, or gives a damaged item a new
   deadline or changes whether it counts toward the limit
 - makes a damaged item `returned` without a deduction and an assessor, changes either afterward, deducts

@@ -561,27 +561,33 @@ pub Migrations is db.Schema {
       "not_charged_if_one_like_it_may_be_back",
       "item",
       """
-        new.status <> 'charged' or old.status = 'charged' or not exists (
-          select 1 from arrival
-          where status = 'unmatched' and (slip_customer = new.customer and slip_sku = new.sku
-            or customer = new.customer and sku = new.sku))
+        new.status <> 'charged' or old.status = 'charged'
+          or not exists (
+            select 1 from arrival where status = 'unmatched' and slip_customer = new.customer and slip_sku = new.sku)
+          and not exists (
+            select 1 from arrival where status = 'unmatched' and customer = new.customer and sku = new.sku)
         """,
     ),
     // Whom the agent named, in a match by hand.
     db.step("add_named_customer", "alter table arrival add named_customer text"),
-    // This looks the slip up afresh, so it trusts nothing that the server found for the arrival.
+    // One that was dismissed can still be matched by hand, and may be from before `slip_item_id`.
+    db.step(
+      "fill_dismissed_slips",
+      """
+        update arrival set (slip_customer, slip_sku) = (
+          select customer, sku from item
+          where item.slip = upper(btrim(arrival.slip, ' ' || chr(9) || chr(10) || chr(12) || chr(13)) collate "C")
+            collate "default")
+        where status = 'dismissed'
+        """,
+    ),
     db_rules.on_update(
       "settled_by_own_parcel",
       "item",
       """
         new.status not in ('damaged', 'returned') or old.status in ('damaged', 'returned') or not exists (
           select 1 from arrival
-          where item_id = new.id and new.customer is distinct from sender
-            and new.customer is distinct from named_customer
-            and new.customer is distinct from (
-              select customer from item
-              where item.slip = upper(btrim(arrival.slip, ' ' || chr(9) || chr(10) || chr(12) || chr(13)) collate "C")
-                collate "default"))
+          where item_id = new.id and (new.customer in (sender, slip_customer, named_customer)) is not true)
         """,
     ),
   ]
