@@ -180,3 +180,6 @@ happens in races, retries and crashes.
   items, between a charge and its arrival or dismissal, to settle, drop, dispatch and cancel at once,
   between an assessment and another or a dispatch, and between goodwill and more of it or a refund.
 - test/most_goodwill.py takes back a chain of 200 items that has been given 5,000 single cents.
+- slow/rush.py times billing's and the warehouse's lists after 20,000 refunds and 10,000 swaps, on 500,000 past
+  chains and with no statistics taken since. It takes minutes, so run it by hand, after `stet build`:
+  `PROGRAM=tmp/main PORT=8080 DATA=$(mktemp -d) kit/bin/with-database slow/rush.py`

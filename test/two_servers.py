@@ -47,6 +47,16 @@ def attempt(path, server, body=None):
         return json.load(refusal)["code"]
 
 
+def read_list(path, filters=""):
+    """Returns the rows of every page."""
+    rows, after = [], ""
+    while after is not None:
+        page = call("GET", f"{path}?{filters}&limit=100&after={after}")
+        rows += page["items"]
+        after = page.get("next")
+    return rows
+
+
 def wait_until(condition):
     for _ in range(600):
         if condition():
