@@ -48,3 +48,32 @@ def add_refunded_returns(name, count, is_settled):
         insert into payment (chain_id, position, kind, amount, is_settled)
         select chain_id, 0, 'refund', 100, {is_settled} from {coats} order by id
     """)
+
+
+def add_swaps(name, count):
+    """Every other one has an extra charge that isn't paid, and every third a mistyped arrival."""
+    coats = add_chains(name, count, "owed")
+    without_rules(f"""
+        insert into item (chain_id, customer, position, sku, price, slip, status, is_dispatched)
+        select chain_id, customer, 1, 'cape', 100 + chain_id % 2, slip || '-1', 'kept', false
+        from {coats} order by id;
+        insert into payment (chain_id, position, replacement, kind, amount)
+        select chain_id, 1, 1, 'extra_charge', 1 from {coats} where chain_id % 2 = 1 order by id;
+        insert into arrival (sku, slip, recorded_by, status, customer, slip_customer, slip_sku)
+        select 'typo', slip, 1, 'unmatched', customer, customer, sku
+        from {coats} where chain_id % 3 = 0 order by id
+    """)
+
+
+def scatter_rows():
+    """Leaves the rows in no order on disk, as years of updates might."""
+    for table in TABLES:
+        query(f"""
+            create index scattered on {table} (hashint8(id));
+            cluster {table} using scattered;
+            drop index scattered
+        """)
+
+
+def clear():
+    without_rules(f"truncate {', '.join(TABLES)} restart identity cascade")
