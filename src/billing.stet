@@ -10,19 +10,23 @@ import ./money { Money }
 import ./store
 
 pub fn add_routes(edit router: http.Router<Text>) {
-  router.read("GET /payments/due", list)
+  router.query("GET /payments/due", list)
   router.change("POST /payments/:id/settle", settle)
   router.change("POST /payments/:id/drop", drop)
 }
 
 // Each chain's oldest pending payment. A refund may depend on any charge before it, so it isn't
 // offered until those have really been collected, or dropped.
+//
+// The subquery always finds a payment of the same chain. It says `>=` so that only
+// `pending_by_chain` has its order. With `=`, Postgres may go through all that's pending for each
+// payment.
 fn due() -> sql.Rows<Payments> {
   access.payments().read_only().where("""
-    not is_settled and not is_dropped and not exists (
-      select 1 from {access.payments()} earlier
-      where earlier.chain_id = payment.chain_id and earlier.id < payment.id
-        and not earlier.is_settled and not earlier.is_dropped)
+    not is_settled and not is_dropped and payment.id <= (
+      select oldest.id from {access.payments()} oldest
+      where oldest.chain_id >= payment.chain_id and not oldest.is_settled and not oldest.is_dropped
+      order by oldest.chain_id, oldest.id limit 1)
     """)
 }
 
@@ -37,7 +41,7 @@ data Instruction is Json, Row {
   is_reversed: Bool,
 }
 
-fn list(_: SignedIn<Text>, paging: Paging) -> Page<Instruction> {
+fn list(_: SignedIn<Text>, edit tx: Tx, paging: Paging) -> Page<Instruction> {
   rows: sql.Rows<Instruction> = """
     select payment.*, chain.customer, chain.payment_reference, exists (
       select 1 from {access.payments()} reversal
@@ -48,7 +52,8 @@ fn list(_: SignedIn<Text>, paging: Paging) -> Page<Instruction> {
           and reversal.replacement = payment.replacement)) as is_reversed
     from {due()} join {access.chains()} on chain.id = payment.chain_id
     """
-  db.page<Instruction>(rows, "id", paging.page())
+  store.follow_indexes(edit tx)
+  tx.page<Instruction>(rows, "id", paging.page())
 }
 
 fn settle(_: Billing, edit tx: Tx, id: Int) {

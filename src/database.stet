@@ -550,22 +550,17 @@ pub Migrations is db.Schema {
         where status = 'unmatched'
         """,
     ).block_rollback(),
-    db.step(
-      "index_slip_goods",
-      """
-        drop index unmatched_by_slip;
-        create index unmatched_by_slip on arrival (slip_customer, slip_sku, id) where status = 'unmatched'
-        """,
-    ),
     db_rules.on_update(
       "not_charged_if_one_like_it_may_be_back",
       "item",
       """
         new.status <> 'charged' or old.status = 'charged'
           or not exists (
-            select 1 from arrival where status = 'unmatched' and slip_customer = new.customer and slip_sku = new.sku)
+            select 1 from arrival
+            where status not in ('matched', 'dismissed') and slip_customer = new.customer and slip_sku = new.sku)
           and not exists (
-            select 1 from arrival where status = 'unmatched' and customer = new.customer and sku = new.sku)
+            select 1 from arrival
+            where status not in ('matched', 'dismissed') and customer = new.customer and sku = new.sku)
         """,
     ),
     // Whom the agent named, in a match by hand.
@@ -588,6 +583,28 @@ pub Migrations is db.Schema {
         new.status not in ('damaged', 'returned') or old.status in ('damaged', 'returned') or not exists (
           select 1 from arrival
           where item_id = new.id and (new.customer in (sender, slip_customer, named_customer)) is not true)
+        """,
+    ),
+    // A partial index that was empty in the statistics looks free to read from end to end. Saying
+    // that its first column isn't null keeps it from any statement that doesn't test that column.
+    db.step(
+      "index_open_items_for_their_keys",
+      """
+        drop index open_by_customer, open_by_sku;
+        create index open_by_customer on item (customer, id)
+          where status in ('awaited', 'owed', 'charged') and customer is not null;
+        create index open_by_sku on item (sku, customer, id)
+          where status in ('awaited', 'owed', 'charged') and sku is not null
+        """,
+    ),
+    db.step(
+      "index_unmatched_for_their_keys",
+      """
+        drop index unmatched_by_goods, unmatched_by_slip;
+        create index unmatched_by_goods on arrival (customer, sku, id)
+          where status not in ('matched', 'dismissed') and customer is not null;
+        create index unmatched_by_slip on arrival (slip_customer, slip_sku, id)
+          where status not in ('matched', 'dismissed') and slip_customer is not null
         """,
     ),
   ]

@@ -14,7 +14,7 @@ import ./store
 
 pub fn add_routes(edit router: http.Router<Text>) {
   router.query("GET /customers/:customer/owed", owed_by_customer)
-  router.read("GET /owed", owed_by_anyone)
+  router.query("GET /owed", owed_by_anyone)
 }
 
 pub fn open_items() -> sql.Rows<Items> {
@@ -25,13 +25,18 @@ data OwedItem is Json, Row { item: format.Flat<ItemView>, unmatched_arrival_id: 
 
 // Adds to each `owed` item the oldest unmatched arrival that could be it, which holds off its
 // charge. The slip of any item like it counts, since one twin's parcel may have settled the other.
+//
+// With `status = 'unmatched'`, Postgres may go through all of those for each item, by
+// `arrival_by_status`.
 fn with_arrivals(items: sql.Rows<Items>) -> sql.Rows<OwedItem> {
   """
     select item.*, case when item.status = 'owed' then least(
       (select min(arrival.id) from {access.arrivals()}
-        where arrival.status = 'unmatched' and arrival.slip_customer = item.customer and arrival.slip_sku = item.sku),
+        where arrival.status not in ('matched', 'dismissed')
+          and arrival.slip_customer = item.customer and arrival.slip_sku = item.sku),
       (select min(arrival.id) from {access.arrivals()}
-        where arrival.status = 'unmatched' and arrival.customer = item.customer and arrival.sku = item.sku))
+        where arrival.status not in ('matched', 'dismissed')
+          and arrival.customer = item.customer and arrival.sku = item.sku))
       end as unmatched_arrival_id
     from {items}
     """
@@ -66,8 +71,14 @@ fn owed_by_customer(_: SignedIn<Text>, edit tx: Tx, customer: Str, paging: Pagin
 
 data Filter is http.Query { sku: Text? }
 
-fn owed_by_anyone(_: SignedIn<Text>, filter: Filter, paging: Paging) -> Page<OwedItem> {
-  var rows = open_items()
-  if filter.sku is some(sku) { rows = rows.where("sku = {sku}") }
-  db.page<OwedItem>(with_arrivals(rows), "customer, id", paging.page())
+fn owed_by_anyone(
+  _: SignedIn<Text>,
+  edit tx: Tx,
+  filter: Filter,
+  paging: Paging,
+) -> Page<OwedItem> {
+  // No customer's id is empty, but `open_by_customer` is only used by a statement that tests it.
+  rows = open_items().where(if filter.sku is some(sku) { "sku = {sku}" } else { "customer <> ''" })
+  store.follow_indexes(edit tx)
+  tx.page<OwedItem>(with_arrivals(rows), "customer, id", paging.page())
 }

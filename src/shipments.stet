@@ -8,20 +8,22 @@ import ./purchases { ItemView }
 import ./store
 
 pub fn add_routes(edit router: http.Router<Text>) {
-  router.read("GET /shipments", list)
+  router.query("GET /shipments", list)
   router.change("POST /items/:id/dispatch", dispatch)
 }
 
-fn list(_: SignedIn<Text>, paging: Paging) -> Page<ItemView> {
+// `offset 0` has each item's own chain looked up. Without it, Postgres may make this a join, and go
+// through every unpaid charge for each item.
+fn list(_: SignedIn<Text>, edit tx: Tx, paging: Paging) -> Page<ItemView> {
   ready = access.items().where("""
     not is_dispatched and status = 'kept' and not exists (
       select 1 from {access.payments()} charge
-      where charge.chain_id = item.chain_id and charge.replacement = item.position and not charge.is_settled)
-    and not exists (
-      select 1 from {access.payments()} charge
-      where charge.chain_id = item.chain_id and charge.kind = 'damage_charge' and not charge.is_settled)
+      where charge.chain_id = item.chain_id and not charge.is_settled
+        and (charge.replacement = item.position or charge.kind = 'damage_charge')
+      offset 0)
     """)
-  db.page<ItemView>(ready, "id", paging.page())
+  store.follow_indexes(edit tx)
+  tx.page<ItemView>(ready, "id", paging.page())
 }
 
 fn dispatch(_: Warehouse, edit tx: Tx, id: Int) {

@@ -48,6 +48,13 @@ pub fn find_payment(edit tx: Tx, id: Int) -> StoredPayment {
     """))
 }
 
+// Has the transaction read rows in an index's order, and stop once it has enough. If a backlog is
+// new since Postgres took its statistics, it would see no harm in sorting all of that for each
+// page.
+pub fn follow_indexes(edit tx: Tx) {
+  _ = tx.one<Text>("select set_config('enable_sort', 'off', true)")
+}
+
 // Transactions are serializable, so two exchanges for one customer can't both use the same room.
 pub fn terms_for(edit tx: Tx, key: ChainKey) -> Terms {
   limit = policy.current(edit tx).unreturned_limit

@@ -76,4 +76,4 @@ def scatter_rows():
 
 
 def clear():
-    without_rules(f"truncate {', '.join(TABLES)} restart identity cascade")
+    without_rules(f"truncate {', '.join(TABLES)}, held_exchange restart identity")
