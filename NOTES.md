@@ -1,12 +1,12 @@
 # Notes
 
 ## Open questions
-- **May goodwill take a chain's refunds past what was paid into it?** Its ticket counts it in `refunded`,
-  whatever the items' status, and leaves later refunds as they were. But SPEC.md and rule 1 forbid paying
-  out more than came in, so here they win, just where the two clash:
-  - Goodwill that the chain's payments can't cover is refused, as `over_paid`. That's 15.00 on a 10.00
-    item, or any amount once a chain has been refunded in full.
-  - A later refund is cut to fit. Whoever is given 15.00 on a 100.00 coat, and returns it, is refunded 85.00.
+- **Should a sender also be doubted when the slip's item is back, but its twin is open?** Ann's first shirt can
+  settle the item on her second one's slip. If the second is then scanned as from Bo, who is returning that SKU,
+  the sender decides, so Bo is credited and Ann can be charged. As built, only an open item's slip raises a doubt.
+- **Should a cancel wait for a parcel that may be its item?** If a shirt's SKU is mistyped, or it has no slip and
+  settles a twin, canceling its exchange leaves it `kept`. An arrival ends up `unmatched`, and the refund comes
+  only once an agent authorizes a return and matches that to it.
 
 ## What must always hold
 1. A customer is never refunded more along a chain than they paid into it. That also holds counting
@@ -23,7 +23,8 @@
 7. A charge is dropped only together with its reversal, and never once it's settled.
 8. No replacement is dispatched with its extra charge or any damage charge in its chain uncollected, or
    with its exchange canceled, even when requests race.
-9. Damage costs a customer exactly what an agent deducted, once, and never more than the item's price.
+9. A deduction is taken once, and is never more than the item's price. Where no refund is cut for goodwill,
+   it costs the customer exactly its amount, and is never given back.
 10. Until it's assessed, a damaged item frees no `refund`, no held replacement and no room under the limit.
 11. A chain never gets more than 50.00 of goodwill, even when requests race.
 12. Goodwill never brings a charge, or makes a later one larger.
@@ -108,8 +109,8 @@
   After that, an item that isn't `damaged` is `not_damaged`, and a deduction above its price `over_price`.
 - The deduction comes off the refund that full credit would bring at that moment. The rest of it is a
   `damage_charge`, which comes ahead of any extra charge and can't be dropped. Neither is made for 0.00.
-- From then on, the chain's payments are those that full credit would have led to. A deduction is never
-  given back by a later return or cancel, and never helps to pay for a later replacement.
+- From then on, where no refund is cut, the chain's payments are those that full credit would have led to, and
+  no later return or cancel gives the deduction back. It never helps to pay for a later replacement.
 - A damage charge that's declined stays until billing settles it, and its chain waits for that.
 - A refund that an overdue charge freed stands if the item then arrives damaged.
 
@@ -117,6 +118,8 @@
 - It may be given more than once, whatever the items' status, and changes no item, deadline, deduction or
   held replacement. It's settled in its chain's order and can't be dropped. No dispatch waits for it,
   though a charge that's behind it does.
+- Rule 1 wins over it. So 15.00 is refused on a 10.00 item, as is any amount after a full refund, and whoever is
+  given 15.00 on a 100.00 coat, and returns it, is refunded 85.00.
 - An amount that's missing, zero, negative, finer than a cent or too large to read as money is a 400. After
   that, one that takes the chain past 50.00 is `over_goodwill`, and one that it can't spare `over_paid`.
 - A chain can spare its `paid_in` less its `refunded`, leaving out any charge that may yet have to be
@@ -124,7 +127,8 @@
 - Later charges and refunds are worked out with the goodwill left aside, and so is what a deduction comes
   off. Only then is a refund cut to what the chain can spare. None is made for 0.00.
 - What's cut from a refund is still carried along the chain, so it goes toward a later replacement or deduction.
-  A deduction also leaves the chain more to spare, so less may be cut than with full credit.
+  A deduction also leaves the chain more to spare, so less may be cut than with full credit. It then costs the
+  customer less than its amount, or nothing, and a damage charge can come back in a later refund.
 
 **Accounts**
 - Accounts can't be listed or closed. Access is ended by replacing a token.
