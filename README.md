@@ -66,8 +66,9 @@ A `purchase`, `extra_charge`, `overdue_charge` or `damage_charge` is paid by the
 `extra_reversal`, `overdue_reversal` or `goodwill` is paid to them. Billing should give its payment
 provider a payment's `id` as an idempotency key.
 
-While an item's replacement is still in the warehouse, a parcel with its slip and SKU settles that item, and never an
-identical one. So a shirt that's sent under such a slip by mistake leaves its twin owed, and the twin can be charged as overdue.
+While an item is expected back and its replacement is still in the warehouse, a parcel of that customer's with
+its slip and SKU settles that item, and never an identical one. So a shirt that's sent under such a slip by
+mistake leaves its twin owed, and the twin can be charged as overdue.
 
 Lists take `limit`, and `after` with the last page's `next`. A write that's repeated within a day
 under the same `Idempotency-Key` header isn't done again, apart from issuing a token, and
@@ -131,9 +132,11 @@ meant, the prices and other amounts, the time, the deadline, the limit, what cou
 customer's other chains, and whether an arrival was damaged. Reading those is only tested.
 
 **Proved of the code around them:**
-- Matching picks an open item of the right customer and SKU whenever it's given one, in the order
-  that NOTES.md sets out. Finding an arrival's customer and candidates is only tested. Nothing proves that
-  it's the item that was really sent, so a customer can be charged for goods that are back (REVIEWS.md).
+- A scan is matched only to an open item with its SKU, which is its sender's or, if it has none, its slip's
+  customer's. If the slip's item is open and has that SKU, nobody else's is matched. Apart from that, one is
+  picked whenever there is one, in the order that NOTES.md sets out, and the slip's own if that fits and has no deadline.
+  Finding the slip's item and the candidates is only tested, and so is `wrong_customer`. Nothing proves that
+  it's the item that was really sent, so a customer can be charged for goods that are back (NOTES.md).
 - When a chain is saved, each change to it is passed on to be written, and no decision makes a change that
   can't be saved. That `store.update` compares the right two versions of the chain, and the SQL that writes
   the rows, are only tested.
@@ -176,10 +179,15 @@ happens in races, retries and crashes.
 - src/drawn_run.tests sends runs of 120 and 800 drawn requests, one at a time, with restarts, missed
   deadlines and changes of policy. Every saved chain and work list has to equal a plain model's.
   At the end everything comes back and is assessed, and billing has to clear its list without any overdue charge.
+- src/twins.tests has customers send back identical shirts under their own slips, in any order with dispatches
+  and cancels, and with some SKUs mistyped. Nobody may be charged as overdue, or end up paying for more than they have.
 - test/two_servers.py, which needs `psql`, races two real servers for a customer's limit, for overdue
   items, between a charge and its arrival or dismissal, to settle, drop, dispatch and cancel at once,
   between an assessment and another or a dispatch, and between goodwill and more of it or a refund.
 - test/most_goodwill.py takes back a chain of 200 items that has been given 5,000 single cents.
+- test/stale_statistics.py counts the rows that Postgres reads behind a backlog, with four kinds of statistics, for
+  an exchange, an overdue charge and the work lists. It leaves out `GET /assessments`, which goes through all the
+  damaged items for each page.
 - slow/rush.py times billing's and the warehouse's lists after 20,000 refunds and 10,000 swaps, on 500,000 past
   chains and with no statistics taken since. It takes minutes, so run it by hand, after `stet build`:
   `PROGRAM=tmp/main PORT=8080 DATA=$(mktemp -d) kit/bin/with-database slow/rush.py`

@@ -1,4 +1,6 @@
 # Reviews
+The three bugs below have since been fixed, and so have the second review's cases 2 and 3. The first review's
+cases 1 to 4 are settled as built.
 
 ## 2027-01-08, of 4cac440
 
