@@ -38,7 +38,7 @@ Every account may read. An admin may also do what any other role does. `?` marks
 | `GET /policy` | | Shows the terms, which start at 500.00 and 30 days |
 | `PUT /policy` `{unreturned_limit, return_days}` | admin | Changes them |
 | `POST /purchases` `{customer, order_line, payment_reference, sku, price}` | agent | Begins a chain, for one unit |
-| `POST /items/:id/exchange` `{sku, price?}` | agent | Ships a replacement early, or shows it as `held` |
+| `POST /items/:id/exchange` `{sku, price?}` | agent | Ships a replacement early, or shows it as `held`. With no price, it's an even swap |
 | `POST /items/:id/return` | agent | Expects the item back for a refund |
 | `POST /items/:id/cancel` | agent | Calls off a return, or an exchange whose replacement hasn't been dispatched |
 | `GET /chains/:id` | | Shows a chain's items, their return slips and its payments, each with its `id` and `is_settled` |
@@ -66,13 +66,36 @@ A `purchase`, `extra_charge`, `overdue_charge` or `damage_charge` is paid by the
 `extra_reversal`, `overdue_reversal` or `goodwill` is paid to them. Billing should give its payment
 provider a payment's `id` as an idempotency key.
 
-While an item is expected back and its replacement is still in the warehouse, a parcel of that customer's with
-its slip and SKU settles that item, and never an identical one. So a shirt that's sent under such a slip by
-mistake leaves its twin owed, and the twin can be charged as overdue.
-
 Lists take `limit`, and `after` with the last page's `next`. A write that's repeated within a day
 under the same `Idempotency-Key` header isn't done again, apart from issuing a token, and
 `POST /arrivals` requires one. A refusal is a 409 with a `code`. [NOTES.md](NOTES.md) has the finer rules.
+
+## Limits to know about
+
+**A recorded purchase can't be corrected.** No route changes or removes one, and sending its order line again
+is a 409 `already_recorded`. So check the customer and the price before you send them.
+
+**A restore from a backup gives payment ids out again.** A new payment can then have the id of one that was
+made after the backup. If billing uses the ids as idempotency keys, its provider may take the new payment for a
+repeat, and not carry it out. So after a restore, have billing put a new prefix on the keys of new payments.
+
+**Only an open item's slip casts doubt on a sender.** An item is open while it's `awaited`, `owed` or `charged`.
+If a parcel has an open item's slip and SKU, but someone else as its sender, it's left `unmatched` for an agent.
+Once that item is back, the sender decides. So if Ann's first shirt has settled the item on her second one's slip,
+and the second is scanned as from Bo, who is returning the same shirt, Bo is credited and Ann can be charged.
+
+**A cancel waits for no parcel.** If a parcel's SKU was mistyped, or it had no slip and settled an identical item,
+the service doesn't know that its own item is back. Canceling that item's exchange then leaves it `kept`, with no
+refund. To get the refund made, an agent does this:
+
+1. Authorize a return of the item, with `POST /items/:id/return`. Until then, a match is a 409 `not_awaited`.
+2. Find the arrival in `GET /arrivals?status=unmatched`. If the parcel settled an identical item, it's that
+   item's own parcel that ends up there.
+3. Match it to the item, with `POST /arrivals/:id/match`. The item is then `returned`, and the refund is made.
+
+**Identical items can be mistaken for each other.** A parcel with the slip and SKU of an item that's `charged`, or
+whose replacement is still in the warehouse, settles that item. If it really held the customer's other one, that
+stays owed, and can be charged as overdue. And one parcel that's scanned twice, under different keys, settles both.
 
 ## What's proved, and what isn't
 
@@ -136,7 +159,7 @@ customer's other chains, and whether an arrival was damaged. Reading those is on
   customer's. If the slip's item is open and has that SKU, nobody else's is matched. Apart from that, one is
   picked whenever there is one, in the order that NOTES.md sets out, and the slip's own if that fits and has no deadline.
   Finding the slip's item and the candidates is only tested, and so is `wrong_customer`. Nothing proves that
-  it's the item that was really sent, so a customer can be charged for goods that are back (NOTES.md).
+  it's the item that was really sent, so a customer can be charged for goods that are back.
 - When a chain is saved, each change to it is passed on to be written, and no decision makes a change that
   can't be saved. That `store.update` compares the right two versions of the chain, and the SQL that writes
   the rows, are only tested.
