@@ -13,7 +13,7 @@ import ./shop {
   Sent, admin, arrive, let_pass, match_by_hand, send_back, buy, columns, last_item, exchange,
   fake_keys, hire, ledger, purchase, set_policy, statuses, swap_early, with_token, totals, offered,
   first_due, settle, drop, dispatch, cancel, dismiss, to_ship, unreturned, authorize_return,
-  send_back_damaged, to_assess, assess, give_goodwill, match_to_id,
+  send_back_damaged, to_assess, assess, give_goodwill, match_to_id, show_chain, try_return,
 }
 import ./twins
 
@@ -106,7 +106,7 @@ test "an exchange of an exchange ships before anything is back" {
     expect statuses(medium) == "jacket-m owed, jacket-l owed, jacket-l-red kept"
     expect ledger(medium) == "purchase 100.00, extra_charge 20.00"
     expect exchange(medium, "hat", 5).text_at("code") == "not_kept"
-    expect admin().post("/items/{medium.id}/cancel", "").text_at("code") == "already_shipped"
+    expect cancel(medium).text_at("code") == "already_shipped"
   })
 }
 
@@ -117,7 +117,7 @@ test "an exchange with no price is even, and records its agent and then its dead
     reply = hire("agent").post("/items/{hat.id}/exchange", `{"sku":"cap"}`)
     expect reply.json_at("items.1.price") == "20.00" and reply.int_at("items.0.authorized_by") == 2
     expect not reply.contains("due_at")
-    _ = admin().post("/items/{last_item(reply).id}/dispatch", "")
+    _ = dispatch(last_item(reply))
     expect admin().get("/owed").text_at("items.0.due_at").starts_with("2027-03-15T09:00")
   })
 }
@@ -131,8 +131,8 @@ test "the limit covers all of a customer's chains, and nobody else's" {
     expect statuses(boots) == "boots awaited" and ledger(boots) == "purchase 201.00"
     _ = swap_early(buy("ann", "bag", 200), "bag-l", 200)
 
-    expect not admin().post("/items/{boots.id}/cancel", "").contains("boots-l")
-    expect admin().post("/items/{boots.id}/return", "").text_at("items.0.status") == "awaited"
+    expect not cancel(boots).contains("boots-l")
+    expect try_return(boots).text_at("items.0.status") == "awaited"
   })
 }
 
@@ -154,8 +154,8 @@ test "the warehouse dispatches a replacement once, and only then can it be excha
     _ = exchange(buy("ann", "boots", 300), "boots-l", 300)
     expect columns(packer.get("/shipments"), "items", "customer", "sku") == "ann coat-l"
     expect exchange(large, "coat-xl", 300).text_at("code") == "not_dispatched"
-    expect packer.post("/items/{large.id}/dispatch", "").status() == 204
-    expect packer.post("/items/{large.id}/dispatch", "").text_at("code") == "already_dispatched"
+    expect dispatch(large, by: packer).status() == 204
+    expect dispatch(large, by: packer).text_at("code") == "already_dispatched"
     expect packer.get("/shipments").int_at("items.size") == 0
     expect exchange(large, "coat-xl", 300).status() == 200
   })
@@ -170,7 +170,7 @@ test "a replacement stays in the warehouse until its extra charge is settled" {
     expect offered() == "extra_charge 4999.00" and settle(first_due()).status() == 204
     expect to_ship() == "bo television" and not admin().get("/owed").contains("due_at")
     expect dispatch(television).status() == 204 and admin().get("/owed").contains("due_at")
-    expect admin().post("/items/{sock.id}/cancel", "").text_at("code") == "already_shipped"
+    expect cancel(sock).text_at("code") == "already_shipped"
   })
 }
 
@@ -179,7 +179,7 @@ test "so does one that was held until its original came back" {
     sofa = buy("bo", "sofa", 600)
     expect exchange(sofa, "bed", 700).text_at("held.sku") == "bed"
     send_back(sofa)
-    bed = last_item(admin().get("/chains/{sofa.chain_id}"))
+    bed = last_item(show_chain(sofa.chain_id))
     expect to_ship() == "" and dispatch(bed).text_at("code") == "unpaid"
     expect offered() == "extra_charge 100.00" and settle(first_due()).status() == 204
     expect to_ship() == "bo bed" and dispatch(bed).status() == 204
@@ -191,7 +191,7 @@ test "so does one that was held until its original came back" {
 test "each customer's list has what they still have to send back" {
   with_server(() => {
     _ = swap_early(swap_early(buy("ann", "jacket-m", 100), "jacket-l", 110), "jacket-l-red", 120)
-    _ = admin().post("/items/{buy("ann", "hat", 20).id}/return", "")
+    authorize_return(buy("ann", "hat", 20))
     _ = swap_early(buy("bo", "hat", 20), "cap", 20)
 
     whole = admin().get("/customers/ann/owed")
@@ -263,7 +263,7 @@ test "the sender still decides when the slip is for other goods" {
 test "an item that's scanned several times at once is refunded once" {
   with_server(() => {
     hat = buy("ann", "hat", 20)
-    _ = admin().post("/items/{hat.id}/return", "")
+    authorize_return(hat)
     outcomes = tasks.map_index(3, _ => arrive("hat", hat.slip).text_at("status"))
     expect outcomes.sorted() == ["matched", "unmatched", "unmatched"]
     expect ledger(hat) == "purchase 20.00, refund 20.00"
@@ -285,13 +285,13 @@ test "an agent dismisses an unmatched arrival, or matches it to an item that's e
   with_server(() => {
     (hat, id) = (buy("ann", "hat", 20), arrive("unlabeled", none).int_at("id"))
     expect match_by_hand(id, hat, "ann").text_at("code") == "not_awaited"
-    expect admin().post("/arrivals/{id}/dismiss", "").text_at("status") == "dismissed"
+    expect dismiss(id).text_at("status") == "dismissed"
     expect admin().get("/arrivals?status=unmatched").int_at("items.size") == 0
 
-    _ = admin().post("/items/{hat.id}/return", "")
+    authorize_return(hat)
     expect match_by_hand(id, hat, "ann").int_at("item_id") == hat.id
     expect ledger(hat) == "purchase 20.00, refund 20.00"
-    expect admin().post("/arrivals/{id}/dismiss", "").text_at("code") == "already_matched"
+    expect dismiss(id).text_at("code") == "already_matched"
   })
 }
 
@@ -459,7 +459,7 @@ test "the time to return an item doesn't run while its replacement is still in t
     let_pass(day * 45)
     expect ledger(medium) == "purchase 100.00"
 
-    expect admin().post("/items/{large.id}/dispatch", "").status() == 204
+    expect dispatch(large).status() == 204
     let_pass(day * 30 - 1m)
     expect ledger(medium) == "purchase 100.00"
     wait(1m)
@@ -474,7 +474,7 @@ test "an original that arrives as its replacement is dispatched is never charged
     _ = tasks.map_index(8, i => if i % 2 == 0 {
       send_back(coats[i / 2])
     } else {
-      expect admin().post("/items/{capes[i / 2].id}/dispatch", "").status() == 204
+      expect dispatch(capes[i / 2]).status() == 204
     })
 
     let_pass(day * 31)
@@ -549,7 +549,8 @@ test "a charge waits for the last unmatched arrival that could be its item, and 
   with_server(() => {
     (hat, coat, bos) = (buy("ed", "hat", 50), buy("ed", "coat", 90), buy("bo", "hat", 50))
     by_others_slip = arrive("hat", coat.slip).int_at("id")
-    _ = (swap_early(hat, "cap", 50), admin().post("/items/{bos.id}/return", ""))
+    _ = swap_early(hat, "cap", 50)
+    authorize_return(bos)
     by_wrong_sender = arrive("hat", " {hat.slip.lower_ascii()}\n", sender: "edd").int_at("id")
     _ = (
       arrive("hat", coat.slip, sender: "cy"),
@@ -602,7 +603,7 @@ test "an arrival makes room for held replacements, oldest first" {
 
     send_back(items[0])
     expect statuses(items[0]) == "old returned, new kept"
-    expect admin().get("/customers/ann/owed").json_at("unreturned") == "500.00"
+    expect unreturned("ann") == "500.00"
   })
 }
 
@@ -661,7 +662,7 @@ test "canceling after the original is back gives back the extra charge, and then
     // Nothing can be done with the parka.
     expect dispatch(parka).text_at("code") == "canceled"
     expect exchange(parka, "hat", 5).text_at("code") == "not_dispatched"
-    expect admin().post("/items/{parka.id}/return", "").text_at("code") == "not_dispatched"
+    expect try_return(parka).text_at("code") == "not_dispatched"
     expect match_by_hand(arrive("parka", parka.slip).int_at("id"), parka).text_at("code")
       == "not_awaited"
     expect admin().get("/owed").int_at("items.size") == 0
@@ -749,18 +750,18 @@ test "a damaged return is back, but is refunded only once an agent has assessed 
     expect match_by_hand(second.int_at("id"), coat).text_at("code") == "not_awaited"
     expect exchange(coat, "cape", 100).text_at("code") == "not_kept"
 
-    (agent, path) = (hire("agent"), "/items/{coat.id}/assess")
-    expect hire("warehouse").post(path, `{"deduction":30}`).status() == 403
+    agent = hire("agent")
+    expect assess(coat, "30", by: hire("warehouse")).status() == 403
     for deduction in ["100.01", "10000000.01", "1000000000000000"] {
       reply = assess(coat, deduction)
       expect reply.status() == 409 and reply.text_at("code") == "over_price"
     }
 
     for deduction in ["-1", "0.001", "null"] { expect assess(coat, deduction).status() == 400 }
-    expect agent.post(path, `{}`).status() == 400
+    expect agent.post("/items/{coat.id}/assess", `{}`).status() == 400
     expect not admin().get("/assessments").contains("assessed_by")
 
-    assessed = agent.post(path, `{"deduction":30.00}`)
+    assessed = assess(coat, "30.00", by: agent)
     expect columns(assessed, "items", "status", "deduction") == "returned 30.00"
     expect assessed.int_at("items.0.assessed_by") == 2
     expect to_assess() == "" and ledger(coat) == "purchase 100.00, refund 70.00"
@@ -769,7 +770,7 @@ test "a damaged return is back, but is refunded only once an agent has assessed 
       expect reply.status() == 409 and reply.text_at("code") == "not_damaged"
     }
 
-    expect admin().get("/chains/{coat.chain_id}").body == assessed.body
+    expect show_chain(coat.chain_id).body == assessed.body
   })
 }
 
@@ -819,7 +820,7 @@ test "a replacement that's held for a damaged item stays held, whatever room the
     send_back_damaged(coat)
     _ = set_policy(1000)
     wait(5s)
-    expect admin().get("/chains/{coat.chain_id}").text_at("held.sku") == "parka"
+    expect show_chain(coat.chain_id).text_at("held.sku") == "parka"
     expect statuses(coat) == "coat damaged" and unreturned("di") == "0.00"
     expect cancel(coat).status() == 409 and cancel(coat).text_at("code") == "not_assessed"
 
@@ -842,7 +843,7 @@ test "one that's already cleared is still dispatched, which starts no deadline" 
     send_back_damaged(coat)
     expect cancel(coat).text_at("code") == "not_assessed" and to_ship() == "ed coat-l"
     expect dispatch(large).status() == 204 and unreturned("ed") == "450.00"
-    expect not admin().get("/chains/{coat.chain_id}").contains("due_at")
+    expect not show_chain(coat.chain_id).contains("due_at")
   })
 }
 
@@ -892,8 +893,7 @@ test "of agents who assess an item at once, one does, and nothing is dispatched 
       winner = answers.find(200) else panic("one of them assesses it")
       expect answers.count(status => status == 200) == 1
       expect ledger(coat) == "purchase 100.00, damage_charge {winner + 1}.00"
-      expect admin().get("/chains/{coat.chain_id}").json_at("items.1.is_dispatched")
-        == "{answers.has(204)}"
+      expect show_chain(coat.chain_id).json_at("items.1.is_dispatched") == "{answers.has(204)}"
     }
   })
 }
@@ -962,13 +962,13 @@ test "an agent gives goodwill, which billing settles and can't drop" {
   with_server(() => {
     coat = buy("ann", "coat", 100)
     reply = give_goodwill(coat, "15.00", by: hire("agent"))
-    expect reply.status() == 200 and reply.body == admin().get("/chains/{coat.chain_id}").body
+    expect reply.status() == 200 and reply.body == show_chain(coat.chain_id).body
     expect reply.json_at("payments.1")
       == `{"id":2,"position":0,"kind":"goodwill","amount":15.00,"is_settled":false,"is_dropped":false,"given_by":2}`
     expect totals(coat) == "100.00 in, 15.00 out" and statuses(coat) == "coat kept"
     expect offered() == "goodwill 15.00"
     expect drop(2).status() == 409 and drop(2).text_at("code") == "not_droppable"
-    expect hire("billing").post("/payments/2/settle", "").status() == 204 and offered() == ""
+    expect settle(2, by: hire("billing")).status() == 204 and offered() == ""
   })
 }
 
@@ -1043,7 +1043,7 @@ test "goodwill makes no room under the limit, and changes no overdue charge or r
     _ = swap_early(coat, "coat-l", 450)
     expect exchange(shirt, "shirt-l", 60).text_at("held.sku") == "shirt-l"
     expect give_goodwill(coat, "50.00").status() == 200 and unreturned("flo") == "450.00"
-    expect admin().get("/chains/{shirt.chain_id}").text_at("held.sku") == "shirt-l"
+    expect show_chain(shirt.chain_id).text_at("held.sku") == "shirt-l"
     let_pass(day * 30)
     expect ledger(coat) == "purchase 450.00, goodwill 50.00, overdue_charge 450.00"
     send_back(coat)
@@ -1107,21 +1107,20 @@ const sent_unpaid: Sql = """
 test "a refund isn't offered to billing until the charge before it has been collected" {
   with_upgrade([sent_unpaid], () => {
     cashier = hire("billing")
-    _ = admin().post("/items/11/return", "")
-    expect arrive("coat", "11").int_at("item_id") == 11
+    coat = last_item(show_chain(1))
+    authorize_return(coat)
+    send_back(coat)
     let_pass(day * 31)
 
     due = cashier.get("/payments/due")
     expect columns(due, "items", "kind", "amount") == "extra_charge 400.00"
     expect due.text_at("items.0.payment_reference") == "card of ann"
     charge = due.int_at("items.0.id")
-    expect cashier.post("/payments/{charge + 1}/settle", "").text_at("code") == "out_of_order"
-    for _ in 0..2 {
-      expect cashier.post("/payments/{charge}/settle", "").status() == 204
-    }
+    expect settle(charge + 1, by: cashier).text_at("code") == "out_of_order"
+    for _ in 0..2 { expect settle(charge, by: cashier).status() == 204 }
 
     expect columns(cashier.get("/payments/due"), "items", "kind", "amount") == "refund 400.00"
-    expect cashier.post("/payments/{charge + 1}/settle", "").status() == 204
+    expect settle(charge + 1, by: cashier).status() == 204
 
     // The overdue gift costs nothing, so there's nothing to collect.
     expect columns(cashier.get("/chains/1"), "items", "sku", "status")
@@ -1141,10 +1140,10 @@ fn overdue_jacket() -> Sent {
 
 test "a chain shows each payment's id, and whether it's settled" {
   with_server(() => {
-    path = "/chains/{overdue_jacket().chain_id}"
-    expect columns(admin().get(path), "payments", "id", "is_settled") == "1 true, 2 false, 3 false"
+    id = overdue_jacket().chain_id
+    expect columns(show_chain(id), "payments", "id", "is_settled") == "1 true, 2 false, 3 false"
     expect first_due() == 2 and settle(2).status() == 204
-    expect admin().get(path).json_at("payments.1")
+    expect show_chain(id).json_at("payments.1")
       == `{"id":2,"position":0,"kind":"overdue_charge","amount":100.00,"is_settled":true,"is_dropped":false}`
   })
 }
@@ -1162,13 +1161,13 @@ test "billing drops a declined charge once the item is back, which frees the ref
     expect ledger(jacket).ends_with("refund 60.00, overdue_reversal 100.00")
     expect columns(cashier.get("/payments/due"), "items", "kind", "is_reversed")
       == "overdue_charge true"
-    expect hire("agent").post("/payments/{charge}/drop", "").status() == 403
+    expect drop(charge, by: hire("agent")).status() == 403
     for _ in 0..2 {
       for other in [charge - 1, refund, reversal] {
         expect drop(other).text_at("code") == "not_droppable"
       }
 
-      expect cashier.post("/payments/{charge}/drop", "").status() == 204
+      expect drop(charge, by: cashier).status() == 204
     }
 
     expect offered() == "refund 60.00"
@@ -1252,8 +1251,8 @@ fn set_up_shop(name: Str) -> Customer {
   _ = set_policy(500)  // The search may have lowered the limit since the last customer was set up.
   (coat, hat) = (buy(name, "coat", 400), buy(name, "hat", 20))
   _ = exchange(swap_early(coat, "coat-l", 450), "coat-xl", 300)
-  _ = admin().post("/items/{hat.id}/return", "")
-  _ = admin().post("/items/{hat.id}/cancel", "")
+  _ = try_return(hat)
+  _ = cancel(hat)
   _ = exchange(hat, "crown", 30)
   _ = cancel(hat)
   due = admin().get("/payments/due")
@@ -1269,7 +1268,7 @@ fn set_up_shop(name: Str) -> Customer {
 
   _ = assess(scarves[0], "5")
   _ = give_goodwill(scarves[1], "5")
-  _ = admin().post("/payments/{admin().get("/payments/due").int_at("items.0.id")}/settle", "")
+  _ = settle(first_due())
   for list in ["owed", "chains"] { _ = admin().get("/customers/{name}/{list}") }
   cashier = hire("billing")
   Customer {
@@ -1665,8 +1664,8 @@ test "an upgrade clears only the deadlines that began too soon, and every chain 
     let_pass(day * 2)
     expect columns(admin().get("/owed"), "items", "id", "status")
       == "10 owed, 20 charged, 30 charged"
-    for id in [11, 31] {
-      expect admin().post("/items/{id}/dispatch", "").status() == 204
+    for chain_id in [1, 3] {
+      expect dispatch(last_item(show_chain(chain_id))).status() == 204
     }
 
     expect admin().get("/owed").text_at("items.0.due_at").starts_with("2027-04-02")
@@ -1693,11 +1692,12 @@ const extra_charges: Sql = """
 test "an upgrade finds which replacement each extra charge was for" {
   with_upgrade([extra_charges], () => {
     expect columns(admin().get("/shipments"), "items", "chain_id", "id") == "3 32"
-    expect admin().post("/items/32/dispatch", "").status() == 204
-    for id in [12, 22] {
-      expect admin().post("/items/{id}/dispatch", "").text_at("code") == "unpaid"
+    expect dispatch(last_item(show_chain(3))).status() == 204
+    for chain_id in [1, 2] {
+      third = last_item(show_chain(chain_id))
+      expect dispatch(third).text_at("code") == "unpaid"
       expect settle(first_due()).status() == 204
-      expect admin().post("/items/{id}/dispatch", "").status() == 204
+      expect dispatch(third).status() == 204
     }
   })
 }

@@ -43,8 +43,9 @@ pub fn purchase(customer: Str, sku: Str, price: Int) -> Text {
 // An item that a customer has been sent.
 pub data Sent { id: Int, chain_id: Int, sku: Text, slip: Text }
 
-pub fn last_item(reply: Reply) -> Sent {
-  path = "items.{reply.int_at("items.size") - 1}"
+// `reply` shows a chain.
+pub fn item_at(reply: Reply, position: Int) -> Sent {
+  path = "items.{position}"
   Sent {
     id: reply.int_at("{path}.id"),
     chain_id: reply.int_at("id"),
@@ -52,6 +53,10 @@ pub fn last_item(reply: Reply) -> Sent {
     slip: reply.text_at("{path}.slip"),
   }
 }
+
+pub fn last_item(reply: Reply) -> Sent { item_at(reply, reply.int_at("items.size") - 1) }
+
+pub fn show_chain(id: Int) -> Reply { admin().get("/chains/{id}") }
 
 pub fn buy(customer: Str, sku: Str, price: Int) -> Sent {
   last_item(admin().post("/purchases", purchase(customer, sku, price)))
@@ -62,20 +67,22 @@ pub fn exchange(item: Sent, sku: Str, price: Int) -> Reply {
     .post("/items/{item.id}/exchange", json.object().put("sku", sku).put("price", price).finish())
 }
 
-pub fn dispatch(item: Sent) -> Reply { admin().post("/items/{item.id}/dispatch", "") }
-
-pub fn authorize_return(item: Sent) {
-  expect admin().post("/items/{item.id}/return", "").status() == 200
+pub fn dispatch(item: Sent, by: TestClient = admin()) -> Reply {
+  by.post("/items/{item.id}/dispatch", "")
 }
+
+pub fn try_return(item: Sent) -> Reply { admin().post("/items/{item.id}/return", "") }
+
+pub fn authorize_return(item: Sent) { expect try_return(item).status() == 200 }
 
 pub fn cancel(item: Sent) -> Reply { admin().post("/items/{item.id}/cancel", "") }
 
 // The deduction is sent as it's written here.
-pub fn assess(item: Sent, deduction: Str) -> Reply {
-  admin().post("/items/{item.id}/assess", "\{\"deduction\":{deduction}}")
+pub fn assess(item: Sent, deduction: Str, by: TestClient = admin()) -> Reply {
+  by.post("/items/{item.id}/assess", "\{\"deduction\":{deduction}}")
 }
 
-// So is this amount.
+// The amount is sent as it's written here.
 pub fn give_goodwill(item: Sent, amount: Str, by: TestClient = admin()) -> Reply {
   by.post("/chains/{item.chain_id}/goodwill", "\{\"amount\":{amount}}")
 }
@@ -166,15 +173,13 @@ pub fn columns(reply: Reply, list: Str, first: Str, second: Str) -> Text {
 }
 
 pub fn ledger(item: Sent) -> Text {
-  columns(admin().get("/chains/{item.chain_id}"), "payments", "kind", "amount")
+  columns(show_chain(item.chain_id), "payments", "kind", "amount")
 }
 
-pub fn statuses(item: Sent) -> Text {
-  columns(admin().get("/chains/{item.chain_id}"), "items", "sku", "status")
-}
+pub fn statuses(item: Sent) -> Text { columns(show_chain(item.chain_id), "items", "sku", "status") }
 
 pub fn totals(item: Sent) -> Text {
-  chain = admin().get("/chains/{item.chain_id}")
+  chain = show_chain(item.chain_id)
   "{chain.json_at("paid_in")} in, {chain.json_at("refunded")} out"
 }
 
@@ -185,6 +190,10 @@ pub fn offered() -> Text {
 // The id of the first payment on billing's list.
 pub fn first_due() -> Int { admin().get("/payments/due").int_at("items.0.id") }
 
-pub fn settle(payment_id: Int) -> Reply { admin().post("/payments/{payment_id}/settle", "") }
+pub fn settle(payment_id: Int, by: TestClient = admin()) -> Reply {
+  by.post("/payments/{payment_id}/settle", "")
+}
 
-pub fn drop(payment_id: Int) -> Reply { admin().post("/payments/{payment_id}/drop", "") }
+pub fn drop(payment_id: Int, by: TestClient = admin()) -> Reply {
+  by.post("/payments/{payment_id}/drop", "")
+}
