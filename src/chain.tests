@@ -236,7 +236,7 @@ test "goodwill isn't paid out of an overdue charge, which may yet be reversed" {
   expect chain.ledger().ends_with("goodwill 20.00, overdue_reversal 20.00")
 }
 
-test "nor out of an extra charge, until its replacement has been dispatched" {
+test "goodwill isn't paid out of an extra charge until its replacement has been dispatched" {
   var chain = Chain(jacket(10))
   chain.exchange(0, jacket(100), terms())
   chain.settle_all()

@@ -174,7 +174,7 @@ test "a replacement stays in the warehouse until its extra charge is settled" {
   })
 }
 
-test "so does one that was held until its original came back" {
+test "a replacement that was held until its original came back waits for its extra charge" {
   with_server(() => {
     sofa = buy("bo", "sofa", 600)
     expect exchange(sofa, "bed", 700).text_at("held.sku") == "bed"
@@ -251,7 +251,7 @@ test "an agent is asked when the slip and the goods agree, but the sender is som
   })
 }
 
-test "the sender still decides when the slip is for other goods" {
+test "the sender decides whose a parcel is when its slip is for other goods" {
   with_server(() => {
     (hat, scarf) = (buy("ed", "hat", 20), buy("flo", "scarf", 30))
     for item in [hat, scarf] { authorize_return(item) }
@@ -397,7 +397,7 @@ test "a mistyped scan holds off the charge for a twin, once its own item has bee
   })
 }
 
-test "so does one whose item was settled before it came, until it's dismissed" {
+test "a mistyped scan of an item that's already settled holds off its twin's charge until dismissed" {
   with_server(() => {
     (first, second) = two_shirts_owed("di")
     expect arrive("shirt-m", second.slip).int_at("item_id") == first.id
@@ -836,7 +836,7 @@ test "a replacement that's held for a damaged item stays held, whatever room the
   })
 }
 
-test "one that's already cleared is still dispatched, which starts no deadline" {
+test "a damaged item's cleared replacement can be dispatched, which starts no deadline" {
   with_server(() => {
     coat = buy("ed", "coat", 450)
     large = last_item(exchange(coat, "coat-l", 450))
@@ -864,7 +864,7 @@ test "the room that a damaged item takes is freed once it's assessed, but its re
   })
 }
 
-test "a damage charge holds up a replacement that's cleared after it, too" {
+test "a damage charge holds up a replacement that's cleared after it" {
   with_server(() => {
     jacket = buy("bo", "jacket", 100)
     coat = swap_early(jacket, "coat", 100)
@@ -1064,7 +1064,7 @@ test "goodwill leaves a damaged item to be assessed, and changes no damage charg
   })
 }
 
-test "with goodwill, a customer still gets back no more than they paid" {
+test "goodwill and refunds together give back no more than the customer paid" {
   with_server(() => {
     (sock, coat) = (buy("hal", "sock", 10), buy("hal", "coat", 100))
     refused = give_goodwill(sock, "15.00")
@@ -1180,7 +1180,7 @@ test "billing drops a declined charge once the item is back, which frees the ref
   })
 }
 
-test "billing may settle a reversed charge instead, and then can't drop it" {
+test "billing may settle a reversed charge, and then can't drop it" {
   with_server(() => {
     jacket = overdue_jacket()
     charge = first_due()
@@ -1289,7 +1289,7 @@ test "no sequence of requests panics or breaks a rule" (seed: request_search.See
 
 // ## Against a plain model
 
-test "a long run of requests leaves what a plain model does" (seed: u64) {
+test "any run of 120 requests leaves what a plain model does" (seed: u64) {
   set_time_limit(5m)
   with_server(() => _ = drawn_run.compare_with_model(seed, steps: 120))
 }
