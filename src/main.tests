@@ -1,26 +1,29 @@
 // These tests call the real server over HTTP.
-import error
 import sql
 import tasks
 import server/access_test { Customer }
-import server/db { Db, Schema }
+import server/db { Schema }
 import server/request_search
-import server/scenarios { TestClient, anonymous, becomes_true, day, kill, start, wait }
+import server/scenarios { TestClient, anonymous, becomes_true, day, wait }
 import server/test_db
 import ./drawn_run
-import ./money { Money }
 import ./shop {
-  Sent, admin, arrive, let_pass, match_by_hand, send_back, buy, columns, last_item, exchange,
-  fake_keys, hire, ledger, purchase, set_policy, statuses, swap_early, with_token, totals, offered,
-  first_due, settle, drop, dispatch, cancel, dismiss, to_ship, unreturned, authorize_return,
-  send_back_damaged, to_assess, assess, give_goodwill, match_to_id, show_chain, try_return,
+  Sent, admin, arrive, assess, authorize_return, buy, cancel, columns, dismiss, dispatch, drop,
+  exchange, fake_keys, first_due, give_goodwill, hire, last_item, ledger, let_pass, match_by_hand,
+  match_to_id, offered, overdue_jacket, purchase, send_back, send_back_damaged, set_policy, settle,
+  show_chain, statuses, swap_early, to_assess, to_ship, totals, try_return, unreturned, with_token,
 }
 import ./twins
 
 with scenarios
 with Keys, KeyChecks = fake_keys()
 
-fn with_server(scene: fn()) { test_db.run(main, database.Migrations.steps, scene) }
+pub fn with_server(scene: fn()) { test_db.run(main, database.Migrations.steps, scene) }
+
+// Starts the server on a database that has had just the first migrations, and then these rows.
+pub fn with_old_database(steps: Size, inserts: [Sql], scene: fn()) {
+  test_db.run(main, database.Migrations.steps[..steps], inserts: inserts, scene)
+}
 
 // ## Accounts and policy
 
@@ -1094,50 +1097,6 @@ test "agents who give goodwill at once can't pass 50.00" {
 
 // ## Billing
 
-// Ann swapped a gift for a coat, which an earlier build dispatched with its extra charge unsettled.
-const sent_unpaid: Sql = """
-  insert into chain values (1, 'ann', 'line', 'card of ann');
-  insert into item (id, chain_id, customer, position, sku, price, slip, status)
-  values (10, 1, 'ann', 0, 'gift', 0, 10, 'kept'), (11, 1, 'ann', 1, 'coat', 400, 11, 'kept');
-  update item set status = 'owed', due_at = now() + interval '30 days' where id = 10;
-  insert into payment (chain_id, position, kind, amount, is_settled)
-  values (1, 0, 'purchase', 0, true), (1, 1, 'extra_charge', 400, false)
-  """
-
-test "a refund isn't offered to billing until the charge before it has been collected" {
-  with_upgrade([sent_unpaid], () => {
-    cashier = hire("billing")
-    coat = last_item(show_chain(1))
-    authorize_return(coat)
-    send_back(coat)
-    let_pass(day * 31)
-
-    due = cashier.get("/payments/due")
-    expect columns(due, "items", "kind", "amount") == "extra_charge 400.00"
-    expect due.text_at("items.0.payment_reference") == "card of ann"
-    charge = due.int_at("items.0.id")
-    expect settle(charge + 1, by: cashier).text_at("code") == "out_of_order"
-    for _ in 0..2 { expect settle(charge, by: cashier).status() == 204 }
-
-    expect columns(cashier.get("/payments/due"), "items", "kind", "amount") == "refund 400.00"
-    expect settle(charge + 1, by: cashier).status() == 204
-
-    // The overdue gift costs nothing, so there's nothing to collect.
-    expect columns(cashier.get("/chains/1"), "items", "sku", "status")
-      == "gift charged, coat returned"
-    expect cashier.get("/payments/due").int_at("items.size") == 0
-  })
-}
-
-// Leaves Ann with an overdue charge of 100.00 that's unsettled, and a refund of 60.00 behind it.
-fn overdue_jacket() -> Sent {
-  jacket = buy("ann", "jacket", 100)
-  _ = swap_early(jacket, "vest", 40)
-  let_pass(day * 30)
-  expect ledger(jacket) == "purchase 100.00, overdue_charge 100.00, refund 60.00"
-  jacket
-}
-
 test "a chain shows each payment's id, and whether it's settled" {
   with_server(() => {
     id = overdue_jacket().chain_id
@@ -1300,460 +1259,5 @@ test "a run of 800 requests leaves what a plain model does" {
   with_server(() => {
     reached = drawn_run.compare_with_model(1, steps: 800)
     for outcome in drawn_run.every_outcome { expect reached.has(outcome) }
-  })
-}
-
-// ## The database's own rules
-
-// Commits a statement that no route should send.
-fn force(statement: sql.Statement) { force_together([statement]) }
-
-fn force_together(statements: [sql.Statement]) {
-  with db.Pool = db.new_pool(), Db = test_db.of_scene() {
-    db.transaction(tx => for statement in statements { tx.execute(statement) })
-  }
-}
-
-fn force_payment(chain_id: Int, kind: Str, amount: Int) {
-  force("""
-    insert into {access.payments()} (chain_id, position, kind, amount)
-    values ({chain_id}, 0, {kind}, {amount})
-    """)
-}
-
-fn force_item(item: Sent, changes: sql.Assign<access.Items, sql.Everyone>) {
-  force("update {access.items()} set {changes} where id = {item.id}")
-}
-
-// Whether the rule with this name is what stops a write.
-fn breaks(rule: Str, write: fn() fails error.Error) -> Bool {
-  write() catch e { return "{e}".contains(rule) }
-  false
-}
-
-test "the database refuses an excess refund or a second overdue charge" {
-  with_server(() => {
-    id = buy("ann", "hat", 20).chain_id
-    expect force_payment(id, "refund", 21) fails _
-    expect breaks("payouts_are_covered", () => force("""
-      insert into {access.payments()} (chain_id, position, replacement, kind, amount)
-      values ({id}, 0, 0, 'extra_reversal', 21)
-      """))
-    force_payment(id, "refund", 20)
-    force_payment(id, "overdue_charge", 20)
-    expect force_payment(id, "overdue_charge", 20) fails _
-  })
-}
-
-const ship_early: Sql = "status = 'owed', due_at = now() + interval '1 year'"
-
-test "the database refuses an early shipment that takes a customer's chains past the limit" {
-  with_server(() => {
-    _ = set_policy(500, days: 1)
-    _ = swap_early(buy("ann", "coat", 300), "new", 300)
-    let_pass(day)  // The coat still counts once it has been charged.
-    bag = buy("ann", "bag", 100)
-    _ = swap_early(bag, "new", 100)
-    boots = buy("ann", "boots", 101)
-    expect force_item(boots, "{ship_early}") fails error.Error { status: 500, .. }
-    force_item(buy("bo", "boots", 500), "{ship_early}")
-    force_item(buy("ann", "hat", 100), "{ship_early}")
-
-    // Whoever is over a lower limit can still be charged.
-    _ = set_policy(0)
-    let_pass(day)
-    expect statuses(bag) == "bag charged, new kept"
-  })
-}
-
-test "the database lets no item slip past the limit, change its price or go back a step" {
-  with_server(() => {
-    (coat, hat) = (buy("ann", "coat", 300), buy("ann", "hat", 20))
-    _ = swap_early(coat, "new", 300)
-    expect breaks(
-      "item_moves_by_steps",
-      () => force_item(hat, "status = 'charged', due_at = now()"),
-    )
-    expect breaks("item_moves_by_steps", () => force_item(coat, "price = 1"))
-    expect breaks("item_moves_by_steps", () => force_item(coat, "status = 'awaited'"))
-    expect breaks("item_starts_kept", () => force("""
-      insert into {access.items()} (chain_id, customer, position, sku, price, slip, status)
-      values ({hat.chain_id}, 'ann', 1, 'sofa', 900, 'A', 'owed')
-      """))
-  })
-}
-
-test "the database has an owed item kept again only if its replacement is canceled, for good" {
-  with_server(() => {
-    coat = buy("ann", "coat", 300)
-    first = last_item(exchange(coat, "new", 300))
-    expect breaks("item_moves_by_steps", () => force_item(coat, "status = 'kept'"))
-    _ = cancel(coat)
-    expect breaks("item_moves_by_steps", () => force_item(first, "status = 'kept'"))
-    expect force_item(first, "is_dispatched = true") fails error.Error {
-      cause: :constraint("canceled_is_not_sent"),
-      ..,
-    }
-
-    second = last_item(exchange(coat, "new", 300))
-    expect breaks("deadline_runs_from_dispatch", () => force_item(coat, "due_at = now()"))
-    expect breaks("deadline_runs_from_dispatch", () => force_item(second, "is_dispatched = true"))
-    _ = dispatch(second)
-    expect breaks(
-      "item_moves_by_steps",
-      () => force_item(second, "status = 'canceled', is_dispatched = false"),
-    )
-  })
-}
-
-fn force_arrival(arrival_id: Int, item_id: Int?) {
-  status = if item_id is none { "unmatched" } else { "matched" }
-  force(
-    "update {access.arrivals()} set status = {status}, item_id = {item_id} where id = {arrival_id}"
-  )
-}
-
-test "the database has an item returned exactly when one arrival is matched to it" {
-  with_server(() => {
-    (coat, hat) = (buy("ann", "coat", 300), buy("ann", "hat", 20))
-    _ = (swap_early(coat, "new", 300), swap_early(hat, "new", 20))
-    (matched, stray) =
-      (arrive("hat", hat.slip).int_at("id"), arrive("brick", coat.slip).int_at("id"))
-    expect breaks("back_when_matched", () => force_item(coat, "status = 'returned'"))
-    expect breaks("back_when_matched", () => force_arrival(stray, coat.id))
-    expect breaks("back_when_matched", () => force_arrival(matched, none))
-    expect force_arrival(stray, hat.id) fails error.Error { status: 409, .. }
-    expect breaks("item_moves_by_steps", () => force_together([
-      "update {access.items()} set status = 'owed' where id = {hat.id}",
-      "update {access.arrivals()} set status = 'unmatched', item_id = null where id = {matched}",
-    ]))
-  })
-}
-
-// Matches an arrival to an item, and makes these changes to the item.
-fn force_match(arrival_id: Int, item: Sent, changes: sql.Assign<access.Items, sql.Everyone>) {
-  force_together([
-    "update {access.items()} set {changes} where id = {item.id}",
-    "update {access.arrivals()} set status = 'matched', item_id = {item.id} where id = {arrival_id}",
-  ])
-}
-
-test "the database settles only an item of the sender, the slip's customer or whoever was named" {
-  with_server(() => {
-    hats = ["ann", "bo", "cy"].map(customer => buy(customer, "hat", 20))
-    for hat in hats { authorize_return(hat) }
-    ids = List.filled_by(
-      3,
-      _ => arrive("hta", " {hats[0].slip.lower_ascii()}", sender: "bo").int_at("id"),
-    )
-    (blank, torn) =
-      (arrive("hat", none).int_at("id"), arrive("hat", none, damage: "torn").int_at("id"))
-    rule = "settled_by_own_parcel"
-    for id in [ids[2], blank] {
-      expect breaks(rule, () => force_match(id, hats[2], "status = 'returned'"))
-    }
-
-    expect breaks(rule, () => force_match(torn, hats[2], "status = 'damaged'"))
-    force("update {access.arrivals()} set named_customer = 'cy' where id = {ids[2]}")
-    for at, hat in hats { force_match(ids[at], hat, "status = 'returned'") }
-  })
-}
-
-test "the database has an item damaged just if its arrival is, and keeps it under the limit" {
-  with_server(() => {
-    coat = buy("ann", "coat", 300)
-    _ = exchange(coat, "new", 300)
-    (sound, torn) =
-      (arrive("rag", coat.slip).int_at("id"), arrive("rag", coat.slip, damage: "torn").int_at("id"))
-    rule = "damage_is_held_back"
-    expect breaks(rule, () => force_match(torn, coat, "status = 'returned'"))
-    expect breaks(rule, () => force_match(sound, coat, "status = 'damaged', was_on_trust = true"))
-    expect breaks(rule, () => force_match(torn, coat, "status = 'damaged'"))
-    force_match(torn, coat, "status = 'damaged', was_on_trust = true")
-
-    expect breaks(rule, () => force_item(coat, "was_on_trust = false"))
-    expect breaks(rule, () => force_item(coat, "due_at = now()"))
-    expect breaks("back_when_matched", () => force_arrival(torn, none))
-    expect breaks("item_moves_by_steps", () => force_together([
-      "update {access.items()} set status = 'owed' where id = {coat.id}",
-      "update {access.arrivals()} set status = 'unmatched', item_id = null where id = {torn}",
-    ]))
-
-    boots = buy("ann", "boots", 201)
-    expect force_item(boots, "{ship_early}") fails error.Error { status: 500, .. }
-    force_item(buy("ann", "hat", 200), "{ship_early}")
-  })
-}
-
-test "the database has a damaged item assessed once, for no more than its price" {
-  with_server(() => {
-    (coat, hat) = (buy("ann", "coat", 300), buy("ann", "hat", 20))
-    _ = swap_early(coat, "new", 300)
-    send_back_damaged(coat)
-    expect breaks("assessed_once", () => force_item(hat, "deduction = 5"))
-    expect breaks("assessed_once", () => force_item(coat, "status = 'returned', assessed_by = 1"))
-    expect breaks("assessed_once", () => force_item(coat, "status = 'returned', deduction = 5"))
-    expect force_item(
-      coat,
-      "status = 'returned', assessed_by = 1, deduction = 300.01",
-    ) fails error.Error { cause: :constraint("deduction_within_price"), .. }
-
-    expect assess(coat, "300").status() == 200
-    expect breaks("assessed_once", () => force_item(coat, "deduction = 5"))
-    expect breaks("assessed_once", () => force_item(coat, "assessed_by = null"))
-    expect force_payment(coat.chain_id, "damage_charge", 300) fails error.Error { status: 409, .. }
-    expect breaks("dropped_in_pairs", () => force_payments([first_due()], "is_dropped = true"))
-  })
-}
-
-test "the database refuses to move a deadline, or to charge an item before it" {
-  with_server(() => {
-    coat = buy("ann", "coat", 300)
-    _ = swap_early(coat, "new", 300)
-    let_pass(day * 30 - 1m)
-    expect breaks("deadline_is_final", () => force_item(coat, "status = 'charged'"))
-    expect breaks("deadline_is_final", () => force_item(coat, "due_at = now()"))
-    expect breaks("deadline_is_final", () => force_item(coat, "due_at = null"))
-    wait(1m)
-    expect breaks("deadline_is_final", () => force_item(coat, "due_at = null"))
-  })
-}
-
-test "the database refuses to charge an item that an unmatched arrival could be" {
-  with_server(() => {
-    (hat, boots) = (buy("ed", "hat", 50), buy("flo", "boots", 80))
-    twin = buy("flo", "boots", 90)
-    _ = (arrive("hat", none, sender: "ed"), arrive("bots", boots.slip))
-    for item in [hat, boots, twin] { _ = swap_early(item, "new", 50) }
-    let_pass(day * 31)
-    for item in [hat, boots, twin] {
-      expect breaks(
-        "not_charged_if_one_like_it_may_be_back",
-        () => force_item(item, "status = 'charged'"),
-      )
-    }
-  })
-}
-
-test "the database has an owed item's deadline set exactly when its replacement is dispatched" {
-  with_server(() => {
-    coat = buy("ann", "coat", 300)
-    cleared = last_item(exchange(coat, "new", 300))
-    expect breaks("deadline_runs_from_dispatch", () => force_item(coat, "due_at = now()"))
-    expect breaks("deadline_runs_from_dispatch", () => force_item(cleared, "is_dispatched = true"))
-  })
-}
-
-test "the database refuses to alter or remove a payment, or to have it carried out again" {
-  with_server(() => {
-    _ = buy("ann", "hat", 20)
-    rows = access.payments().where("id = 1")
-    expect breaks("payment_is_final", () => force("update {rows} set amount = 30"))
-    expect breaks("payment_is_final", () => force("update {rows} set is_settled = false"))
-    expect breaks("payment_stays", () => force("delete from {rows}"))
-  })
-}
-
-fn force_payments(ids: [Int], changes: sql.Assign<access.Payments, sql.Everyone>) {
-  force("update {access.payments()} set {changes} where id = any({ids})")
-}
-
-test "the database drops a charge only with its reversal, for good, and never once it's settled" {
-  with_server(() => {
-    send_back(overdue_jacket())
-    (charge, refund, reversal) = (2, 3, 4)
-    for id in [charge, refund, reversal] {
-      expect breaks("dropped_in_pairs", () => force_payments([id], "is_dropped = true"))
-    }
-
-    expect breaks("dropped_in_pairs", () => force_payments([charge, refund], "is_dropped = true"))
-    force_payments([charge, reversal], "is_dropped = true")
-    expect breaks(
-      "dropped_in_pairs",
-      () => force_payments([charge, reversal], "is_dropped = false"),
-    )
-    expect force_payments([charge], "is_settled = true") fails error.Error {
-      cause: :constraint("settled_or_dropped"),
-      ..,
-    }
-  })
-}
-
-test "the database refuses to dispatch a replacement with its extra charge uncollected" {
-  with_server(() => {
-    sock = buy("bo", "sock", 1)
-    television = last_item(exchange(sock, "television", 5000))
-    send_back(sock)
-    expect breaks("paid_before_dispatch", () => force_item(television, "is_dispatched = true"))
-    expect breaks("paid_replacement_is_final", () => force_payments([2], "replacement = 0"))
-    force_payments([2], "is_settled = true")
-    force_item(television, "is_dispatched = true")
-  })
-}
-
-test "the database refuses to dispatch a replacement with a damage charge uncollected" {
-  with_server(() => {
-    coat = buy("ed", "coat", 100)
-    cape = last_item(exchange(coat, "cape", 100))
-    send_back_damaged(coat)
-    expect assess(coat, "50").status() == 200
-    expect breaks("damage_paid_before_dispatch", () => force_item(cape, "is_dispatched = true"))
-    force_payments([2], "is_settled = true")
-    force_item(cape, "is_dispatched = true")
-  })
-}
-
-test "the database refuses to have more paid out than has been collected" {
-  with_server(() => {
-    send_back(overdue_jacket())
-    expect breaks("payouts_are_covered", () => force_payments([3, 4], "is_settled = true"))
-    force_payments([2, 3, 4], "is_settled = true")
-  })
-}
-
-fn force_goodwill(item: Sent, amount: Money) {
-  force("""
-    insert into {access.payments()} (chain_id, position, kind, amount, given_by)
-    values ({item.chain_id}, 0, 'goodwill', {amount}, 1)
-    """)
-}
-
-test "the database keeps goodwill within 50.00 and what was paid in, with whoever gave it" {
-  with_server(() => {
-    (coat, sock) = (buy("ann", "coat", 200), buy("ann", "sock", 10))
-    force_goodwill(coat, 30)
-    force_goodwill(coat, 20)
-    expect breaks("goodwill_within_limit", () => force_goodwill(coat, 0.01))
-    expect breaks("payouts_are_covered", () => force_payment(coat.chain_id, "refund", 151))
-    expect breaks("payouts_are_covered", () => force_goodwill(sock, 10.01))
-    expect force_payment(sock.chain_id, "goodwill", 5) fails error.Error {
-      cause: :constraint("goodwill_has_giver"),
-      ..,
-    }
-
-    _ = hire("agent")
-    expect breaks("giver_is_final", () => force_payments([first_due()], "given_by = 2"))
-    expect breaks("dropped_in_pairs", () => force_payments([first_due()], "is_dropped = true"))
-  })
-}
-
-// ## Upgrades
-
-// Starts the server on rows that were saved when `payment_stays` was the last migration.
-fn with_upgrade(inserts: [Sql], scene: fn()) {
-  test_db.run(main, database.Migrations.steps[..22], inserts: inserts, scene)
-}
-
-// The replacements in chains 1 and 3 are still in the warehouse, and chain 3 was charged anyway.
-const early_deadlines: Sql = """
-  insert into chain select id, 'ann', id, 'card' from generate_series(1, 3) id;
-  insert into item (id, chain_id, customer, position, sku, price, slip, status, is_dispatched)
-  select id * 10 + position, id, 'ann', position, 'coat', 100, id * 10 + position, 'kept',
-    position = 0 or id = 2
-  from chain, generate_series(0, 1) position;
-  update item set status = 'owed', due_at = now() + interval '1 day' where id in (10, 20);
-  update item set status = 'owed', due_at = now() where id = 30;
-  update item set status = 'charged' where id = 30;
-  insert into payment (chain_id, position, kind, amount)
-  select id, 0, 'purchase', 100 from chain;
-  insert into payment (chain_id, position, kind, amount) values (3, 0, 'overdue_charge', 100)
-  """
-
-test "an upgrade clears only the deadlines that began too soon, and every chain still loads" {
-  with_upgrade([early_deadlines], () => {
-    let_pass(day * 2)
-    expect columns(admin().get("/owed"), "items", "id", "status")
-      == "10 owed, 20 charged, 30 charged"
-    for chain_id in [1, 3] {
-      expect dispatch(last_item(show_chain(chain_id))).status() == 204
-    }
-
-    expect admin().get("/owed").text_at("items.0.due_at").starts_with("2027-04-02")
-  })
-}
-
-// In each chain a 100.00 item came back, and so did the next, and the third is in the warehouse.
-// Every extra charge is at position 1. Only in chains 1 and 2 is the unsettled one for that third.
-const extra_charges: Sql = """
-  insert into chain select id, 'ann', id, 'card' from generate_series(1, 3) id;
-  insert into item (id, chain_id, customer, position, sku, price, slip, status, is_dispatched)
-  select id * 10 + position, id, 'ann', position, 'coat', price, id * 10 + position, 'kept', position < 2
-  from (values (1, array[100, 150, 200]), (2, array[100, 40, 90]), (3, array[100, 150, 150])) given (id, prices),
-    generate_series(0, 2) position, lateral (select prices[position + 1] as price) priced;
-  update item set status = 'awaited' where position < 2;
-  with back as (update item set status = 'returned' where position < 2 returning id, sku)
-  insert into arrival (sku, recorded_by, status, item_id) select sku, 1, 'matched', id from back;
-  insert into payment (chain_id, position, kind, amount, is_settled) values
-    (1, 0, 'purchase', 100, true), (1, 1, 'extra_charge', 50, true), (1, 1, 'extra_charge', 50, false),
-    (2, 0, 'purchase', 100, true), (2, 0, 'refund', 60, true), (2, 1, 'extra_charge', 50, false),
-    (3, 0, 'purchase', 100, true), (3, 1, 'extra_charge', 50, false)
-  """
-
-test "an upgrade finds which replacement each extra charge was for" {
-  with_upgrade([extra_charges], () => {
-    expect columns(admin().get("/shipments"), "items", "chain_id", "id") == "3 32"
-    expect dispatch(last_item(show_chain(3))).status() == 204
-    for chain_id in [1, 2] {
-      third = last_item(show_chain(chain_id))
-      expect dispatch(third).text_at("code") == "unpaid"
-      expect settle(first_due()).status() == 204
-      expect dispatch(third).status() == 204
-    }
-  })
-}
-
-test "an upgrade lets an arrival that was already unmatched hold off a charge" {
-  scans: Sql = """
-    update item set slip = 'AB' where id = 20;
-    insert into arrival (sku, slip, sender, recorded_by, status) values
-      ('coat', null, 'ann', 1, 'dismissed'), ('cot', chr(9) || 'ab ', 'bo', 1, 'unmatched'),
-      ('coat', '31', null, 1, 'unmatched'), ('coat', null, 'ann', 1, 'unmatched')
-    """
-  with_upgrade([early_deadlines, scans], () => {
-    let_pass(day * 2)
-    for id in [2, 3, 4] {
-      expect admin().get("/owed").int_at("items.1.unmatched_arrival_id") == id
-      _ = dismiss(id)
-      wait(2s)
-    }
-
-    expect admin().get("/owed").text_at("items.1.status") == "charged"
-  })
-}
-
-test "an upgrade lets the slip on an arrival that was already unmatched hold off a twin's charge" {
-  scan: Sql =
-    "insert into arrival (sku, slip, recorded_by, status) values ('cot', '21', 1, 'unmatched')"
-  with_upgrade([early_deadlines, scan], () => {
-    let_pass(day * 2)
-    expect columns(admin().get("/owed?limit=2"), "items", "id", "status") == "10 owed, 20 owed"
-    expect admin().get("/owed").int_at("items.1.unmatched_arrival_id") == 1
-  })
-}
-
-test "an arrival that was dismissed long ago is still its sender's and its slip's customer's" {
-  scans: Sql = """
-    update item set slip = 'AB' where id = 21;
-    select setval('chain_id_seq', 3);
-    insert into arrival (sku, slip, sender, recorded_by, status) values
-      ('cot', chr(9) || 'ab ', 'bo', 1, 'dismissed'), ('cot', '99', 'ann', 1, 'dismissed')
-    """
-  with_upgrade([early_deadlines, scans], () => {
-    hat = buy("cy", "hat", 20)
-    authorize_return(hat)
-    for id in [1, 2] {
-      expect match_by_hand(id, hat).text_at("code") == "wrong_customer"
-      expect match_to_id(id, id * 10).status() == 200
-    }
-  })
-}
-
-test "an upgrade ends a token that was stored for the first admin, and nobody else's" {
-  tokens: Sql = """
-    insert into account (name, role) values ('al', 'admin');
-    update account set token_hash = sha256(name::bytea)
-    """
-  with_upgrade([tokens], () => {
-    expect test_db.rows("select name from account where token_hash is not null") == [["al"]]
   })
 }

@@ -2,7 +2,7 @@
 import json { Json }
 import keys { FakeKeys }
 import uuid
-import server/scenarios { Reply, TestClient, as_user, kill, start, wait }
+import server/scenarios { Reply, TestClient, as_user, day, kill, start, wait }
 
 const admin_token: Str = "the admin's token for tests"
 
@@ -196,4 +196,13 @@ pub fn settle(payment_id: Int, by: TestClient = admin()) -> Reply {
 
 pub fn drop(payment_id: Int, by: TestClient = admin()) -> Reply {
   by.post("/payments/{payment_id}/drop", "")
+}
+
+// Leaves Ann with an overdue charge of 100.00 that's unsettled, and a refund of 60.00 behind it.
+pub fn overdue_jacket() -> Sent {
+  jacket = buy("ann", "jacket", 100)
+  _ = swap_early(jacket, "vest", 40)
+  let_pass(day * 30)
+  expect ledger(jacket) == "purchase 100.00, overdue_charge 100.00, refund 60.00"
+  jacket
 }
