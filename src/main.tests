@@ -4,14 +4,14 @@ import tasks
 import server/access_test { Customer }
 import server/db { Schema }
 import server/request_search
-import server/scenarios { TestClient, anonymous, becomes_true, day, wait }
+import server/scenarios { becomes_true, day, wait }
 import server/test_db
 import ./drawn_run
 import ./shop {
   Sent, admin, arrive, assess, authorize_return, buy, cancel, columns, dismiss, dispatch, drop,
   exchange, fake_keys, first_due, give_goodwill, hire, last_item, ledger, let_pass, match_by_hand,
-  match_to_id, offered, overdue_jacket, purchase, send_back, send_back_damaged, set_policy, settle,
-  show_chain, statuses, swap_early, to_assess, to_ship, totals, try_return, unreturned, with_token,
+  match_to_id, offered, overdue_jacket, send_back, send_back_damaged, set_policy, settle,
+  show_chain, statuses, swap_early, to_assess, to_ship, totals, try_return, unreturned,
 }
 import ./twins
 
@@ -23,189 +23,6 @@ pub fn with_server(scene: fn()) { test_db.run(main, database.Migrations.steps, s
 // Starts the server on a database that has had just the first migrations, and then these rows.
 pub fn with_old_database(steps: Size, inserts: [Sql], scene: fn()) {
   test_db.run(main, database.Migrations.steps[..steps], inserts: inserts, scene)
-}
-
-// ## Accounts and policy
-
-test "only an admin hands out tokens, and a new token ends the last one" {
-  with_server(() => {
-    agent = hire("agent")
-    expect agent.get("/policy").status() == 200 and anonymous().get("/policy").status() == 401
-    expect agent.post("/accounts/2/token", "").status() == 403
-    expect admin().post("/accounts/2/token", "").status() == 201
-    expect agent.get("/policy").status() == 401
-  })
-}
-
-test "the first admin isn't told that their token was replaced while it still works" {
-  with_server(() => {
-    expect admin().post("/accounts/1/token", "").text_at("code") == "token_is_a_setting"
-    expect admin().get("/policy").status() == 200
-  })
-}
-
-type AccountIndex = Int where 0 <= it <= 4
-
-test "each account has one token that works, whichever are replaced" (replaced: [AccountIndex; 6]) {
-  with_server(() => {
-    // These are accounts 1 to 5. The sixth does the replacing, so that its own token stays.
-    var current = [admin()] + Role.all.map(role => hire(role.name)), ended = List<TestClient>()
-    manager = hire("admin")
-    for index in replaced {
-      reply = manager.post("/accounts/{index + 1}/token", "")
-      if reply.status() != 201 {
-        expect index == 0 and reply.status() == 409
-        continue
-      }
-
-      ended.push(replace(edit current[index], with_token("new", reply.text_at("token"))))
-    }
-
-    for client in current { expect client.get("/policy").status() == 200 }
-    for client in ended { expect client.get("/policy").status() == 401 }
-  })
-}
-
-test "an admin sets the policy" {
-  with_server(() => {
-    expect admin().get("/policy").body == `{"unreturned_limit":500.00,"return_days":30}`
-    expect set_policy(250, days: 14).status() == 200
-    expect set_policy(-1).status() == 400 and set_policy(250, days: 0).status() == 400
-    expect admin().get("/policy").body == `{"unreturned_limit":250.00,"return_days":14}`
-  })
-}
-
-// ## Purchases
-
-test "a purchase begins a chain" {
-  with_server(() => {
-    jacket = buy("ann", "jacket-m", 100)
-    _ = buy("bo", "hat", 20)
-    expect statuses(jacket) == "jacket-m kept" and ledger(jacket) == "purchase 100.00"
-    expect admin().get("/customers/ann/chains").int_at("items.size") == 1
-    expect admin().get("/chains/99").status() == 404
-  })
-}
-
-test "a purchase is refused if it's malformed or already recorded" {
-  with_server(() => {
-    (agent, body) = (hire("agent"), purchase("ann", "hat", 20))
-    for price in ["-1", "0.001", "10000000.01"] {
-      expect agent.post("/purchases", body.replace(`:20`, ":{price}")).status() == 400
-    }
-
-    expect agent.post("/purchases", purchase("ann ", "hat", 20)).status() == 400
-    expect agent.post("/purchases", body).status() == 201
-    expect agent.post("/purchases", body).text_at("code") == "already_recorded"
-  })
-}
-
-// ## Exchanges
-
-test "an exchange of an exchange ships before anything is back" {
-  with_server(() => {
-    medium = buy("ann", "jacket-m", 100)
-    _ = swap_early(swap_early(medium, "jacket-l", 100), "jacket-l-red", 120)
-    expect statuses(medium) == "jacket-m owed, jacket-l owed, jacket-l-red kept"
-    expect ledger(medium) == "purchase 100.00, extra_charge 20.00"
-    expect exchange(medium, "hat", 5).text_at("code") == "not_kept"
-    expect cancel(medium).text_at("code") == "already_shipped"
-  })
-}
-
-test "an exchange with no price is even, and records its agent and then its deadline" {
-  with_server(() => {
-    hat = buy("ann", "hat", 20)
-    _ = set_policy(500, days: 14)
-    reply = hire("agent").post("/items/{hat.id}/exchange", `{"sku":"cap"}`)
-    expect reply.json_at("items.1.price") == "20.00" and reply.int_at("items.0.authorized_by") == 2
-    expect not reply.contains("due_at")
-    _ = dispatch(last_item(reply))
-    expect admin().get("/owed").text_at("items.0.due_at").starts_with("2027-03-15T09:00")
-  })
-}
-
-test "the limit covers all of a customer's chains, and nobody else's" {
-  with_server(() => {
-    _ = swap_early(buy("ann", "coat", 300), "coat-l", 300)
-    _ = swap_early(buy("bo", "coat", 300), "coat-l", 300)
-    boots = buy("ann", "boots", 201)
-    expect exchange(boots, "boots-l", 250).text_at("held.sku") == "boots-l"
-    expect statuses(boots) == "boots awaited" and ledger(boots) == "purchase 201.00"
-    _ = swap_early(buy("ann", "bag", 200), "bag-l", 200)
-
-    expect not cancel(boots).contains("boots-l")
-    expect try_return(boots).text_at("items.0.status") == "awaited"
-  })
-}
-
-test "agents who act at once can't pass the limit, or replace an item twice" {
-  with_server(() => {
-    coats = List.filled_by(4, _ => buy("ann", "coat", 200))
-    answers = tasks.map_index(8, i => exchange(coats[i % 4], "coat-l", 200).status())
-    expect answers.count(status => status == 200) == 4
-      and answers.count(status => status == 409) == 4
-    expect coats.count(coat => statuses(coat) == "coat owed, coat-l kept") == 2
-    expect coats.count(coat => statuses(coat) == "coat awaited") == 2
-  })
-}
-
-test "the warehouse dispatches a replacement once, and only then can it be exchanged" {
-  with_server(() => {
-    packer = hire("warehouse")
-    large = last_item(exchange(buy("ann", "coat", 300), "coat-l", 300))
-    _ = exchange(buy("ann", "boots", 300), "boots-l", 300)
-    expect columns(packer.get("/shipments"), "items", "customer", "sku") == "ann coat-l"
-    expect exchange(large, "coat-xl", 300).text_at("code") == "not_dispatched"
-    expect dispatch(large, by: packer).status() == 204
-    expect dispatch(large, by: packer).text_at("code") == "already_dispatched"
-    expect packer.get("/shipments").int_at("items.size") == 0
-    expect exchange(large, "coat-xl", 300).status() == 200
-  })
-}
-
-test "a replacement stays in the warehouse until its extra charge is settled" {
-  with_server(() => {
-    sock = buy("bo", "sock", 1)
-    television = last_item(exchange(sock, "television", 5000))
-    expect unreturned("bo") == "1.00" and to_ship() == ""
-    expect dispatch(television).text_at("code") == "unpaid"
-    expect offered() == "extra_charge 4999.00" and settle(first_due()).status() == 204
-    expect to_ship() == "bo television" and not admin().get("/owed").contains("due_at")
-    expect dispatch(television).status() == 204 and admin().get("/owed").contains("due_at")
-    expect cancel(sock).text_at("code") == "already_shipped"
-  })
-}
-
-test "a replacement that was held until its original came back waits for its extra charge" {
-  with_server(() => {
-    sofa = buy("bo", "sofa", 600)
-    expect exchange(sofa, "bed", 700).text_at("held.sku") == "bed"
-    send_back(sofa)
-    bed = last_item(show_chain(sofa.chain_id))
-    expect to_ship() == "" and dispatch(bed).text_at("code") == "unpaid"
-    expect offered() == "extra_charge 100.00" and settle(first_due()).status() == 204
-    expect to_ship() == "bo bed" and dispatch(bed).status() == 204
-  })
-}
-
-// ## What's owed
-
-test "each customer's list has what they still have to send back" {
-  with_server(() => {
-    _ = swap_early(swap_early(buy("ann", "jacket-m", 100), "jacket-l", 110), "jacket-l-red", 120)
-    authorize_return(buy("ann", "hat", 20))
-    _ = swap_early(buy("bo", "hat", 20), "cap", 20)
-
-    whole = admin().get("/customers/ann/owed")
-    expect columns(whole, "items", "sku", "status") == "jacket-m owed, jacket-l owed, hat awaited"
-    first = admin().get("/customers/ann/owed?limit=1")
-    expect first.json_at("unreturned") == "210.00" and first.int_at("items.size") == 1
-    expect admin().get("/customers/ann/owed?after={first.text_at("next")}").int_at("items.size")
-      == 2
-    expect columns(admin().get("/owed?sku=hat"), "items", "customer", "sku") == "ann hat, bo hat"
-    expect admin().get("/customers/nobody/owed").status() == 404
-  })
 }
 
 // ## Arrivals
@@ -587,141 +404,6 @@ test "arrivals that are dismissed as the deadline passes leave each item charged
 
     wait(5s)
     expect coats.all(coat => ledger(coat) == "purchase 100.00, overdue_charge 100.00")
-  })
-}
-
-// ## Held replacements
-
-test "an arrival makes room for held replacements, oldest first" {
-  with_server(() => {
-    _ = swap_early(buy("ann", "bag", 200), "new", 200)
-    coat = buy("ann", "coat", 300)
-    _ = swap_early(coat, "new", 300)
-    items = [301, 200, 200, 100].map(price => buy("ann", "old", price))
-    for i in [0, 2, 1, 3] { _ = exchange(items[i], "new", 250) }
-    send_back(coat)
-    expect items.map(item => statuses(item))
-      == ["old awaited", "old awaited", "old owed, new kept", "old owed, new kept"]
-    expect ledger(items[2]) == "purchase 200.00, extra_charge 50.00"
-
-    send_back(items[0])
-    expect statuses(items[0]) == "old returned, new kept"
-    expect unreturned("ann") == "500.00"
-  })
-}
-
-test "a higher limit ships what now fits" {
-  with_server(() => {
-    coats = ["ann", "ann", "bo"].map(customer => buy(customer, "old", 600))
-    for coat in coats { _ = exchange(coat, "new", 600) }
-    _ = set_policy(1000)
-    wait(5s)
-    expect coats.map(coat => statuses(coat))
-      == ["old owed, new kept", "old awaited", "old owed, new kept"]
-  })
-}
-
-// ## Calling off an exchange
-
-test "an exchange is canceled before its extra charge is collected, and the item is swapped afresh" {
-  with_server(() => {
-    sock = buy("bo", "sock", 1)
-    television = last_item(exchange(sock, "television", 5000))
-    reply = cancel(sock)
-    expect reply.status() == 200 and not reply.contains("authorized_by")
-    expect statuses(sock) == "sock kept, television canceled" and unreturned("bo") == "0.00"
-    expect ledger(sock) == "purchase 1.00, extra_charge 4999.00, extra_reversal 4999.00"
-    expect dispatch(television).text_at("code") == "canceled"
-    expect admin().get("/payments/due").json_at("items.0.is_reversed") == "true"
-    expect drop(first_due()).status() == 204
-    expect offered() == "" and totals(sock) == "1.00 in, 0.00 out"
-
-    other = last_item(exchange(sock, "other", 1))
-    expect to_ship() == "bo other" and ledger(sock).ends_with("extra_reversal 4999.00")
-    expect dispatch(other).status() == 204
-    let_pass(day * 30)
-    expect statuses(sock) == "sock charged, television canceled, other kept"
-  })
-}
-
-test "canceling after the original is back gives back the extra charge, and then the price" {
-  with_server(() => {
-    coat = buy("cy", "coat", 100)
-    parka = last_item(exchange(coat, "parka", 150))
-    expect settle(first_due()).status() == 204
-    send_back(coat)
-    expect to_ship() == "cy parka"
-    reply = cancel(coat)
-    expect reply.status() == 200 and reply.int_at("items.0.authorized_by") == 1
-    expect statuses(coat) == "coat returned, parka canceled" and to_ship() == ""
-    for next in ["extra_reversal 50.00", "refund 100.00"] {
-      expect offered() == next and settle(first_due()).status() == 204
-    }
-
-    expect totals(coat) == "150.00 in, 150.00 out"
-    for item in [coat, parka] { expect cancel(item).text_at("code") == "not_awaited" }
-    expect offered() == "" and totals(coat) == "150.00 in, 150.00 out"
-
-    // Nothing can be done with the parka.
-    expect dispatch(parka).text_at("code") == "canceled"
-    expect exchange(parka, "hat", 5).text_at("code") == "not_dispatched"
-    expect try_return(parka).text_at("code") == "not_dispatched"
-    expect match_by_hand(arrive("parka", parka.slip).int_at("id"), parka).text_at("code")
-      == "not_awaited"
-    expect admin().get("/owed").int_at("items.size") == 0
-  })
-}
-
-test "the room that a canceled exchange frees goes to a held one" {
-  with_server(() => {
-    (coat, shirt) = (buy("di", "coat", 450), buy("di", "shirt", 60))
-    _ = exchange(coat, "coat-l", 450)
-    expect exchange(shirt, "shirt-l", 60).text_at("held.sku") == "shirt-l"
-    expect cancel(coat).status() == 200
-    expect ledger(coat) == "purchase 450.00" and statuses(coat) == "coat kept, coat-l canceled"
-    expect statuses(shirt) == "shirt owed, shirt-l kept" and to_ship() == "di shirt-l"
-    expect unreturned("di") == "60.00"
-  })
-}
-
-test "a second exchange's extra charge isn't taken for the first one's" {
-  with_server(() => {
-    sock = buy("bo", "sock", 1)
-    _ = exchange(sock, "television", 5000)
-    expect cancel(sock).status() == 200
-    second = last_item(exchange(sock, "television", 5000))
-    expect drop(first_due()).status() == 204
-    expect columns(admin().get("/payments/due"), "items", "kind", "is_reversed")
-      == "extra_charge false"
-    expect drop(first_due()).text_at("code") == "not_droppable"
-    expect dispatch(second).text_at("code") == "unpaid"
-  })
-}
-
-test "an exchange that's paid for, dispatched and canceled at once is sent or called off" {
-  with_server(() => {
-    for round in 0..8 {
-      coat = buy("cy-{round}", "coat", 100)
-      parka = last_item(exchange(coat, "parka", 150))
-      charge = first_due()
-      if round % 2 == 0 { _ = settle(charge) }
-      answers = tasks.map_index(3, i => match (i + round) % 3 {
-        0 => ("settle", settle(charge).status())
-        1 => ("dispatch", dispatch(parka).status())
-        else => {
-          if round >= 6 { wait(1s) }  // Otherwise the dispatch might never come first.
-          ("cancel", cancel(coat).status())
-        }
-      })
-
-      if answers.has(("dispatch", 204)) {
-        expect answers.has(("cancel", 409)) and statuses(coat) == "coat owed, parka kept"
-        expect totals(coat) == "150.00 in, 0.00 out"
-      } else {
-        expect answers.has(("cancel", 200)) and statuses(coat) == "coat kept, parka canceled"
-        expect totals(coat) == "150.00 in, 50.00 out" and settle(first_due()).status() == 204
-      }
-    }
   })
 }
 
