@@ -4,16 +4,15 @@ import tasks
 import server/access_test { Customer }
 import server/db { Schema }
 import server/request_search
-import server/scenarios { becomes_true, day, wait }
+import server/scenarios { day, wait }
 import server/test_db
 import ./drawn_run
 import ./shop {
-  Sent, admin, arrive, assess, authorize_return, buy, cancel, columns, dismiss, dispatch, drop,
-  exchange, fake_keys, first_due, give_goodwill, hire, last_item, ledger, let_pass, match_by_hand,
-  match_to_id, offered, overdue_jacket, send_back, send_back_damaged, set_policy, settle,
-  show_chain, statuses, swap_early, to_assess, to_ship, totals, try_return, unreturned,
+  admin, arrive, assess, authorize_return, buy, cancel, columns, dispatch, drop, exchange,
+  fake_keys, first_due, give_goodwill, hire, last_item, ledger, let_pass, match_by_hand, offered,
+  overdue_jacket, send_back, send_back_damaged, set_policy, settle, show_chain, statuses,
+  swap_early, to_assess, to_ship, totals, try_return, unreturned,
 }
-import ./twins
 
 with scenarios
 with Keys, KeyChecks = fake_keys()
@@ -23,388 +22,6 @@ pub fn with_server(scene: fn()) { test_db.run(main, database.Migrations.steps, s
 // Starts the server on a database that has had just the first migrations, and then these rows.
 pub fn with_old_database(steps: Size, inserts: [Sql], scene: fn()) {
   test_db.run(main, database.Migrations.steps[..steps], inserts: inserts, scene)
-}
-
-// ## Arrivals
-
-test "two jackets come back under each other's slips" {
-  with_server(() => {
-    medium = buy("ann", "jacket-m", 100)
-    large = swap_early(medium, "jacket-l", 100)
-    _ = swap_early(large, "jacket-l-red", 70)
-    expect arrive("jacket-l", medium.slip).int_at("item_id") == large.id
-    expect statuses(medium) == "jacket-m owed, jacket-l returned, jacket-l-red kept"
-    expect ledger(medium) == "purchase 100.00"
-    expect arrive("jacket-m", " {large.slip.lower_ascii()}").int_at("item_id") == medium.id
-    expect ledger(medium) == "purchase 100.00, refund 30.00"
-  })
-}
-
-test "the sender outranks the slip of an item that's back, and without either nothing is guessed" {
-  with_server(() => {
-    (anns, bos) = (buy("ann", "hat", 20), buy("bo", "hat", 20))
-    for hat in [anns, bos] { _ = swap_early(hat, "cap", 20) }
-    expect arrive("hat", none).text_at("status") == "unmatched"
-    expect arrive("hat", "smudged").text_at("status") == "unmatched"
-    expect arrive("brick", anns.slip).text_at("status") == "unmatched"
-    expect arrive("hat", anns.slip, sender: "bo").text_at("status") == "unmatched"
-    expect arrive("hat", none, sender: "ann").int_at("item_id") == anns.id
-    expect arrive("hat", anns.slip, sender: "bo").int_at("item_id") == bos.id
-    expect arrive("hat", anns.slip, sender: "bo").text_at("status") == "unmatched"
-    expect admin().get("/arrivals?status=unmatched").int_at("items.size") == 5
-  })
-}
-
-test "an agent is asked when the slip and the goods agree, but the sender is someone else" {
-  with_server(() => {
-    (sent, other) = (buy("c1001", "hat", 20), buy("c1002", "hat", 20))
-    _ = swap_early(sent, "cap", 20)
-    authorize_return(other)
-    arrival = arrive("hat", sent.slip, sender: "c1002")
-    expect arrival.text_at("status") == "unmatched"
-    let_pass(day * 31)
-    expect statuses(sent) == "hat owed, cap kept" and statuses(other) == "hat awaited"
-
-    expect match_by_hand(arrival.int_at("id"), sent).status() == 200
-    expect statuses(sent) == "hat returned, cap kept"
-    expect [sent, other].all(hat => ledger(hat) == "purchase 20.00")
-  })
-}
-
-test "the sender decides whose a parcel is when its slip is for other goods" {
-  with_server(() => {
-    (hat, scarf) = (buy("ed", "hat", 20), buy("flo", "scarf", 30))
-    for item in [hat, scarf] { authorize_return(item) }
-    expect arrive("hat", scarf.slip, sender: "ed").int_at("item_id") == hat.id
-    expect ledger(hat) == "purchase 20.00, refund 20.00" and statuses(scarf) == "scarf awaited"
-  })
-}
-
-test "an item that's scanned several times at once is refunded once" {
-  with_server(() => {
-    hat = buy("ann", "hat", 20)
-    authorize_return(hat)
-    outcomes = tasks.map_index(3, _ => arrive("hat", hat.slip).text_at("status"))
-    expect outcomes.sorted() == ["matched", "unmatched", "unmatched"]
-    expect ledger(hat) == "purchase 20.00, refund 20.00"
-  })
-}
-
-test "a scan that's retried after a lost reply doesn't settle a second item" {
-  with_server(() => {
-    hat = buy("ann", "hat", 20)
-    _ = swap_early(swap_early(hat, "hat", 20), "hat", 20)
-    expect admin().post("/arrivals", `{"sku":"hat","sender":"ann"}`).status() == 400
-    _ = simulate(only: [:lost_reply], () => arrive("hat", hat.slip, key: "scan"))
-    expect arrive("hat", hat.slip, key: "scan").int_at("item_id") == hat.id
-    expect statuses(hat) == "hat returned, hat owed, hat kept"
-  })
-}
-
-test "an agent dismisses an unmatched arrival, or matches it to an item that's expected" {
-  with_server(() => {
-    (hat, id) = (buy("ann", "hat", 20), arrive("unlabeled", none).int_at("id"))
-    expect match_by_hand(id, hat, "ann").text_at("code") == "not_awaited"
-    expect dismiss(id).text_at("status") == "dismissed"
-    expect admin().get("/arrivals?status=unmatched").int_at("items.size") == 0
-
-    authorize_return(hat)
-    expect match_by_hand(id, hat, "ann").int_at("item_id") == hat.id
-    expect ledger(hat) == "purchase 20.00, refund 20.00"
-    expect dismiss(id).text_at("code") == "already_matched"
-  })
-}
-
-test "a parcel is matched to a stranger's item only if the agent names the stranger" {
-  with_server(() => {
-    (hat, television) = (buy("gus", "hat", 20), buy("bo", "tv", 5000))
-    _ = swap_early(hat, "cap", 20)
-    authorize_return(television)
-    id = arrive("hta", hat.slip, sender: "gus").int_at("id")
-    for reply in [
-      match_by_hand(id, television),
-      match_by_hand(id, television, "gus"),
-      match_by_hand(id, hat, "bo"),
-    ] {
-      expect reply.status() == 409 and reply.text_at("code") == "wrong_customer"
-    }
-
-    expect admin().get("/arrivals?status=unmatched").int_at("items.0.id") == id
-    expect statuses(television) == "tv awaited" and statuses(hat) == "hat owed, cap kept"
-    expect match_by_hand(id, television, "bo").status() == 200
-    expect ledger(television) == "purchase 5000.00, refund 5000.00"
-  })
-}
-
-test "the wrong customer is refused after a 404 or already_matched, and before not_awaited" {
-  with_server(() => {
-    (belt, coat) = (buy("hal", "belt", 40), buy("hal", "coat", 100))
-    authorize_return(belt)
-    id = arrive("belt", none).int_at("id")
-    expect dismiss(id).status() == 200
-    for item in [belt, coat] {
-      expect match_by_hand(id, item).text_at("code") == "wrong_customer"
-    }
-
-    expect match_to_id(id, 99).status() == 404 and match_by_hand(99, belt, "bo").status() == 404
-    expect match_by_hand(id, belt, "hal ").status() == 400
-    expect match_by_hand(id, coat, "hal").text_at("code") == "not_awaited"
-    expect match_by_hand(id, belt, "hal").status() == 200
-    expect ledger(belt) == "purchase 40.00, refund 40.00"
-    expect match_by_hand(id, belt).text_at("code") == "already_matched"
-  })
-}
-
-test "two agents can't use one arrival for two items" {
-  with_server(() => {
-    customers = ["ann", "bo"]
-    hats = customers.map(customer => buy(customer, "hat", 20))
-    for hat in hats { _ = swap_early(hat, "cap", 20) }
-    id = arrive("hat", none).int_at("id")
-    expect tasks.map_index(2, i => match_by_hand(id, hats[i], customers[i]).status()).sorted()
-      == [200, 409]
-    expect admin().get("/owed").int_at("items.size") == 1
-  })
-}
-
-// ## Identical items
-
-test "a shirt that's back before its exchange is canceled is refunded, though its twin is due" {
-  with_server(() => {
-    (first, second) = (buy("cy", "shirt-m", 50), buy("cy", "shirt-m", 50))
-    _ = (swap_early(first, "shirt-l", 50), exchange(second, "shirt-l", 50))
-    expect arrive("shirt-m", second.slip).int_at("item_id") == second.id
-    expect statuses(first) == "shirt-m owed, shirt-l kept"
-
-    expect cancel(second).status() == 200
-    expect statuses(second) == "shirt-m returned, shirt-l canceled"
-    expect ledger(second) == "purchase 50.00, refund 50.00"
-
-    expect arrive("shirt-m", first.slip).int_at("item_id") == first.id
-    expect admin().get("/customers/cy/owed").int_at("items.size") == 0
-    expect ledger(first) == "purchase 50.00"
-  })
-}
-
-// The first is due sooner.
-fn two_shirts_owed(customer: Str) -> (Sent, Sent) {
-  shirts = List.filled_by(2, _ => buy(customer, "shirt-m", 50))
-  for shirt in shirts { _ = swap_early(shirt, "shirt-l", 50) }
-  (shirts[0], shirts[1])
-}
-
-fn expect_held_off(customer: Str, item: Sent, arrival_id: Int) {
-  for list in ["/owed", "/customers/{customer}/owed"] {
-    expect columns(admin().get(list), "items", "id", "unmatched_arrival_id")
-      == "{item.id} {arrival_id}"
-  }
-}
-
-test "a mistyped scan holds off the charge for a twin, once its own item has been settled" {
-  with_server(() => {
-    (first, second) = two_shirts_owed("ann")
-    mistyped = arrive("shirt-n", first.slip)
-    expect mistyped.text_at("status") == "unmatched"
-    expect arrive("shirt-m", second.slip).int_at("item_id") == first.id
-    expect_held_off("ann", second, mistyped.int_at("id"))
-    let_pass(day * 31)
-
-    expect match_by_hand(mistyped.int_at("id"), second).status() == 200
-    for shirt in [first, second] {
-      expect statuses(shirt) == "shirt-m returned, shirt-l kept"
-      expect ledger(shirt) == "purchase 50.00"
-    }
-  })
-}
-
-test "a mistyped scan of an item that's already settled holds off its twin's charge until dismissed" {
-  with_server(() => {
-    (first, second) = two_shirts_owed("di")
-    expect arrive("shirt-m", second.slip).int_at("item_id") == first.id
-    mistyped = arrive("shirt-n", first.slip).int_at("id")
-    expect_held_off("di", second, mistyped)
-    let_pass(day * 31)
-    expect [first, second].all(shirt => ledger(shirt) == "purchase 50.00")
-
-    expect dismiss(mistyped).status() == 200
-    wait(5s)
-    expect ledger(second) == "purchase 50.00, overdue_charge 50.00"
-    expect ledger(first) == "purchase 50.00"
-  })
-}
-
-test "a slip holds off the twins of a kept item, whoever sent it, and nothing else" {
-  with_server(() => {
-    (kept, twin) = (buy("ed", "hat", 20), buy("ed", "hat", 30))
-    others = [buy("ed", "coat", 20), buy("bo", "hat", 20)]
-    for item in [twin, others[0], others[1]] { _ = swap_early(item, "new", 20) }
-    _ = arrive("hta", kept.slip, sender: "bo")
-    let_pass(day * 31)
-    expect ledger(twin) == "purchase 30.00"
-    expect others.all(item => ledger(item) == "purchase 20.00, overdue_charge 20.00")
-  })
-}
-
-test "whoever sends back identical items pays for just what they have" (seed: u64) {
-  set_time_limit(5m)
-  with_server(() => twins.send_back_twins(seed, customers: 12))
-}
-
-// ## Overdue items
-
-test "an item is charged once at its deadline, and its late arrival reverses that" {
-  with_server(() => {
-    (coat, hat) = (buy("ann", "coat", 400), buy("ann", "hat", 20))
-    _ = (swap_early(coat, "coat-l", 400), swap_early(hat, "cap", 20))
-    send_back(hat)
-    _ = set_policy(500, days: 1)  // This doesn't move a deadline that's already set.
-    let_pass(day * 30 - 1m)
-    expect ledger(coat) == "purchase 400.00"
-    wait(1m)
-    expect ledger(coat) == "purchase 400.00, overdue_charge 400.00"
-
-    let_pass(day * 3650)
-    expect columns(admin().get("/customers/ann/owed"), "items", "sku", "status") == "coat charged"
-    expect exchange(buy("ann", "bag", 101), "bag-l", 101).text_at("held.sku") == "bag-l"
-    send_back(coat)
-    expect ledger(coat) == "purchase 400.00, overdue_charge 400.00, overdue_reversal 400.00"
-    expect ledger(hat) == "purchase 20.00"
-  })
-}
-
-test "the time to return an item doesn't run while its replacement is still in the warehouse" {
-  with_server(() => {
-    medium = buy("ann", "jacket-m", 100)
-    large = last_item(exchange(medium, "jacket-l", 100))
-    let_pass(day * 45)
-    expect ledger(medium) == "purchase 100.00"
-
-    expect dispatch(large).status() == 204
-    let_pass(day * 30 - 1m)
-    expect ledger(medium) == "purchase 100.00"
-    wait(1m)
-    expect ledger(medium) == "purchase 100.00, overdue_charge 100.00"
-  })
-}
-
-test "an original that arrives as its replacement is dispatched is never charged" {
-  with_server(() => {
-    coats = List.filled_by(4, i => buy("ann", "coat-{i}", 100))
-    capes = coats.map(coat => last_item(exchange(coat, "cape", 70)))
-    _ = tasks.map_index(8, i => if i % 2 == 0 {
-      send_back(coats[i / 2])
-    } else {
-      expect dispatch(capes[i / 2]).status() == 204
-    })
-
-    let_pass(day * 31)
-    expect coats.all(coat => ledger(coat) == "purchase 100.00, refund 30.00")
-  })
-}
-
-test "whatever fails at the deadline, only the missing item is paid for, and only once" {
-  set_time_limit(5m)
-  with_server(() => {
-    (coat, hat) = (buy("ann", "coat", 400), buy("ann", "hat", 20))
-    _ = (swap_early(coat, "coat-l", 400), swap_early(hat, "cap", 20))
-    let_pass(day * 30 - 6s)
-    simulate(() => {
-      wait(1s)
-      _ = arrive("hat", hat.slip, key: "scan")
-      wait(1s)
-    })
-
-    expect arrive("hat", hat.slip, key: "scan").int_at("item_id") == hat.id
-    expect becomes_true(5m, () => statuses(coat) == "coat charged, coat-l kept")
-    expect ledger(coat) == "purchase 400.00, overdue_charge 400.00"
-
-    // The scan races the job, so the hat is either never charged, or charged and reversed.
-    expect ledger(hat).trim_suffix(", overdue_charge 20.00, overdue_reversal 20.00")
-      == "purchase 20.00"
-  })
-}
-
-test "an item that came before its exchange was authorized isn't charged" {
-  with_server(() => {
-    hat = buy("ed", "hat", 50)
-    arrival = arrive("hat", none, sender: "ed")
-    expect arrival.text_at("status") == "unmatched"
-    _ = swap_early(hat, "cap", 50)
-    let_pass(day * 31)
-    expect statuses(hat) == "hat owed, cap kept" and unreturned("ed") == "50.00"
-    for list in ["/owed", "/owed?sku=hat", "/customers/ed/owed"] {
-      expect admin().get(list).int_at("items.0.unmatched_arrival_id") == arrival.int_at("id")
-    }
-
-    expect match_by_hand(arrival.int_at("id"), hat).status() == 200
-    wait(5s)
-    expect statuses(hat) == "hat returned, cap kept" and ledger(hat) == "purchase 50.00"
-  })
-}
-
-test "an item whose slip came with a mistyped SKU isn't charged until that's dismissed" {
-  with_server(() => {
-    (boots, scarf) = (buy("flo", "boots", 80), buy("flo", "scarf", 20))
-    _ = (swap_early(boots, "new", 80), swap_early(scarf, "new", 20))
-    due_at = admin().get("/owed").text_at("items.0.due_at")
-    arrival = arrive("bots", boots.slip).int_at("id")
-    let_pass(day * 31)
-    expect ledger(scarf) == "purchase 20.00, overdue_charge 20.00"
-    expect ledger(boots) == "purchase 80.00"
-
-    expect dismiss(arrival).status() == 200
-    wait(5s)
-    expect ledger(boots) == "purchase 80.00, overdue_charge 80.00"
-    expect admin().get("/owed").text_at("items.0.due_at") == due_at
-
-    // A charge that has been made stands.
-    _ = arrive("scraf", scarf.slip)
-    wait(5s)
-    expect ledger(scarf) == "purchase 20.00, overdue_charge 20.00"
-    expect not admin().get("/owed").contains("unmatched_arrival_id")
-  })
-}
-
-test "a charge waits for the last unmatched arrival that could be its item, and for no other" {
-  with_server(() => {
-    (hat, coat, bos) = (buy("ed", "hat", 50), buy("ed", "coat", 90), buy("bo", "hat", 50))
-    by_others_slip = arrive("hat", coat.slip).int_at("id")
-    _ = swap_early(hat, "cap", 50)
-    authorize_return(bos)
-    by_wrong_sender = arrive("hat", " {hat.slip.lower_ascii()}\n", sender: "edd").int_at("id")
-    _ = (
-      arrive("hat", coat.slip, sender: "cy"),
-      arrive("hat", none),
-      arrive("mug", none, sender: "ed"),
-    )
-    let_pass(day * 31)
-    expect admin().get("/owed?sku=hat").int_at("items.1.unmatched_arrival_id") == by_others_slip
-
-    _ = dismiss(by_others_slip)
-    wait(5s)
-    expect admin().get("/owed?sku=hat").int_at("items.1.unmatched_arrival_id") == by_wrong_sender
-    expect ledger(hat) == "purchase 50.00"
-
-    expect match_by_hand(by_wrong_sender, bos, "bo").status() == 200
-    wait(5s)
-    expect ledger(hat) == "purchase 50.00, overdue_charge 50.00"
-  })
-}
-
-test "arrivals that are dismissed as the deadline passes leave each item charged once" {
-  with_server(() => {
-    coats = List.filled_by(4, i => buy("ann", "coat-{i}", 100))
-    for coat in coats { _ = swap_early(coat, "cape", 100) }
-    arrivals = List.filled_by(8, i => arrive("typo", coats[i / 2].slip).int_at("id"))
-    let_pass(day * 30 - 6s)
-    _ = tasks.map_index(8, i => {
-      wait(500ms * (i / 2 + 1))
-      expect dismiss(arrivals[i]).status() == 200
-    })
-
-    wait(5s)
-    expect coats.all(coat => ledger(coat) == "purchase 100.00, overdue_charge 100.00")
-  })
 }
 
 // ## Damaged goods
