@@ -30,10 +30,10 @@ pub fn set_policy(limit: Int, days: Int = 30) -> Reply {
 
 pub fn unique_text() -> Text { "{uuid.v4(Random.bytes(16))}" }
 
-pub fn purchase(customer: Str, sku: Str, price: Int) -> Text {
+pub fn purchase(customer: Str, sku: Str, price: Int, order_line: Str? = none) -> Text {
   json.object()
     .put("customer", customer)
-    .put("order_line", unique_text())
+    .put("order_line", order_line else unique_text())
     .put("payment_reference", "card of {customer}")
     .put("sku", sku)
     .put("price", price)
@@ -127,8 +127,9 @@ pub fn arrive(
   sender: Str? = none,
   key: Str? = none,
   damage: Str? = none,
+  by: TestClient = admin(),
 ) -> Reply {
-  clerk = admin().with_header("idempotency-key", key else unique_text())
+  clerk = by.with_header("idempotency-key", key else unique_text())
   clerk.post("/arrivals", json.encode(Scan { sku, slip, sender, damage }))
 }
 
@@ -142,15 +143,22 @@ pub fn send_back_damaged(item: Sent) {
 
 data Match is Json { item_id: Int, customer: Text? }
 
-pub fn match_to_id(arrival_id: Int, item_id: Int, customer: Str? = none) -> Reply {
-  admin().post("/arrivals/{arrival_id}/match", json.encode(Match { item_id, customer }))
+pub fn match_to_id(
+  arrival_id: Int,
+  item_id: Int,
+  customer: Str? = none,
+  by: TestClient = admin(),
+) -> Reply {
+  by.post("/arrivals/{arrival_id}/match", json.encode(Match { item_id, customer }))
 }
 
 pub fn match_by_hand(arrival_id: Int, item: Sent, customer: Str? = none) -> Reply {
   match_to_id(arrival_id, item.id, customer)
 }
 
-pub fn dismiss(arrival_id: Int) -> Reply { admin().post("/arrivals/{arrival_id}/dismiss", "") }
+pub fn dismiss(arrival_id: Int, by: TestClient = admin()) -> Reply {
+  by.post("/arrivals/{arrival_id}/dismiss", "")
+}
 
 // Time passes quickest while the server is off. Its jobs then get five seconds to catch up.
 pub fn let_pass(time: Duration) {

@@ -20,6 +20,12 @@ test "only an admin hands out tokens, and a new token ends the last one" {
   })
 }
 
+test "the health check needs no token, but a list does" {
+  with_server(() => {
+    expect anonymous().get("/healthz").status() == 200 and anonymous().get("/owed").status() == 401
+  })
+}
+
 test "the first admin isn't told that their token was replaced while it still works" {
   with_server(() => {
     expect admin().post("/accounts/1/token", "").text_at("code") == "token_is_a_setting"
@@ -57,5 +63,17 @@ test "an admin sets the policy" {
     expect set_policy(250, days: 14).status() == 200
     expect set_policy(-1).status() == 400 and set_policy(250, days: 0).status() == 400
     expect admin().get("/policy").body == `{"unreturned_limit":250.00,"return_days":14}`
+  })
+}
+
+test "a policy's limit is up to 1,000,000,000.00, and its time to return up to 3,650 days" {
+  with_server(() => {
+    largest = `{"unreturned_limit":1000000000.00,"return_days":3650}`
+    expect admin().put("/policy", largest).status() == 200
+    for too_large in [largest.replace(".00", ".01"), largest.replace("3650", "3651")] {
+      expect admin().put("/policy", too_large).status() == 400
+    }
+
+    expect admin().get("/policy").body == largest
   })
 }

@@ -4,8 +4,8 @@ import tasks
 import server/scenarios { day, wait }
 import ../main { with_server }
 import ../shop {
-  Sent, admin, arrive, authorize_return, buy, cancel, columns, dismiss, exchange, fake_keys, ledger,
-  let_pass, match_by_hand, match_to_id, statuses, swap_early,
+  Sent, admin, arrive, authorize_return, buy, hire, cancel, columns, dismiss, exchange, fake_keys,
+  ledger, let_pass, match_by_hand, match_to_id, statuses, swap_early,
 }
 import ../twins
 
@@ -58,6 +58,25 @@ test "an agent is asked when the slip and the goods agree, but the sender is som
   })
 }
 
+test "a parcel whose sender is in doubt holds off both customers' charges, and may be the sender's" {
+  with_server(() => {
+    (dis, eds) = (buy("di", "hat", 20), buy("ed", "hat", 20))
+    for hat in [dis, eds] { _ = swap_early(hat, "cap", 20) }
+    arrival = arrive("hat", dis.slip, sender: "ed")
+    expect arrival.text_at("status") == "unmatched"
+    id = arrival.int_at("id")
+    expect columns(admin().get("/owed"), "items", "customer", "unmatched_arrival_id")
+      == "di {id}, ed {id}"
+    let_pass(day * 31)
+    expect [dis, eds].all(hat => ledger(hat) == "purchase 20.00")
+
+    expect match_by_hand(id, eds).status() == 200
+    wait(5s)
+    expect statuses(eds) == "hat returned, cap kept" and ledger(eds) == "purchase 20.00"
+    expect ledger(dis) == "purchase 20.00, overdue_charge 20.00"
+  })
+}
+
 test "the sender decides whose a parcel is when its slip is for other goods" {
   with_server(() => {
     (hat, scarf) = (buy("ed", "hat", 20), buy("flo", "scarf", 30))
@@ -99,6 +118,40 @@ test "an agent dismisses an unmatched arrival, or matches it to an item that's e
     expect match_by_hand(id, hat, "ann").int_at("item_id") == hat.id
     expect ledger(hat) == "purchase 20.00, refund 20.00"
     expect dismiss(id).text_at("code") == "already_matched"
+  })
+}
+
+// The statuses under which any arrival is listed.
+fn listed_under() -> List<Str> {
+  ["matched", "unmatched", "dismissed"].filter(
+    status => admin().get("/arrivals?status={status}").int_at("items.size") > 0
+  )
+}
+
+test "an arrival shows who recorded it and who last resolved it, and is listed by its status" {
+  with_server(() => {
+    // These are accounts 2 to 4.
+    (clerk, first_agent, second_agent) = (hire("warehouse"), hire("agent"), hire("agent"))
+    belt = buy("flo", "belt", 40)
+    authorize_return(belt)
+    arrival = arrive("blet", belt.slip, by: clerk)
+    expect arrival.int_at("recorded_by") == 2 and not arrival.contains("resolved_by")
+    expect listed_under() == ["unmatched"]
+
+    for _ in 0..2 {
+      dismissed = dismiss(arrival.int_at("id"), by: first_agent)
+      expect dismissed.status() == 200 and dismissed.int_at("resolved_by") == 3
+    }
+
+    expect listed_under() == ["dismissed"]
+    matched = match_to_id(arrival.int_at("id"), belt.id, by: second_agent)
+    expect matched.int_at("resolved_by") == 4 and listed_under() == ["matched"]
+    expect admin().get("/arrivals?status=lost").status() == 400
+
+    // What's looked up about the slip is saved with the arrival, but never shown.
+    for reply in [arrival, matched, admin().get("/arrivals")] {
+      expect not reply.contains("customer")
+    }
   })
 }
 
@@ -217,6 +270,19 @@ test "a mistyped scan of an item that's already settled holds off its twin's cha
     wait(5s)
     expect ledger(second) == "purchase 50.00, overdue_charge 50.00"
     expect ledger(first) == "purchase 50.00"
+  })
+}
+
+test "the slip of an item that's back casts no doubt on a sender, though its twin is open" {
+  with_server(() => {
+    (first, second) = two_shirts_owed("ann")
+    bos = buy("bo", "shirt-m", 50)
+    authorize_return(bos)
+    expect arrive("shirt-m", second.slip).int_at("item_id") == first.id
+    expect arrive("shirt-m", first.slip, sender: "bo").int_at("item_id") == bos.id
+    expect ledger(bos) == "purchase 50.00, refund 50.00"
+    let_pass(day * 30)
+    expect ledger(second) == "purchase 50.00, overdue_charge 50.00"
   })
 }
 

@@ -4,9 +4,9 @@ import tasks
 import server/scenarios { day, wait }
 import ../main { with_server }
 import ../shop {
-  admin, arrive, buy, cancel, columns, dispatch, drop, exchange, fake_keys, first_due, last_item,
-  ledger, let_pass, match_by_hand, offered, send_back, settle, statuses, to_ship, totals,
-  try_return, unreturned,
+  admin, arrive, authorize_return, buy, cancel, columns, dispatch, drop, exchange, fake_keys,
+  first_due, last_item, ledger, let_pass, match_by_hand, offered, send_back, settle, statuses,
+  to_ship, totals, try_return, unreturned,
 }
 
 with scenarios
@@ -58,6 +58,23 @@ test "canceling after the original is back gives back the extra charge, and then
     expect match_by_hand(arrive("parka", parka.slip).int_at("id"), parka).text_at("code")
       == "not_awaited"
     expect admin().get("/owed").int_at("items.size") == 0
+  })
+}
+
+test "a cancel doesn't wait for a mistyped parcel, which is refunded once a return is authorized" {
+  with_server(() => {
+    shirt = buy("cy", "shirt", 50)
+    _ = exchange(shirt, "shirt-l", 50)
+    arrival = arrive("shrit", shirt.slip)
+    expect arrival.text_at("status") == "unmatched" and cancel(shirt).status() == 200
+    expect statuses(shirt) == "shirt kept, shirt-l canceled" and ledger(shirt) == "purchase 50.00"
+    refused = match_by_hand(arrival.int_at("id"), shirt)
+    expect refused.status() == 409 and refused.text_at("code") == "not_awaited"
+
+    authorize_return(shirt)
+    expect match_by_hand(arrival.int_at("id"), shirt).status() == 200
+    expect statuses(shirt) == "shirt returned, shirt-l canceled"
+    expect ledger(shirt) == "purchase 50.00, refund 50.00"
   })
 }
 

@@ -37,6 +37,20 @@ test "a purchase is refused if it's malformed or already recorded" {
   })
 }
 
+test "a recorded purchase can't be corrected, or moved to another customer" {
+  with_server(() => {
+    recorded = admin().post("/purchases", purchase("gus", "coat", 1000, order_line: "9/1"))
+    for (customer, price) in [("gus", 100), ("hal", 1000)] {
+      again = admin().post("/purchases", purchase(customer, "coat", price, order_line: "9/1"))
+      expect again.status() == 409 and again.text_at("code") == "already_recorded"
+    }
+
+    expect ledger(last_item(recorded)) == "purchase 1000.00"
+    expect admin().get("/customers/hal/chains").int_at("items.size") == 0
+    expect admin().get("/customers/hal/owed").status() == 404
+  })
+}
+
 // ## Exchanges
 
 test "an exchange of an exchange ships before anything is back" {

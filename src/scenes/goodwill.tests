@@ -137,6 +137,19 @@ test "goodwill and refunds together give back no more than the customer paid" {
   })
 }
 
+test "after goodwill, a damage charge can come back in a later refund" {
+  with_server(() => {
+    boots = buy("ida", "boots", 100)
+    expect give_goodwill(boots, "50.00").status() == 200
+    large = swap_early(boots, "boots-l", 100)
+    send_back_damaged(boots)
+    expect assess(boots, "30.00").status() == 200
+    authorize_return(large)
+    send_back(large)
+    expect ledger(boots) == "purchase 100.00, goodwill 50.00, damage_charge 30.00, refund 80.00"
+  })
+}
+
 test "agents who give goodwill at once can't pass 50.00" {
   with_server(() => {
     coat = buy("ivy", "coat", 200)
