@@ -107,13 +107,13 @@ pub type Chain {
   // more than they have.
   claim least_to_pay(@items) <= paid_for_goods(@items, @payments)
   claim net_paid(@payments) - deducted(@items) <= most_to_pay(@items)
-  claim gifted(@payments) <= 50
+  claim goodwill(@payments) <= 50
   claim every position, item in @items { overdue_payments_fit(item.status, position, @payments) }
   claim every payment in @payments { fits_its_item(payment, @items) }
   claim every position, item in @items { extra_fits(item, net_extra(position, @payments)) }
   claim every position in 0..@items.size { could_be_canceled(position, @items, @payments) }
   // Only these two send anything on trust, and they keep to the limit.
-  claim every method except [exchange, release] { on_trust(@items) <= on_trust(old @items) }
+  claim every method except [exchange, release] { unreturned(@items) <= unreturned(old @items) }
   // Nothing but a missed deadline gets an item charged.
   claim every method except [charge_if_overdue] {
     every position, item in @items {
@@ -194,7 +194,7 @@ pub type Chain {
       or spare(@items, @payments) == 0
   }
   // Only an agent's gift is goodwill.
-  claim every method except [give_goodwill] { gifted(@payments) == gifted(old @payments) }
+  claim every method except [give_goodwill] { goodwill(@payments) == goodwill(old @payments) }
   // Overdue goods and deductions aside, the customer is never asked to put in more than their
   // newest item costs.
   claim every method {
@@ -221,14 +221,14 @@ spec fn signed_amount(payment: Payment) -> Money {
 
 spec fn deducted(items: [Item]) -> Money { items.sum(item => Money(item.deduction else 0)) }
 
-spec fn gifted(payments: [Payment]) -> Money {
+spec fn goodwill(payments: [Payment]) -> Money {
   payments.sum(payment => if payment.kind is :goodwill { Money(payment.amount) } else { 0 })
 }
 
 // What the customer would have put in if every item that's `returned` had earned full credit, and
 // they'd been given no goodwill.
 spec fn paid_for_goods(items: [Item], payments: [Payment]) -> Money {
-  net_paid(payments) + gifted(payments) - deducted(items)
+  net_paid(payments) + goodwill(payments) - deducted(items)
 }
 
 // What the shop would be left with if every overdue item came back, and any replacement that's in
@@ -279,7 +279,7 @@ spec fn most_to_pay(items: [Item]) -> Money {
   items.sum(item => if item.status is not :returned | :canceled { item.product.price } else { 0 })
 }
 
-spec fn on_trust(items: [Item]) -> Money {
+spec fn unreturned(items: [Item]) -> Money {
   items.sum(item => match item.status {
     :owed | :charged => item.product.price
     :damaged => if item.was_on_trust { item.product.price } else { 0 }
@@ -486,6 +486,7 @@ fn Payment.reverses(self, charge: Payment) -> Bool {
 }
 
 // ## Totals
+// `x_of` works out what the spec function `x` defines.
 
 pub fn paid_in(payments: [Payment]) -> Money {
   payments.sum(payment => if payment.kind.is_refund or payment.is_dropped {
@@ -503,24 +504,24 @@ pub fn refunded(payments: [Payment]) -> Money {
   })
 }
 
-fn balance_of(payments: [Payment]) -> Money {
+fn net_paid_of(payments: [Payment]) -> Money {
   claim result == net_paid(payments)
 
   paid_in(payments) - refunded(payments)
 }
 
-fn goodwill_in(payments: [Payment]) -> Money {
-  claim result == gifted(payments)
+fn goodwill_of(payments: [Payment]) -> Money {
+  claim result == goodwill(payments)
 
   payments.sum(payment => if payment.kind is :goodwill { payment.amount } else { 0 })
 }
 
 // What's carried along the chain. A deduction is spent, so it's never refunded and buys nothing.
 // Goodwill is a gift, so it takes nothing from what was paid for the goods.
-fn credit_of(items: [Item], payments: [Payment]) -> Money {
+fn paid_for_goods_of(items: [Item], payments: [Payment]) -> Money {
   claim result == paid_for_goods(items, payments)
 
-  balance_of(payments) + goodwill_in(payments) - items.sum(item => Money(item.deduction else 0))
+  net_paid_of(payments) + goodwill_of(payments) - items.sum(item => Money(item.deduction else 0))
 }
 
 // The most that can be paid out now. A charge that may yet be reversed has to be there to give
@@ -530,28 +531,32 @@ fn spare_of(items: [Item], payments: [Payment]) -> Money {
 
   overdue: Money = items.sum(item => if item.status is :charged { item.product.price } else { 0 })
   extra: Money = if newest(items) is some(last) and items[last].is_in_warehouse() {
-    extra_paid_for(last, payments)
+    net_extra_of(last, payments)
   } else {
     0
   }
 
-  balance_of(payments) - overdue - extra
+  net_paid_of(payments) - overdue - extra
 }
 
-fn settled_balance_of(payments: [Payment]) -> Money {
+fn net_settled_of(payments: [Payment]) -> Money {
   claim result == net_settled(payments)
 
-  payments.sum(payment => if payment.is_settled { payment.to_shop() } else { 0 })
+  payments.sum(payment => if payment.is_settled { signed_amount_of(payment) } else { 0 })
 }
 
-fn extra_paid_for(position: Int, payments: [Payment]) -> Money {
+fn net_extra_of(position: Int, payments: [Payment]) -> Money {
   claim result == net_extra(position, payments)
 
-  payments.sum(payment => if payment.replacement == position { payment.to_shop() } else { 0 })
+  payments.sum(payment => if payment.replacement == position {
+    signed_amount_of(payment)
+  } else {
+    0
+  })
 }
 
-fn Payment.to_shop(self) -> Money {
-  if @kind.is_refund { -@amount } else { @amount }
+fn signed_amount_of(payment: Payment) -> Money {
+  if payment.kind.is_refund { -payment.amount } else { payment.amount }
 }
 
 fn was_never_overdrawn(payments: [Payment]) -> Bool {
@@ -570,7 +575,7 @@ fn was_never_overdrawn(payments: [Payment]) -> Bool {
 }
 
 // What the customer has, apart from the goods that the shop is trusting them to send back.
-fn value_to_pay(items: [Item]) -> Money {
+fn least_to_pay_of(items: [Item]) -> Money {
   claim result == least_to_pay(items)
 
   items.sum(item => if item.status is :owed | :damaged | :returned | :canceled {
@@ -580,7 +585,7 @@ fn value_to_pay(items: [Item]) -> Money {
   })
 }
 
-fn value_once_canceled(items: [Item]) -> Money {
+fn least_once_canceled_of(items: [Item]) -> Money {
   claim result == least_once_canceled(items)
 
   items.sum(item => {
@@ -594,10 +599,17 @@ fn value_once_canceled(items: [Item]) -> Money {
   })
 }
 
-fn value_in_hand(items: [Item]) -> Money {
+fn most_to_pay_of(items: [Item]) -> Money {
   claim result == most_to_pay(items)
 
   items.sum(item => if item.status is :returned | :canceled { 0 } else { item.product.price })
+}
+
+// The value that counts toward the shop's limit.
+fn unreturned_of(items: [Item]) -> Money {
+  claim result == unreturned(items)
+
+  items.sum(item => if item.is_on_trust() { item.product.price } else { 0 })
 }
 
 fn extra_charges_fit(items: [Item], payments: [Payment]) -> Bool {
@@ -605,9 +617,9 @@ fn extra_charges_fit(items: [Item], payments: [Payment]) -> Bool {
     extra_fits(item, net_extra(position, payments)) and could_be_canceled(position, items, payments)
   }
 
-  leeway = credit_of(items, payments) - value_once_canceled(items)
+  leeway = paid_for_goods_of(items, payments) - least_once_canceled_of(items)
   for position, item in items {
-    extra = extra_paid_for(position, payments)
+    extra = net_extra_of(position, payments)
     most: Money = if item.status is :canceled { 0 } else { item.product.price }
     if extra < 0 or extra > most or (item.is_in_warehouse() and extra > leeway) { return false }
   }
@@ -640,24 +652,17 @@ pub fn Chain.restore(
   require every item in items { dispatch_fits(item) and deduction_fits(item) }
   require every position, item in items { deadline_fits(item, items[position + 1..]) }
   require was_never_overdrawn(payments) and spare_of(items, payments) >= 0
-  require settled_balance_of(payments) >= 0 and is_settled_in_order(payments)
+  require net_settled_of(payments) >= 0 and is_settled_in_order(payments)
   require every payment in payments { not (payment.is_settled and payment.is_dropped) }
-  require value_to_pay(items) <= credit_of(items, payments)
-  require credit_of(items, payments) - goodwill_in(payments) <= value_in_hand(items)
-  require goodwill_in(payments) <= max_goodwill
+  require least_to_pay_of(items) <= paid_for_goods_of(items, payments)
+  require paid_for_goods_of(items, payments) - goodwill_of(payments) <= most_to_pay_of(items)
+  require goodwill_of(payments) <= max_goodwill
   require every position, item in items { overdue_payments_fit(item.status, position, payments) }
   require every payment in payments { fits_its_item(payment, items) }
   require extra_charges_fit(items, payments)
   claim result.items == items and result.payments == payments and result.held == held
 
   Chain { items, payments, held }
-}
-
-// The value that counts toward the shop's limit.
-pub fn Chain.unreturned(self) -> Money {
-  claim result == on_trust(@items)
-
-  @items.sum(item => if item.is_on_trust() { item.product.price } else { 0 })
 }
 
 fn Item.is_on_trust(self) -> Bool {
@@ -668,7 +673,7 @@ fn Item.is_on_trust(self) -> Bool {
 pub fn Chain.exchange(edit self, position: Size, replacement: Product, terms: Terms) {
   require position < @items.size
   spec original = (old @items)[position]
-  spec with_original = on_trust(old @items) + original.product.price
+  spec with_original = unreturned(old @items) + original.product.price
   claim fails
     == (original.status is not :kept
       or not original.is_dispatched
@@ -683,8 +688,8 @@ pub fn Chain.exchange(edit self, position: Size, replacement: Product, terms: Te
     }
   }
 
-  claim if @items.size > (old @items).size or on_trust(@items) > on_trust(old @items) {
-    terms.unreturned_elsewhere + on_trust(@items) <= terms.limit
+  claim if @items.size > (old @items).size or unreturned(@items) > unreturned(old @items) {
+    terms.unreturned_elsewhere + unreturned(@items) <= terms.limit
   }
 
   if not @items[position].is_dispatched { fail Refusal.not_dispatched }
@@ -699,13 +704,13 @@ pub fn Chain.exchange(edit self, position: Size, replacement: Product, terms: Te
 // damaged.
 pub fn Chain.release(edit self, terms: Terms) {
   spec position = newest(old @items) else 0
-  spec with_original = on_trust(old @items) + (old @items)[position].product.price
+  spec with_original = unreturned(old @items) + (old @items)[position].product.price
   claim if old @held is some(waiting)
       and (old @items)[position].status is not :damaged
       and terms.unreturned_elsewhere + with_original <= terms.limit {
     ships_early(old @items, @items, position, waiting)
       and @held is none
-      and on_trust(@items) == with_original
+      and unreturned(@items) == with_original
   } else {
     identical(self, old self)
   }
@@ -713,7 +718,7 @@ pub fn Chain.release(edit self, terms: Terms) {
   replacement = @held else return
   last = newest(@items) else panic("a held replacement has an original")
   if @items[last].status is :damaged { return }
-  if terms.unreturned_elsewhere + @unreturned() + @items[last].product.price > terms.limit {
+  if terms.unreturned_elsewhere + unreturned_of(@items) + @items[last].product.price > terms.limit {
     return
   }
 
@@ -848,7 +853,7 @@ pub fn Chain.cancel(edit self, position: Size) {
       }
 
       prove least_to_pay(@items) == least_once_canceled(before)
-      amount = extra_paid_for(replacement, @payments)
+      amount = net_extra_of(replacement, @payments)
       if amount > 0 {
         @payments.push(Payment {
           position: replacement,
@@ -942,7 +947,7 @@ pub fn Chain.receive_damaged(edit self, position: Size) {
   claim every other, item in old @items { other == position or @items[other] == item }
 
   // It frees no room, no held replacement and no refund.
-  claim on_trust(@items) == on_trust(old @items) and @held == old @held
+  claim unreturned(@items) == unreturned(old @items) and @held == old @held
   claim every payment in @payments[(old @payments).size..] { payment.kind is :overdue_reversal }
 
   if not @items[position].is_open() { fail Refusal.not_awaited }
@@ -1007,7 +1012,7 @@ pub fn Chain.assess(edit self, position: Size, deduction: Amount) {
 
   @items[position].status = :returned
   prove deducted(@items) == deducted(old @items)
-  full_refund = max(credit_of(@items, @payments) - value_in_hand(@items), 0)
+  full_refund = max(paid_for_goods_of(@items, @payments) - most_to_pay_of(@items), 0)
   @items[position].deduction = deduction
   if deduction > full_refund {
     @payments.push(Payment { position, kind: :damage_charge, amount: deduction - full_refund })
@@ -1086,7 +1091,7 @@ fn Item.is_overdue(self, now: Moment) -> Bool {
 }
 
 pub fn Chain.give_goodwill(edit self, amount: Gift, given_by: Int) {
-  claim if gifted(old @payments) + amount > 50 {
+  claim if goodwill(old @payments) + amount > 50 {
     fails :over_goodwill
   } else if amount > spare(old @items, old @payments) {
     fails :over_paid
@@ -1101,7 +1106,7 @@ pub fn Chain.give_goodwill(edit self, amount: Gift, given_by: Int) {
   // Every charge is worked out from this, so none is any larger for the gift.
   claim paid_for_goods(@items, @payments) == paid_for_goods(old @items, old @payments)
 
-  if amount > max_goodwill - goodwill_in(@payments) { fail Refusal.over_goodwill }
+  if amount > max_goodwill - goodwill_of(@payments) { fail Refusal.over_goodwill }
   if amount > spare_of(@items, @payments) { fail Refusal.over_paid }
   @payments.push(Payment { position: 0, kind: :goodwill, amount, given_by })
 }
@@ -1176,7 +1181,7 @@ fn square_up(edit payments: List<Payment>, items: [Item], position: Size) {
   claim 0 <= least_to_pay(items) <= paid_for_goods(items, payments)
   claim cut_from_refunds(items, payments) == 0 or spare(items, payments) <= 0
   claim if spare(items, old payments) >= 0 { spare(items, payments) >= 0 }
-  claim gifted(payments) == gifted(old payments)
+  claim goodwill(payments) == goodwill(old payments)
   claim if position < items.size
       and every payment in old payments { fits_its_item(payment, items) } {
     every payment in payments { fits_its_item(payment, items) }
@@ -1218,9 +1223,9 @@ fn square_up(edit payments: List<Payment>, items: [Item], position: Size) {
     }
   }
 
-  credit = credit_of(items, payments)
-  shortfall = value_to_pay(items) - credit
-  surplus = credit - value_in_hand(items)
+  credit = paid_for_goods_of(items, payments)
+  shortfall = least_to_pay_of(items) - credit
+  surplus = credit - most_to_pay_of(items)
   if shortfall > 0 {
     payments.push(Payment {
       position,

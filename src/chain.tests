@@ -118,10 +118,10 @@ test "charging for an item frees the refund that was waiting for it" {
 test "a replacement ships early up to the limit, and not a cent past it" {
   var chain = swapped([100, 120])
   chain.exchange(1, jacket(150), terms(limit: 250, unreturned_elsewhere: 30.01))
-  expect chain.held == jacket(150) and chain.unreturned() == 100
+  expect chain.held == jacket(150) and unreturned_of(chain.items) == 100
   expect paid_in(chain.payments) == 120
   chain.release(terms(limit: 250, unreturned_elsewhere: 30))
-  expect chain.held is none and chain.unreturned() == 220
+  expect chain.held is none and unreturned_of(chain.items) == 220
   expect paid_in(chain.payments) == 150
 }
 
@@ -194,7 +194,7 @@ test "a refund is kept back for a damaged item, as for an owed one" {
   var chain = swapped([100, 30, 10])
   chain.receive_damaged(1)
   chain.receive(0)
-  expect chain.ledger() == "purchase 100.00, refund 60.00" and chain.unreturned() == 30
+  expect chain.ledger() == "purchase 100.00, refund 60.00" and unreturned_of(chain.items) == 30
   expect chain.receive(1) fails :not_awaited
   expect chain.receive_damaged(each(0..3)) fails :not_awaited
 }
@@ -204,7 +204,7 @@ test "no room releases a replacement that's held for a damaged item" {
   chain.exchange(0, jacket(80), terms(limit: 0))
   chain.receive_damaged(0)
   chain.release(terms())
-  expect chain.held == jacket(80) and chain.unreturned() == 0
+  expect chain.held == jacket(80) and unreturned_of(chain.items) == 0
 }
 
 test "a chain is given up to 50.00 of goodwill, and its goods still count as paid for" {
@@ -350,7 +350,7 @@ test "whoever sends everything back in the end has paid just for what they keep,
   last = chain.items[chain.newest_item()]
   kept: Money = if last.status is :kept { last.product.price } else { 0 }
   expect paid_in(chain.payments) - refunded(chain.payments) == chain.bill_for(kept)
-  expect chain.unreturned() == 0 and chain.held is none
+  expect unreturned_of(chain.items) == 0 and chain.held is none
 }
 
 test "nothing leaves the warehouse until billing has collected its price" (
@@ -433,8 +433,8 @@ test "a deduction is paid when it's assessed, and changes no later payment" (
       deduction = min(Money.units(wanted), chain.items[position].product.price)
       chain.assess(position, deduction)
       let_off.assess(position, 0)
-      expect balance_of(chain.payments[ours..])
-        == balance_of(let_off.payments[theirs..]) + deduction
+      expect net_paid_of(chain.payments[ours..])
+        == net_paid_of(let_off.payments[theirs..]) + deduction
     } else {
       chain.attempt(step)
       let_off.attempt(step)
@@ -467,7 +467,7 @@ test "goodwill makes no charge larger, and changes no other payment until the ch
       if item.status is :charged { all_back.receive_damaged(position) }
     }
 
-    if balance_of(all_back.payments) == 0 { has_run_dry = true }
+    if net_paid_of(all_back.payments) == 0 { has_run_dry = true }
     expect new == usual or has_run_dry
     expect chain.items == without.items and chain.held == without.held
     chain.settle_all()
