@@ -4,6 +4,8 @@ import json { Json }
 import sql { Row }
 import ./money { Amount, Gift, Money, Price }
 
+part chain/checks, chain/lemmas, chain/specs, chain/totals
+
 // A quota, since each change loads a whole chain.
 const max_items = 200
 
@@ -202,431 +204,6 @@ pub type Chain {
       <= max(outlay(old @items, old @payments), @items[@items.size - 1].product.price)
   }
 
-// ## The terms that the rules use
-
-spec fn net_paid(payments: [Payment]) -> Money {
-  payments.sum(payment => if payment.is_dropped { 0 } else { signed_amount(payment) })
-}
-
-spec fn net_settled(payments: [Payment]) -> Money {
-  payments.sum(payment => if payment.is_settled { signed_amount(payment) } else { 0 })
-}
-
-spec fn signed_amount(payment: Payment) -> Money {
-  match payment.kind {
-    :purchase | :extra_charge | :overdue_charge | :damage_charge => Money(payment.amount)
-    :refund | :overdue_reversal | :extra_reversal | :goodwill => -payment.amount
-  }
-}
-
-spec fn deducted(items: [Item]) -> Money { items.sum(item => Money(item.deduction else 0)) }
-
-spec fn goodwill(payments: [Payment]) -> Money {
-  payments.sum(payment => if payment.kind is :goodwill { Money(payment.amount) } else { 0 })
-}
-
-// What the customer would have put in if every item that's `returned` had earned full credit, and
-// they'd been given no goodwill.
-spec fn paid_for_goods(items: [Item], payments: [Payment]) -> Money {
-  net_paid(payments) + goodwill(payments) - deducted(items)
-}
-
-// What the shop would be left with if every overdue item came back, and any replacement that's in
-// the warehouse were canceled.
-spec fn spare(items: [Item], payments: [Payment]) -> Money {
-  net_paid(payments) - reversible(items, payments)
-}
-
-spec fn reversible(items: [Item], payments: [Payment]) -> Money {
-  overdue_value(items) + unsent_extra(items, payments)
-}
-
-proof fn reversible_is_within_goods(items: [Item], payments: [Payment]) {
-  require every position, item in items { extra_fits(item, net_extra(position, payments)) }
-  claim 0 <= reversible(items, payments) <= most_to_pay(items)
-}
-
-// What would have been refunded by now, if goodwill hadn't left too little to spare.
-spec fn cut_from_refunds(items: [Item], payments: [Payment]) -> Money {
-  max(paid_for_goods(items, payments) - most_to_pay(items), 0)
-}
-
-spec fn unsent_extra(items: [Item], payments: [Payment]) -> Money {
-  opaque
-  last = newest(items) else return 0
-  if items[last].is_in_warehouse() { net_extra(last, payments) } else { 0 }
-}
-
-// What has been charged extra for the item at `position`, and not given back.
-spec fn net_extra(position: Int, payments: [Payment]) -> Money {
-  payments.sum(payment => if payment.replacement == position { signed_amount(payment) } else { 0 })
-}
-
-spec fn least_to_pay(items: [Item]) -> Money {
-  items.sum(item => if item.status is :kept | :awaited | :charged { item.product.price } else { 0 })
-}
-
-// An owed item has no deadline just while its replacement is in the warehouse.
-spec fn least_once_canceled(items: [Item]) -> Money {
-  items.sum(item => match item.status {
-    :kept | :awaited | :charged => if item.is_dispatched { item.product.price } else { 0 }
-    :owed => if item.due_at is none { item.product.price } else { 0 }
-    :damaged | :returned | :canceled => 0
-  })
-}
-
-spec fn most_to_pay(items: [Item]) -> Money {
-  items.sum(item => if item.status is not :returned | :canceled { item.product.price } else { 0 })
-}
-
-spec fn unreturned(items: [Item]) -> Money {
-  items.sum(item => match item.status {
-    :owed | :charged => item.product.price
-    :damaged => if item.was_on_trust { item.product.price } else { 0 }
-    :kept | :awaited | :returned | :canceled => 0
-  })
-}
-
-// What the customer is out of pocket, apart from deductions, and the charges that a late arrival
-// would reverse.
-spec fn outlay(items: [Item], payments: [Payment]) -> Money {
-  paid_for_goods(items, payments) - overdue_value(items)
-}
-
-spec fn overdue_value(items: [Item]) -> Money {
-  items.sum(item => if item.status is :charged { item.product.price } else { 0 })
-}
-
-// Whether a change of the items from `before` to `after` calls for the new payment at `at`.
-spec fn is_called_for(at: Int, payments: [Payment], before: [Item], after: [Item]) -> Bool {
-  payment = payments.get(at) else return false
-  was = before.get(payment.position)?.status
-  now = after.get(payment.position)?.status
-  if payment.is_dropped or payment.is_settled != (payment.amount == 0) { return false }
-  squares_up = at == payments.size - 1 and payment.amount > 0 and was != now
-  match payment.kind {
-    :purchase => false
-    :goodwill => after == before and payment.position == 0 and payment.amount > 0
-    :overdue_charge => was == :owed and now == :charged
-    :overdue_reversal => was == :charged and (now == :damaged or now == :returned)
-    :damage_charge => was == :damaged and now == :returned and payment.amount > 0
-    :extra_reversal => was == :kept
-      and now == :canceled
-      and payment.replacement == payment.position
-      and payment.amount > 0
-    // Only when a replacement ships, and only for what the chain's payments don't already cover.
-    :extra_charge => squares_up
-      and after.size > before.size
-      and payment.replacement == before.size
-      and paid_for_goods(after, payments) == least_to_pay(after)
-    // Whatever covers goods that are still owed, or not yet assessed, is kept back.
-    :refund => squares_up
-      and paid_for_goods(after, payments) >= most_to_pay(after)
-      and (cut_from_refunds(after, payments) == 0 or spare(after, payments) == 0)
-  }
-}
-
-// A canceled replacement's extra charge has been given back whole.
-spec fn extra_fits(item: Item, extra: Money) -> Bool {
-  if item.status is :canceled { extra == 0 } else { 0 <= extra <= item.product.price }
-}
-
-// Without a waiting replacement's extra charge, the customer has still paid for what they'd keep.
-spec fn could_be_canceled(position: Int, items: [Item], payments: [Payment]) -> Bool {
-  if items.get(position) is some(item) and item.is_in_warehouse() {
-    least_once_canceled(items) <= paid_for_goods(items, payments) - net_extra(position, payments)
-  } else {
-    true
-  }
-}
-
-spec fn was_replaced(items: [Item], position: Int) -> Bool {
-  any later, item in items { later > position and item.is_dispatched }
-}
-
-spec fn carries_on(was: Item, item: Item) -> Bool {
-  item.product == was.product
-    and (item.is_dispatched or not was.is_dispatched)
-    and (was.due_at is none or item.due_at == was.due_at)
-    and (was.status is not :returned | :canceled
-      or (item.status == was.status and item.deduction == was.deduction))
-}
-
-spec fn only_status_changes(before: [Item], after: [Item], position: Int, status: Status) -> Bool {
-  after.size == before.size and every at, was in before {
-    after[at] == if at == position { Item { ..was, status } } else { was }
-  }
-}
-
-// The item at `position` is now owed, and its replacement is last.
-spec fn ships_early(before: [Item], after: [Item], position: Int, replacement: Product) -> Bool {
-  after.size == before.size + 1
-    and is_new(after[before.size], replacement)
-    and every at, was in before {
-      after[at] == if at == position { Item { ..was, status: :owed } } else { was }
-    }
-}
-
-// The item at `position` now has this status, and its replacement is canceled.
-spec fn calls_off(before: [Item], after: [Item], position: Int, status: Status) -> Bool {
-  after.size == before.size and every at, was in before {
-    after[at]
-      == if at < position {
-        was
-      } else {
-        Item { ..was, status: if at == position { status } else { :canceled } }
-      }
-  }
-}
-
-spec fn is_new(item: Item, product: Product) -> Bool {
-  item.product == product
-    and not item.is_dispatched
-    and item.status is :kept
-    and item.due_at is none
-}
-
-// Whether `new` is what an assessment leads to, if the customer had put in `paid` for goods, and
-// `cut` of their refund can't be spared.
-spec fn charges_for_damage(
-  new: [Payment],
-  deduction: Money,
-  paid: Money,
-  cut: Money,
-  after: [Item],
-) -> Bool {
-  // These two are what full credit would bring.
-  refund = max(paid - most_to_pay(after), 0)
-  extra = max(least_to_pay(after) - paid, 0)
-  net_paid(new) == extra - refund + deduction + cut and every payment in new {
-    match payment.kind {
-      :refund => payment.amount == refund - deduction - cut
-      :damage_charge => payment.amount == deduction - refund
-      :extra_charge => payment.amount == extra
-      else => false
-    }
-  }
-}
-
-// The position of the last item that hasn't been canceled.
-fn newest(items: [Item]) -> Size? { items.find_last_where(item => item.status is not :canceled) }
-
-fn Item.is_in_warehouse(self) -> Bool { @status is :kept and not @is_dispatched }
-
-// Every item that has been replaced is either back or still has to come back.
-fn has_chain_shape(items: [Item], held: Product?) -> Bool {
-  last = newest(items) else return false
-  items[..last].all(item => item.status is not :kept | :awaited)
-    and if held is none {
-      items[last].status is :kept | :awaited | :damaged | :returned and items.size <= max_items
-    } else {
-      items[last].status is :awaited | :damaged and items.size < max_items
-    }
-}
-
-// Nobody is asked to send back what they were never sent, or is sent what was canceled.
-fn dispatch_fits(item: Item) -> Bool {
-  item.status is :kept or item.is_dispatched == (item.status is not :canceled)
-}
-
-// Damage never costs more than the item did.
-fn deduction_fits(item: Item) -> Bool {
-  deduction = item.deduction else return true
-  item.status is :returned and deduction <= item.product.price
-}
-
-// The time to return an item runs from when its replacement is dispatched.
-fn deadline_fits(item: Item, later: [Item]) -> Bool {
-  match item.status {
-    :kept | :awaited | :canceled => item.due_at is none
-    :owed => later.any(next => next.is_dispatched) == (item.due_at is not none)
-    :charged => item.due_at is not none
-    :damaged | :returned => true
-  }
-}
-
-// An item is charged at most once, and that's reversed exactly when it has come back.
-fn overdue_payments_fit(status: Status, position: Int, payments: [Payment]) -> Bool {
-  charges = payments.count(paid => paid.position == position and paid.kind is :overdue_charge)
-  reversals = payments.count(paid => paid.position == position and paid.kind is :overdue_reversal)
-  match status {
-    :kept | :awaited | :owed | :canceled => charges == 0 and reversals == 0
-    :charged => charges == 1 and reversals == 0
-    :damaged | :returned => charges <= 1 and reversals == charges
-  }
-}
-
-// A reversal gives back exactly what was charged, which is the item's price.
-fn fits_its_item(payment: Payment, items: [Item]) -> Bool {
-  item = items.get(payment.position) else return false
-  match payment.kind {
-    :purchase | :refund => payment.replacement is none
-    :damage_charge | :goodwill => payment.replacement is none and not payment.is_dropped
-    :overdue_charge | :overdue_reversal =>
-      payment.replacement is none and payment.amount == item.product.price
-    :extra_charge | :extra_reversal =>
-      payment.replacement is some(position) and position < items.size
-  }
-}
-
-// A refund may depend on any charge before it, so no money moves ahead of a pending payment.
-fn is_settled_in_order(payments: [Payment]) -> Bool {
-  next = payments.find_where(payment => payment.is_pending()) else return true
-  payments[next..].all(payment => not payment.is_settled or payment.amount == 0)
-}
-
-fn Payment.is_pending(self) -> Bool { not @is_settled and not @is_dropped }
-
-fn Payment.reverses(self, charge: Payment) -> Bool {
-  @amount == charge.amount and match (charge.kind, @kind) {
-    (:overdue_charge, :overdue_reversal) => @position == charge.position
-    (:extra_charge, :extra_reversal) => @replacement == charge.replacement
-    else => false
-  }
-}
-
-// ## Totals
-// `x_of` works out what the spec function `x` defines.
-
-pub fn paid_in(payments: [Payment]) -> Money {
-  payments.sum(payment => if payment.kind.is_refund or payment.is_dropped {
-    0
-  } else {
-    payment.amount
-  })
-}
-
-pub fn refunded(payments: [Payment]) -> Money {
-  payments.sum(payment => if payment.kind.is_refund and not payment.is_dropped {
-    payment.amount
-  } else {
-    0
-  })
-}
-
-fn net_paid_of(payments: [Payment]) -> Money {
-  claim result == net_paid(payments)
-
-  paid_in(payments) - refunded(payments)
-}
-
-fn goodwill_of(payments: [Payment]) -> Money {
-  claim result == goodwill(payments)
-
-  payments.sum(payment => if payment.kind is :goodwill { payment.amount } else { 0 })
-}
-
-// What's carried along the chain. A deduction is spent, so it's never refunded and buys nothing.
-// Goodwill is a gift, so it takes nothing from what was paid for the goods.
-fn paid_for_goods_of(items: [Item], payments: [Payment]) -> Money {
-  claim result == paid_for_goods(items, payments)
-
-  net_paid_of(payments) + goodwill_of(payments) - items.sum(item => Money(item.deduction else 0))
-}
-
-// The most that can be paid out now. A charge that may yet be reversed has to be there to give
-// back.
-fn spare_of(items: [Item], payments: [Payment]) -> Money {
-  claim result == spare(items, payments)
-
-  overdue: Money = items.sum(item => if item.status is :charged { item.product.price } else { 0 })
-  extra: Money = if newest(items) is some(last) and items[last].is_in_warehouse() {
-    net_extra_of(last, payments)
-  } else {
-    0
-  }
-
-  net_paid_of(payments) - overdue - extra
-}
-
-fn net_settled_of(payments: [Payment]) -> Money {
-  claim result == net_settled(payments)
-
-  payments.sum(payment => if payment.is_settled { signed_amount_of(payment) } else { 0 })
-}
-
-fn net_extra_of(position: Int, payments: [Payment]) -> Money {
-  claim result == net_extra(position, payments)
-
-  payments.sum(payment => if payment.replacement == position {
-    signed_amount_of(payment)
-  } else {
-    0
-  })
-}
-
-fn signed_amount_of(payment: Payment) -> Money {
-  if payment.kind.is_refund { -payment.amount } else { payment.amount }
-}
-
-fn was_never_overdrawn(payments: [Payment]) -> Bool {
-  claim result == every count in 0..=payments.size { net_paid(payments[..count]) >= 0 }
-
-  var balance: Money = 0
-  for at, payment in payments {
-    invariant balance == net_paid(payments[..at])
-
-    if payment.is_dropped { continue }
-    if payment.kind.is_refund { balance -= payment.amount } else { balance += payment.amount }
-    if balance < 0 { return false }
-  }
-
-  true
-}
-
-// What the customer has, apart from the goods that the shop is trusting them to send back.
-fn least_to_pay_of(items: [Item]) -> Money {
-  claim result == least_to_pay(items)
-
-  items.sum(item => if item.status is :owed | :damaged | :returned | :canceled {
-    0
-  } else {
-    item.product.price
-  })
-}
-
-fn least_once_canceled_of(items: [Item]) -> Money {
-  claim result == least_once_canceled(items)
-
-  items.sum(item => {
-    stays = if item.status is :owed {
-      item.due_at is none
-    } else {
-      item.is_dispatched and item.status is not :damaged | :returned | :canceled
-    }
-
-    if stays { item.product.price } else { 0 }
-  })
-}
-
-fn most_to_pay_of(items: [Item]) -> Money {
-  claim result == most_to_pay(items)
-
-  items.sum(item => if item.status is :returned | :canceled { 0 } else { item.product.price })
-}
-
-// The value that counts toward the shop's limit.
-fn unreturned_of(items: [Item]) -> Money {
-  claim result == unreturned(items)
-
-  items.sum(item => if item.is_on_trust() { item.product.price } else { 0 })
-}
-
-fn extra_charges_fit(items: [Item], payments: [Payment]) -> Bool {
-  claim result == every position, item in items {
-    extra_fits(item, net_extra(position, payments)) and could_be_canceled(position, items, payments)
-  }
-
-  leeway = paid_for_goods_of(items, payments) - least_once_canceled_of(items)
-  for position, item in items {
-    extra = net_extra_of(position, payments)
-    most: Money = if item.status is :canceled { 0 } else { item.product.price }
-    if extra < 0 or extra > most or (item.is_in_warehouse() and extra > leeway) { return false }
-  }
-
-  true
-}
-
 // ## Decisions
 
 pub fn Chain.new(product: Product) -> Chain {
@@ -663,10 +240,6 @@ pub fn Chain.restore(
   claim result.items == items and result.payments == payments and result.held == held
 
   Chain { items, payments, held }
-}
-
-fn Item.is_on_trust(self) -> Bool {
-  @status is :owed | :charged or (@status is :damaged and @was_on_trust)
 }
 
 // The replacement ships at once if the limit allows, and is otherwise held.
@@ -783,12 +356,6 @@ pub fn Chain.dispatch(edit self, position: Size, due_at: Moment) {
   }
 }
 
-// Whether the replacement at `position` has to wait for this payment to be collected.
-fn Payment.holds_up(self, position: Size) -> Bool {
-  not @is_settled
-    and (@kind is :damage_charge or (@kind is :extra_charge and @replacement == position))
-}
-
 // A return for a refund, which is made when the item arrives.
 pub fn Chain.authorize_return(edit self, position: Size) {
   require position < @items.size
@@ -876,12 +443,6 @@ pub fn Chain.cancel(edit self, position: Size) {
   }
 }
 
-// The position of the item's replacement, if that's still in the warehouse.
-fn unsent_replacement(items: [Item], position: Size) -> Size? {
-  last = try newest(items)
-  if items[last].is_in_warehouse() and newest(items[..last]) == position { last } else { none }
-}
-
 // If a replacement was being held for this item, it ships whatever the limit, as it isn't early.
 pub fn Chain.receive(edit self, position: Size) {
   require position < @items.size
@@ -958,14 +519,6 @@ pub fn Chain.receive_damaged(edit self, position: Size) {
   prove spare(@items, @payments) == spare(old @items, old @payments)
   proof reversible_is_within_goods(@items, @payments)
   prove net_paid(@payments) >= 0
-}
-
-fn Item.is_open(self) -> Bool { @status is :awaited | :owed | :charged }
-
-fn reverse_if_charged(edit payments: List<Payment>, item: Item, position: Size) {
-  if item.status is not :charged { return }
-  amount = item.product.price
-  payments.push(Payment { position, kind: :overdue_reversal, amount, is_settled: amount == 0 })
 }
 
 // Does what a sound arrival would have, and has the customer pay the deduction besides.
@@ -1086,10 +639,6 @@ pub fn Chain.charge_if_overdue(edit self, position: Size, now: Moment) {
   prove outlay(@items, @payments) <= outlay(old @items, old @payments)
 }
 
-fn Item.is_overdue(self, now: Moment) -> Bool {
-  @status is :owed and @due_at is some(due_at) and now >= due_at
-}
-
 pub fn Chain.give_goodwill(edit self, amount: Gift, given_by: Int) {
   claim if goodwill(old @payments) + amount > 50 {
     fails :over_goodwill
@@ -1174,6 +723,14 @@ pub fn Chain.drop(edit self, at: Size) {
   }
 }
 
+// ## Steps that the decisions share
+
+fn reverse_if_charged(edit payments: List<Payment>, item: Item, position: Size) {
+  if item.status is not :charged { return }
+  amount = item.product.price
+  payments.push(Payment { position, kind: :overdue_reversal, amount, is_settled: amount == 0 })
+}
+
 // Moves as little money as it can. What was paid is carried along the chain, and any surplus stays
 // with the shop for as long as it covers goods that are still owed. After goodwill, the chain may
 // not be able to spare all of the rest.
@@ -1237,4 +794,43 @@ fn square_up(edit payments: List<Payment>, items: [Item], position: Size) {
     amount = min(surplus, spare_of(items, payments))
     if amount > 0 { payments.push(Payment { position, kind: :refund, amount }) }
   }
+}
+
+// ## Questions about items and payments
+
+// The position of the last item that hasn't been canceled.
+fn newest(items: [Item]) -> Size? { items.find_last_where(item => item.status is not :canceled) }
+
+fn Item.is_in_warehouse(self) -> Bool { @status is :kept and not @is_dispatched }
+
+fn Payment.is_pending(self) -> Bool { not @is_settled and not @is_dropped }
+
+fn Payment.reverses(self, charge: Payment) -> Bool {
+  @amount == charge.amount and match (charge.kind, @kind) {
+    (:overdue_charge, :overdue_reversal) => @position == charge.position
+    (:extra_charge, :extra_reversal) => @replacement == charge.replacement
+    else => false
+  }
+}
+
+fn Item.is_on_trust(self) -> Bool {
+  @status is :owed | :charged or (@status is :damaged and @was_on_trust)
+}
+
+// Whether the replacement at `position` has to wait for this payment to be collected.
+fn Payment.holds_up(self, position: Size) -> Bool {
+  not @is_settled
+    and (@kind is :damage_charge or (@kind is :extra_charge and @replacement == position))
+}
+
+// The position of the item's replacement, if that's still in the warehouse.
+fn unsent_replacement(items: [Item], position: Size) -> Size? {
+  last = try newest(items)
+  if items[last].is_in_warehouse() and newest(items[..last]) == position { last } else { none }
+}
+
+fn Item.is_open(self) -> Bool { @status is :awaited | :owed | :charged }
+
+fn Item.is_overdue(self, now: Moment) -> Bool {
+  @status is :owed and @due_at is some(due_at) and now >= due_at
 }
