@@ -288,7 +288,7 @@ pub fn Chain.release(edit self, terms: Terms) {
     identical(self, old self)
   }
 
-  replacement = @held else return
+  if @held is none { return }
   last = newest(@items) else panic("a held replacement has an original")
   if @items[last].status is :damaged { return }
   if terms.unreturned_elsewhere + unreturned_of(@items) + @items[last].product.price > terms.limit {
@@ -299,8 +299,7 @@ pub fn Chain.release(edit self, terms: Terms) {
   prove least_once_canceled(@items) == least_to_pay(@items)
   prove net_extra(@items.size, @payments) == 0
   @items[last].status = :owed
-  @items.push(Item { product: replacement })
-  @held = none
+  ship_held(edit @items, edit @held)
   prove least_once_canceled(@items) == least_to_pay(old @items)
   prove deducted(@items) == deducted(old @items)
   prove outlay(@items, @payments) == outlay(old @items, old @payments)
@@ -443,7 +442,7 @@ pub fn Chain.cancel(edit self, position: Size) {
   }
 }
 
-// If a replacement was being held for this item, it ships whatever the limit, as it isn't early.
+// The item has come back sound, and earns full credit.
 pub fn Chain.receive(edit self, position: Size) {
   require position < @items.size
   claim fails == ((old @items)[position].status is :kept | :damaged | :returned | :canceled)
@@ -459,14 +458,11 @@ pub fn Chain.receive(edit self, position: Size) {
 
   if not @items[position].is_open() { fail Refusal.not_awaited }
   reverse_if_charged(edit @payments, @items[position], position)
-  if @items[position].status is :awaited and @held.take() is some(replacement) {
-    // No payment names the new item's position yet.
-    prove overdue_payments_fit(:kept, @items.size, @payments)
-    prove net_extra(@items.size, @payments) == 0
-    @items.push(Item { product: replacement })
-  }
 
-  @items[position].status = :returned
+  // No payment names a new item's position yet.
+  prove overdue_payments_fit(:kept, @items.size, @payments)
+  prove net_extra(@items.size, @payments) == 0
+  take_back(edit @items, edit @held, position)
   prove deducted(@items) == deducted(old @items)
   prove if @items.size > (old @items).size {
     every item in @items { item.status is not :owed or item.due_at is not none }
@@ -555,15 +551,14 @@ pub fn Chain.assess(edit self, position: Size, deduction: Amount) {
 
   if @items[position].status is not :damaged { fail Refusal.not_damaged }
   if deduction > @items[position].product.price { fail Refusal.over_price }
-  if newest(@items) == position and @held.take() is some(replacement) {
-    prove overdue_payments_fit(:kept, @items.size, @payments)
-    prove net_extra(@items.size, @payments) == 0
-    prove every item in @items { item.status is not :owed or item.due_at is not none }
-    prove least_once_canceled(@items) == least_to_pay(@items)
-    @items.push(Item { product: replacement })
+  prove overdue_payments_fit(:kept, @items.size, @payments)
+  prove net_extra(@items.size, @payments) == 0
+  prove if @held is not none {
+    every item in @items { item.status is not :owed or item.due_at is not none }
   }
 
-  @items[position].status = :returned
+  prove if @held is not none { least_once_canceled(@items) == least_to_pay(@items) }
+  take_back(edit @items, edit @held, position)
   prove deducted(@items) == deducted(old @items)
   full_refund = max(paid_for_goods_of(@items, @payments) - most_to_pay_of(@items), 0)
   @items[position].deduction = deduction
@@ -724,6 +719,18 @@ pub fn Chain.drop(edit self, at: Size) {
 }
 
 // ## Steps that the decisions share
+// These take a chain's fields and not the chain, since its claims don't hold partway through.
+
+// Clears the held replacement to ship, if there is one.
+fn ship_held(edit items: List<Item>, edit held: Product?) {
+  if held.take() is some(replacement) { items.push(Item { product: replacement }) }
+}
+
+// A replacement that's held for this item ships whatever the limit, since it's no longer early.
+fn take_back(edit items: List<Item>, edit held: Product?, position: Size) {
+  if newest(items) == position { ship_held(edit items, edit held) }
+  items[position].status = :returned
+}
 
 fn reverse_if_charged(edit payments: List<Payment>, item: Item, position: Size) {
   if item.status is not :charged { return }
