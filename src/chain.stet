@@ -205,6 +205,9 @@ pub type Chain {
   }
 
 // ## Decisions
+// Each begins with its claims, and its work follows them. Most change the items, make any payment
+// that goes with that change, and leave the rest of the money to `square_up`. A `proof` line does
+// nothing when the program runs. It names the lemma in chain/lemmas.stet that justifies the change.
 
 pub fn Chain.new(product: Product) -> Chain {
   claim result.items == [Item { product, is_dispatched: true, status: :kept, due_at: none }]
@@ -289,30 +292,14 @@ pub fn Chain.release(edit self, terms: Terms) {
   }
 
   if @held is none { return }
-  last = newest(@items) else panic("a held replacement has an original")
-  if @items[last].status is :damaged { return }
-  if terms.unreturned_elsewhere + unreturned_of(@items) + @items[last].product.price > terms.limit {
-    return
-  }
-
-  prove every item in @items { item.status is not :owed or item.due_at is not none }
-  prove least_once_canceled(@items) == least_to_pay(@items)
-  prove net_extra(@items.size, @payments) == 0
-  @items[last].status = :owed
+  original = newest(@items) else panic("a held replacement has an original")
+  if @items[original].status is :damaged { return }
+  already_out = terms.unreturned_elsewhere + unreturned_of(@items)
+  if already_out + @items[original].product.price > terms.limit { return }
+  @items[original].status = :owed
   ship_held(edit @items, edit @held)
-  prove least_once_canceled(@items) == least_to_pay(old @items)
-  prove deducted(@items) == deducted(old @items)
-  prove outlay(@items, @payments) == outlay(old @items, old @payments)
-  prove least_to_pay(@items) == overdue_value(@items) + @items[@items.size - 1].product.price
-  prove unsent_extra(@items, @payments) == 0
-  prove spare(@items, @payments) >= 0
+  proof release_keeps_books(old self, @items, original)
   square_up(edit @payments, @items, @items.size - 1)
-  prove every at in (old @payments).size..@payments.size {
-    is_called_for(at, @payments, old @items, @items)
-  }
-
-  prove outlay(@items, @payments)
-    <= max(outlay(old @items, old @payments), @items[@items.size - 1].product.price)
 }
 
 // If the item's original is still owed, it's now due back by `due_at`. A second call is refused, so
@@ -413,30 +400,8 @@ pub fn Chain.cancel(edit self, position: Size) {
 
       @items[replacement].status = :canceled
       if is_owed { @items[position].status = :kept }
-      prove calls_off(before, @items, position, @items[position].status)
-      prove every at, was in before {
-        if was.status is :owed and was.due_at is none { at == position }
-      }
-
-      prove least_to_pay(@items) == least_once_canceled(before)
-      amount = net_extra_of(replacement, @payments)
-      if amount > 0 {
-        @payments.push(Payment {
-          position: replacement,
-          kind: :extra_reversal,
-          amount,
-          replacement,
-        })
-      }
-
-      prove least_to_pay(@items) <= paid_for_goods(@items, @payments)
-      prove every at, item in @items { overdue_payments_fit(item.status, at, old @payments) }
-      prove every at, item in @items { overdue_payments_fit(item.status, at, @payments) }
-      prove unsent_extra(before, old @payments) == amount
-      prove unsent_extra(@items, @payments) == 0
-      prove overdue_value(@items) == overdue_value(before) and overdue_value(@items) >= 0
-      prove spare(@items, @payments) == spare(before, old @payments)
-      prove every count in 0..=@payments.size { net_paid(@payments[..count]) >= 0 }
+      reverse_extra_charge(edit @payments, replacement)
+      proof cancel_keeps_books(old self, @items, @payments, position, replacement)
       square_up(edit @payments, @items, replacement)
     }
   }
@@ -459,40 +424,9 @@ pub fn Chain.receive(edit self, position: Size) {
   if not @items[position].is_open() { fail Refusal.not_awaited }
   reverse_if_charged(edit @payments, @items[position], position)
 
-  // No payment names a new item's position yet.
-  prove overdue_payments_fit(:kept, @items.size, @payments)
-  prove net_extra(@items.size, @payments) == 0
   take_back(edit @items, edit @held, position)
-  prove deducted(@items) == deducted(old @items)
-  prove if @items.size > (old @items).size {
-    every item in @items { item.status is not :owed or item.due_at is not none }
-  }
-
-  prove if @items.size > (old @items).size {
-    least_once_canceled(@items) <= least_to_pay(old @items)
-  }
-
-  prove every at, item in @items { extra_fits(item, net_extra(at, @payments)) }
-  prove every at in 0..@items.size { could_be_canceled(at, @items, @payments) }
-  prove least_to_pay(@items)
-    <= paid_for_goods(@items, @payments) + @items[@items.size - 1].product.price
-  prove every at, item in @items { overdue_payments_fit(item.status, at, @payments) }
-  prove outlay(@items, @payments) == outlay(old @items, old @payments)
-  prove if @items.size == (old @items).size {
-    least_to_pay(@items) <= paid_for_goods(@items, @payments)
-  }
-
-  prove unsent_extra(@items, @payments) == unsent_extra(old @items, old @payments)
-  prove spare(@items, @payments) == spare(old @items, old @payments)
-  proof reversible_is_within_goods(@items, @payments)
+  proof arrival_keeps_books(old self, @items, @payments, position)
   square_up(edit @payments, @items, position)
-  prove spare(@items, @payments) >= 0
-  prove every at in (old @payments).size..@payments.size {
-    is_called_for(at, @payments, old @items, @items)
-  }
-
-  prove outlay(@items, @payments)
-    <= max(outlay(old @items, old @payments), @items[@items.size - 1].product.price)
 }
 
 // An overdue charge is reversed, but all else that a sound arrival brings has to wait.
@@ -511,10 +445,7 @@ pub fn Chain.receive_damaged(edit self, position: Size) {
   reverse_if_charged(edit @payments, @items[position], position)
   @items[position].was_on_trust = @items[position].is_on_trust()
   @items[position].status = :damaged
-  prove unsent_extra(@items, @payments) == unsent_extra(old @items, old @payments)
-  prove spare(@items, @payments) == spare(old @items, old @payments)
-  proof reversible_is_within_goods(@items, @payments)
-  prove net_paid(@payments) >= 0
+  proof damaged_arrival_keeps_books(old self, @items, @payments, position)
 }
 
 // Does what a sound arrival would have, and has the customer pay the deduction besides.
@@ -551,56 +482,20 @@ pub fn Chain.assess(edit self, position: Size, deduction: Amount) {
 
   if @items[position].status is not :damaged { fail Refusal.not_damaged }
   if deduction > @items[position].product.price { fail Refusal.over_price }
-  prove overdue_payments_fit(:kept, @items.size, @payments)
-  prove net_extra(@items.size, @payments) == 0
-  prove if @held is not none {
-    every item in @items { item.status is not :owed or item.due_at is not none }
-  }
-
-  prove if @held is not none { least_once_canceled(@items) == least_to_pay(@items) }
   take_back(edit @items, edit @held, position)
-  prove deducted(@items) == deducted(old @items)
+
+  // The deduction comes off the refund that full credit would bring, and only the rest is charged.
   full_refund = max(paid_for_goods_of(@items, @payments) - most_to_pay_of(@items), 0)
   @items[position].deduction = deduction
   if deduction > full_refund {
     @payments.push(Payment { position, kind: :damage_charge, amount: deduction - full_refund })
   }
 
-  prove net_settled(@payments) == net_settled(old @payments)
-  prove deducted(@items) == deducted(old @items) + deduction
-  prove full_refund == max(paid - most_to_pay(@items), 0)
-  prove paid_for_goods(@items, @payments) == paid - min(deduction, full_refund)
-  prove least_once_canceled(@items) == least_once_canceled(old @items)
-  prove least_once_canceled(@items) <= most_to_pay(@items)
-  prove every at, item in @items { extra_fits(item, net_extra(at, @payments)) }
-  prove every at in 0..@items.size { could_be_canceled(at, @items, @payments) }
-  prove least_to_pay(@items)
-    <= paid_for_goods(@items, @payments) + @items[@items.size - 1].product.price
-  prove every at, item in @items { overdue_payments_fit(item.status, at, @payments) }
-  prove outlay(@items, @payments) <= outlay(old @items, old @payments)
-  prove if @items.size > (old @items).size {
-    least_to_pay(@items) == overdue_value(@items) + @items[@items.size - 1].product.price
-  }
-
-  prove if @items.size == (old @items).size {
-    least_to_pay(@items) <= paid_for_goods(@items, @payments)
-  }
-
-  prove unsent_extra(@items, @payments) == unsent_extra(old @items, old @payments)
-  prove overdue_value(@items) == overdue_value(old @items)
-  prove spare(@items, @payments) >= 0
-  proof reversible_is_within_goods(@items, @payments)
+  proof assessment_keeps_books(old self, @items, @payments, position, deduction, full_refund)
   square_up(edit @payments, @items, position)
-  prove spare(@items, @payments) >= 0
-  prove cut_from_refunds(@items, @payments) == 0 or spare(@items, @payments) == 0
-  prove every at in (old @payments).size..@payments.size {
-    is_called_for(at, @payments, old @items, @items)
-  }
-
-  prove outlay(@items, @payments)
-    <= max(outlay(old @items, old @payments), @items[@items.size - 1].product.price)
 }
 
+// The charge is for the item's full price, which may free a refund that was waiting for it.
 pub fn Chain.charge_if_overdue(edit self, position: Size, now: Moment) {
   require position < @items.size
   spec before = (old @items)[position]
@@ -611,27 +506,11 @@ pub fn Chain.charge_if_overdue(edit self, position: Size, now: Moment) {
   }
 
   if not @items[position].is_overdue(now) { return }
-  prove was_replaced(@items, position)
   @items[position].status = :charged
-  prove was_replaced(@items, position)
   amount = @items[position].product.price
   @payments.push(Payment { position, kind: :overdue_charge, amount, is_settled: amount == 0 })
-  prove every payment in old @payments { fits_its_item(payment, @items) }
-  prove every payment in @payments { fits_its_item(payment, @items) }
-  prove unsent_extra(@items, @payments) == unsent_extra(old @items, old @payments)
-  prove spare(@items, @payments) == spare(old @items, old @payments)
-  proof reversible_is_within_goods(@items, @payments)
-  prove every count in 0..=@payments.size { net_paid(@payments[..count]) >= 0 }
-  prove deducted(@items) == deducted(old @items)
-  prove least_to_pay(@items) <= paid_for_goods(@items, @payments)
-  prove outlay(@items, @payments) == outlay(old @items, old @payments)
+  proof overdue_charge_keeps_books(old self, @items, @payments, position)
   square_up(edit @payments, @items, position)
-  prove cut_from_refunds(@items, @payments) == 0 or spare(@items, @payments) == 0
-  prove every at in (old @payments).size..@payments.size {
-    is_called_for(at, @payments, old @items, @items)
-  }
-
-  prove outlay(@items, @payments) <= outlay(old @items, old @payments)
 }
 
 pub fn Chain.give_goodwill(edit self, amount: Gift, given_by: Int) {
@@ -676,13 +555,8 @@ pub fn Chain.settle(edit self, at: Size) {
   if @payments[at].is_dropped { fail Refusal.dropped }
   if @payments[at].is_settled { return }
   if @payments[..at].any(earlier => earlier.is_pending()) { fail Refusal.out_of_order }
-  prove every later in @payments[at + 1..] { not later.is_settled or later.amount == 0 }
   @payments[at].is_settled = true
-  prove net_settled(@payments[at + 1..]) == 0
-  prove net_settled(@payments[..at + 1]) == net_paid(@payments[..at + 1])
-  prove net_paid(@payments[..at + 1]) == net_paid((old @payments)[..at + 1])
-  prove net_settled(@payments)
-    == net_settled(@payments[..at + 1]) + net_settled(@payments[at + 1..])
+  proof settling_in_order_is_covered(old self, @payments, at)
 }
 
 // Calls off the charge at `at` and its reversal, if billing has carried out neither. A repeat
@@ -738,32 +612,38 @@ fn reverse_if_charged(edit payments: List<Payment>, item: Item, position: Size) 
   payments.push(Payment { position, kind: :overdue_reversal, amount, is_settled: amount == 0 })
 }
 
+fn reverse_extra_charge(edit payments: List<Payment>, replacement: Size) {
+  amount = net_extra_of(replacement, payments)
+  if amount <= 0 { return }
+  payments.push(Payment { position: replacement, kind: :extra_reversal, amount, replacement })
+}
+
 // Moves as little money as it can. What was paid is carried along the chain, and any surplus stays
 // with the shop for as long as it covers goods that are still owed. After goodwill, the chain may
 // not be able to spare all of the rest.
 fn square_up(edit payments: List<Payment>, items: [Item], position: Size) {
+  // The customer has then paid enough, and has been refunded all that the chain can spare.
   claim 0 <= least_to_pay(items) <= paid_for_goods(items, payments)
   claim cut_from_refunds(items, payments) == 0 or spare(items, payments) <= 0
-  claim if spare(items, old payments) >= 0 { spare(items, payments) >= 0 }
-  claim goodwill(payments) == goodwill(old payments)
-  claim if position < items.size
-      and every payment in old payments { fits_its_item(payment, items) } {
-    every payment in payments { fits_its_item(payment, items) }
-  }
-
   claim net_paid(payments) - deducted(items)
     <= max(most_to_pay(items), reversible(items, old payments))
+
+  // A refund never overdraws the chain.
+  claim if spare(items, old payments) >= 0 { spare(items, payments) >= 0 }
   claim if (every count in 0..=(old payments).size { net_paid((old payments)[..count]) >= 0 })
       and reversible(items, old payments) >= 0 {
     every count in 0..=payments.size { net_paid(payments[..count]) >= 0 }
   }
 
+  // It gives no goodwill, settles nothing and leaves overdue payments alone.
+  claim goodwill(payments) == goodwill(old payments)
   claim net_settled(payments) == net_settled(old payments)
   claim every at, item in items {
     overdue_payments_fit(item.status, at, payments)
       == overdue_payments_fit(item.status, at, old payments)
   }
 
+  // An extra charge is put down to the last item, so that canceling that can give it back.
   claim every at in 0..items.size {
     net_extra(at, payments)
       == net_extra(at, old payments)
@@ -781,12 +661,27 @@ fn square_up(edit payments: List<Payment>, items: [Item], position: Size) {
     }
   }
 
-  prove every item in items {
-    if item.is_in_warehouse() {
-      least_once_canceled(items) + item.product.price <= most_to_pay(items)
+  claim if position < items.size
+      and every payment in old payments { fits_its_item(payment, items) } {
+    every payment in payments { fits_its_item(payment, items) }
+  }
+
+  // It completes any decision that has left the chain ready for it.
+  claim every before: [Item] {
+    if is_ready_to_square_up(before, items, old payments, position) {
+      every at in (old payments).size..payments.size { is_called_for(at, payments, before, items) }
     }
   }
 
+  claim every before: [Item] {
+    if is_ready_to_square_up(before, items, old payments, position) {
+      books_fit(items, payments)
+        and outlay(items, payments)
+          <= max(outlay(items, old payments), items[items.size - 1].product.price)
+    }
+  }
+
+  proof unsent_price_is_within_goods(items)
   credit = paid_for_goods_of(items, payments)
   shortfall = least_to_pay_of(items) - credit
   surplus = credit - most_to_pay_of(items)
