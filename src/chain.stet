@@ -423,7 +423,6 @@ pub fn Chain.receive(edit self, position: Size) {
 
   if not @items[position].is_open() { fail Refusal.not_awaited }
   reverse_if_charged(edit @payments, @items[position], position)
-
   take_back(edit @items, edit @held, position)
   proof arrival_keeps_books(old self, @items, @payments, position)
   square_up(edit @payments, @items, position)

@@ -99,12 +99,6 @@ proof fn release_keeps_books(before: Chain, items: [Item], original: Size) {
   claim deducted(items) == deducted(before.items)
 
   nothing_is_unsent_while_held(before)
-  prove least_once_canceled(items) == least_to_pay(before.items)
-  prove deducted(items) == deducted(before.items)
-  prove overdue_value(items) == overdue_value(before.items)
-  prove least_to_pay(items) == overdue_value(items) + items[items.size - 1].product.price
-  prove unsent_extra(items, before.payments) == 0
-  prove spare(items, before.payments) >= 0
   reversible_is_within_goods(items, before.payments)
 }
 
@@ -119,14 +113,9 @@ proof fn arrival_keeps_books(before: Chain, items: [Item], payments: [Payment], 
   claim deducted(items) == deducted(before.items)
 
   if before.held is not none { nothing_is_unsent_while_held(before) }
-  prove deducted(items) == deducted(before.items)
-  prove least_once_canceled(items) <= least_once_canceled(before.items)
-  prove every at, item in items { extra_fits(item, net_extra(at, payments)) }
-  prove every at in 0..items.size { could_be_canceled(at, items, payments) }
-  prove every at, item in items { overdue_payments_fit(item.status, at, payments) }
-  prove outlay(items, payments) == outlay(before.items, before.payments)
+
+  // No more has to be set aside for a cancel than before.
   prove unsent_extra(items, payments) == unsent_extra(before.items, before.payments)
-  prove spare(items, payments) == spare(before.items, before.payments)
   reversible_is_within_goods(items, payments)
 }
 
@@ -153,10 +142,7 @@ proof fn damaged_arrival_keeps_books(
   claim 0 <= reversible(items, payments) <= most_to_pay(items)
   claim spare(items, payments) == spare(before.items, before.payments)
 
-  prove unsent_extra(items, payments) == unsent_extra(before.items, before.payments)
-  prove spare(items, payments) == spare(before.items, before.payments)
   reversible_is_within_goods(items, payments)
-  prove net_paid(payments) >= 0
 }
 
 // The deduction takes no more from what was paid for the goods than full credit would have
@@ -191,17 +177,15 @@ proof fn assessment_keeps_books(
   claim least_to_pay(items) <= most_to_pay(items)
 
   if before.held is not none { nothing_is_unsent_while_held(before) }
-  prove net_settled(payments) == net_settled(before.payments)
-  prove deducted(items) == deducted(before.items) + deduction
-  prove paid_for_goods(items, payments) == paid - min(deduction, full_refund)
+
+  // What a cancel would leave the customer with is unchanged, and the deduction leaves it paid for.
   prove least_once_canceled(items) == least_once_canceled(before.items)
   prove least_once_canceled(items) <= most_to_pay(items)
-  prove overdue_value(items) == overdue_value(before.items)
   prove every at, item in items { extra_fits(item, net_extra(at, payments)) }
   prove every at in 0..items.size { could_be_canceled(at, items, payments) }
-  prove every at, item in items { overdue_payments_fit(item.status, at, payments) }
+
+  // No more has to be set aside for a cancel than before.
   prove unsent_extra(items, payments) == unsent_extra(before.items, before.payments)
-  prove spare(items, payments) >= 0
   reversible_is_within_goods(items, payments)
 }
 
@@ -228,12 +212,7 @@ proof fn overdue_charge_keeps_books(
   claim outlay(items, payments) == outlay(before.items, before.payments)
   claim deducted(items) == deducted(before.items)
 
-  prove was_replaced(before.items, position)
-  prove every payment in before.payments { fits_its_item(payment, items) }
-  prove unsent_extra(items, payments) == unsent_extra(before.items, before.payments)
-  prove spare(items, payments) == spare(before.items, before.payments)
   reversible_is_within_goods(items, payments)
-  prove deducted(items) == deducted(before.items)
 }
 
 // `could_be_canceled` promised that the original is still paid for without the extra charge.
@@ -275,34 +254,29 @@ proof fn cancel_keeps_books(
   claim outlay(items, payments) <= outlay(before.items, before.payments)
   claim deducted(items) == deducted(before.items)
 
-  prove calls_off(before.items, items, position, items[position].status)
+  // No other item was waiting for its deadline, so what the customer keeps is what was promised.
   prove every at, item in before.items {
     if item.status is :owed and item.due_at is none { at == position }
   }
 
-  prove least_to_pay(items) == least_once_canceled(before.items)
-  prove deducted(items) == deducted(before.items)
   prove least_to_pay(items) <= paid_for_goods(items, payments)
-  prove every at, item in items { overdue_payments_fit(item.status, at, before.payments) }
-  prove every at, item in items { overdue_payments_fit(item.status, at, payments) }
-  prove unsent_extra(before.items, before.payments) == amount
-  prove unsent_extra(items, payments) == 0
-  prove overdue_value(items) == overdue_value(before.items) and overdue_value(items) >= 0
+
+  // The extra charge that's given back had been set aside.
   prove spare(items, payments) == spare(before.items, before.payments)
   reversible_is_within_goods(items, payments)
 }
 
-// All before this payment is settled or dropped, and nothing after it has moved any money. So what
-// billing has carried out is the chain's balance at that point, which is never negative.
+// What billing has carried out is the chain's balance at this payment, which is never negative.
 proof fn settling_in_order_is_covered(before: Chain, payments: [Payment], at: Size) {
   require before.payments.find_where(payment => payment.is_pending()) == at
   require payments
     == before.payments.with_item_at(at, Payment { ..before.payments[at], is_settled: true })
   claim net_settled(payments) >= 0
 
-  prove every later in before.payments[at + 1..] { not later.is_settled or later.amount == 0 }
-  prove net_settled(payments[at + 1..]) == 0
+  prove net_settled(payments[at + 1..]) == 0  // Nothing after it has moved any money.
   prove net_settled(payments[..at + 1]) == net_paid(payments[..at + 1])
   prove net_paid(payments[..at + 1]) == net_paid(before.payments[..at + 1])
+
+  // So all that counts is the part up to it, where everything is settled or dropped.
   prove net_settled(payments) == net_settled(payments[..at + 1]) + net_settled(payments[at + 1..])
 }
