@@ -88,11 +88,12 @@ fn receive(edit tx: Tx, item: StoredItem, is_damaged: Bool) {
 
 data Match is Json { item_id: Int, customer: CustomerId? }
 
-// The SKUs may differ, since the goods may have been mislabeled or misread.
 fn match_by_hand(agent: Agent, edit tx: Tx, id: Int, chosen: Match) -> Arrival {
-  arrival = find_unmatched(edit tx, id)
+  StoredArrival { arrival, slip_customer } = find_unmatched(edit tx, id)
   item = store.find_item(edit tx, chosen.item_id)
-  if not may_be_from(edit tx, arrival, item.key.customer, named: chosen.customer) {
+  if not matching.may_match_by_hand(
+    item.key.customer, arrival.sender, slip_customer, chosen.customer,
+  ) {
     fail error.conflict("That item is another customer's.", code: "wrong_customer")
   }
 
@@ -105,28 +106,26 @@ fn match_by_hand(agent: Agent, edit tx: Tx, id: Int, chosen: Match) -> Arrival {
     """))
 }
 
-// A customer whom the agent has named overrides both the sender and the slip.
-fn may_be_from(edit tx: Tx, arrival: Arrival, customer: Str, named: Str?) -> Bool {
-  if named is not none { return named == customer }
-  arrival.sender == customer or item_with_slip(edit tx, arrival.slip)?.customer == customer
-}
-
 fn dismiss(agent: Agent, edit tx: Tx, id: Int) -> Arrival {
-  arrival = find_unmatched(edit tx, id)
+  arrival = find_unmatched(edit tx, id).arrival
   dismissed = Arrival { ..arrival, status: :dismissed, resolved_by: agent.id }
   tx.save(access.arrivals(), arrival, dismissed)
   overdue.stop_waiting_for(edit tx, id)
   dismissed
 }
 
+// `slip_customer` is whose the slip was found to be when the arrival was recorded. No reply shows
+// it.
+data StoredArrival is Row { arrival: Arrival, slip_customer: Text? }
+
 // One that was dismissed counts, since its owner may yet turn up.
-fn find_unmatched(edit tx: Tx, id: Int) -> Arrival {
-  arrival = error.found(tx.find<Arrival>(access.arrivals(), id))
-  if arrival.status is :matched {
+fn find_unmatched(edit tx: Tx, id: Int) -> StoredArrival {
+  stored = error.found(tx.find<StoredArrival>(access.arrivals(), id))
+  if stored.arrival.status is :matched {
     fail error.conflict("That arrival has already been matched.", code: "already_matched")
   }
 
-  arrival
+  stored
 }
 
 data Filter is http.Query { status: Outcome? }

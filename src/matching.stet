@@ -28,15 +28,15 @@ spec fn could_be(item: Candidate, clues: Clues) -> Bool {
     and if clues.sender is some(sender) {
       item.customer == sender
     } else {
-      clues.slip_item is some(on_slip) and item.customer == on_slip.customer
+      clues.slip_item is some(slip_item) and item.customer == slip_item.customer
     }
 }
 
 spec fn is_in_doubt(clues: Clues) -> Bool {
-  clues.slip_item is some(on_slip)
-    and is_expected(on_slip, clues.sku)
+  clues.slip_item is some(slip_item)
+    and is_expected(slip_item, clues.sku)
     and clues.sender is some(sender)
-    and sender != on_slip.customer
+    and sender != slip_item.customer
 }
 
 spec fn is_due_sooner(item: Candidate, other: Candidate) -> Bool {
@@ -47,11 +47,11 @@ spec fn is_due_sooner(item: Candidate, other: Candidate) -> Bool {
   }
 }
 
-spec fn stands_in_for(item: Candidate, named: Candidate) -> Bool {
-  (item.status, named.status) is (:owed, :owed)
-    and item.price == named.price
-    and named.due_at is not none
-    and is_due_sooner(item, named)
+spec fn stands_in_for(item: Candidate, slip_item: Candidate) -> Bool {
+  (item.status, slip_item.status) is (:owed, :owed)
+    and item.price == slip_item.price
+    and slip_item.due_at is not none
+    and is_due_sooner(item, slip_item)
 }
 
 spec fn goes_before(item: Candidate, other: Candidate) -> Bool {
@@ -65,9 +65,9 @@ pub fn choose(candidates: [Candidate], clues: Clues) -> Candidate? {
   claim if result is some(chosen) { candidates.has(chosen) and could_be(chosen, clues) }
   spec possible = candidates.filter(item => could_be(item, clues))
   claim if result is some(chosen) {
-    if possible.first_where(item => clues.slip_item?.id == item.id) is some(on_slip) {
-      (chosen == on_slip or stands_in_for(chosen, on_slip))
-        and not possible.any(item => stands_in_for(item, on_slip) and goes_before(item, chosen))
+    if possible.first_where(item => clues.slip_item?.id == item.id) is some(slip_item) {
+      (chosen == slip_item or stands_in_for(chosen, slip_item))
+        and not possible.any(item => stands_in_for(item, slip_item) and goes_before(item, chosen))
     } else {
       not possible.any(item => goes_before(item, chosen))
     }
@@ -75,29 +75,44 @@ pub fn choose(candidates: [Candidate], clues: Clues) -> Candidate? {
 
   // An item with no deadline may yet be canceled, and is only refunded then if it's known to be
   // back.
-  claim if possible.first_where(item => clues.slip_item?.id == item.id) is some(on_slip)
-      and clues.slip_item == on_slip {
-    on_slip.due_at is not none or result == on_slip
+  claim if possible.first_where(item => clues.slip_item?.id == item.id) is some(slip_item)
+      and clues.slip_item == slip_item {
+    slip_item.due_at is not none or result == slip_item
   }
 
   // Nobody is credited for a parcel whose slip and goods both say that it's someone else's.
-  claim if result is some(chosen) and clues.slip_item is some(on_slip) {
-    chosen.customer == on_slip.customer or not is_expected(on_slip, clues.sku)
+  claim if result is some(chosen) and clues.slip_item is some(slip_item) {
+    chosen.customer == slip_item.customer or not is_expected(slip_item, clues.sku)
   }
 
   customer = try clues.owner()
 
   // Either the sender or the slip is wrong, and an agent has to say which.
-  if clues.slip_item is some(other) and other.customer != customer and other.fits(clues.sku) {
+  if clues.slip_item is some(slip_item)
+      and slip_item.customer != customer
+      and slip_item.fits(clues.sku) {
     return none
   }
 
   fitting = candidates.filter(item => item.customer == customer and item.fits(clues.sku))
-  named =
+  slip_item =
     fitting.first_where(item => clues.slip_item?.id == item.id) else return most_urgent(fitting)
 
   // Nobody should be charged for one item because they sent it back under its twin's slip.
-  most_urgent(fitting.filter(item => item.is_earlier_twin_of(named))) else named
+  most_urgent(fitting.filter(item => item.is_earlier_twin_of(slip_item))) else slip_item
+}
+
+// Whether an agent may match a parcel to an item of this customer's. One whom the agent has named
+// overrides both the sender and the slip. The SKUs may differ, since the goods may have been
+// mislabeled or misread.
+pub fn may_match_by_hand(
+  customer: Str,
+  sender: Str?,
+  slip_customer: Str?,
+  named_customer: Str?,
+) -> Bool {
+  if named_customer is not none { return named_customer == customer }
+  sender == customer or slip_customer == customer
 }
 
 fn Candidate.fits(self, sku: Str) -> Bool { @sku == sku and @status is :awaited | :owed | :charged }

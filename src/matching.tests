@@ -52,3 +52,11 @@ test "an owed item with no deadline yet comes after one that has, except under i
   expect choice([waiting, hat(2, :charged)], none) == 1
   expect choice([waiting, Candidate { ..waiting, id: 2 }], 2) == 2
 }
+
+test "a match by hand is to the sender or the slip's customer, unless the agent names someone" {
+  for (customer, is_on_parcel) in [("ann", true), ("bo", true), ("cy", false)] {
+    expect may_match_by_hand(customer, "ann", "bo", named_customer: none) == is_on_parcel
+    expect may_match_by_hand(customer, "ann", "bo", named_customer: "cy") == (customer == "cy")
+    expect not may_match_by_hand(customer, none, none, named_customer: none)
+  }
+}

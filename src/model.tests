@@ -412,16 +412,19 @@ pub fn Shop.find_match(self, sku: Str, slip: Place?, sender: Str?) -> Place? {
       .sorted_by(place => (@item(place).due_at else far_future, @item(place).id))
   }
 
-  named = fitting.first_where(place => slip == place) else return fitting.first()
-  if @chains[named.chain].unsent_replacement(named.position) is not none { return named }
-  own = @item(named)
+  slip_place = fitting.first_where(place => slip == place) else return fitting.first()
+  if @chains[slip_place.chain].unsent_replacement(slip_place.position) is not none {
+    return slip_place
+  }
+
+  slip_item = @item(slip_place)
   twin = fitting.first_where(place => {
-    @item(place).status is :owed and @item(place).price == own.price
+    @item(place).status is :owed and @item(place).price == slip_item.price
   })
 
-  if own.status is :owed and twin is some(first) and @item(first).due_at != own.due_at {
+  if slip_item.status is :owed and twin is some(first) and @item(first).due_at != slip_item.due_at {
     first
   } else {
-    named
+    slip_place
   }
 }
