@@ -408,7 +408,6 @@ pub Migrations is db.Schema {
       "create index pending_by_chain on payment (chain_id, id) where not is_settled and not is_dropped",
     ),
     // A slip now stands for its item's customer and SKU, and the rule comes back below saying so.
-    // Only earlier builds use `slip_item_id`, so a later release can drop it.
     db_rules.drop("not_charged_if_it_may_be_back"),
     db.step(
       "add_slip_goods",
@@ -455,5 +454,7 @@ pub Migrations is db.Schema {
           where status not in ('matched', 'dismissed') and slip_customer is not null
         """,
     ),
+    // No build that can still start has used this since `add_slip_goods`.
+    db.step("drop_slip_item_id", "alter table arrival drop slip_item_id").ignorable(),
   ]
 }

@@ -139,7 +139,6 @@ create table arrival (
   customer text,
   slip_customer text,
   slip_sku text,
-  slip_item_id bigint references item,
   status text not null,
   item_id bigint unique references item,
   resolved_by bigint references account,
