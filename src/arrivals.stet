@@ -89,7 +89,7 @@ fn receive(edit tx: Tx, item: StoredItem, is_damaged: Bool) {
 data Match is Json { item_id: Int, customer: CustomerId? }
 
 fn match_by_hand(agent: Agent, edit tx: Tx, id: Int, chosen: Match) -> Arrival {
-  StoredArrival { arrival, slip_customer } = find_unmatched(edit tx, id)
+  StoredArrival { arrival, slip_customer } = find_unless_matched(edit tx, id)
   item = store.find_item(edit tx, chosen.item_id)
   if not matching.may_match_by_hand(
     item.key.customer, arrival.sender, slip_customer, chosen.customer,
@@ -107,7 +107,7 @@ fn match_by_hand(agent: Agent, edit tx: Tx, id: Int, chosen: Match) -> Arrival {
 }
 
 fn dismiss(agent: Agent, edit tx: Tx, id: Int) -> Arrival {
-  arrival = find_unmatched(edit tx, id).arrival
+  arrival = find_unless_matched(edit tx, id).arrival
   dismissed = Arrival { ..arrival, status: :dismissed, resolved_by: agent.id }
   tx.save(access.arrivals(), arrival, dismissed)
   overdue.stop_waiting_for(edit tx, id)
@@ -118,8 +118,8 @@ fn dismiss(agent: Agent, edit tx: Tx, id: Int) -> Arrival {
 // it.
 data StoredArrival is Row { arrival: Arrival, slip_customer: Text? }
 
-// One that was dismissed counts, since its owner may yet turn up.
-fn find_unmatched(edit tx: Tx, id: Int) -> StoredArrival {
+// One that was dismissed can still be matched, since its owner may yet turn up.
+fn find_unless_matched(edit tx: Tx, id: Int) -> StoredArrival {
   stored = error.found(tx.find<StoredArrival>(access.arrivals(), id))
   if stored.arrival.status is :matched {
     fail error.conflict("That arrival has already been matched.", code: "already_matched")

@@ -8,6 +8,7 @@ import ./access { Billing, Paging, Payments }
 import ./chain { Kind }
 import ./money { Money }
 import ./store
+import ./lists
 
 pub fn add_routes(edit router: http.Router<Text>) {
   router.query("GET /payments/due", list)
@@ -52,7 +53,7 @@ fn list(_: SignedIn<Text>, edit tx: Tx, paging: Paging) -> Page<Instruction> {
           and reversal.replacement = payment.replacement)) as is_reversed
     from {due()} join {access.chains()} on chain.id = payment.chain_id
     """
-  store.follow_indexes(edit tx)
+  lists.follow_indexes(edit tx)
   tx.page<Instruction>(rows, "id", paging.page())
 }
 

@@ -35,7 +35,8 @@ pub data Item is Row {
   deduction: Amount? = none,   // What an agent has assessed that damage at.
 }
 
-pub table Kind     | is_refund: Bool {
+// A payout goes to the customer, and any other payment comes from them.
+pub table Kind     | is_payout: Bool {
   purchase         | false
   extra_charge     | false
   extra_reversal   | true
@@ -571,7 +572,7 @@ pub fn Chain.drop(edit self, at: Size) {
         == if other == at or other == reversal { Payment { ..was, is_dropped: true } } else { was }
     }
   } else {
-    @payments == before and succeeds == (before[at].is_dropped and not before[at].kind.is_refund)
+    @payments == before and succeeds == (before[at].is_dropped and not before[at].kind.is_payout)
   }
 
   // Neither the customer nor the shop gains by it.
@@ -579,7 +580,7 @@ pub fn Chain.drop(edit self, at: Size) {
   claim @items == old @items and @held == old @held
 
   charge = @payments[at]
-  if charge.is_dropped and not charge.kind.is_refund { return }
+  if charge.is_dropped and not charge.kind.is_payout { return }
   if not charge.is_pending() { fail Refusal.not_droppable }
   partner = @payments.find_where(payment => payment.is_pending() and payment.reverses(charge))
     else fail Refusal.not_droppable

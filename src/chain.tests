@@ -399,7 +399,7 @@ test "if billing drops all that it may, in either order, no refund outruns what 
 
   var collected: Money = 0
   for payment in chain.payments.filter(payment => not payment.is_dropped) {
-    collected += if payment.kind.is_refund { -payment.amount } else { payment.amount }
+    collected += if payment.kind.is_payout { -payment.amount } else { payment.amount }
     expect collected >= 0
   }
 }
@@ -458,7 +458,7 @@ test "goodwill makes no charge larger, and changes no other payment until the ch
     if step is not :goodwill(_) { without.attempt(step) }
     new = chain.payments[ours..].filter(payment => payment.kind is not :goodwill)
     usual = without.payments[theirs..]
-    for charge in new.filter(payment => not payment.kind.is_refund) {
+    for charge in new.filter(payment => not payment.kind.is_payout) {
       expect usual.any(other => other.kind == charge.kind and other.amount >= charge.amount)
     }
 

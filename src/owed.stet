@@ -11,6 +11,7 @@ import ./money { Money }
 import ./policy
 import ./purchases { ItemView }
 import ./store
+import ./lists
 
 pub fn add_routes(edit router: http.Router<Text>) {
   router.query("GET /customers/:customer/owed", owed_by_customer)
@@ -79,6 +80,6 @@ fn owed_by_anyone(
 ) -> Page<OwedItem> {
   // No customer's id is empty, but `open_by_customer` is only used by a statement that tests it.
   rows = open_items().where(if filter.sku is some(sku) { "sku = {sku}" } else { "customer <> ''" })
-  store.follow_indexes(edit tx)
+  lists.follow_indexes(edit tx)
   tx.page<OwedItem>(with_arrivals(rows), "customer, id", paging.page())
 }

@@ -6,6 +6,7 @@ import ./access { Paging, Warehouse }
 import ./policy
 import ./purchases { ItemView }
 import ./store
+import ./lists
 
 pub fn add_routes(edit router: http.Router<Text>) {
   router.query("GET /shipments", list)
@@ -22,7 +23,7 @@ fn list(_: SignedIn<Text>, edit tx: Tx, paging: Paging) -> Page<ItemView> {
         and (charge.replacement = item.position or charge.kind = 'damage_charge')
       offset 0)
     """)
-  store.follow_indexes(edit tx)
+  lists.follow_indexes(edit tx)
   tx.page<ItemView>(ready, "id", paging.page())
 }
 

@@ -48,13 +48,6 @@ pub fn find_payment(edit tx: Tx, id: Int) -> StoredPayment {
     """))
 }
 
-// Has the transaction read rows in an index's order, and stop once it has enough. If a backlog is
-// new since Postgres took its statistics, it would see no harm in sorting all of that for each
-// page.
-pub fn follow_indexes(edit tx: Tx) {
-  _ = tx.one<Text>("select set_config('enable_sort', 'off', true)")
-}
-
 // Transactions are serializable, so two exchanges for one customer can't both use the same room.
 pub fn terms_for(edit tx: Tx, key: ChainKey) -> Terms {
   limit = policy.current(edit tx).unreturned_limit
@@ -121,7 +114,7 @@ fn save(edit tx: Tx, key: ChainKey, before: Chain, after: Chain) {
       if position >= before.items.size {
         add_item(_, key, position, item) returned _
       } else if item != before.items[position] {
-        save_status(_, key, position, item) returned _
+        save_item(_, key, position, item) returned _
       }
     }
   }
@@ -143,7 +136,7 @@ fn save(edit tx: Tx, key: ChainKey, before: Chain, after: Chain) {
     to == key and at >= before.items.size and after.items.get(at) == item
   }
 
-  claim before save_status(_, to, at, item) { to == key and after.items.get(at) == item }
+  claim before save_item(_, to, at, item) { to == key and after.items.get(at) == item }
   claim before save_billing(_, to, at, payment) { to == key and after.payments.get(at) == payment }
   claim before add_payments(_, to, new) {
     to == key and new == after.payments[before.payments.size..] and add_payments never called
@@ -155,7 +148,7 @@ fn save(edit tx: Tx, key: ChainKey, before: Chain, after: Chain) {
     if position >= before.items.size {
       add_item(edit tx, key, position, changed)
     } else if changed != before.items[position] {
-      save_status(edit tx, key, position, changed)
+      save_item(edit tx, key, position, changed)
     }
   }
 
@@ -217,7 +210,8 @@ fn add_item(edit tx: Tx, key: ChainKey, position: Int, item: Item) {
     """)
 }
 
-fn save_status(edit tx: Tx, key: ChainKey, position: Int, item: Item) {
+// Writes every field that a decision can change in an item that's already stored.
+fn save_item(edit tx: Tx, key: ChainKey, position: Int, item: Item) {
   tx.must_change("""
     update {access.items()}
     set is_dispatched = {item.is_dispatched}, status = {item.status}, due_at = {item.due_at},

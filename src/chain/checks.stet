@@ -71,7 +71,7 @@ fn was_never_overdrawn(payments: [Payment]) -> Bool {
     invariant balance == net_paid(payments[..at])
 
     if payment.is_dropped { continue }
-    if payment.kind.is_refund { balance -= payment.amount } else { balance += payment.amount }
+    if payment.kind.is_payout { balance -= payment.amount } else { balance += payment.amount }
     if balance < 0 { return false }
   }
 

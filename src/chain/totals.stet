@@ -2,7 +2,7 @@
 part of chain
 
 pub fn paid_in(payments: [Payment]) -> Money {
-  payments.sum(payment => if payment.kind.is_refund or payment.is_dropped {
+  payments.sum(payment => if payment.kind.is_payout or payment.is_dropped {
     0
   } else {
     payment.amount
@@ -10,7 +10,7 @@ pub fn paid_in(payments: [Payment]) -> Money {
 }
 
 pub fn refunded(payments: [Payment]) -> Money {
-  payments.sum(payment => if payment.kind.is_refund and not payment.is_dropped {
+  payments.sum(payment => if payment.kind.is_payout and not payment.is_dropped {
     payment.amount
   } else {
     0
@@ -69,7 +69,7 @@ fn net_extra_of(position: Int, payments: [Payment]) -> Money {
 }
 
 fn signed_amount_of(payment: Payment) -> Money {
-  if payment.kind.is_refund { -payment.amount } else { payment.amount }
+  if payment.kind.is_payout { -payment.amount } else { payment.amount }
 }
 
 // What the customer has, apart from the goods that the shop is trusting them to send back.
