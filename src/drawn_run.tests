@@ -4,7 +4,7 @@ import random { Rng }
 import server/scenarios { Reply, day, wait }
 import ./access { admin_id }
 import ./chain { Kind }
-import ./model { Books, Chain, Goods, Instruction, Item, Place, Shop, Stray }
+import ./model { Books, Chain, Goods, Instruction, Item, Place, Scan, Shop }
 import ./money { Money }
 import ./shop { admin, arrive, buy, dismiss, let_pass, match_to_id, set_policy }
 
@@ -35,13 +35,16 @@ table Step      | weight: F64 {
 }
 
 data Arrival is Json { id: Int, item_id: Int?, damage: Text? }
+
+// An arrival, whatever came of it, as the server should show it and as the model knows it.
+data Recorded { shown: Arrival, scan: Scan }
+
 data ToAssess is Json { id: Int, arrival_id: Int, damage: Text? }
 
 type Run {
   rng: Rng,
   model: Shop = Shop {},
-  arrivals: List<Arrival> = [],
-  scans: List<Stray> = [],  // What was scanned for each of those, whatever came of it.
+  arrivals: List<Recorded> = [],
   outcomes: Set<Text> = Set(),
 }
 
@@ -244,15 +247,14 @@ fn Run.record(edit self, sku: Str, slip: Place?, sender: Str?) {
   )
   expect arrival.damage == damage
   expect arrival.item_id == matched.map(place => @model.item(place).id)
-  scan = Stray { id: arrival.id, sku, slip, sender }
+  scan = Scan { arrival_id: arrival.id, sku, slip, sender }
   if matched is some(place) {
     expect @model.receive(place, damage is not none) == "ok"
   } else {
-    @model.strays.push(scan)
+    @model.unmatched.push(scan)
   }
 
-  @arrivals.push(arrival)
-  @scans.push(scan)
+  @arrivals.push(Recorded { shown: arrival, scan })
   @outcomes.add(
     if matched is none { "unmatched" } else if matched == slip { "own slip" } else { "wrong slip" }
   )
@@ -261,32 +263,33 @@ fn Run.record(edit self, sku: Str, slip: Place?, sender: Str?) {
 fn Run.match_by_hand(edit self) {
   if @arrivals.is_empty() { return }
   any_arrival = @rng.below(@arrivals.size)
-  unmatched = @arrivals.find_where(arrival => arrival.item_id is none) else any_arrival
+  unmatched = @arrivals.find_where(arrival => arrival.shown.item_id is none) else any_arrival
   (index, place) =
     (@one_of([unmatched, unmatched, any_arrival]), @some_place(item => item.is_open()))
-  (arrival, item_id) = (@arrivals[index], @model.item(place).id)
+  (arrival, item_id) = (@arrivals[index].shown, @model.item(place).id)
   named = if @rng.chance(0.4) { some(@one_of(customers)) } else { none }
   expected = if arrival.item_id is none {
-    @model.match_by_hand(@scans[index], place, named, arrival.damage is not none)
+    @model.match_by_hand(@arrivals[index].scan, place, named, arrival.damage is not none)
   } else {
     "already_matched"
   }
 
   @expect_outcome("match", match_to_id(arrival.id, item_id, named), expected)
   if expected != "ok" { return }
-  @model.strays.retain(stray => stray.id != arrival.id)
-  @arrivals[index].item_id = item_id
+  @model.unmatched.retain(scan => scan.arrival_id != arrival.id)
+  @arrivals[index].shown.item_id = item_id
 }
 
 fn Run.dismiss(edit self) {
-  holding_off =
-    @model.places(item => item.is_overdue()).filter_map(place => @model.stray_for(place))
+  holding_off = @model
+    .places(item => item.is_overdue())
+    .filter_map(place => @model.unmatched_arrival_for(place))
 
   // Most are left until a deadline has passed.
   if holding_off.is_empty() and @rng.chance(0.8) { return }
-  id = @rng.choice(holding_off) else @rng.choice(@model.strays)?.id else return
+  id = @rng.choice(holding_off) else @rng.choice(@model.unmatched)?.arrival_id else return
   @expect_outcome("dismiss", dismiss(id), "ok")
-  @model.strays.retain(stray => stray.id != id)
+  @model.unmatched.retain(scan => scan.arrival_id != id)
 }
 
 fn Run.assess(edit self) {
@@ -451,9 +454,10 @@ fn Run.audit(edit self) {
   expect list_at<Item>("/shipments") == @items_where(
     (chain, position, item) => item.is_in_warehouse() and not chain.is_unpaid(position)
   )
-  expect list_at<Arrival>("/arrivals") == @arrivals
+  arrivals = @arrivals.map(arrival => arrival.shown)
+  expect list_at<Arrival>("/arrivals") == arrivals
   damaged = @model.places(item => item.status is :damaged).map(place => @model.item(place).id)
-  expect list_at<ToAssess>("/assessments") == @arrivals.filter_map(arrival => {
+  expect list_at<ToAssess>("/assessments") == arrivals.filter_map(arrival => {
     id = try damaged.first_where(id => arrival.item_id == id)
     ToAssess { id, arrival_id: arrival.id, damage: arrival.damage }
   })
@@ -478,6 +482,9 @@ fn Run.items_where(self, is_wanted: fn(Chain, Int, Item) -> Bool) -> List<Item> 
   @model
     .places(_ => true)
     .filter(place => is_wanted(@model.chains[place.chain], place.position, @model.item(place)))
-    .map(place => Item { ..@model.item(place), unmatched_arrival_id: @model.stray_for(place) })
+    .map(place => Item {
+      ..@model.item(place),
+      unmatched_arrival_id: @model.unmatched_arrival_for(place),
+    })
     .sorted_by(item => item.id)
 }

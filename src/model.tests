@@ -198,15 +198,15 @@ pub fn Chain.give_goodwill(edit self, amount: Money, agent: Int) -> Text {
 // An item, by its chain's index in the shop and its own position.
 pub data Place { chain: Int, position: Int }
 
-// An unmatched arrival. `slip` is the item whose slip came with it.
-pub data Stray { id: Int, sku: Text, slip: Place?, sender: Text? }
+// What the warehouse scanned for an arrival. `slip` is the item whose slip came with it.
+pub data Scan { arrival_id: Int, sku: Text, slip: Place?, sender: Text? }
 
 pub data Shop {
   limit: Money = 500,
   return_days: Int = 30,
   chains: List<Chain> = [],
-  queue: List<Int> = [],  // The chains that have a held replacement, oldest first.
-  strays: List<Stray> = [],
+  queue: List<Int> = [],       // The chains that have a held replacement, oldest first.
+  unmatched: List<Scan> = [],  // Oldest first.
 }
 
 pub fn Shop.item(self, place: Place) -> Item { @chains[place.chain].items[place.position] }
@@ -235,19 +235,19 @@ fn Shop.owner(self, slip: Place?, sender: Str?) -> Text? {
 }
 
 // The oldest unmatched arrival that could be this owed item.
-pub fn Shop.stray_for(self, place: Place) -> Int? {
+pub fn Shop.unmatched_arrival_for(self, place: Place) -> Int? {
   if @item(place).status is not :owed { return none }
   (customer, sku) = (@chains[place.chain].customer, @item(place).sku)
-  @strays.first_where(stray => {
-    (stray.slip is some(slip)
+  @unmatched.first_where(scan => {
+    (scan.slip is some(slip)
         and @chains[slip.chain].customer == customer
         and @item(slip).sku == sku)
-      or (stray.sku == sku and @owner(stray.slip, stray.sender) == customer)
-  })?.id
+      or (scan.sku == sku and @owner(scan.slip, scan.sender) == customer)
+  })?.arrival_id
 }
 
 pub fn Shop.to_charge(self) -> List<Place> {
-  @places(item => item.is_overdue()).filter(place => @stray_for(place) is none)
+  @places(item => item.is_overdue()).filter(place => @unmatched_arrival_for(place) is none)
 }
 
 pub data Instruction is Json {
@@ -362,14 +362,14 @@ pub fn Shop.receive(edit self, place: Place, is_damaged: Bool) -> Text {
 // `named` is the customer that the agent gave.
 pub fn Shop.match_by_hand(
   edit self,
-  stray: Stray,
+  scan: Scan,
   place: Place,
   named: Str?,
   is_damaged: Bool,
 ) -> Text {
   customer = @chains[place.chain].customer
-  is_on_parcel = stray.sender == customer
-    or (stray.slip is some(slip) and @chains[slip.chain].customer == customer)
+  is_on_parcel = scan.sender == customer
+    or (scan.slip is some(slip) and @chains[slip.chain].customer == customer)
   if named is some(name) and name != customer { return "wrong_customer" }
   if named is none and not is_on_parcel { return "wrong_customer" }
   @receive(place, is_damaged)
