@@ -9,8 +9,9 @@ from pathlib import Path
 
 sys.dont_write_bytecode = True
 sys.path.insert(0, str(Path(__file__).parent.parent / "test"))
-from history import add_refunded_returns, keep_statistics_as_they_are, take_statistics
-from two_servers import arrive, at_once, buy, call, exchange, read_list, serving
+from helpers.history import add_refunded_returns, keep_statistics_as_they_are, take_statistics
+from helpers.servers import at_once, call, read_list, serving
+from helpers.shop import arrive, buy, exchange
 
 
 def refund(number):

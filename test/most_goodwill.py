@@ -3,7 +3,9 @@
 import sys
 
 sys.dont_write_bytecode = True
-from two_servers import arrive, ask_back_a_full_chain, call, give_goodwill, net_paid, query, serving
+from helpers.database import query
+from helpers.servers import call, serving
+from helpers.shop import arrive, ask_back_a_full_chain, give_goodwill, net_paid
 
 with serving():
     items = ask_back_a_full_chain("ned")

@@ -6,8 +6,10 @@ This counts the rows that Postgres reads, so it doesn't depend on how fast the m
 import sys
 
 sys.dont_write_bytecode = True
-import history
-from two_servers import arrive, buy, call, exchange, ledger, query, read_list, serving, wait_until
+from helpers import history
+from helpers.database import fall_overdue, query
+from helpers.servers import call, read_list, serving, wait_until
+from helpers.shop import arrive, buy, exchange, ledger
 
 BACKLOG = 1200
 
@@ -52,11 +54,7 @@ def whole_exchanges():
 
 def overdue_charges():
     hats = [buy(f"bo-{number}", "hat", 20) for number in range(5)]
-    ids = ", ".join(str(hat["id"]) for hat in hats)
-    query(f"update item set status = 'owed', due_at = now() where id in ({ids});" + "".join(f"""
-        insert into item (chain_id, customer, position, sku, price, status, slip)
-        values ({hat['chain_id']}, '{hat['customer']}', 1, 'cap', 20, 'kept', '{hat['slip']}-1');
-    """ for hat in hats))
+    fall_overdue(hats, replacement_price=20)
     for hat in hats:
         wait_until(lambda: ("overdue_charge", 20) in ledger(hat))
     return len(hats)

@@ -1,5 +1,5 @@
 """Writes many chains straight into the database, for the scripts that need a large one."""
-from two_servers import query
+from .database import query
 
 TABLES = ["chain", "item", "payment", "arrival"]
 
