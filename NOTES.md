@@ -4,8 +4,8 @@
 1. A customer is never refunded more along a chain than they paid into it, even counting only what
    billing has really carried out. Goodwill counts as refunded.
 2. A customer has paid for all that they keep, and never for more than the goods that they have or
-   have coming from the warehouse. That leaves deductions and goodwill aside, and counts a `damaged`
-   item like an owed one.
+   have coming from the warehouse. That leaves deductions aside, and counts a `damaged` item like an
+   owed one. Goods still count as paid for after goodwill.
 3. An overdue item is charged once, and never before it's due or before its replacement has been
    dispatched. Its late arrival reverses that whole charge, however late or damaged it is.
 4. No replacement ships early if that would put the customer's unreturned goods over the shop's limit.
@@ -13,8 +13,8 @@
 6. Only support agents authorize exchanges, assess damage and give goodwill, and only warehouse staff
    record arrivals. An admin may do all four.
 7. A charge is dropped only together with its reversal, and never once it's settled.
-8. No replacement is dispatched with its exchange canceled, or while its extra charge or any damage
-   charge in its chain is unsettled, even when requests race. The second is refused as `unpaid`.
+8. No replacement is dispatched with its exchange canceled, even when requests race. Nor is one while its
+   extra charge, or any damage charge in its chain, is unsettled. Such a dispatch is refused as `unpaid`.
 9. A deduction is taken once, and is never more than the item's price. Unless a refund is cut for
    goodwill, it costs the customer exactly its amount, is never given back and helps to pay for nothing.
 10. Until it's assessed, a damaged item frees no `refund`, no held replacement and no room under the limit.
@@ -51,8 +51,8 @@
   never moves. An item that's already back gets none.
 - An `awaited` item has no deadline and doesn't count toward the limit, but it's listed with what the
   customer owes.
-- A held replacement ships when its original arrives sound or is assessed, or when another arrival, an
-  assessment, a cancel or a higher limit makes room. Among those held, the oldest that fits goes first.
+- A held replacement ships when its original arrives sound or is assessed, whatever the limit. It also ships
+  when another arrival, an assessment, a cancel or a higher limit makes room, and the oldest that fits goes first.
 - A replacement can't be exchanged or returned until it has been dispatched.
 
 **Canceling**

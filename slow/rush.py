@@ -1,7 +1,9 @@
 #!/usr/bin/env python3
 """Times the work lists after a rush, with statistics that were taken when everything was settled.
 
-This takes a few minutes, so the gate leaves it out. README.md says how to run it.
+This takes a few minutes, so the gate leaves it out. Run it after `stet build`:
+
+    PROGRAM=tmp/main PORT=8080 DATA=$(mktemp -d) kit/bin/with-database slow/rush.py
 """
 import sys
 import time

@@ -1,5 +1,5 @@
 // A service that ships replacements before the originals come back. Any number of copies can share
-// the database. NOTES.md lists what must always hold, and README.md says how each rule is checked.
+// the database. NOTES.md lists what must always hold, and README.md says what's proved.
 
 import cores
 import keys

@@ -1,7 +1,8 @@
 #!/usr/bin/env python3
 """Whenever Postgres last took its statistics, a request's work doesn't grow with the backlog.
 
-This counts the rows that Postgres reads, so it doesn't depend on how fast the machine is.
+This counts the rows that Postgres reads, so it doesn't depend on how fast the machine is. It leaves
+out `GET /assessments`, which goes through all the damaged items for each page.
 """
 import sys
 
