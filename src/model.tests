@@ -1,4 +1,4 @@
-// A plain shop, written from NOTES.md, that drawn_run.tests compares the server with. It shares
+// A plain shop, written from the rules, that drawn_run.tests compares the server with. It shares
 // some types with the server, but it must never share a decision.
 import json { Json }
 import ./chain { Kind, Status }
